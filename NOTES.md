@@ -1,0 +1,19 @@
+# Notes
+
+## Open questions
+The spec is a short brief. These are the readings that the program takes until the owner says otherwise.
+
+1. **Is a site dropped for one line, or for the whole trial?** For one line. The trial's other lines are still sown there.
+2. **How do sites of different seasons compare?** A site's priority is compared across all of a line's trials, so a future site can take seed from a less important one now. Within a season the order is strict: once a site is dropped, so is every site after it, even a smaller one that would fit. But a site that can't be supplied doesn't take other seasons' sites down with it, or a line with too little seed to test now would never be multiplied.
+3. **Is the reserve counted in seeds, or in living seeds?** In living seeds, over all of a line's lots. It isn't used for multiplication either, so a line that is down to its reserve stands still until the breeder lowers it.
+4. **Should multiplication allow for a poor harvest?** It doesn't. The plan sows the least that is enough at the line's past rate, as late as it can, so a harvest below that rate can cost a site.
+5. **May a packet hold seed of two lots?** Yes. When a lot runs out, the packet is topped up from the line's next lot, so that no site is dropped over leftovers.
+
+## Rules that must always hold
+1. A line's protected reserve is never put into packets.
+2. No seed is used twice: packets and germination tests never take more from a lot than it has.
+3. Packets hold whole seeds, rounded up to allow for those that won't sprout.
+4. A site gets all of its repeated plots or none.
+5. Sites are dropped in the breeder's priority order, and only when the seed won't stretch to them.
+6. A future site is only promised if the seed held back and multiplied will cover it, at the line's past rate.
+7. Only a breeder changes a reserve, a trial or a priority.
