@@ -1,0 +1,66 @@
+// Who is calling, and what they may change. The service holds one breeding program, so everyone who
+// is signed in may read all of its seed and trials. A statement takes each table from one of these
+// functions, and those that take a Breeder are the only way to write what a breeder decides.
+
+import json { Json }
+import keys
+import sql { Row }
+import server/auth
+import server/http { SignedIn, Staff }
+import server/row_ids { Id }
+import server/tables
+
+// ## Callers
+
+// In order of rank, since the library knows a role by its number.
+pub type Role = technician | breeder
+pub Role is Json
+pub Role is Row
+
+pub type User = SignedIn<Text>
+pub type Breeder = Staff<Text>
+
+// The first migration adds this account, which is a breeder's.
+const admin_id: Str = "1"
+
+data TokenOwner is Row { id: Int, role: Role }
+
+// The admin's token is a setting. Every other is stored, as its hash.
+pub fn sign_in(request: http.SignInRequest, admin_token: keys.Key) -> auth.SignIn<Text> {
+  proof = auth.verify_key("ADMIN_TOKEN", request.bearer(), admin_token) catch e {
+    return auth.key_unavailable(e)
+  }
+
+  if proof is not none {
+    return auth.by_proof_lookup(proof, _ => :found(copy admin_id, Int(Role.breeder)))
+  }
+
+  auth.by_hash(request.bearer(), hash => {
+    owner = Accounts.whole().find_by_token<TokenOwner>("token_hash", hash) else return :unknown
+    :found("{owner.id}", Int(owner.role))
+  })
+}
+
+// ## Tables
+
+pub type Accounts {}
+
+Accounts is tables.OfMember {
+  name = "account"
+  member_column = "id"
+}
+
+pub fn editable_accounts(breeder: Breeder) -> sql.Writable<Accounts, sql.Everyone> {
+  Accounts.whole().for_staff(breeder)
+}
+
+pub type Lines {}
+Lines is tables.Shared { name = "line" }
+
+// This allows an `Id<Lines>`, which a change needs if it replies with the row's text.
+pub Lines is row_ids.Table {
+  Key = Int
+  fn column() -> row_ids.Column { Lines.whole().ids_in("id") }
+}
+
+pub fn editable_lines(_: Breeder) -> sql.Writable<Lines, sql.Everyone> { Lines.rows() }

@@ -1,0 +1,57 @@
+// These tests run the real server beside an empty database, on a simulated network and clock.
+import json
+import keys { FakeKeys }
+import server/db { Schema }
+import server/scenarios { Reply, TestClient, anonymous, as_user }
+import server/test_db
+
+with scenarios
+
+const admin_token: Str = "the admin's token for tests"
+
+// The test database accepts any client, so its password is empty.
+with Keys, KeyChecks =
+  FakeKeys.with_keys([("DATABASE_URL", "".bytes), ("ADMIN_TOKEN", admin_token.bytes)])
+
+fn with_server(scene: fn()) { test_db.run(main, database.Migrations.steps, scene) }
+
+fn with_token(name: Str, token: Str) -> TestClient {
+  as_user(name).with_header("authorization", "Bearer {token}")
+}
+
+fn breeder() -> TestClient { with_token("breeder", admin_token) }
+
+fn add_account(name: Str, role: Str = "technician") -> TestClient {
+  id = created(
+    breeder().post("/accounts", json.object().put("name", name).put("role", role).finish())
+  )
+  with_token(name, breeder().post("/accounts/{id}/token", "").text_at("token"))
+}
+
+fn created(reply: Reply) -> Int {
+  expect reply.status() == 201
+  reply.int_at("id")
+}
+
+// ## Accounts and lines
+
+test "only a breeder hands out tokens, and a new token ends the last one" {
+  with_server(() => {
+    tom = add_account("tom")
+    expect tom.post("/accounts/2/token", "").status() == 403
+    expect breeder().post("/accounts/2/token", "").status() == 201
+    expect tom.post("/accounts/2/token", "").status() == 401
+  })
+}
+
+test "a breeder adds a line, under a name of its own" {
+  with_server(() => {
+    line = `{"name":"B-17","reserve":50}`
+    expect anonymous().post("/lines", line).status() == 401
+    expect add_account("tom").post("/lines", line).status() == 403
+    expect breeder().post("/lines", line).int_at("reserve") == 50
+    expect breeder().post("/lines", line).status() == 409
+    expect breeder().post("/lines", `{"name":"B-18","reserve":-1}`).status() == 400
+    expect breeder().post("/lines", `{"name":"B-18"}`).status() == 400
+  })
+}
