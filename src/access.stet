@@ -63,4 +63,5 @@ pub Lines is row_ids.Table {
   fn column() -> row_ids.Column { Lines.whole().ids_in("id") }
 }
 
+pub fn lines() -> sql.Rows<Lines> { Lines.rows().read_only() }
 pub fn editable_lines(_: Breeder) -> sql.Writable<Lines, sql.Everyone> { Lines.rows() }

@@ -1,22 +1,41 @@
 // The breeding lines, and what the breeder decides about each.
 import error
+import format { Flat }
 import json { Json }
 import sql { Row }
-import server/db { Tx }
+import server/db { Page, Tx }
 import server/http { Created }
+import server/owned
 import server/row_ids { Id }
 import server/verbs { Verbs }
-import ./access { Breeder, Lines }
+import ./access { Breeder, Lines, User }
+import ./seed { Seeds }
 
-pub fn add_routes(edit router: http.Router<Text>) { router.change("POST /lines", add_line) }
+pub fn add_routes(edit router: http.Router<Text>) {
+  router.read("GET /lines", list_lines)
+  router.change("POST /lines", add_line)
+  router.query("GET /lines/:id", show_line)
+  router.change("PATCH /lines/:id", change_line)
+}
 
 type Name = Text where 1 <= it.char_count() <= 100
-type Reserve = Int where 0 <= it <= 1_000_000_000_000
 
-data NewLine is Json { name: Name, reserve: Reserve }
-data Line is Json, Row { id: Id<Lines>, name: Text, reserve: Reserve }
+data Settings is Json, Row {
+  name: Name,
+  reserve: Seeds,  // in living seeds
+}
 
-fn add_line(breeder: Breeder, edit tx: Tx, new: NewLine) -> Created<Line> {
+data Line is Json, Row { id: Id<Lines>, settings: Flat<Settings> }
+
+fn list_lines(_: User, paging: owned.Wanted<500>) -> Page<Line> {
+  db.page<Line>(access.lines(), "id", paging.page())
+}
+
+fn show_line(_: User, edit tx: Tx, id: Int) -> Line { find(edit tx, id) }
+
+fn find(edit tx: Tx, id: Int) -> Line { error.found(tx.find<Line>(access.lines(), id)) }
+
+fn add_line(breeder: Breeder, edit tx: Tx, new: Settings) -> Created<Line> {
   Created(
     tx.execute_one<Line>("""
       insert into {access.editable_lines(breeder)} (name, reserve)
@@ -25,4 +44,11 @@ fn add_line(breeder: Breeder, edit tx: Tx, new: NewLine) -> Created<Line> {
       """)
       else fail error.conflict("Another line has that name.", code: "name_taken")
   )
+}
+
+fn change_line(breeder: Breeder, edit tx: Tx, id: Int, patch: http.Patch<Settings>) -> Line {
+  line = find(edit tx, id)
+  changed = Line { id: line.id, settings: Flat(patch.applied_to(line.settings.value)) }
+  tx.save(access.editable_lines(breeder), line, changed)
+  changed
 }

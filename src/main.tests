@@ -33,6 +33,12 @@ fn created(reply: Reply) -> Int {
   reply.int_at("id")
 }
 
+fn add_line(name: Str, reserve: Int = 0) -> Int {
+  created(
+    breeder().post("/lines", json.object().put("name", name).put("reserve", reserve).finish())
+  )
+}
+
 // ## Accounts and lines
 
 test "only a breeder hands out tokens, and a new token ends the last one" {
@@ -53,5 +59,20 @@ test "a breeder adds a line, under a name of its own" {
     expect breeder().post("/lines", line).status() == 409
     expect breeder().post("/lines", `{"name":"B-18","reserve":-1}`).status() == 400
     expect breeder().post("/lines", `{"name":"B-18"}`).status() == 400
+  })
+}
+
+test "everyone sees the lines, and only a breeder changes one" {
+  with_server(() => {
+    (tom, line) = (add_account("tom"), add_line("B-17", reserve: 50))
+    _ = add_line("B-18")
+    expect anonymous().get("/lines").status() == 401
+    expect tom.get("/lines").text_at("items.1.name") == "B-18"
+    expect tom.get("/lines/99").status() == 404
+
+    expect tom.patch("/lines/{line}", `{"reserve":0}`).status() == 403
+    expect breeder().patch("/lines/{line}", `{"name":"B-18"}`).status() == 409
+    expect breeder().patch("/lines/{line}", `{"reserve":80}`).status() == 200
+    expect tom.get("/lines/{line}").body == `{"id":1,"name":"B-17","reserve":80}`
   })
 }
