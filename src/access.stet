@@ -65,3 +65,8 @@ pub Lines is row_ids.Table {
 
 pub fn lines() -> sql.Rows<Lines> { Lines.rows().read_only() }
 pub fn editable_lines(_: Breeder) -> sql.Writable<Lines, sql.Everyone> { Lines.rows() }
+
+pub type Lots {}
+Lots is tables.Shared { name = "lot" }
+
+pub fn lots() -> sql.Writable<Lots, sql.Everyone> { Lots.rows() }

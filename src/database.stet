@@ -1,5 +1,6 @@
 // The tables, and the rules that the database keeps for every route.
 import server/db
+import server/db_rules
 import server/idempotency_sql
 
 pub type Migrations {}
@@ -29,6 +30,24 @@ pub Migrations is db.Schema {
           name text not null unique,
           reserve bigint not null check (reserve >= 0))
         """,
+    ),
+    db.step(
+      "create_lot",
+      """
+        create table lot (
+          id bigserial primary key,
+          line_id bigint not null references line,
+          grams numeric(11, 3) not null check (grams >= 0),
+          thousand_seed_grams numeric(9, 3) not null check (thousand_seed_grams > 0),
+          seeds bigint not null check (seeds >= 0));
+        create index lot_by_line on lot (line_id, id)
+        """,
+    ),
+    db_rules.always(
+      "lots_of_line_are_limited",
+      "line",
+      "(select count(*) from lot where line_id = line.id) <= 500",
+      message: "A line can have at most 500 lots.",
     ),
   ]
 }

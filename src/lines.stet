@@ -20,12 +20,12 @@ pub fn add_routes(edit router: http.Router<Text>) {
 
 type Name = Text where 1 <= it.char_count() <= 100
 
-data Settings is Json, Row {
+pub data Settings is Json, Row {
   name: Name,
   reserve: Seeds,  // in living seeds
 }
 
-data Line is Json, Row { id: Id<Lines>, settings: Flat<Settings> }
+pub data Line is Json, Row { id: Id<Lines>, settings: Flat<Settings> }
 
 fn list_lines(_: User, paging: owned.Wanted<500>) -> Page<Line> {
   db.page<Line>(access.lines(), "id", paging.page())
@@ -33,7 +33,7 @@ fn list_lines(_: User, paging: owned.Wanted<500>) -> Page<Line> {
 
 fn show_line(_: User, edit tx: Tx, id: Int) -> Line { find(edit tx, id) }
 
-fn find(edit tx: Tx, id: Int) -> Line { error.found(tx.find<Line>(access.lines(), id)) }
+pub fn find(edit tx: Tx, id: Int) -> Line { error.found(tx.find<Line>(access.lines(), id)) }
 
 fn add_line(breeder: Breeder, edit tx: Tx, new: Settings) -> Created<Line> {
   Created(

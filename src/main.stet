@@ -13,10 +13,12 @@ import ./access { Role }
 import ./accounts
 import ./database
 import ./lines
+import ./lots
 
 fn add_routes(edit router: http.Router<Text>) {
   accounts.add_routes(edit router)
   lines.add_routes(edit router)
+  lots.add_routes(edit router)
   router.health("/healthz", () => true)
 }
 

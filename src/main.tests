@@ -4,6 +4,7 @@ import keys { FakeKeys }
 import server/db { Schema }
 import server/scenarios { Reply, TestClient, anonymous, as_user }
 import server/test_db
+import ./seed
 
 with scenarios
 
@@ -37,6 +38,15 @@ fn add_line(name: Str, reserve: Int = 0) -> Int {
   created(
     breeder().post("/lines", json.object().put("name", name).put("reserve", reserve).finish())
   )
+}
+
+// A thousand of these seeds weigh 40 g.
+fn weights_of(seeds: Int) -> json.Writer {
+  json.object().put("grams", seed.Grams.units(seeds * 40)).put("thousand_seed_grams", 40)
+}
+
+fn add_lot(line: Int, seeds: Int) -> Int {
+  created(breeder().post("/lines/{line}/lots", weights_of(seeds).finish()))
 }
 
 // ## Accounts and lines
@@ -74,5 +84,29 @@ test "everyone sees the lines, and only a breeder changes one" {
     expect breeder().patch("/lines/{line}", `{"name":"B-18"}`).status() == 409
     expect breeder().patch("/lines/{line}", `{"reserve":80}`).status() == 200
     expect tom.get("/lines/{line}").body == `{"id":1,"name":"B-17","reserve":80}`
+  })
+}
+
+// ## Lots
+
+test "a harvest is counted from its weight and its seed size" {
+  with_server(() => {
+    (tom, line) = (add_account("tom"), add_line("B-17"))
+    harvest = `{"grams":12.5,"thousand_seed_grams":45}`
+    expect tom.post("/lines/{line}/lots", harvest).int_at("seeds") == 277
+    expect tom.post("/lines/99/lots", harvest).status() == 404
+    for bad in [`{"grams":-1,"thousand_seed_grams":45}`, `{"grams":1,"thousand_seed_grams":0}`] {
+      expect tom.post("/lines/{line}/lots", bad).status() == 400
+    }
+  })
+}
+
+test "a mistaken harvest can be corrected or deleted" {
+  with_server(() => {
+    (tom, lot) = (add_account("tom"), add_lot(add_line("B-17"), seeds: 1000))
+    expect tom.patch("/lots/{lot}", `{"thousand_seed_grams":50}`).int_at("seeds") == 800
+    expect tom.patch("/lots/{lot}", `{"grams":4}`).int_at("seeds") == 80
+    expect tom.delete("/lots/{lot}").status() == 204
+    expect tom.delete("/lots/{lot}").status() == 404
   })
 }
