@@ -70,3 +70,8 @@ pub type Lots {}
 Lots is tables.Shared { name = "lot" }
 
 pub fn lots() -> sql.Writable<Lots, sql.Everyone> { Lots.rows() }
+
+pub type Tests {}
+Tests is tables.Shared { name = "germination_test" }
+
+pub fn tests() -> sql.Writable<Tests, sql.Everyone> { Tests.rows() }

@@ -28,7 +28,8 @@ pub Migrations is db.Schema {
         create table line (
           id bigserial primary key,
           name text not null unique,
-          reserve bigint not null check (reserve >= 0))
+          reserve bigint not null check (reserve >= 0),
+          assumed_germination_percent integer check (assumed_germination_percent between 1 and 100))
         """,
     ),
     db.step(
@@ -48,6 +49,24 @@ pub Migrations is db.Schema {
       "line",
       "(select count(*) from lot where line_id = line.id) <= 500",
       message: "A line can have at most 500 lots.",
+    ),
+    db.step(
+      "create_germination_test",
+      """
+        create table germination_test (
+          id bigserial primary key,
+          lot_id bigint not null references lot,
+          tested_on date not null,
+          tested integer not null check (tested > 0),
+          sprouted integer not null check (sprouted between 0 and tested));
+        create index test_by_lot on germination_test (lot_id, tested_on, id)
+        """,
+    ),
+    db_rules.always(
+      "lot_is_not_overdrawn",
+      "lot",
+      "seeds >= (select coalesce(sum(tested), 0) from germination_test where lot_id = lot.id)",
+      message: "That would use more seeds than the lot has.",
     ),
   ]
 }

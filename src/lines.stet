@@ -9,7 +9,7 @@ import server/owned
 import server/row_ids { Id }
 import server/verbs { Verbs }
 import ./access { Breeder, Lines, User }
-import ./seed { Seeds }
+import ./seed { Germination, Seeds }
 
 pub fn add_routes(edit router: http.Router<Text>) {
   router.read("GET /lines", list_lines)
@@ -19,13 +19,19 @@ pub fn add_routes(edit router: http.Router<Text>) {
 }
 
 type Name = Text where 1 <= it.char_count() <= 100
+type Percent = Int where 1 <= it <= 100
 
 pub data Settings is Json, Row {
   name: Name,
-  reserve: Seeds,  // in living seeds
+  reserve: Seeds,                                // in living seeds
+  assumed_germination_percent: Percent? = none,  // for a lot that's too small to spare a test
 }
 
 pub data Line is Json, Row { id: Id<Lines>, settings: Flat<Settings> }
+
+pub fn Line.assumed_germination(self) -> Germination? {
+  Germination { sprouted: try @settings.value.assumed_germination_percent, tested: 100 }
+}
 
 fn list_lines(_: User, paging: owned.Wanted<500>) -> Page<Line> {
   db.page<Line>(access.lines(), "id", paging.page())
@@ -38,8 +44,8 @@ pub fn find(edit tx: Tx, id: Int) -> Line { error.found(tx.find<Line>(access.lin
 fn add_line(breeder: Breeder, edit tx: Tx, new: Settings) -> Created<Line> {
   Created(
     tx.execute_one<Line>("""
-      insert into {access.editable_lines(breeder)} (name, reserve)
-      values ({new.name}, {new.reserve})
+      insert into {access.editable_lines(breeder)} (name, reserve, assumed_germination_percent)
+      values ({new.name}, {new.reserve}, {new.assumed_germination_percent})
       on conflict (name) do nothing returning *
       """)
       else fail error.conflict("Another line has that name.", code: "name_taken")

@@ -12,13 +12,17 @@ import server/http
 import ./access { Role }
 import ./accounts
 import ./database
+import ./germination
 import ./lines
 import ./lots
+import ./stock
 
 fn add_routes(edit router: http.Router<Text>) {
   accounts.add_routes(edit router)
   lines.add_routes(edit router)
   lots.add_routes(edit router)
+  germination.add_routes(edit router)
+  stock.add_routes(edit router)
   router.health("/healthz", () => true)
 }
 

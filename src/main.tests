@@ -1,6 +1,7 @@
 // These tests run the real server beside an empty database, on a simulated network and clock.
 import json
 import keys { FakeKeys }
+import tasks
 import server/db { Schema }
 import server/scenarios { Reply, TestClient, anonymous, as_user }
 import server/test_db
@@ -48,6 +49,13 @@ fn weights_of(seeds: Int) -> json.Writer {
 fn add_lot(line: Int, seeds: Int) -> Int {
   created(breeder().post("/lines/{line}/lots", weights_of(seeds).finish()))
 }
+
+fn record_test(lot: Int, sprouted: Int, tested: Int = 100, on_day: Str = "2027-03-01") -> Reply {
+  body = json.object().put("tested_on", on_day).put("tested", tested).put("sprouted", sprouted)
+  breeder().post("/lots/{lot}/tests", body.finish())
+}
+
+fn stock_of(line: Int) -> Reply { breeder().get("/lines/{line}/seed") }
 
 // ## Accounts and lines
 
@@ -108,5 +116,62 @@ test "a mistaken harvest can be corrected or deleted" {
     expect tom.patch("/lots/{lot}", `{"grams":4}`).int_at("seeds") == 80
     expect tom.delete("/lots/{lot}").status() == 204
     expect tom.delete("/lots/{lot}").status() == 404
+  })
+}
+
+// ## Living seed
+
+test "living seed is what the tests leave, at each lot's latest germination" {
+  with_server(() => {
+    line = add_line("B-17", reserve: 500)
+    (first, second) = (add_lot(line, seeds: 1200), add_lot(line, seeds: 28))
+    latest = created(record_test(first, sprouted: 80))
+    _ = created(record_test(first, sprouted: 95, on_day: "2026-10-01"))  // entered late
+    _ = created(record_test(second, sprouted: 2, tested: 3))
+
+    stock = stock_of(line)
+    expect stock.int_at("lots.0.seeds_left") == 1000 and stock.int_at("lots.0.living") == 800
+    expect stock.int_at("lots.1.seeds_left") == 25 and stock.int_at("lots.1.living") == 16
+    expect stock.int_at("living") == 816 and stock.int_at("available") == 316
+    expect breeder().get("/lots/{first}/tests").int_at("items.1.id") == latest
+
+    expect breeder().delete("/tests/{latest}").status() == 204
+    expect stock_of(line).int_at("lots.0.living") == 1045
+  })
+}
+
+test "an untested lot counts for nothing, unless the breeder assumes a germination" {
+  with_server(() => {
+    line = add_line("B-17", reserve: 10)
+    lot = add_lot(line, seeds: 30)
+    expect stock_of(line).int_at("living") == 0 and stock_of(line).int_at("available") == 0
+
+    expect breeder().patch("/lines/{line}", `{"assumed_germination_percent":80}`).status() == 200
+    expect stock_of(line).int_at("living") == 24
+
+    _ = created(record_test(lot, sprouted: 5, tested: 10))
+    expect stock_of(line).int_at("living") == 10
+  })
+}
+
+test "a germination test that can't be true is refused" {
+  with_server(() => {
+    lot = add_lot(add_line("B-17"), seeds: 150)
+    expect record_test(lot, sprouted: 101).status() == 400
+    expect record_test(lot, sprouted: 0, tested: 0).status() == 400
+    expect record_test(lot, sprouted: 90, on_day: "2072-03-01").status() == 400
+    expect record_test(lot, sprouted: 90, tested: 151).status() == 409
+    expect record_test(99, sprouted: 90).status() == 404
+  })
+}
+
+test "tests and corrections never overdraw a lot, even at the same moment" {
+  with_server(() => {
+    lot = add_lot(add_line("B-17"), seeds: 150)
+    expect tasks.map_index(3, _ => record_test(lot, sprouted: 90).status()).sorted()
+      == [201, 409, 409]
+    expect breeder().patch("/lots/{lot}", weights_of(99).finish()).status() == 409
+    expect breeder().patch("/lots/{lot}", weights_of(100).finish()).status() == 200
+    expect breeder().delete("/lots/{lot}").status() == 409
   })
 }

@@ -2,6 +2,8 @@
 // one that's expected to sprout. What a line has is rounded down, and what it needs is rounded up.
 must not panic
 
+import json { Json }
+
 // The heaviest lot, of the smallest seed, has this many.
 pub type Seeds = Int where 0 <= it <= 1_000_000_000_000
 
@@ -16,6 +18,7 @@ pub type Sprouted = Int where 0 <= it <= 10_000
 
 // Kept as the test's own counts, since a percentage would round two of three.
 pub data Germination { sprouted: Sprouted, tested: Tested } where sprouted <= tested
+pub Germination is Json
 
 // The whole seeds in a weight.
 pub fn count(weight: LotWeight, size: SeedSize) -> Seeds {

@@ -1,0 +1,70 @@
+// The living seed that a line has. It's worked out from the records each time, and never stored.
+import json { Json }
+import sql { Row }
+import server/db { Tx }
+import server/http
+import server/verbs { Verbs }
+import ./access { User }
+import ./lines { Line }
+import ./seed { Germination, LotWeight, SeedSize, Seeds }
+
+pub fn add_routes(edit router: http.Router<Text>) {
+  router.query("GET /lines/:line_id/seed", show_stock)
+}
+
+data LotRow is Row {
+  id: Int,
+  grams: LotWeight,
+  thousand_seed_grams: SeedSize,
+  seeds: Seeds,
+  seeds_left: Seeds,
+  latest_test: json.AsText<Germination>?,
+}
+
+pub data Lot is Json {
+  id: Int,
+  grams: LotWeight,
+  thousand_seed_grams: SeedSize,
+  seeds_harvested: Seeds,
+  seeds_left: Seeds,
+  is_tested: Bool,
+  germination: Germination?,  // none if it has no test, and the breeder assumes nothing
+  living: Seeds,
+}
+
+// Returns the line's lots, oldest first.
+pub fn lots_of(edit tx: Tx, line: Line) -> List<Lot> {
+  tests = access.tests()
+  rows = tx.all<LotRow>("""
+    select id, grams, thousand_seed_grams, seeds,
+      (seeds - (select coalesce(sum(tested), 0) from {tests} where lot_id = lot.id))::bigint
+        as seeds_left,
+      (select jsonb_build_object('sprouted', sprouted, 'tested', tested) from {tests}
+        where lot_id = lot.id order by tested_on desc, id desc limit 1) as latest_test
+    from {access.lots()} where line_id = {line.id} order by id
+    """)
+
+  rows.map(lot => {
+    germination = lot.latest_test?.value else line.assumed_germination()
+    Lot {
+      id: lot.id,
+      grams: lot.grams,
+      thousand_seed_grams: lot.thousand_seed_grams,
+      seeds_harvested: lot.seeds,
+      seeds_left: lot.seeds_left,
+      is_tested: lot.latest_test is not none,
+      germination,
+      living: germination?.living(lot.seeds_left) else 0,
+    }
+  })
+}
+
+data Stock is Json { living: Int, reserve: Seeds, available: Int, lots: List<Lot> }
+
+fn show_stock(_: User, edit tx: Tx, line_id: Int) -> Stock {
+  line = lines.find(edit tx, line_id)
+  lots = lots_of(edit tx, line)
+  living = lots.sum(lot => lot.living)
+  reserve = line.settings.value.reserve
+  Stock { living, reserve, available: max(living - reserve, 0), lots }
+}
