@@ -1,0 +1,88 @@
+// How seed multiplies from one season to the next, and how much has to be in hand today to supply
+// the seasons to come. Every amount here is in living seeds.
+import ./seed { Seeds }
+
+// The living seeds harvested for each one sown.
+pub type Rate = Decimal(2) where 0 <= it <= 1_000_000
+
+// A multiplication that has been harvested.
+pub data Crop { sown: Seeds, harvested: Seeds } where sown > 0 and harvested <= sown * 1_000_000
+
+// Pools the crops, so that a large one counts for more than a small one. It's rounded down.
+pub fn past_rate(crops: [Crop]) -> Rate? {
+  claim (result is none) == crops.is_empty()
+  claim if result is some(rate) {
+    rate.units == 100 * crops.sum(crop => crop.harvested) / crops.sum(crop => crop.sown)
+  }
+
+  if crops.is_empty() { return none }
+  Rate.units(100 * crops.sum(crop => crop.harvested) / crops.sum(crop => crop.sown))
+}
+
+pub spec fn harvest_of(plants: Int, rate: Rate) -> Int { plants * rate.units / 100 }
+
+pub fn expected_harvest(plants: Seeds, rate: Rate) -> Int {
+  claim result == harvest_of(plants, rate)
+
+  plants * rate.units / 100
+}
+
+// The fewest plants whose harvest exceeds the seed sown by `gain`.
+pub fn plants_to_gain(gain: Int, rate: Rate) -> Int {
+  require gain > 0, rate > 1
+  claim result > 0
+  claim harvest_of(result, rate) - result >= gain
+  claim harvest_of(result - 1, rate) - (result - 1) < gain
+
+  (100 * gain).ceil_div(rate.units - 100)
+}
+
+// The most that some seed can become in a season, either on the shelf or all sown. Its packet may
+// lose one living seed to rounding.
+pub spec fn grown(seed: Int, rate: Rate) -> Int {
+  if seed > 0 { max(seed, harvest_of(seed - 1, rate)) } else { seed }
+}
+
+// Whether this seed supplies each season's demand in turn, when what's left over is grown on.
+pub spec fn is_enough(seed: Int, demands: [Int], rate: Rate) -> Bool {
+  if demands.is_empty() { return seed >= 0 }
+  seed >= demands[0] and is_enough(grown(seed - demands[0], rate), demands[1..], rate)
+}
+
+pub proof fn more_is_enough(less: Int, more: Int, demands: [Int], rate: Rate) {
+  claim if less <= more and is_enough(less, demands, rate) { is_enough(more, demands, rate) }
+
+  if demands.is_empty() { return }
+  more_is_enough(grown(less - demands[0], rate), grown(more - demands[0], rate), demands[1..], rate)
+}
+
+// The least seed that becomes `wanted` in a season.
+fn seed_before(wanted: Int, rate: Rate) -> Int {
+  require wanted >= 0
+  claim 0 <= result <= wanted
+  claim grown(result - 1, rate) < wanted <= grown(result, rate)
+
+  if rate <= 1 { return wanted }
+  min(wanted, (100 * wanted).ceil_div(rate.units) + 1)
+}
+
+// Works backward from the last season, to the least seed that the first has to start with.
+pub fn needed_for(demands: [Int], rate: Rate) -> Int {
+  require demands.all(demand => demand >= 0)
+  claim 0 <= result <= demands.sum()
+  claim is_enough(result, demands, rate) and not is_enough(result - 1, demands, rate)
+
+  var needed = 0
+  for at, demand in reverse demands {
+    invariant 0 <= needed <= demands[at..].sum()
+    invariant is_enough(needed, demands[at..], rate)
+    invariant not is_enough(needed - 1, demands[at..], rate)
+
+    carried = seed_before(needed, rate)
+    proof more_is_enough(needed, grown(carried, rate), demands[at + 1..], rate)
+    proof more_is_enough(grown(carried - 1, rate), needed - 1, demands[at + 1..], rate)
+    needed = demand + carried
+  }
+
+  needed
+}

@@ -1,0 +1,23 @@
+expect past_rate([]) is none
+expect past_rate([Crop { sown: 3, harvested: 50 }]) == 16.66
+expect past_rate([Crop { sown: 90, harvested: 900 }, Crop { sown: 10, harvested: 0 }]) == 9
+
+expect expected_harvest(3, 16.66) == 49
+expect plants_to_gain(90, 10) == 10
+expect plants_to_gain(91, 10) == 11
+
+test "a far trial is divided by the rate once for each season" {
+  expect needed_for([], 10) == 0
+  expect needed_for([5000], 10) == 5000
+  expect needed_for([0, 5000], 10) == 501
+  expect needed_for([0, 0, 5000], 10) == 52
+  expect needed_for([30, 200, 5000], 10) == 102
+}
+
+test "seed is kept on the shelf when sowing it would gain nothing" {
+  for rate in [Rate.units(0), Rate.units(50), Rate.units(100)] {
+    expect needed_for([10, 0, 500], rate) == 510
+  }
+
+  expect needed_for([0, 1], 10) == 1
+}
