@@ -1,0 +1,56 @@
+// How much of a line to multiply this season, so that the next one starts with enough.
+import ./growth { Rate, harvest_of }
+import ./packing { Packet, Store, are_same_lots, living_in, plants_in, taken_by }
+import ./seed { Seeds }
+
+// `packets` has one packet for all of the plants, or is empty if there are none to sow.
+pub data Sowing { plants: Seeds, packets: List<Packet>, left: Store }
+
+// The living seed beyond the reserve that this leaves for next season.
+pub spec fn carried_by(sowing: Sowing, rate: Rate) -> Int {
+  living_in(sowing.left.lots) - sowing.left.reserve + harvest_of(sowing.plants, rate)
+}
+
+// The packet is right for the plants, it holds just what's gone from the store, and it leaves the
+// reserve.
+pub spec fn is_sown_from(sowing: Sowing, store: Store) -> Bool {
+  sowing.packets.size == min(sowing.plants, 1)
+    and (every packet in sowing.packets { plants_in(packet, store.lots) == sowing.plants })
+    and sowing.left.reserve == store.reserve
+    and are_same_lots(store.lots, sowing.left.lots)
+    and (every at in 0..store.lots.size {
+      sowing.left.lots[at].seeds + taken_by(sowing.packets, at) == store.lots[at].seeds
+    })
+    and (sowing.plants == 0 or living_in(sowing.left.lots) >= store.reserve)
+}
+
+pub fn nothing(store: Store) -> Sowing {
+  claim is_sown_from(result, store) and result.plants == 0 and result.left == store
+
+  Sowing { plants: 0, packets: [], left: store }
+}
+
+// Sows the fewest plants for next season to have `wanted` living seeds beyond the reserve, or
+// returns none if the store can't do that.
+pub fn to_carry(wanted: Int, store: Store, rate: Rate) -> Sowing? {
+  claim if result is some(sowing) {
+    is_sown_from(sowing, store) and carried_by(sowing, rate) >= wanted
+  }
+
+  // Nothing is sown if what's on the shelf will do.
+  claim if living_in(store.lots) - store.reserve >= wanted { result?.plants == some(0) }
+
+  spare = store.spare()
+  if spare >= wanted { return nothing(store) }
+  if rate <= 1 { return none }
+
+  // Rounding the packet up may cost a living seed, and then it takes a few more plants.
+  for plants in growth.plants_to_gain(wanted - spare, rate)..=spare {
+    packed = try store.pack(1, plants)
+    if packed.left.spare() + growth.expected_harvest(plants, rate) >= wanted {
+      return Sowing { plants, packets: packed.packets, left: packed.left }
+    }
+  }
+
+  none
+}
