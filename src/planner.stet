@@ -40,11 +40,84 @@ pub data Allotment {
   sowing: Sowing,
 }
 
+// ## Terms for the claims
+
+spec fn most_taken_by(site: Site) -> Int { site.replicates * (site.plants_per_plot + 1) }
+
+// A site that's sown now has a packet for every plot, each enough for its plants. Others have none.
+spec fn is_whole(decision: Decision, lots: [packing.Lot]) -> Bool {
+  Decision { site, verdict, packets } = decision
+  packets.size == (if verdict == :kept and site.seasons_ahead == 0 { site.replicates } else { 0 })
+    and every packet in packets { plants_in(packet, lots) == site.plants_per_plot }
+}
+
+// No site is kept while a more important one of its season is dropped.
+spec fn is_in_priority_order(decisions: [Decision]) -> Bool {
+  every first in decisions {
+    every second in decisions {
+      if first.site.seasons_ahead == second.site.seasons_ahead
+          and first.site.priority < second.site.priority
+          and second.verdict == :kept {
+        first.verdict == :kept
+      }
+    }
+  }
+}
+
+spec fn taken_by_sites(decisions: [Decision], lot: Int) -> Int {
+  decisions.sum(decision => taken_by(decision.packets, lot))
+}
+
+spec fn promised(decisions: [Decision], seasons_ahead: Int) -> Int {
+  decisions.sum(decision => {
+    is_due = decision.verdict == :kept and decision.site.seasons_ahead == seasons_ahead
+    if is_due { most_taken_by(decision.site) } else { 0 }
+  })
+}
+
+// What's held back, multiplied and already in the field is enough for every later season.
+spec fn Allotment.keeps_promises(self, supply: Supply) -> Bool {
+  is_enough(carried_by(@sowing, supply.rate) + supply.incoming, @demands, supply.rate)
+}
+
+// The living seed that would be spare if every later site were supplied from the shelf.
+spec fn Allotment.unpromised(self) -> Int {
+  living_in(@store.lots) - @store.reserve - @demands.sum()
+}
+
+// ## Planning
+
 // The most living seed that a site can take, since each packet may lose one to rounding.
 fn Site.demand(self) -> Int { @replicates * (@plants_per_plot + 1) }
 
 // Returns the allotment with one more site, and that site's packets, if the seed stretches to it.
 fn Allotment.with_site(self, site: Site, supply: Supply) -> (Allotment, List<Packet>)? {
+  require @demands.size == horizon, @demands.all(demand => demand >= 0)
+  claim if result is some((larger, _)) {
+    larger.keeps_promises(supply)
+      and is_sown_from(larger.sowing, larger.store)
+      and larger.demands.size == horizon
+      and every at in 0..horizon {
+        larger.demands[at]
+          == @demands[at] + if site.seasons_ahead == at + 1 { most_taken_by(site) } else { 0 }
+      }
+  }
+
+  claim if result is some((larger, packets)) {
+    is_whole(Decision { site, verdict: :kept, packets }, @store.lots)
+      and larger.store.reserve == @store.reserve
+      and (living_in(larger.store.lots) >= @store.reserve or larger.store == @store)
+      and are_same_lots(@store.lots, larger.store.lots)
+      and every at in 0..@store.lots.size {
+        larger.store.lots[at].seeds + taken_by(packets, at) == @store.lots[at].seeds
+      }
+  }
+
+  claim if supply.incoming >= 0 and @unpromised() >= most_taken_by(site) { result is not none }
+  claim if result is some((larger, _)) {
+    larger.unpromised() >= @unpromised() - most_taken_by(site)
+  }
+
   var store = @store, demands = @demands, packets = List<Packet>()
   if site.seasons_ahead == 0 {
     packed = try store.pack(site.replicates, site.plants_per_plot)
@@ -55,11 +128,56 @@ fn Allotment.with_site(self, site: Site, supply: Supply) -> (Allotment, List<Pac
 
   needed = growth.needed_for(demands, supply.rate)
   to_sow = try sowing.to_carry(needed - supply.incoming, store, supply.rate)
+  proof growth.more_is_enough(
+    needed,
+    carried_by(to_sow, supply.rate) + supply.incoming,
+    demands,
+    supply.rate,
+  )
   (Allotment { store, demands, sowing: to_sow }, packets)
 }
 
 // Goes down the sites in the breeder's order, and keeps each that fits beside those already kept.
 pub fn plan(sites: [Site], supply: Supply) -> Plan {
+  spec lots = supply.store.lots
+
+  // Each site is decided once, and gets all of its plots or none.
+  claim is_permutation(result.decisions.map(decision => decision.site), sites)
+  claim every decision in result.decisions { is_whole(decision, lots) }
+
+  claim is_in_priority_order(result.decisions)
+
+  // All of the packets, and what's left, add up to each lot. So no lot is overdrawn.
+  claim are_same_lots(lots, result.allotment.sowing.left.lots)
+  claim every at in 0..lots.size {
+    result.allotment.sowing.left.lots[at].seeds
+        + taken_by_sites(result.decisions, at)
+        + taken_by(result.allotment.sowing.packets, at)
+      == lots[at].seeds
+  }
+
+  // What's left has the whole reserve, unless nothing was taken.
+  claim living_in(result.allotment.sowing.left.lots) >= supply.store.reserve
+    or result.allotment.sowing.left.lots == lots
+
+  // The multiplication's packet is right, and every later site that's kept can be supplied.
+  claim is_sown_from(result.allotment.sowing, result.allotment.store)
+  claim result.allotment.store.reserve == supply.store.reserve
+  claim result.allotment.demands.size == horizon
+  claim every at in 0..horizon {
+    result.allotment.demands[at] == promised(result.decisions, at + 1)
+  }
+
+  claim if result.decisions.any(decision => decision.verdict == :kept) {
+    result.allotment.keeps_promises(supply)
+  }
+
+  // A line with seed for everything loses no site.
+  claim if supply.incoming >= 0
+      and living_in(lots) - supply.store.reserve >= sites.sum(site => most_taken_by(site)) {
+    every decision in result.decisions { decision.verdict == :kept }
+  }
+
   var decisions = List<Decision>(), has_dropped = [false; horizon + 1]
   var allotment = Allotment {
     store: supply.store,
@@ -67,7 +185,37 @@ pub fn plan(sites: [Site], supply: Supply) -> Plan {
     sowing: sowing.nothing(supply.store),
   }
 
-  for site in sites.sorted_by(site => (site.priority, site.seasons_ahead, site.id)) {
+  ranked = sites.sorted_by(site => (site.priority, site.seasons_ahead, site.id))
+  spec has_plenty =
+    supply.incoming >= 0 and allotment.unpromised() >= ranked.sum(site => most_taken_by(site))
+  for rank, site in ranked {
+    invariant decisions.map(decision => decision.site) == ranked[..rank]
+    invariant every decision in decisions { is_whole(decision, lots) }
+    invariant every decision in decisions {
+      decision.verdict == :kept or has_dropped[decision.site.seasons_ahead]
+    }
+
+    invariant is_in_priority_order(decisions)
+    invariant are_same_lots(lots, allotment.store.lots)
+      and allotment.store.reserve == supply.store.reserve
+    invariant every at in 0..lots.size {
+      allotment.store.lots[at].seeds + taken_by_sites(decisions, at) == lots[at].seeds
+    }
+
+    invariant living_in(allotment.store.lots) >= supply.store.reserve
+      or allotment.store.lots == lots
+    invariant is_sown_from(allotment.sowing, allotment.store)
+    invariant allotment.demands.size == horizon
+    invariant every at in 0..horizon { allotment.demands[at] == promised(decisions, at + 1) }
+    invariant if decisions.any(decision => decision.verdict == :kept) {
+      allotment.keeps_promises(supply)
+    }
+
+    invariant if has_plenty {
+      allotment.unpromised() >= ranked[rank..].sum(site => most_taken_by(site))
+        and not has_dropped.has(true)
+    }
+
     if has_dropped[site.seasons_ahead] {
       decisions.push(Decision { site, verdict: :outranked, packets: [] })
     } else if allotment.with_site(site, supply) is some((larger, packets)) {

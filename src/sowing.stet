@@ -21,7 +21,7 @@ pub spec fn is_sown_from(sowing: Sowing, store: Store) -> Bool {
     and (every at in 0..store.lots.size {
       sowing.left.lots[at].seeds + taken_by(sowing.packets, at) == store.lots[at].seeds
     })
-    and (sowing.plants == 0 or living_in(sowing.left.lots) >= store.reserve)
+    and (sowing.left == store or living_in(sowing.left.lots) >= store.reserve)
 }
 
 pub fn nothing(store: Store) -> Sowing {
