@@ -22,3 +22,6 @@ The spec is a short brief. These are the readings that the program takes until t
 - A germination test uses up the seeds that it tests. It records what has already happened, so it's accepted even if it takes the line below its reserve.
 - A lot's germination is that of its test with the latest date, or the later entry of that date. A test can't be dated after tomorrow, in UTC.
 - A lot can't be corrected to fewer seeds than have been used, or deleted once any have.
+- Sites of equal priority go by season, soonest first, and then in the order that they were added.
+- A later season's packet is planned at one living seed more than its plants, which is the most that rounding up can cost. Seed isn't expected to lose germination on the shelf.
+- Rounding is done lot by lot, so a site that misses by a seed or so can come back once the line's multiplication has been filled.

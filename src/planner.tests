@@ -56,3 +56,104 @@ test "a trial at the horizon is reached by holding the seed until it's needed" {
   result = plan([site_of(1, 1, 100_000, ahead: horizon)], supply_of(10, rate: 10))
   expect result.kept() == [1] and result.allotment.sowing.plants == 0
 }
+
+// ## Generated lines
+// The numbers are small, so that rounding and leftovers often decide whether a site fits.
+
+type Few = Int where 0 <= it <= 3
+type Tenths = Int where 1 <= it <= 10
+
+data SomeSite { priority: Few, ahead: Few, replicates: Few, plants: Tenths }
+data SomeLot { seeds: u8, tenths: Tenths }
+data SomeLine { sites: [SomeSite; 6], lots: [SomeLot; 3], reserve: Tenths, rate: Tenths }
+
+fn SomeLine.open_sites(self) -> List<Site> {
+  List.filled_by(@sites.size, id => Site {
+    id,
+    priority: @sites[id].priority,
+    seasons_ahead: @sites[id].ahead,
+    replicates: @sites[id].replicates + 1,
+    plants_per_plot: @sites[id].plants * (1 + @sites[id].ahead * 2),
+  })
+}
+
+fn SomeLine.supply(self) -> Supply {
+  lots = @lots.map(lot => packing.Lot {
+    seeds: lot.seeds % 64,
+    germination: Germination { sprouted: lot.tenths, tested: 10 },
+  })
+
+  Supply { store: Store { lots, reserve: @reserve }, incoming: 0, rate: Rate.units(@rate * 55) }
+}
+
+fn Supply.take_out(edit self, packets: [Packet]) {
+  for packet in packets {
+    for scoop in packet.scoops { @store.lots[scoop.lot].seeds -= scoop.seeds }
+  }
+}
+
+test "a promised site gets its packets when its season comes, if harvests match the rate" (
+  line: SomeLine,
+  tenths: Tenths,
+) {
+  var supply = line.supply()
+  promised_ids = plan(line.open_sites(), supply).kept()
+  var sites = line.open_sites().filter(site => promised_ids.has(site.id))
+  while not sites.is_empty() {
+    this_season = plan(sites, supply)
+    expect this_season.kept().size == sites.size
+    for decision in this_season.decisions { supply.take_out(decision.packets) }
+    supply.take_out(this_season.allotment.sowing.packets)
+
+    living = this_season.allotment.sowing.plants * supply.rate.units / 100
+    germination = Germination { sprouted: tenths, tested: 10 }
+    supply.store.lots.push(packing.Lot { seeds: (living * 10).ceil_div(tenths), germination })
+    sites.retain(site => site.seasons_ahead > 0)
+    for edit site in sites { site.seasons_ahead -= 1 }
+  }
+}
+
+test "a site is never dropped for the sake of less important ones" (line: SomeLine, least: Few) {
+  important = line.open_sites().filter(site => site.priority <= least)
+  with_others = plan(line.open_sites(), line.supply()).kept()
+  expect plan(important, line.supply()).kept()
+    == with_others.filter(id => line.sites[id].priority <= least)
+}
+
+test "filling one site's packets leaves the rest of the list as it was" (line: SomeLine) {
+  before = plan(line.open_sites(), line.supply())
+  for filled in before.decisions.filter(decision => not decision.packets.is_empty()) {
+    var supply = line.supply()
+    supply.take_out(filled.packets)
+    after = plan(line.open_sites().filter(site => site != filled.site), supply)
+    expect after.decisions == before.decisions.filter(decision => decision != filled)
+    expect after.allotment.sowing == before.allotment.sowing
+  }
+}
+
+fn after_sowing(before: Plan, sites: [Site], take supply: Supply) -> Plan {
+  supply.take_out(before.allotment.sowing.packets)
+  supply.incoming = before.allotment.sowing.plants * supply.rate.units / 100
+  plan(sites, supply)
+}
+
+test "filling the multiplication's packet leaves the kept sites as they were" (line: SomeLine) {
+  before = plan(line.open_sites(), line.supply())
+  kept = before.decisions.filter(decision => decision.verdict == :kept)
+  after = after_sowing(before, kept.map(decision => decision.site), line.supply())
+  expect after.decisions == kept and after.allotment.sowing.plants == 0
+}
+
+// Once the multiplication has its seed, the site's packets are rounded up in other lots, which here
+// saves the one living seed that was missing.
+test "a site that missed by one seed can come back after the multiplication is filled" {
+  lots = [(42, 7), (20, 8), (45, 2)].map(((seeds, sprouted)) => {
+    packing.Lot { seeds, germination: Germination { sprouted, tested: 10 } }
+  })
+
+  supply = Supply { store: Store { lots, reserve: 7 }, incoming: 0, rate: 3.85 }
+  sites = [site_of(1, 1, 2), site_of(2, 1, 50, ahead: 1), site_of(3, 2, 8)]
+  before = plan(sites, supply)
+  expect before.kept() == [1, 2]
+  expect after_sowing(before, sites, supply).kept() == [1, 2, 3]
+}
