@@ -25,3 +25,4 @@ The spec is a short brief. These are the readings that the program takes until t
 - Sites of equal priority go by season, soonest first, and then in the order that they were added.
 - A later season's packet is planned at one living seed more than its plants, which is the most that rounding up can cost. Seed isn't expected to lose germination on the shelf.
 - Rounding is done lot by lot, so a site that misses by a seed or so can come back once the line's multiplication has been filled.
+- The season begins at 1, and only changes when a breeder sets it. A trial can't be put in a past season, or more than 20 ahead.

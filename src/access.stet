@@ -75,3 +75,20 @@ pub type Tests {}
 Tests is tables.Shared { name = "germination_test" }
 
 pub fn tests() -> sql.Writable<Tests, sql.Everyone> { Tests.rows() }
+
+pub type Program {}
+Program is tables.Shared { name = "program" }
+
+pub fn program() -> sql.Rows<Program> { Program.rows().read_only() }
+pub fn editable_program(_: Breeder) -> sql.Writable<Program, sql.Everyone> { Program.rows() }
+
+pub type Trials {}
+Trials is tables.Shared { name = "trial" }
+
+pub Trials is row_ids.Table {
+  Key = Int
+  fn column() -> row_ids.Column { Trials.whole().ids_in("id") }
+}
+
+pub fn trials() -> sql.Rows<Trials> { Trials.rows().read_only() }
+pub fn editable_trials(_: Breeder) -> sql.Writable<Trials, sql.Everyone> { Trials.rows() }

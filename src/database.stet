@@ -68,5 +68,32 @@ pub Migrations is db.Schema {
       "seeds >= (select coalesce(sum(tested), 0) from germination_test where lot_id = lot.id)",
       message: "That would use more seeds than the lot has.",
     ),
+    db.step(
+      "create_program",
+      """
+        create table program (
+          id integer primary key check (id = 1),
+          season integer not null);
+        insert into program (id, season) values (1, 1)
+        """,
+    ),
+    db.step(
+      "create_trial",
+      """
+        create table trial (
+          id bigserial primary key,
+          name text not null,
+          season integer not null,
+          replicates integer not null check (replicates > 0),
+          plants_per_plot integer not null check (plants_per_plot > 0))
+        """,
+    ),
+    // This is planner.horizon.
+    db_rules.always(
+      "trial_is_within_horizon",
+      "trial",
+      "season <= 20 + (select program.season from program)",
+      message: "A trial can be at most 20 seasons after the current one.",
+    ),
   ]
 }

@@ -18,7 +18,7 @@ pub fn add_routes(edit router: http.Router<Text>) {
   router.change("PATCH /lines/:id", change_line)
 }
 
-type Name = Text where 1 <= it.char_count() <= 100
+pub type Name = Text where 1 <= it.char_count() <= 100
 type Percent = Int where 1 <= it <= 100
 
 pub data Settings is Json, Row {

@@ -15,7 +15,9 @@ import ./database
 import ./germination
 import ./lines
 import ./lots
+import ./season
 import ./stock
+import ./trials
 
 fn add_routes(edit router: http.Router<Text>) {
   accounts.add_routes(edit router)
@@ -23,6 +25,8 @@ fn add_routes(edit router: http.Router<Text>) {
   lots.add_routes(edit router)
   germination.add_routes(edit router)
   stock.add_routes(edit router)
+  season.add_routes(edit router)
+  trials.add_routes(edit router)
   router.health("/healthz", () => true)
 }
 

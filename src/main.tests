@@ -5,6 +5,7 @@ import tasks
 import server/db { Schema }
 import server/scenarios { Reply, TestClient, anonymous, as_user }
 import server/test_db
+import ./planner
 import ./seed
 
 with scenarios
@@ -56,6 +57,15 @@ fn record_test(lot: Int, sprouted: Int, tested: Int = 100, on_day: Str = "2027-0
 }
 
 fn stock_of(line: Int) -> Reply { breeder().get("/lines/{line}/seed") }
+
+fn set_season(number: Int) -> Reply {
+  breeder().put("/season", json.object().put("season", number).finish())
+}
+
+fn post_trial(in_season: Int, replicates: Int = 2, plants: Int = 50) -> Reply {
+  body = json.object().put("name", "Yield").put("season", in_season).put("replicates", replicates)
+  breeder().post("/trials", body.put("plants_per_plot", plants).finish())
+}
 
 // ## Accounts and lines
 
@@ -173,5 +183,31 @@ test "tests and corrections never overdraw a lot, even at the same moment" {
     expect breeder().patch("/lots/{lot}", weights_of(99).finish()).status() == 409
     expect breeder().patch("/lots/{lot}", weights_of(100).finish()).status() == 200
     expect breeder().delete("/lots/{lot}").status() == 409
+  })
+}
+
+// ## Seasons and trials
+
+test "a trial lies between the current season and the horizon" {
+  with_server(() => {
+    expect breeder().get("/season").int_at("season") == 1
+    expect set_season(2027).status() == 200
+    expect post_trial(2026).status() == 409
+    expect post_trial(2027 + planner.horizon + 1).status() == 409
+    far = created(post_trial(2027 + planner.horizon))
+    expect set_season(2026).status() == 409
+    expect breeder().patch("/trials/{far}", `{"season":2026}`).status() == 409
+    expect post_trial(2027, replicates: 0).status() == 400
+  })
+}
+
+test "a breeder changes or deletes a trial" {
+  with_server(() => {
+    trial = created(post_trial(1))
+    expect breeder().patch("/trials/{trial}", `{"season":2,"replicates":4}`).status() == 200
+    expect breeder().get("/trials").json_at("items.0")
+      == `{"id":1,"name":"Yield","season":2,"replicates":4,"plants_per_plot":50}`
+    expect breeder().delete("/trials/{trial}").status() == 204
+    expect breeder().get("/trials").int_at("items.size") == 0
   })
 }
