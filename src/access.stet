@@ -92,3 +92,20 @@ pub Trials is row_ids.Table {
 
 pub fn trials() -> sql.Rows<Trials> { Trials.rows().read_only() }
 pub fn editable_trials(_: Breeder) -> sql.Writable<Trials, sql.Everyone> { Trials.rows() }
+
+pub type Sites {}
+Sites is tables.Shared { name = "site" }
+
+pub Sites is row_ids.Table {
+  Key = Int
+  fn column() -> row_ids.Column { Sites.whole().ids_in("id") }
+}
+
+pub fn sites() -> sql.Rows<Sites> { Sites.rows().read_only() }
+pub fn editable_sites(_: Breeder) -> sql.Writable<Sites, sql.Everyone> { Sites.rows() }
+
+pub type Entries {}
+Entries is tables.Shared { name = "entry" }
+
+pub fn entries() -> sql.Rows<Entries> { Entries.rows().read_only() }
+pub fn editable_entries(_: Breeder) -> sql.Writable<Entries, sql.Everyone> { Entries.rows() }

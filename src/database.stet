@@ -95,5 +95,33 @@ pub Migrations is db.Schema {
       "season <= 20 + (select program.season from program)",
       message: "A trial can be at most 20 seasons after the current one.",
     ),
+    db.step(
+      "create_site_and_entry",
+      """
+        create table site (
+          id bigserial primary key,
+          trial_id bigint not null references trial on delete cascade,
+          name text not null,
+          priority integer not null,
+          unique (trial_id, name));
+        create table entry (
+          trial_id bigint not null references trial on delete cascade,
+          line_id bigint not null references line,
+          primary key (trial_id, line_id));
+        create index entry_by_line on entry (line_id)
+        """,
+    ),
+    db_rules.always(
+      "sites_of_line_are_limited",
+      "line",
+      """
+        (select count(*) from entry
+          join trial on trial.id = entry.trial_id
+          join site on site.trial_id = entry.trial_id
+          where entry.line_id = line.id and trial.season >= (select program.season from program))
+        <= 2000
+        """,
+      message: "A line can be at no more than 2,000 sites, over this season and later ones.",
+    ),
   ]
 }

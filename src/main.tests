@@ -67,6 +67,13 @@ fn post_trial(in_season: Int, replicates: Int = 2, plants: Int = 50) -> Reply {
   breeder().post("/trials", body.put("plants_per_plot", plants).finish())
 }
 
+fn post_site(trial: Int, name: Str, priority: Int) -> Reply {
+  body = json.object().put("name", name).put("priority", priority).finish()
+  breeder().post("/trials/{trial}/sites", body)
+}
+
+fn enter(line: Int, trial: Int) -> Reply { breeder().put("/trials/{trial}/lines/{line}", "") }
+
 // ## Accounts and lines
 
 test "only a breeder hands out tokens, and a new token ends the last one" {
@@ -209,5 +216,25 @@ test "a breeder changes or deletes a trial" {
       == `{"id":1,"name":"Yield","season":2,"replicates":4,"plants_per_plot":50}`
     expect breeder().delete("/trials/{trial}").status() == 204
     expect breeder().get("/trials").int_at("items.size") == 0
+  })
+}
+
+test "a trial has sites in priority order, and lines" {
+  with_server(() => {
+    (line, trial) = (add_line("B-17"), created(post_trial(1)))
+    (hill, vale) = (created(post_site(trial, "Hill", 2)), created(post_site(trial, "Vale", 1)))
+    expect post_site(trial, "Hill", 3).status() == 409 and post_site(99, "Hill", 3).status() == 404
+    expect enter(line, trial).status() == 204 and enter(line, trial).status() == 204
+    expect enter(99, trial).status() == 404 and enter(line, 99).status() == 404
+    shown = breeder().get("/trials/{trial}")
+    expect shown.int_at("sites.0.id") == vale and shown.json_at("line_ids") == "[{line}]"
+
+    expect breeder().patch("/sites/{vale}", `{"priority":3}`).status() == 200
+    expect breeder().get("/trials/{trial}").int_at("sites.0.id") == hill
+
+    expect breeder().delete("/sites/{hill}").status() == 204
+    expect breeder().delete("/trials/{trial}/lines/{line}").status() == 204
+    smaller = breeder().get("/trials/{trial}")
+    expect smaller.int_at("sites.size") == 1 and smaller.int_at("line_ids.size") == 0
   })
 }

@@ -9,7 +9,7 @@ import server/owned
 import server/row
 import server/row_ids { Id }
 import server/verbs { Verbs }
-import ./access { Breeder, Trials, User }
+import ./access { Breeder, Sites, Trials, User }
 import ./lines { Name }
 import ./planner { PlantsPerPlot, Replicates }
 import ./season { Season }
@@ -17,8 +17,14 @@ import ./season { Season }
 pub fn add_routes(edit router: http.Router<Text>) {
   router.read("GET /trials", list_trials)
   router.change("POST /trials", add_trial)
+  router.query("GET /trials/:id", show_trial)
   router.change("PATCH /trials/:id", change_trial)
   router.change("DELETE /trials/:id", delete_trial)
+  router.change("POST /trials/:trial_id/sites", add_site)
+  router.change("PATCH /sites/:id", change_site)
+  router.change("DELETE /sites/:id", delete_site)
+  router.change("PUT /trials/:trial_id/lines/:line_id", enter_line)
+  router.change("DELETE /trials/:trial_id/lines/:line_id", withdraw_line)
 }
 
 data Design is Json, Row {
@@ -34,6 +40,20 @@ fn find(edit tx: Tx, id: Int) -> Trial { error.found(tx.find<Trial>(access.trial
 
 fn list_trials(_: User, paging: owned.Wanted<500>) -> Page<Trial> {
   db.page<Trial>(access.trials(), "id", paging.page())
+}
+
+data Details is Json { trial: Flat<Trial>, sites: List<Site>, line_ids: List<Int> }
+
+fn show_trial(_: User, edit tx: Tx, id: Int) -> Details {
+  Details {
+    trial: Flat(find(edit tx, id)),
+    sites: tx.all<Site>(
+      "select * from {access.sites()} where trial_id = {id} order by priority, id"
+    ),
+    line_ids: tx.all<Int>(
+      "select line_id from {access.entries()} where trial_id = {id} order by line_id"
+    ),
+  }
 }
 
 // No plan would ever look at a trial that was put in a past season.
@@ -63,4 +83,51 @@ fn change_trial(breeder: Breeder, edit tx: Tx, id: Int, patch: http.Patch<Design
 
 fn delete_trial(breeder: Breeder, edit tx: Tx, id: Int) {
   tx.must_change("delete from {access.editable_trials(breeder)} where id = {id}")
+}
+
+// ## Sites
+
+// The most important sites have 1.
+type Priority = Int where 1 <= it <= 1_000_000
+
+data SiteSettings is Json, Row { name: Name, priority: Priority }
+data Site is Json, Row { id: Id<Sites>, trial_id: Int, settings: Flat<SiteSettings> }
+
+fn add_site(breeder: Breeder, edit tx: Tx, trial_id: Int, new: SiteSettings) -> Created<Site> {
+  _ = find(edit tx, trial_id)
+  Created(
+    tx.execute_one<Site>("""
+      insert into {access.editable_sites(breeder)} (trial_id, name, priority)
+      values ({trial_id}, {new.name}, {new.priority})
+      on conflict (trial_id, name) do nothing returning *
+      """)
+      else fail error.conflict("The trial has a site of that name.", code: "name_taken")
+  )
+}
+
+fn change_site(breeder: Breeder, edit tx: Tx, id: Int, patch: http.Patch<SiteSettings>) -> Site {
+  site = error.found(tx.find<Site>(access.sites(), id))
+  changed = Site { ..copy site, settings: Flat(patch.applied_to(site.settings.value)) }
+  tx.save(access.editable_sites(breeder), site, changed)
+  changed
+}
+
+fn delete_site(breeder: Breeder, edit tx: Tx, id: Int) {
+  tx.must_change("delete from {access.editable_sites(breeder)} where id = {id}")
+}
+
+// ## The lines in a trial
+
+fn enter_line(breeder: Breeder, edit tx: Tx, trial_id: Int, line_id: Int) {
+  _ = find(edit tx, trial_id)
+  _ = lines.find(edit tx, line_id)
+  tx.execute("""
+    insert into {access.editable_entries(breeder)} (trial_id, line_id) values ({trial_id}, {line_id})
+    on conflict (trial_id, line_id) do nothing
+    """)
+}
+
+fn withdraw_line(breeder: Breeder, edit tx: Tx, trial_id: Int, line_id: Int) {
+  entries = access.editable_entries(breeder)
+  tx.must_change("delete from {entries} where trial_id = {trial_id} and line_id = {line_id}")
 }
