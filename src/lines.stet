@@ -6,9 +6,12 @@ import sql { Row }
 import server/db { Page, Tx }
 import server/http { Created }
 import server/owned
+import server/row
 import server/row_ids { Id }
 import server/verbs { Verbs }
 import ./access { Breeder, Lines, User }
+import ./growth { Rate }
+import ./planner { PlantsPerPlot }
 import ./seed { Germination, Seeds }
 
 pub fn add_routes(edit router: http.Router<Text>) {
@@ -23,8 +26,10 @@ type Percent = Int where 1 <= it <= 100
 
 pub data Settings is Json, Row {
   name: Name,
-  reserve: Seeds,                                // in living seeds
+  reserve: Seeds,  // in living seeds
   assumed_germination_percent: Percent? = none,  // for a lot that's too small to spare a test
+  assumed_rate: Rate? = none,  // until a multiplication of the line has been harvested
+  plants_per_multiplication_plot: PlantsPerPlot = 100,
 }
 
 pub data Line is Json, Row { id: Id<Lines>, settings: Flat<Settings> }
@@ -42,14 +47,8 @@ fn show_line(_: User, edit tx: Tx, id: Int) -> Line { find(edit tx, id) }
 pub fn find(edit tx: Tx, id: Int) -> Line { error.found(tx.find<Line>(access.lines(), id)) }
 
 fn add_line(breeder: Breeder, edit tx: Tx, new: Settings) -> Created<Line> {
-  Created(
-    tx.execute_one<Line>("""
-      insert into {access.editable_lines(breeder)} (name, reserve, assumed_germination_percent)
-      values ({new.name}, {new.reserve}, {new.assumed_germination_percent})
-      on conflict (name) do nothing returning *
-      """)
-      else fail error.conflict("Another line has that name.", code: "name_taken")
-  )
+  tx.insert(access.editable_lines(breeder), new)
+  Created(row.required(tx.one<Line>("select * from {access.lines()} where name = {new.name}")))
 }
 
 fn change_line(breeder: Breeder, edit tx: Tx, id: Int, patch: http.Patch<Settings>) -> Line {

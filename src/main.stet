@@ -15,6 +15,7 @@ import ./database
 import ./germination
 import ./lines
 import ./lots
+import ./plans
 import ./season
 import ./stock
 import ./trials
@@ -27,6 +28,7 @@ fn add_routes(edit router: http.Router<Text>) {
   stock.add_routes(edit router)
   season.add_routes(edit router)
   trials.add_routes(edit router)
+  plans.add_routes(edit router)
   router.health("/healthz", () => true)
 }
 

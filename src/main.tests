@@ -74,6 +74,26 @@ fn post_site(trial: Int, name: Str, priority: Int) -> Reply {
 
 fn enter(line: Int, trial: Int) -> Reply { breeder().put("/trials/{trial}/lines/{line}", "") }
 
+// Enters the line in a new trial, and returns the ids of its sites, which have these priorities.
+fn add_sites(line: Int, in_season: Int, priorities: [Int], plants: Int = 50) -> List<Int> {
+  trial = created(post_trial(in_season, plants: plants))
+  expect enter(line, trial).status() == 204
+  priorities.map(priority => created(post_site(trial, "Site {priority}", priority)))
+}
+
+// A lot that has this many seeds left after its test.
+fn add_tested_lot(line: Int, seeds: Int, percent: Int = 100) -> Int {
+  lot = add_lot(line, seeds + 100)
+  _ = created(record_test(lot, sprouted: percent))
+  lot
+}
+
+fn change_line(line: Int, body: Str) {
+  expect breeder().patch("/lines/{line}", body).status() == 200
+}
+
+fn plan_of(line: Int) -> Reply { breeder().get("/lines/{line}/plan") }
+
 // ## Accounts and lines
 
 test "only a breeder hands out tokens, and a new token ends the last one" {
@@ -108,7 +128,8 @@ test "everyone sees the lines, and only a breeder changes one" {
     expect tom.patch("/lines/{line}", `{"reserve":0}`).status() == 403
     expect breeder().patch("/lines/{line}", `{"name":"B-18"}`).status() == 409
     expect breeder().patch("/lines/{line}", `{"reserve":80}`).status() == 200
-    expect tom.get("/lines/{line}").body == `{"id":1,"name":"B-17","reserve":80}`
+    expect tom.get("/lines/{line}").body
+      == `{"id":1,"name":"B-17","reserve":80,"plants_per_multiplication_plot":100}`
   })
 }
 
@@ -236,5 +257,64 @@ test "a trial has sites in priority order, and lines" {
     expect breeder().delete("/trials/{trial}/lines/{line}").status() == 204
     smaller = breeder().get("/trials/{trial}")
     expect smaller.int_at("sites.size") == 1 and smaller.int_at("line_ids.size") == 0
+  })
+}
+
+// ## Plans
+
+test "the plan lists packets for the important sites, and drops the rest to spare the reserve" {
+  with_server(() => {
+    line = add_line("B-17", reserve: 100)
+    lot = add_tested_lot(line, seeds: 400, percent: 90)
+    sites = add_sites(line, 1, priorities: [4, 1, 3, 2])
+
+    plan = plan_of(line)
+    expect plan.int_at("available") == 260 and plan.int_at("packet_list.size") == 2
+    expect plan.int_at("packet_list.0.site_id") == sites[1]
+    expect plan.int_at("packet_list.1.site_id") == sites[3]
+    packet =
+      `{"seeds":56,"scoops":[{"lot_id":LOT,"seeds":56,"grams":2.240}]}`.replace("LOT", "{lot}")
+    expect plan.json_at("packet_list.1.packets") == "[{packet},{packet}]"
+    expect plan.int_at("dropped_sites.0.site_id") == sites[2]
+    expect plan.text_at("dropped_sites.0.reason") == "too_little_seed"
+    expect plan.text_at("dropped_sites.1.reason") == "outranked"
+    expect not plan.contains(`"multiplication"`)
+  })
+}
+
+test "packets skip an untested lot, and each lot is weighed at its own seed size" {
+  with_server(() => {
+    line = add_line("B-17")
+    untested = add_lot(line, seeds: 5000)
+    (first, second) =
+      (add_tested_lot(line, seeds: 70), add_tested_lot(line, seeds: 500, percent: 50))
+    expect breeder().patch("/lots/{second}", `{"thousand_seed_grams":20}`).status() == 200
+    _ = add_sites(line, 1, priorities: [1])
+
+    plan = plan_of(line)
+    expect (untested, first, second) == (1, 2, 3) and plan.json_at("untested_lot_ids") == "[1]"
+    expect plan.json_at("packet_list.0.packets.1.scoops")
+      == `[{"lot_id":2,"seeds":20,"grams":0.800},{"lot_id":3,"seeds":60,"grams":1.200}]`
+  })
+}
+
+test "the plan works backward from a future trial to this season's multiplication plots" {
+  with_server(() => {
+    line = add_line("B-17", reserve: 10)
+    _ = add_tested_lot(line, seeds: 100, percent: 80)
+    _ = add_sites(line, 3, priorities: [1, 2], plants: 999)
+    expect plan_of(line).int_at("dropped_sites.size") == 2  // There's no rate yet.
+
+    change_line(line, `{"assumed_rate":10,"plants_per_multiplication_plot":15}`)
+    plan = plan_of(line)
+    expect plan.int_at("later_sites.size") == 2 and plan.int_at("packet_list.size") == 0
+    expect plan.json_at("outlook")
+      == `[{"season":2,"for_trials":0,"needed":401},{"season":3,"for_trials":4000,"needed":4000}]`
+    expect plan.int_at("multiplication.plants") == 37 and plan.int_at("multiplication.plots") == 3
+    expect plan.int_at("multiplication.packets.0.seeds") == 47
+
+    expect set_season(4).status() == 200
+    expect plan_of(line).int_at("later_sites.size") == 0
+    expect plan_of(line).int_at("dropped_sites.size") == 0
   })
 }

@@ -1,4 +1,5 @@
 // One line's plan: which sites it's sown at, their packets, and how much of it is multiplied.
+import json { Json }
 import ./growth { Rate, is_enough }
 import ./packing { Packet, Store, are_same_lots, living_in, plants_in, taken_by }
 import ./sowing { Sowing, carried_by, is_sown_from }
@@ -24,6 +25,7 @@ pub data Supply { store: Store, incoming: Int, rate: Rate }
 
 // A site is `outranked` if one before it in the same season was dropped.
 pub type Verdict = kept | too_little_seed | outranked
+pub Verdict is Json
 
 // Only a site that's kept this season has packets.
 pub data Decision { site: Site, verdict: Verdict, packets: List<Packet> }
