@@ -41,6 +41,8 @@ pub fn sign_in(request: http.SignInRequest, admin_token: keys.Key) -> auth.SignI
   })
 }
 
+pub fn account_id(user: User) -> Int { user.id.to_int() else panic("sign_in gives a row's id") }
+
 // ## Tables
 
 pub type Accounts {}
@@ -109,3 +111,13 @@ Entries is tables.Shared { name = "entry" }
 
 pub fn entries() -> sql.Rows<Entries> { Entries.rows().read_only() }
 pub fn editable_entries(_: Breeder) -> sql.Writable<Entries, sql.Everyone> { Entries.rows() }
+
+pub type Fillings {}
+Fillings is tables.Shared { name = "filling" }
+
+pub fn fillings() -> sql.Writable<Fillings, sql.Everyone> { Fillings.rows() }
+
+pub type Scoops {}
+Scoops is tables.Shared { name = "scoop" }
+
+pub fn scoops() -> sql.Writable<Scoops, sql.Everyone> { Scoops.rows() }

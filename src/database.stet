@@ -64,12 +64,6 @@ pub Migrations is db.Schema {
         create index test_by_lot on germination_test (lot_id, tested_on, id)
         """,
     ),
-    db_rules.always(
-      "lot_is_not_overdrawn",
-      "lot",
-      "seeds >= (select coalesce(sum(tested), 0) from germination_test where lot_id = lot.id)",
-      message: "That would use more seeds than the lot has.",
-    ),
     db.step(
       "create_program",
       """
@@ -124,6 +118,59 @@ pub Migrations is db.Schema {
         <= 2000
         """,
       message: "A line can be at no more than 2,000 sites, over this season and later ones.",
+    ),
+    db.step(
+      "create_filling",
+      """
+        create table filling (
+          id bigserial primary key,
+          line_id bigint not null references line,
+          season integer not null,
+          trial_id bigint not null,
+          site_id bigint not null references site,
+          plants_per_packet bigint not null check (plants_per_packet > 0),
+          plots bigint not null check (plots > 0),
+          filled_by bigint not null references account,
+          filled_at timestamptz not null default now(),
+          constraint site_is_filled_once unique (site_id, line_id),
+          foreign key (trial_id, line_id) references entry);
+        create index filling_by_line on filling (line_id, id);
+        create index filling_by_entry on filling (trial_id, line_id);
+        create table scoop (
+          filling_id bigint not null references filling on delete cascade,
+          packet integer not null,
+          lot_id bigint not null references lot,
+          seeds bigint not null check (seeds > 0),
+          primary key (filling_id, packet, lot_id));
+        create index scoop_by_lot on scoop (lot_id)
+        """,
+    ),
+    db_rules.always(
+      "lot_is_not_overdrawn",
+      "lot",
+      """
+        seeds >= (select coalesce(sum(tested), 0) from germination_test where lot_id = lot.id)
+          + (select coalesce(sum(scoop.seeds), 0) from scoop where lot_id = lot.id)
+        """,
+      message: "That would use more seeds than the lot has.",
+    ),
+    db_rules.always(
+      "site_has_all_of_its_plots",
+      "filling",
+      """
+        plots = (select count(distinct packet) from scoop where filling_id = filling.id)
+          and exists (select 1 from trial where trial.id = filling.trial_id
+            and trial.season = filling.season
+            and trial.replicates = filling.plots
+            and trial.plants_per_plot = filling.plants_per_packet)
+        """,
+      message: "A site's filled packets have to match its trial's season and plots.",
+    ),
+    db_rules.always(
+      "filling_is_not_ahead_of_season",
+      "filling",
+      "season <= (select program.season from program)",
+      message: "Packets have been filled in a later season than that.",
     ),
   ]
 }

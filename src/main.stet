@@ -12,6 +12,7 @@ import server/http
 import ./access { Role }
 import ./accounts
 import ./database
+import ./fillings
 import ./germination
 import ./lines
 import ./lots
@@ -29,6 +30,7 @@ fn add_routes(edit router: http.Router<Text>) {
   season.add_routes(edit router)
   trials.add_routes(edit router)
   plans.add_routes(edit router)
+  fillings.add_routes(edit router)
   router.health("/healthz", () => true)
 }
 

@@ -64,17 +64,16 @@ pub data LaterSeason is Json { season: Int, for_trials: Int, needed: Int }
 
 // ## Making a plan
 
-fn show_plan(_: User, edit tx: Tx, line_id: Int) -> LinePlan {
+fn show_plan(_: User, edit tx: Tx, line_id: Int) -> LinePlan { plan_of(edit tx, line_id) }
+
+pub fn plan_of(edit tx: Tx, line_id: Int) -> LinePlan {
   line = lines.find(edit tx, line_id)
   now = season.current(edit tx)
-  plan_for(edit tx, line, now)
-}
-
-pub fn plan_for(edit tx: Tx, line: Line, now: Season) -> LinePlan {
   lots = stock.lots_of(edit tx, line)
   make_plan(line, now, lots, open_sites(edit tx, line, now))
 }
 
+// The line's sites, in this season and later ones, whose packets haven't been filled.
 fn open_sites(edit tx: Tx, line: Line, now: Season) -> List<Site> {
   tx.all<Site>("""
     select site.id as site_id, site.name as site, trial.id as trial_id, trial.name as trial,
@@ -83,6 +82,8 @@ fn open_sites(edit tx: Tx, line: Line, now: Season) -> List<Site> {
       join {access.trials()} on trial.id = entry.trial_id
       join {access.sites()} on site.trial_id = entry.trial_id
     where entry.line_id = {line.id} and trial.season >= {now}
+      and not exists (select 1 from {access.fillings()}
+        where filling.site_id = site.id and filling.line_id = entry.line_id)
     """)
 }
 

@@ -37,8 +37,9 @@ pub fn lots_of(edit tx: Tx, line: Line) -> List<Lot> {
   tests = access.tests()
   rows = tx.all<LotRow>("""
     select id, grams, thousand_seed_grams, seeds,
-      (seeds - (select coalesce(sum(tested), 0) from {tests} where lot_id = lot.id))::bigint
-        as seeds_left,
+      (seeds - (select coalesce(sum(tested), 0) from {tests} where lot_id = lot.id)
+        - (select coalesce(sum(scoop.seeds), 0) from {access.scoops()} where lot_id = lot.id)
+        )::bigint as seeds_left,
       (select jsonb_build_object('sprouted', sprouted, 'tested', tested) from {tests}
         where lot_id = lot.id order by tested_on desc, id desc limit 1) as latest_test
     from {access.lots()} where line_id = {line.id} order by id

@@ -1,0 +1,123 @@
+// The packets that technicians have filled. A filling is all of one line's packets for one site.
+// It's only accepted if it's what the line's plan lists at that moment, in the same transaction, so
+// the rules that are proved of a plan hold for what's recorded.
+import error
+import format { Flat }
+import json { Json }
+import sql { Row }
+import server/db { Page, Tx }
+import server/http { Created }
+import server/owned
+import server/row
+import server/verbs { Verbs }
+import ./access { User }
+import ./lines
+import ./plans
+import ./season
+import ./seed { Seeds }
+
+pub fn add_routes(edit router: http.Router<Text>) {
+  router.query("GET /lines/:line_id/fillings", list_fillings)
+  router.change("DELETE /fillings/:id", undo_filling)
+
+  // So that the plan's packets can be sent back as they are, with their weights.
+  router.with(http.Options { ignores_unknown_names: true }, group => {
+    group.change("POST /lines/:line_id/sites/:site_id/packets", fill_site)
+  })
+}
+
+data Scoop is Json { lot_id: Int, seeds: Seeds }
+data Packet is Json { scoops: List<Scoop> }
+data Filled is Json { packets: List<Packet> }
+
+data Filling is Json, Row {
+  id: Int,
+  line_id: Int,
+  season: Int,
+  site_id: Int,
+  plants_per_packet: Int,
+  plots: Int,
+  filled_by: Int,
+  filled_at: Moment,
+}
+
+data ScoopRow is Json, Row { filling_id: Int, packet: Int, lot_id: Int, seeds: Seeds }
+
+fn fill_site(
+  user: User,
+  edit tx: Tx,
+  line_id: Int,
+  site_id: Int,
+  filled: Filled,
+) -> Created<Filling> {
+  plan = plans.plan_of(edit tx, line_id)
+  listed = plan.packet_list.first_where(each => each.site.value.site_id == site_id)
+    else fail error.conflict("That site isn't on the line's packet list.", code: "not_listed")
+  check_as_listed(filled, listed.packets)
+
+  site = listed.site.value
+  filling = row.required(tx.execute_one<Filling>("""
+    insert into {access.fillings()}
+      (line_id, season, trial_id, site_id, plants_per_packet, plots, filled_by)
+    values ({line_id}, {plan.season}, {site.trial_id}, {site_id}, {site.plants_per_plot},
+      {site.replicates}, {access.account_id(user)})
+    returning *
+    """))
+  save_scoops(edit tx, filling, listed.packets)
+  Created(filling)
+}
+
+// The technician says what went into the packets, so that a list that's out of date is noticed.
+fn check_as_listed(filled: Filled, listed: [plans.Packet]) {
+  expected = listed.map(packet => Packet {
+    scoops: packet.scoops.map(scoop => Scoop { lot_id: scoop.lot_id, seeds: scoop.seeds }),
+  })
+
+  if filled.packets != expected {
+    fail error.conflict("Those aren't the packets that the plan now lists.", code: "not_as_listed")
+  }
+}
+
+fn save_scoops(edit tx: Tx, filling: Filling, packets: [plans.Packet]) {
+  var rows = List<ScoopRow>()
+  for at, packet in packets {
+    for scoop in packet.scoops {
+      rows.push(ScoopRow {
+        filling_id: filling.id,
+        packet: at + 1,
+        lot_id: scoop.lot_id,
+        seeds: scoop.seeds,
+      })
+    }
+  }
+
+  _ = tx.insert_all(access.scoops(), rows)
+}
+
+data Recorded is Json { filling: Flat<Filling>, scoops: List<ScoopRow> }
+
+fn list_fillings(_: User, edit tx: Tx, line_id: Int, paging: owned.Wanted<100>) -> Page<Recorded> {
+  _ = lines.find(edit tx, line_id)
+  page = tx.page<Filling>(access.fillings().where("line_id = {line_id}"), "id", paging.page())
+  scoops = tx.all<ScoopRow>("""
+    select * from {access.scoops()} where filling_id = any({page.items.map(filling => filling.id)})
+    order by packet, lot_id
+    """)
+
+  items = page.items.map(filling => Recorded {
+    filling: Flat(filling),
+    scoops: scoops.filter(scoop => scoop.filling_id == filling.id),
+  })
+
+  Page { items, next: page.next }
+}
+
+// Puts the seed back in its lots.
+fn undo_filling(_: User, edit tx: Tx, id: Int) {
+  filling = error.found(tx.find<Filling>(access.fillings(), id))
+  if filling.season < season.current(edit tx) {
+    fail error.conflict("Those packets were sown in an earlier season.", code: "season_over")
+  }
+
+  tx.delete(access.fillings(), filling)
+}
