@@ -28,3 +28,5 @@ The spec is a short brief. These are the readings that the program takes until t
 - The season begins at 1, and only changes when a breeder sets it. A trial can't be put in a past season, or more than 20 ahead.
 - Packets are only recorded if they're exactly what the line's plan lists at that moment. Once filled, they stay filled, even if a later test or a higher reserve would have dropped their site. Anyone can undo a filling until its season is over.
 - Once a site has packets, its trial's season and plots can't change, the site, the trial and the line's entry can't be deleted, and the current season can't go back before theirs.
+- A line's past rate is the living seed harvested, by each lot's first test, over the living seed sown, pooled over its multiplications and rounded down to two places. A line with no rate, or a rate of 1 or less, isn't multiplied.
+- A multiplication has one harvest, of at most a million seeds a plant, which can be packed from the next season on. Until then it doesn't count toward the reserve. If it isn't recorded by that season, nothing is expected of it.

@@ -119,6 +119,7 @@ pub Migrations is db.Schema {
         """,
       message: "A line can be at no more than 2,000 sites, over this season and later ones.",
     ),
+    // A filling that has no site is a multiplication.
     db.step(
       "create_filling",
       """
@@ -126,12 +127,13 @@ pub Migrations is db.Schema {
           id bigserial primary key,
           line_id bigint not null references line,
           season integer not null,
-          trial_id bigint not null,
-          site_id bigint not null references site,
+          trial_id bigint,
+          site_id bigint references site,
           plants_per_packet bigint not null check (plants_per_packet > 0),
           plots bigint not null check (plots > 0),
           filled_by bigint not null references account,
           filled_at timestamptz not null default now(),
+          check ((trial_id is null) = (site_id is null)),
           constraint site_is_filled_once unique (site_id, line_id),
           foreign key (trial_id, line_id) references entry);
         create index filling_by_line on filling (line_id, id);
@@ -158,7 +160,7 @@ pub Migrations is db.Schema {
       "site_has_all_of_its_plots",
       "filling",
       """
-        plots = (select count(distinct packet) from scoop where filling_id = filling.id)
+        site_id is null or plots = (select count(distinct packet) from scoop where filling_id = filling.id)
           and exists (select 1 from trial where trial.id = filling.trial_id
             and trial.season = filling.season
             and trial.replicates = filling.plots
@@ -171,6 +173,20 @@ pub Migrations is db.Schema {
       "filling",
       "season <= (select program.season from program)",
       message: "Packets have been filled in a later season than that.",
+    ),
+    db.step(
+      "link_lot_to_multiplication",
+      "alter table lot add column multiplication_id bigint unique references filling",
+    ),
+    // This is the largest growth.Rate.
+    db_rules.always(
+      "harvest_is_plausible",
+      "lot",
+      """
+        not exists (select 1 from filling where filling.id = lot.multiplication_id
+          and lot.seeds > filling.plants_per_packet * 1000000)
+        """,
+      message: "That's more than a million seeds for each plant that was sown.",
     ),
   ]
 }

@@ -1,6 +1,6 @@
-// The packets that technicians have filled. A filling is all of one line's packets for one site.
-// It's only accepted if it's what the line's plan lists at that moment, in the same transaction, so
-// the rules that are proved of a plan hold for what's recorded.
+// The packets that technicians have filled. A filling is all of a line's packets for one site, or
+// its packet for multiplication plots. It's only accepted if it's what the line's plan lists in the
+// same transaction, so the rules that are proved of a plan hold for what's recorded.
 import error
 import format { Flat }
 import json { Json }
@@ -23,6 +23,7 @@ pub fn add_routes(edit router: http.Router<Text>) {
   // So that the plan's packets can be sent back as they are, with their weights.
   router.with(http.Options { ignores_unknown_names: true }, group => {
     group.change("POST /lines/:line_id/sites/:site_id/packets", fill_site)
+    group.change("POST /lines/:line_id/multiplications", fill_multiplication)
   })
 }
 
@@ -34,7 +35,7 @@ data Filling is Json, Row {
   id: Int,
   line_id: Int,
   season: Int,
-  site_id: Int,
+  site_id: Int?,  // none for a multiplication
   plants_per_packet: Int,
   plots: Int,
   filled_by: Int,
@@ -61,6 +62,21 @@ fn fill_site(
       (line_id, season, trial_id, site_id, plants_per_packet, plots, filled_by)
     values ({line_id}, {plan.season}, {site.trial_id}, {site_id}, {site.plants_per_plot},
       {site.replicates}, {access.account_id(user)})
+    returning *
+    """))
+  save_scoops(edit tx, filling, listed.packets)
+  Created(filling)
+}
+
+fn fill_multiplication(user: User, edit tx: Tx, line_id: Int, filled: Filled) -> Created<Filling> {
+  plan = plans.plan_of(edit tx, line_id)
+  listed = plan.multiplication
+    else fail error.conflict("The line's plan has nothing to multiply.", code: "not_listed")
+  check_as_listed(filled, listed.packets)
+
+  filling = row.required(tx.execute_one<Filling>("""
+    insert into {access.fillings()} (line_id, season, plants_per_packet, plots, filled_by)
+    values ({line_id}, {plan.season}, {listed.plants}, {listed.plots}, {access.account_id(user)})
     returning *
     """))
   save_scoops(edit tx, filling, listed.packets)

@@ -24,7 +24,7 @@ pub spec fn harvest_of(plants: Int, rate: Rate) -> Int { plants * rate.units / 1
 pub fn expected_harvest(plants: Seeds, rate: Rate) -> Int {
   claim result == harvest_of(plants, rate)
 
-  plants * rate.units / 100
+  Int(i128(plants) * rate.units / 100)
 }
 
 // The fewest plants whose harvest exceeds the seed sown by `gain`.

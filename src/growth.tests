@@ -3,6 +3,7 @@ expect past_rate([Crop { sown: 3, harvested: 50 }]) == 16.66
 expect past_rate([Crop { sown: 90, harvested: 900 }, Crop { sown: 10, harvested: 0 }]) == 9
 
 expect expected_harvest(3, 16.66) == 49
+expect expected_harvest(1_000_000_000_000, 1_000_000) == 1_000_000_000_000_000_000
 expect plants_to_gain(90, 10) == 10
 expect plants_to_gain(91, 10) == 11
 

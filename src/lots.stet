@@ -9,6 +9,7 @@ import server/row
 import server/verbs { Verbs }
 import ./access { User }
 import ./lines
+import ./multiplications
 import ./seed { LotWeight, SeedSize, Seeds }
 
 pub fn add_routes(edit router: http.Router<Text>) {
@@ -21,13 +22,32 @@ data Weights is Json, Row { grams: LotWeight, thousand_seed_grams: SeedSize }
 
 fn Weights.seeds(self) -> Seeds { seed.count(@grams, @thousand_seed_grams) }
 
-data Harvest is Json, Row { id: Int, line_id: Int, weights: Flat<Weights>, seeds: Seeds }
+// Seed that came from elsewhere, such as a cross or another program, has no multiplication.
+data NewHarvest is Json { weights: Flat<Weights>, multiplication_id: Int? = none }
 
-fn record_harvest(_: User, edit tx: Tx, line_id: Int, new: Weights) -> Created<Harvest> {
-  _ = lines.find(edit tx, line_id)
+data Harvest is Json, Row {
+  id: Int,
+  line_id: Int,
+  multiplication_id: Int?,
+  weights: Flat<Weights>,
+  seeds: Seeds,
+}
+
+fn record_harvest(_: User, edit tx: Tx, line_id: Int, new: NewHarvest) -> Created<Harvest> {
+  line = lines.find(edit tx, line_id)
+  if new.multiplication_id is some(id) {
+    sown = multiplications.of_line(edit tx, line).first_where(each => each.id == id)
+      else fail error.not_found("The line has no such multiplication.")
+    if sown.lot_id is not none {
+      fail error.conflict("That multiplication has its harvest already.", code: "harvested")
+    }
+  }
+
+  weights = new.weights.value
   Created(row.required(tx.execute_one<Harvest>("""
-    insert into {access.lots()} (line_id, grams, thousand_seed_grams, seeds)
-    values ({line_id}, {new.grams}, {new.thousand_seed_grams}, {new.seeds()})
+    insert into {access.lots()} (line_id, multiplication_id, grams, thousand_seed_grams, seeds)
+    values ({line_id}, {new.multiplication_id}, {weights.grams}, {weights.thousand_seed_grams},
+      {weights.seeds()})
     returning *
     """)))
 }

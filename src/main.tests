@@ -425,3 +425,88 @@ test "nothing can be changed from under filled packets" {
     expect breeder().delete("/fillings/{filling}").status() == 409
   })
 }
+
+// ## Multiplying
+
+// A line of 50 seeds beyond its reserve, whose trial next season needs 410. It's expected to
+// multiply by 10, so 40 are to be sown.
+fn add_growing_line() -> Int {
+  line = add_line("B-17", reserve: 10)
+  change_line(line, `{"assumed_rate":10}`)
+  _ = add_tested_lot(line, seeds: 60)
+  _ = add_sites(line, 2, priorities: [1], plants: 204)
+  line
+}
+
+fn fill_multiplication(plan: Reply) -> Reply {
+  breeder()
+    .post("/lines/{plan.int_at("line_id")}/multiplications", packets_at(plan, "multiplication"))
+}
+
+fn harvest(line: Int, multiplication: Int, seeds: Int) -> Reply {
+  body = weights_of(seeds).put("multiplication_id", multiplication).finish()
+  breeder().post("/lines/{line}/lots", body)
+}
+
+test "a handful is multiplied, harvested, and packed for next season's trial" {
+  with_server(() => {
+    line = add_growing_line()
+    plan = plan_of(line)
+    expect plan.int_at("multiplication.plants") == 40
+      and plan.json_at("is_rate_measured") == "false"
+    sown = created(fill_multiplication(plan))
+    expect fill_multiplication(plan).text_at("code") == "not_listed"
+    in_field = plan_of(line)
+    expect in_field.int_at("incoming") == 400 and in_field.int_at("later_sites.size") == 1
+    expect in_field.json_at("unharvested_multiplication_ids") == "[{sown}]"
+
+    lot = created(harvest(line, sown, seeds: 700))
+    expect plan_of(line).int_at("incoming") == 400
+    _ = created(record_test(lot, sprouted: 80))
+    harvested = plan_of(line)
+    expect harvested.json_at("rate") == "14.00" and harvested.json_at("is_rate_measured") == "true"
+    expect harvested.int_at("incoming") == 480
+    expect harvested.int_at("available") == 10 and stock_of(line).int_at("available") == 10
+
+    expect set_season(2).status() == 200
+    expect plan_of(line).int_at("incoming") == 0 and stock_of(line).int_at("available") == 490
+    _ = created(fill_site(breeder(), plan_of(line), 0))
+    expect stock_of(line).int_at("living") == 92
+    expect set_season(1).status() == 409
+  })
+}
+
+test "seed that ages in the store doesn't lower the line's rate" {
+  with_server(() => {
+    line = add_growing_line()
+    lot = created(harvest(line, created(fill_multiplication(plan_of(line))), seeds: 1000))
+    _ = created(record_test(lot, sprouted: 80, on_day: "2025-10-01"))
+    _ = created(record_test(lot, sprouted: 20))
+    expect plan_of(line).json_at("rate") == "20.00" and plan_of(line).int_at("incoming") == 160
+  })
+}
+
+test "a multiplication that was never harvested isn't counted on in a later season" {
+  with_server(() => {
+    line = add_growing_line()
+    sown = created(fill_multiplication(plan_of(line)))
+    expect set_season(2).status() == 200
+    plan = plan_of(line)
+    expect plan.int_at("incoming") == 0 and plan.int_at("dropped_sites.size") == 1
+    expect plan.json_at("unharvested_multiplication_ids") == "[{sown}]"
+  })
+}
+
+test "a harvest belongs to one multiplication of its own line" {
+  with_server(() => {
+    line = add_growing_line()
+    plan = plan_of(line)
+    expect tasks.map_index(2, _ => fill_multiplication(plan).status()).sorted() == [201, 409]
+    sown = plan_of(line).int_at("unharvested_multiplication_ids.0")
+    expect harvest(add_line("B-18"), sown, seeds: 400).status() == 404
+    expect harvest(line, sown, seeds: 40_000_001).status() == 409
+    expect harvest(line, sown, seeds: 40_000_000).status() == 201
+    expect harvest(line, sown, seeds: 400).status() == 409
+    expect breeder().delete("/fillings/{sown}").status() == 409
+  })
+}

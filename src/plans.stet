@@ -9,6 +9,7 @@ import server/verbs { Verbs }
 import ./access { User }
 import ./growth { Rate }
 import ./lines { Line }
+import ./multiplications { Sown }
 import ./packing
 import ./planner { PlantsPerPlot, Replicates, Verdict }
 import ./season { Season }
@@ -26,13 +27,16 @@ pub data LinePlan is Json {
   line: Text,
   season: Season,
   available: Int,  // the living seed beyond the reserve, before any of these packets are filled
+  incoming: Int,   // what next season can expect from multiplications that are already filled
   rate: Rate?,
+  is_rate_measured: Bool,
   packet_list: List<SitePackets>,
   multiplication: Multiplication?,
   later_sites: List<Site>,
   dropped_sites: List<DroppedSite>,
   outlook: List<LaterSeason>,
   untested_lot_ids: List<Int>,
+  unharvested_multiplication_ids: List<Int>,
 }
 
 pub data Site is Json, Row {
@@ -70,7 +74,8 @@ pub fn plan_of(edit tx: Tx, line_id: Int) -> LinePlan {
   line = lines.find(edit tx, line_id)
   now = season.current(edit tx)
   lots = stock.lots_of(edit tx, line)
-  make_plan(line, now, lots, open_sites(edit tx, line, now))
+  sown = multiplications.of_line(edit tx, line)
+  make_plan(line, now, lots, sown, open_sites(edit tx, line, now))
 }
 
 // The line's sites, in this season and later ones, whose packets haven't been filled.
@@ -87,13 +92,15 @@ fn open_sites(edit tx: Tx, line: Line, now: Season) -> List<Site> {
     """)
 }
 
-fn make_plan(line: Line, now: Season, lots: [stock.Lot], sites: [Site]) -> LinePlan {
+fn make_plan(line: Line, now: Season, lots: [stock.Lot], sown: [Sown], sites: [Site]) -> LinePlan {
   settings = line.settings.value
-  known_rate = settings.assumed_rate
+  past_rate = multiplications.past_rate(sown, lots)
+  known_rate = past_rate else settings.assumed_rate
   rate = known_rate else 0  // With no rate, no harvest can be counted on.
-  usable = lots.filter(lot => lot.living > 0)
+  usable = lots.filter(lot => lot.living > 0 and lot.is_in_time_for(now))
   store = packing.Store { lots: usable.map(lot => to_pack(lot)), reserve: settings.reserve }
-  supply = planner.Supply { store, incoming: 0, rate }
+  incoming = multiplications.incoming(sown, lots, now, rate)
+  supply = planner.Supply { store, incoming, rate }
   plan = planner.plan(sites.map(site => site.to_plan(now)), supply)
 
   sites_by_id = Map.of(sites, site => (site.site_id, site))
@@ -123,7 +130,9 @@ fn make_plan(line: Line, now: Season, lots: [stock.Lot], sites: [Site]) -> LineP
     line: settings.name,
     season: now,
     available: max(store.spare(), 0),
+    incoming,
     rate: known_rate,
+    is_rate_measured: past_rate is not none,
     packet_list,
     multiplication: if sowing.plants > 0 { multiplication } else { none },
     later_sites,
@@ -132,6 +141,7 @@ fn make_plan(line: Line, now: Season, lots: [stock.Lot], sites: [Site]) -> LineP
     untested_lot_ids: lots
       .filter(lot => not lot.is_tested and lot.seeds_left > 0)
       .map(lot => lot.id),
+    unharvested_multiplication_ids: sown.filter(each => each.lot_id is none).map(each => each.id),
   }
 }
 
