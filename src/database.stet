@@ -31,6 +31,7 @@ pub Migrations is db.Schema {
           reserve bigint not null check (reserve >= 0),
           assumed_germination_percent integer check (assumed_germination_percent between 1 and 100),
           assumed_rate numeric(9, 2) check (assumed_rate >= 0),
+          ignored_seasons bigint[] not null,
           plants_per_multiplication_plot integer not null check (plants_per_multiplication_plot > 0))
         """,
     ),

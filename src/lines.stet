@@ -12,6 +12,7 @@ import server/verbs { Verbs }
 import ./access { Breeder, Lines, User }
 import ./growth { Rate }
 import ./planner { PlantsPerPlot }
+import ./season { Season }
 import ./seed { Germination, Seeds }
 
 pub fn add_routes(edit router: http.Router<Text>) {
@@ -23,12 +24,17 @@ pub fn add_routes(edit router: http.Router<Text>) {
 
 pub type Name = Text where 1 <= it.char_count() <= 100
 type Percent = Int where 1 <= it <= 100
+type Seasons = List<Season> where it.size <= 100
 
 pub data Settings is Json, Row {
   name: Name,
   reserve: Seeds,  // in living seeds
   assumed_germination_percent: Percent? = none,  // for a lot that's too small to spare a test
   assumed_rate: Rate? = none,  // until a multiplication of the line has been harvested
+
+  // Left out of the past rate. Otherwise a line whose only crop was lost to hail would have a rate
+  // of 0, and never be multiplied again.
+  ignored_seasons: Seasons = [],
   plants_per_multiplication_plot: PlantsPerPlot = 100,
 }
 

@@ -139,7 +139,7 @@ test "everyone sees the lines, and only a breeder changes one" {
     expect breeder().patch("/lines/{line}", `{"name":"B-18"}`).status() == 409
     expect breeder().patch("/lines/{line}", `{"reserve":80}`).status() == 200
     expect tom.get("/lines/{line}").body
-      == `{"id":1,"name":"B-17","reserve":80,"plants_per_multiplication_plot":100}`
+      == `{"id":1,"name":"B-17","reserve":80,"ignored_seasons":[],"plants_per_multiplication_plot":100}`
   })
 }
 
@@ -508,5 +508,19 @@ test "a harvest belongs to one multiplication of its own line" {
     expect harvest(line, sown, seeds: 40_000_000).status() == 201
     expect harvest(line, sown, seeds: 400).status() == 409
     expect breeder().delete("/fillings/{sown}").status() == 409
+  })
+}
+
+test "a failed crop counts against the line's rate, unless the breeder ignores its season" {
+  with_server(() => {
+    line = add_growing_line()
+    _ = created(harvest(line, created(fill_multiplication(plan_of(line))), seeds: 0))
+    expect set_season(2).status() == 200
+    expect breeder().patch("/trials/1", `{"season":4}`).status() == 200
+    expect plan_of(line).json_at("rate") == "0.00" and plan_of(line).int_at("later_sites.size") == 0
+
+    change_line(line, `{"ignored_seasons":[1]}`)
+    plan = plan_of(line)
+    expect plan.json_at("rate") == "10.00" and plan.int_at("multiplication.plants") == 4
   })
 }

@@ -25,8 +25,9 @@ fn Sown.harvest(self, lots: [stock.Lot]) -> stock.Lot? {
 }
 
 // Leaves out those that haven't been harvested, or whose germination isn't known yet.
-pub fn past_rate(sown: [Sown], lots: [stock.Lot]) -> Rate? {
+pub fn past_rate(sown: [Sown], lots: [stock.Lot], ignored: [Season]) -> Rate? {
   growth.past_rate(sown.filter_map(each => {
+    if ignored.has(each.season) { return none }
     lot = try each.harvest(lots)
     some(Crop { sown: each.plants, harvested: try lot.living_at_harvest })
   }))

@@ -94,7 +94,7 @@ fn open_sites(edit tx: Tx, line: Line, now: Season) -> List<Site> {
 
 fn make_plan(line: Line, now: Season, lots: [stock.Lot], sown: [Sown], sites: [Site]) -> LinePlan {
   settings = line.settings.value
-  past_rate = multiplications.past_rate(sown, lots)
+  past_rate = multiplications.past_rate(sown, lots, settings.ignored_seasons)
   known_rate = past_rate else settings.assumed_rate
   rate = known_rate else 0  // With no rate, no harvest can be counted on.
   usable = lots.filter(lot => lot.living > 0 and lot.is_in_time_for(now))
