@@ -329,6 +329,23 @@ test "the plan works backward from a future trial to this season's multiplicatio
   })
 }
 
+test "the program's plans come a page at a time, and each line drops its own sites" {
+  with_server(() => {
+    (plenty, scarce) = (add_line("B-17"), add_line("B-18"))
+    _ = (add_tested_lot(plenty, seeds: 200), add_tested_lot(scarce, seeds: 199))
+    _ = add_sites(plenty, 1, priorities: [1, 2])
+    expect enter(scarce, 1).status() == 204
+    for number in 3..=101 { _ = add_line("C-{number}") }
+
+    first = breeder().get("/plans")
+    expect first.int_at("items.size") == 100 and first.json_at("items.1") == plan_of(scarce).body
+    expect first.int_at("items.0.dropped_sites.size") == 0
+    expect first.int_at("items.1.dropped_sites.size") == 1
+    last = breeder().get("/plans?after={first.int_at("next")}")
+    expect last.text_at("items.0.line") == "C-101" and not last.contains(`"next"`)
+  })
+}
+
 // ## Filling packets
 
 // A line with enough for two of its three sites, whose ids are 1 to 3.

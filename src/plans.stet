@@ -18,6 +18,7 @@ import ./stock
 
 pub fn add_routes(edit router: http.Router<Text>) {
   router.query("GET /lines/:line_id/plan", show_plan)
+  router.query("GET /plans", list_plans)
 }
 
 // ## What the breeder gets
@@ -73,6 +74,40 @@ fn show_plan(_: User, edit tx: Tx, line_id: Int) -> LinePlan { plan_of(edit tx, 
 pub fn plan_of(edit tx: Tx, line_id: Int) -> LinePlan {
   line = lines.find(edit tx, line_id)
   now = season.current(edit tx)
+  plan_line(edit tx, line, now)
+}
+
+const lines_per_page = 100
+
+// A page ends early once it has this many sites and packets, which keeps it to a few megabytes.
+const entries_per_page = 20_000
+
+data Paging is http.Query { after: Int = 0 }
+data PlanPage is Json { items: List<LinePlan>, next: Int? }
+
+fn list_plans(_: User, edit tx: Tx, paging: Paging) -> PlanPage {
+  now = season.current(edit tx)
+  found = tx.all<Line>("""
+    select * from {access.lines()} where id > {paging.after} order by id limit {lines_per_page + 1}
+    """)
+
+  var items = List<LinePlan>(), entries = 0
+  for line in found {
+    if items.size == lines_per_page or entries >= entries_per_page {
+      next = items.last()?.line_id
+      return PlanPage { items, next }
+    }
+
+    plan = plan_line(edit tx, line, now)
+    entries += plan.packet_list.sum(site => 1 + site.packets.size)
+    entries += plan.later_sites.size + plan.dropped_sites.size
+    items.push(plan)
+  }
+
+  PlanPage { items, next: none }
+}
+
+fn plan_line(edit tx: Tx, line: Line, now: Season) -> LinePlan {
   lots = stock.lots_of(edit tx, line)
   sown = multiplications.of_line(edit tx, line)
   make_plan(line, now, lots, sown, open_sites(edit tx, line, now))
