@@ -1,8 +1,11 @@
 // These tests run the real server beside an empty database, on a simulated network and clock.
 import json
 import keys { FakeKeys }
+import sim
 import tasks
-import server/db { Schema }
+import server/access_test { Customer }
+import server/db { Db, Schema }
+import server/request_search
 import server/scenarios { Reply, TestClient, anonymous, as_user }
 import server/test_db
 import ./planner
@@ -540,4 +543,41 @@ test "a failed crop counts against the line's rate, unless the breeder ignores i
     plan = plan_of(line)
     expect plan.json_at("rate") == "10.00" and plan.int_at("multiplication.plants") == 4
   })
+}
+
+// ## Every route
+
+// Takes a line through each kind of record, so that generated requests have examples to start from.
+fn set_up_program(name: Str) -> Customer {
+  (chief, technician) = (add_account("{name} chief", "breeder"), add_account(name))
+  line = add_line(name, reserve: 10)
+  change_line(line, `{"assumed_rate":10}`)
+  _ = add_tested_lot(line, seeds: 400, percent: 90)
+  _ = add_sites(line, 1, priorities: [1, 3])
+  _ = add_sites(line, 2, priorities: [2], plants: 400)
+  _ = created(fill_site(technician, plan_of(line), 0))
+  _ = created(harvest(line, created(fill_multiplication(plan_of(line))), seeds: 700))
+  fillings = "/lines/{line}/fillings"
+  _ = technician.get("{fillings}?after={technician.get("{fillings}?limit=1").text_at("next")}")
+  Customer {
+    people: [chief, technician],
+    never_changes: [
+      ([technician], "select id, name, role, token_hash::text from account"),
+      ([technician], "select * from program"),
+      ([technician], "select * from line"),
+      ([technician], "select * from trial"),
+      ([technician], "select * from site"),
+      ([technician], "select * from entry"),
+    ],
+  }
+}
+
+test "no route lets a technician change what the breeder decides" {
+  set_time_limit(5m)
+  access_test.run(with_server, set_up_program, [:shared("/*")], read_rows: test_db.rows)
+}
+
+test "no sequence of requests makes the server fail" (seed_number: sim.Seed) {
+  set_time_limit(5m)
+  request_search.run(with_server, seed_number, set_up_program, requests: 300)
 }
