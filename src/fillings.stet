@@ -20,8 +20,8 @@ pub fn add_routes(edit router: http.Router<Text>) {
   router.query("GET /lines/:line_id/fillings", list_fillings)
   router.change("DELETE /fillings/:id", undo_filling)
 
-  // So that the plan's packets can be sent back as they are, with their weights.
-  router.with(http.Options { ignores_unknown_names: true }, group => {
+  // Unknown names are ignored so that the plan's packets can be sent back as they are.
+  router.with(http.Options { ignores_unknown_names: true, cpu: plans.cpu_limit }, group => {
     group.change("POST /lines/:line_id/sites/:site_id/packets", fill_site)
     group.change("POST /lines/:line_id/multiplications", fill_multiplication)
   })

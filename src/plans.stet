@@ -16,9 +16,14 @@ import ./season { Season }
 import ./seed { Grams, Seeds }
 import ./stock
 
+// For any route that makes a plan. The slowest line that the limits allow takes under a second.
+pub const cpu_limit = 10s
+
 pub fn add_routes(edit router: http.Router<Text>) {
-  router.query("GET /lines/:line_id/plan", show_plan)
-  router.query("GET /plans", list_plans)
+  router.with(http.Options { cpu: cpu_limit }, group => {
+    group.query("GET /lines/:line_id/plan", show_plan)
+    group.query("GET /plans", list_plans)
+  })
 }
 
 // ## What the breeder gets

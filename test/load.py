@@ -1,0 +1,141 @@
+#!/usr/bin/env python3
+"""Runs the built server on a real database: the largest and the slowest lines that the limits
+allow, and then several technicians who race to fill the same packets."""
+import collections
+import json
+import os
+import subprocess
+import time
+import urllib.error
+import urllib.request
+from concurrent.futures import ThreadPoolExecutor
+
+TOKEN = "the admin's token for this script"
+
+
+def call(method, path, body=None):
+    request = urllib.request.Request(
+        os.environ["URL"] + path,
+        method=method,
+        data=None if body is None else json.dumps(body).encode(),
+        headers={"authorization": f"Bearer {TOKEN}", "content-type": "application/json"},
+    )
+    try:
+        with urllib.request.urlopen(request, timeout=60) as reply:
+            return reply.status, json.loads(reply.read() or "null")
+    except urllib.error.HTTPError as refusal:
+        return refusal.code, json.loads(refusal.read())
+
+
+def ok(method, path, body=None):
+    status, reply = call(method, path, body)
+    assert status < 300, (method, path, status, reply)
+    return reply
+
+
+def wait_until_up():
+    for _ in range(300):
+        try:
+            return ok("GET", "/season")
+        except OSError:
+            time.sleep(0.1)
+    raise TimeoutError("the server didn't start")
+
+
+def add_trial(lines, season, replicates, plants, priorities):
+    design = {"name": "T" * 100, "season": season, "replicates": replicates, "plants_per_plot": plants}
+    trial = ok("POST", "/trials", design)["id"]
+    for priority in priorities:
+        ok("POST", f"/trials/{trial}/sites", {"name": f"{priority:0100}", "priority": priority})
+    for line in lines:
+        ok("PUT", f"/trials/{trial}/lines/{line}")
+    return trial
+
+
+def fill(line, site):
+    path = f"/lines/{line}/sites/{site['site_id']}/packets"
+    return call("POST", path, {"packets": site["packets"]})[0]
+
+
+def largest_line():
+    settings = {"name": "largest", "reserve": 10**6, "assumed_germination_percent": 87, "assumed_rate": 1.01}
+    line = ok("POST", "/lines", settings)["id"]
+    harvest = {"grams": 9185.001, "thousand_seed_grams": 1}
+    for _ in range(500):
+        ok("POST", f"/lines/{line}/lots", harvest)
+    assert call("POST", f"/lines/{line}/lots", harvest)[0] == 409
+
+    add_trial([line], 21, 20, 100_000, range(1, 201))
+    trial = add_trial([line], 1, 20, 100_000, range(201, 2001))
+    assert call("POST", f"/trials/{trial}/sites", {"name": "one more", "priority": 1})[0] == 409
+
+    for season in [21, 2]:
+        ok("PATCH", f"/trials/{trial - 1}", {"season": season})
+        started = time.time()
+        plan = ok("GET", f"/lines/{line}/plan")
+        print(f"the largest plan took {time.time() - started:.2f} s")
+        assert len(plan["later_sites"]) == 200
+    assert len(plan["packet_list"]) + len(plan["dropped_sites"]) == 1800
+    assert plan["dropped_sites"] and plan["multiplication"]
+    assert ok("GET", "/plans")["items"] == [plan]
+    assert fill(line, plan["packet_list"][-1]) == 201
+    ok("POST", f"/lines/{line}/multiplications", {"packets": plan["multiplication"]["packets"]})
+
+
+def slowest_line():
+    # At the lowest rate that gains anything, a seed lost to rounding takes a hundred more plants to
+    # make up. Here the first site needs a multiplication, so every other one sets off that search.
+    settings = {"name": "slowest", "reserve": 0, "assumed_germination_percent": 99, "assumed_rate": 1.01}
+    line = ok("POST", "/lines", settings)["id"]
+    for _ in range(500):
+        ok("POST", f"/lines/{line}/lots", {"grams": 4, "thousand_seed_grams": 1})
+    add_trial([line], 2, 20, 99_700, [1])
+    add_trial([line], 1, 1, 1, range(2, 2001))
+
+    started = time.time()
+    plan = ok("GET", f"/lines/{line}/plan")
+    print(f"the slowest plan took {time.time() - started:.2f} s")
+    assert len(plan["packet_list"]) == 1999 and plan["multiplication"]
+    assert ok("GET", f"/plans?after={line - 1}")["items"] == [plan]
+    assert fill(line, plan["packet_list"][0]) == 201
+
+
+def racing_technicians():
+    lines = []
+    for number in range(120):
+        settings = {"name": f"B-{number}", "reserve": 100, "assumed_germination_percent": 90}
+        lines.append(ok("POST", "/lines", settings)["id"])
+        ok("POST", f"/lines/{lines[-1]}/lots", {"grams": 20 + number / 10, "thousand_seed_grams": 40})
+    add_trial(lines, 1, 3, 50, range(1, 6))
+
+    plans, after = [], lines[0] - 1
+    while after is not None:
+        page = ok("GET", f"/plans?after={after}")
+        plans += page["items"]
+        after = page.get("next")
+    assert [plan["line_id"] for plan in plans] == lines
+
+    # Every site is sent twice.
+    jobs = [(plan["line_id"], site) for plan in plans for site in plan["packet_list"] for _ in range(2)]
+    started = time.time()
+    with ThreadPoolExecutor(8) as pool:
+        statuses = collections.Counter(pool.map(lambda job: fill(*job), jobs))
+    print(f"{len(jobs)} fillings took {time.time() - started:.2f} s")
+    assert jobs and statuses == {201: len(jobs) // 2, 409: len(jobs) // 2}, statuses
+
+    for plan in plans:
+        stock = ok("GET", f"/lines/{plan['line_id']}/seed")
+        [lot] = stock["lots"]
+        assert lot["seeds_harvested"] - lot["seeds_left"] == len(plan["packet_list"]) * 3 * 56
+        assert stock["living"] >= 100 > (lot["seeds_left"] - 3 * 56) * 0.9
+
+
+server = subprocess.Popen([os.environ["PROGRAM"]], env={**os.environ, "ADMIN_TOKEN": TOKEN})
+try:
+    wait_until_up()
+    largest_line()
+    slowest_line()
+    racing_technicians()
+finally:
+    server.terminate()
+    server.wait()
