@@ -1,4 +1,5 @@
 // These tests run the real server beside an empty database, on a simulated network and clock.
+import error
 import json
 import keys { FakeKeys }
 import sim
@@ -443,6 +444,23 @@ test "nothing can be changed from under filled packets" {
     expect record_test(1, sprouted: 0, tested: 289).status() == 409
     expect set_season(2).status() == 200
     expect breeder().delete("/fillings/{filling}").status() == 409
+  })
+}
+
+test "the database itself refuses part of a site, and an overdrawn lot" {
+  with_server(() => {
+    line = add_short_line()
+    _ = created(fill_site(breeder(), plan_of(line), 0))
+    with db.Pool = db.new_pool(), Db = test_db.of_scene() {
+      expect db.transaction(
+        tx => tx.execute("delete from {access.scoops()} where packet = 2")
+      ) fails error.Error { status: 409, .. }
+      expect db.transaction(
+        tx => tx.execute("update {access.scoops()} set seeds = 201 where lot_id = 1")
+      ) fails error.Error { status: 409, .. }
+    }
+
+    expect stock_of(line).int_at("lots.0.seeds_left") == 288
   })
 }
 
