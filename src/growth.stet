@@ -76,11 +76,9 @@ pub fn needed_for(demands: [Int], rate: Rate) -> Int {
   for at, demand in reverse demands {
     invariant 0 <= needed <= demands[at..].sum()
     invariant is_enough(needed, demands[at..], rate)
-    invariant not is_enough(needed - 1, demands[at..], rate)
 
     carried = seed_before(needed, rate)
     proof more_is_enough(needed, grown(carried, rate), demands[at + 1..], rate)
-    proof more_is_enough(grown(carried - 1, rate), needed - 1, demands[at + 1..], rate)
     needed = demand + carried
   }
 

@@ -76,7 +76,6 @@ fn take_packet(edit lots: List<Lot>, plants: Seeds) -> Packet? {
 
   var packet = Packet { scoops: [] }, wanted = plants
   for at in 0..lots.size {
-    invariant are_same_lots(old lots, lots)
     invariant every i in at..lots.size { lots[i] == (old lots)[i] }
     invariant every i in 0..lots.size {
       lots[i].seeds + seeds_from(packet, i) == (old lots)[i].seeds

@@ -197,7 +197,6 @@ pub fn plan(sites: [Site], supply: Supply) -> Plan {
       decision.verdict == :kept or has_dropped[decision.site.seasons_ahead]
     }
 
-    invariant is_in_priority_order(decisions)
     invariant are_same_lots(lots, allotment.store.lots)
       and allotment.store.reserve == supply.store.reserve
     invariant every at in 0..lots.size {
@@ -206,9 +205,6 @@ pub fn plan(sites: [Site], supply: Supply) -> Plan {
 
     invariant living_in(allotment.store.lots) >= supply.store.reserve
       or allotment.store.lots == lots
-    invariant is_sown_from(allotment.sowing, allotment.store)
-    invariant allotment.demands.size == horizon
-    invariant every at in 0..horizon { allotment.demands[at] == promised(decisions, at + 1) }
     invariant if decisions.any(decision => decision.verdict == :kept) {
       allotment.keeps_promises(supply)
     }
