@@ -1,3 +1,82 @@
 # Seed Enough for the Trials
 
 An HTTP service, on Postgres, that follows a breeding program's seed from harvest to packets and plots, and decides how much to test now and how much to multiply.
+
+Technicians record harvests, germination tests and the packets that they fill. The breeder sets each line's reserve, and the trials with their sites' priorities. For each line, the service derives its *living seed*, which is the seed that's expected to sprout, and works backward from future trials through the line's past multiplication rate. The plan has this season's packet list, the multiplication plots and the sites that must be dropped. NOTES.md has the open questions and the finer rules.
+
+## Running it
+Build it with `stet release`. It needs Postgres 14 or later, and makes its own tables.
+
+    export ADMIN_TOKEN=$(openssl rand -hex 16)    # signs in the first breeder
+    DATABASE_URL=postgres://seed@localhost/seed out/main
+
+It listens on 127.0.0.1:8080, unless you set HOST or PORT. In another shell with the same ADMIN_TOKEN:
+
+    api() { curl -sS -X "$1" "127.0.0.1:8080$2" -H "Authorization: Bearer $ADMIN_TOKEN" ${3:+--json} ${3:+"$3"}; echo; }
+
+    api PUT /season '{"season": 2027}'
+    api POST /lines '{"name": "B-17", "reserve": 50, "assumed_rate": 20}'
+    api POST /lines/1/lots '{"grams": 14, "thousand_seed_grams": 40}'
+    api POST /lots/1/tests '{"tested_on": "2027-01-05", "tested": 50, "sprouted": 45}'
+
+    api POST /trials '{"name": "Preliminary", "season": 2027, "replicates": 2, "plants_per_plot": 50}'
+    api POST /trials/1/sites '{"name": "Home farm", "priority": 1}'
+    api POST /trials/1/sites '{"name": "Upland", "priority": 3}'
+    api PUT /trials/1/lines/1
+    api POST /trials '{"name": "Advanced", "season": 2028, "replicates": 4, "plants_per_plot": 400}'
+    api POST /trials/2/sites '{"name": "Home farm", "priority": 2}'
+    api PUT /trials/2/lines/1
+
+    api GET /lines/1/plan
+
+The line has 220 living seeds beyond its reserve. The plan lists two packets of 56 seeds for the home farm, multiplies 79 plants for next year's trial, and drops Upland. Record the packets as they're filled, and then the harvest:
+
+    api POST /lines/1/sites/1/packets '{"packets": [{"scoops": [{"lot_id": 1, "seeds": 56}]}, {"scoops": [{"lot_id": 1, "seeds": 56}]}]}'
+    api POST /lines/1/multiplications '{"packets": [{"scoops": [{"lot_id": 1, "seeds": 88}]}]}'
+    api POST /lines/1/lots '{"multiplication_id": 2, "grams": 80, "thousand_seed_grams": 41}'
+
+## Routes
+Every route but `GET /healthz` takes a bearer token. Everyone may read everything.
+
+| To | Call | Who writes |
+|-|-|-|
+| Add an account (`name`, and a `role` of `breeder` or `technician`), and give it a token, which ends its last one | `POST /accounts`, `POST /accounts/:id/token` | breeder |
+| See or set the current season | `GET`, `PUT /season` | breeder |
+| Keep lines | `GET`, `POST /lines`; `GET`, `PATCH /lines/:id` | breeder |
+| Keep trials | `GET`, `POST /trials`; `GET`, `PATCH`, `DELETE /trials/:id` | breeder |
+| Keep a trial's sites. Priority 1 is dropped last | `POST /trials/:id/sites`; `PATCH`, `DELETE /sites/:id` | breeder |
+| Enter a line in a trial, or withdraw it | `PUT`, `DELETE /trials/:id/lines/:line_id` | breeder |
+| Record a harvest, or correct it | `POST /lines/:id/lots`; `PATCH`, `DELETE /lots/:id` | anyone |
+| Record a germination test | `GET`, `POST /lots/:id/tests`; `DELETE /tests/:id` | anyone |
+| See a line's lots and living seed | `GET /lines/:id/seed` | |
+| Get the plan of one line, or of all | `GET /lines/:id/plan`, `GET /plans` | |
+| Record filled packets, by sending back the plan's `packets` | `POST /lines/:id/sites/:site_id/packets`, `POST /lines/:id/multiplications` | anyone |
+| See filled packets, or undo them | `GET /lines/:id/fillings`, `DELETE /fillings/:id` | anyone |
+
+A list that goes on has a `next`, to pass as `?after=`. A write that repeats an `idempotency-key` header is only done once, apart from making a token.
+
+Besides its `name` and its `reserve`, in living seeds, a line may have:
+- `assumed_germination_percent`, for lots that have no test. Without it they count for nothing.
+- `assumed_rate`, the living seeds harvested for each one sown, which is used until the line has a past rate.
+- `ignored_seasons`, whose harvests are left out of that rate, as after hail.
+- `plants_per_multiplication_plot`, which is 100 by default. One packet holds the seed for all of a multiplication's plots, and the last plot may be short.
+
+A line can have 500 lots, and 2,000 sites over this season and later ones. A site can have 20 plots of 100,000 plants, and a lot can weigh 10 tonnes.
+
+## What's proved, and what's tested
+**Proved** of the planner, for any lots, sites and rate that it's given:
+- A plan's packets, taken together, leave the line's whole reserve and overdraw no lot. A line that's below its reserve gives up no seed.
+- Each packet holds whole seeds, and is expected to give exactly its plants at its lots' germination.
+- A site that's kept this season has a packet for every plot, and any other site has none.
+- No site is kept while a more important one of the same season is dropped. A line that has seed for all of its sites, with one living seed to spare for each packet, loses none.
+- What's held back, multiplied and already in the field covers every later site that's kept, if harvests match the rate and seed keeps its germination.
+
+The arithmetic from weights to seeds, from seeds to living seeds, and from past crops to a rate is proved too.
+
+**Checked by the database at every write:** no lot is overdrawn by tests and packets, and a filled site has all of its plots and is only filled once.
+
+**Only tested:**
+- Reading the planner's inputs from the records, which includes choosing a lot's test and the harvests that make the rate, and turning its answer into the reply.
+- That only the packets which the plan lists can be recorded, even with several technicians at once or a lost reply.
+- That a site is never dropped for a less important one of another season, that a line which is short drops no more sites than it has to, and that the fewest plants are multiplied.
+- That a technician can't change what the breeder decides.
