@@ -62,10 +62,19 @@ test "a trial at the horizon is reached by holding the seed until it's needed" {
 
 type Few = Int where 0 <= it <= 3
 type Tenths = Int where 1 <= it <= 10
+type Handful = Int where 0 <= it <= 60
 
 data SomeSite { priority: Few, ahead: Few, replicates: Few, plants: Tenths }
 data SomeLot { seeds: u8, tenths: Tenths }
-data SomeLine { sites: [SomeSite; 6], lots: [SomeLot; 3], reserve: Tenths, rate: Tenths }
+
+// The reserve can be more than the lots hold, so that the seed in the field has to make it up.
+data SomeLine {
+  sites: [SomeSite; 6],
+  lots: [SomeLot; 3],
+  reserve: Handful,
+  in_field: Handful?,
+  rate: Tenths,
+}
 
 fn SomeLine.open_sites(self) -> List<Site> {
   List.filled_by(@sites.size, id => Site {
@@ -83,7 +92,11 @@ fn SomeLine.supply(self) -> Supply {
     germination: Germination { sprouted: lot.tenths, tested: 10 },
   })
 
-  Supply { store: Store { lots, reserve: @reserve }, incoming: 0, rate: Rate.units(@rate * 55) }
+  Supply {
+    store: Store { lots, reserve: @reserve },
+    incoming: 3 * (@in_field else 0),
+    rate: Rate.units(@rate * 55),
+  }
 }
 
 fn Supply.take_out(edit self, packets: [Packet]) {
@@ -105,7 +118,8 @@ test "a promised site gets its packets when its season comes, if harvests match 
     for decision in this_season.decisions { supply.take_out(decision.packets) }
     supply.take_out(this_season.allotment.sowing.packets)
 
-    living = this_season.allotment.sowing.plants * supply.rate.units / 100
+    living = supply.incoming + this_season.allotment.sowing.plants * supply.rate.units / 100
+    supply.incoming = 0
     germination = Germination { sprouted: tenths, tested: 10 }
     supply.store.lots.push(packing.Lot { seeds: (living * 10).ceil_div(tenths), germination })
     sites.retain(site => site.seasons_ahead > 0)
@@ -133,7 +147,7 @@ test "filling one site's packets leaves the rest of the list as it was" (line: S
 
 fn after_sowing(before: Plan, sites: [Site], take supply: Supply) -> Plan {
   supply.take_out(before.allotment.sowing.packets)
-  supply.incoming = before.allotment.sowing.plants * supply.rate.units / 100
+  supply.incoming += before.allotment.sowing.plants * supply.rate.units / 100
   plan(sites, supply)
 }
 
