@@ -171,3 +171,96 @@ test "a site that missed by one seed can come back after the multiplication is f
   expect before.kept() == [1, 2]
   expect after_sowing(before, sites, supply).kept() == [1, 2, 3]
 }
+
+// ## A plain planner
+// It follows NOTES.md a seed at a time, and calls nothing of the real one. So it says just where a
+// site stops fitting, which the claims only do to within the rounding of its packets.
+
+fn plain_living(seeds: Int, lot: packing.Lot) -> Int {
+  seeds * lot.germination.sprouted / lot.germination.tested
+}
+
+fn plain_spare(store: Store) -> Int {
+  store.lots.sum(lot => plain_living(lot.seeds, lot)) - store.reserve
+}
+
+// Returns none if the lots run out, or the packet reaches the reserve.
+fn plain_packet(edit store: Store, plants: Int) -> Packet? {
+  var scoops = List<packing.Scoop>(), wanted = plants
+  for at in 0..store.lots.size {
+    lot = store.lots[at]
+    share = min(wanted, plain_living(lot.seeds, lot))
+    var seeds = 0
+    while plain_living(seeds, lot) < share { seeds += 1 }
+    if seeds > 0 { scoops.push(packing.Scoop { lot: at, seeds }) }
+    store.lots[at].seeds -= seeds
+    wanted -= share
+  }
+
+  if wanted == 0 and plain_spare(store) >= 0 { Packet { scoops } } else { none }
+}
+
+// Plays the later seasons forward, from the living seed that the next one starts with.
+fn lasts_through(sites: [Site], carried: Int, rate: Rate) -> Bool {
+  var seed = carried
+  for ahead in 1..=3 {
+    for site in sites {
+      if site.seasons_ahead == ahead { seed -= site.replicates * (site.plants_per_plot + 1) }
+    }
+
+    if seed < 0 { return false }
+    seed = max(seed, (seed - 1) * rate.units / 100)
+  }
+
+  true
+}
+
+data PlainPlan { packets: List<Packet>, plants_multiplied: Int }
+
+// Returns none unless the supply stretches to all of these sites.
+fn plain_plan(sites: [Site], supply: Supply) -> PlainPlan? {
+  var store = supply.store, packets = List<Packet>()
+  for site in sites.filter(site => site.seasons_ahead == 0) {
+    for _ in 0..site.replicates {
+      packets.push(try plain_packet(edit store, site.plants_per_plot))
+    }
+  }
+
+  for plants in 0..=max(plain_spare(store), 0) {
+    var left = copy store, all_packets = packets
+    if plants > 0 {
+      all_packets.push(plain_packet(edit left, plants) else continue)
+    }
+
+    carried = plain_spare(left) + plants * supply.rate.units / 100 + supply.incoming
+    if lasts_through(sites, carried, supply.rate) {
+      return PlainPlan { packets: all_packets, plants_multiplied: plants }
+    }
+  }
+
+  none
+}
+
+test "the planner agrees with a plain one on every site, reason and packet" (line: SomeLine) {
+  supply = line.supply()
+  var kept = List<Site>(), dropped = List<Site>(), verdicts = List<(Int, Verdict)>()
+  var expected = PlainPlan { packets: [], plants_multiplied: 0 }
+  for site in line.open_sites().sorted_by(site => (site.priority, site.seasons_ahead, site.id)) {
+    if dropped.any(other => other.seasons_ahead == site.seasons_ahead) {
+      verdicts.push((site.id, :outranked))
+    } else if plain_plan(kept + [site], supply) is some(larger) {
+      expected = larger
+      kept.push(site)
+      verdicts.push((site.id, :kept))
+    } else {
+      dropped.push(site)
+      verdicts.push((site.id, :too_little_seed))
+    }
+  }
+
+  Plan { decisions, allotment } = plan(line.open_sites(), supply)
+  expect decisions.map(decision => (decision.site.id, decision.verdict)) == verdicts
+  expect decisions.flat_map(decision => decision.packets) + allotment.sowing.packets
+    == expected.packets
+  expect allotment.sowing.plants == expected.plants_multiplied
+}
