@@ -1,5 +1,5 @@
 // Putting a line's seed into packets, without touching its reserve.
-import ./seed { Germination, Seeds, sprouts }
+import ./seed { Germination, Seeds, are_all_needed, sprouts }
 
 pub data Lot { seeds: Seeds, germination: Germination }
 
@@ -28,6 +28,34 @@ pub spec fn plants_in(packet: Packet, lots: [Lot]) -> Int {
   packet.scoops.sum(scoop => plants_from(scoop, lots))
 }
 
+// It has at most one scoop from each lot, and no seed that it could do without.
+pub spec fn is_lean(packet: Packet, lots: [Lot]) -> Bool {
+  scoops = packet.scoops
+  (every later in 0..scoops.size {
+    every at in 0..later { scoops[at].lot < scoops[later].lot }
+  })
+    and every scoop in scoops {
+      scoop.lot < lots.size and are_all_needed(scoop.seeds, lots[scoop.lot].germination)
+    }
+}
+
+// It gives exactly these plants, and would fall short with any seed taken out.
+pub spec fn is_right_for(packet: Packet, plants: Int, lots: [Lot]) -> Bool {
+  plants_in(packet, lots) == plants and is_lean(packet, lots)
+}
+
+// The oldest `count` lots have no living seed left.
+pub spec fn are_used_up(lots: [Lot], count: Int) -> Bool {
+  every at in 0..min(count, lots.size) { sprouts(lots[at].seeds, lots[at].germination) == 0 }
+}
+
+// The packets take nothing from a lot while they leave living seed in an older one.
+pub spec fn take_oldest_first(packets: [Packet], left: [Lot]) -> Bool {
+  every packet in packets {
+    every scoop in packet.scoops { are_used_up(left, scoop.lot) }
+  }
+}
+
 pub spec fn seeds_from(packet: Packet, lot: Int) -> Int {
   packet.scoops.sum(scoop => if scoop.lot == lot { scoop.seeds } else { 0 })
 }
@@ -39,6 +67,16 @@ pub spec fn taken_by(packets: [Packet], lot: Int) -> Int {
 pub spec fn are_same_lots(before: [Lot], after: [Lot]) -> Bool {
   after.size == before.size
     and every at in 0..before.size { after[at].germination == before[at].germination }
+}
+
+pub spec fn has_only_shrunk(before: [Lot], after: [Lot]) -> Bool {
+  are_same_lots(before, after)
+    and every at in 0..before.size { after[at].seeds <= before[at].seeds }
+}
+
+pub proof fn used_up_stays_so(packets: [Packet], before: [Lot], after: [Lot]) {
+  require take_oldest_first(packets, before), has_only_shrunk(before, after)
+  claim take_oldest_first(packets, after)
 }
 
 // ## Packing
@@ -67,7 +105,8 @@ fn take_packet(edit lots: List<Lot>, plants: Seeds) -> Packet? {
   claim are_same_lots(old lots, lots)
   claim (result is none) == (living_in(old lots) < plants)
   claim if result is some(packet) {
-    plants_in(packet, old lots) == plants
+    is_right_for(packet, plants, old lots)
+      and (every scoop in packet.scoops { are_used_up(lots, scoop.lot) })
       and plants <= living_in(old lots) - living_in(lots) <= plants + 1
       and every at in 0..lots.size {
         lots[at].seeds + seeds_from(packet, at) == (old lots)[at].seeds
@@ -81,7 +120,9 @@ fn take_packet(edit lots: List<Lot>, plants: Seeds) -> Packet? {
       lots[i].seeds + seeds_from(packet, i) == (old lots)[i].seeds
     }
 
-    invariant plants_in(packet, old lots) == plants - wanted
+    invariant is_right_for(packet, plants - wanted, old lots)
+    invariant every scoop in packet.scoops { scoop.lot < at and are_used_up(lots, scoop.lot) }
+    invariant wanted == 0 or are_used_up(lots, at)
     invariant plants - wanted == min(plants, living_in((old lots)[..at]))
     invariant plants - wanted
       <= living_in(old lots) - living_in(lots)
@@ -104,7 +145,8 @@ fn take_packet(edit lots: List<Lot>, plants: Seeds) -> Packet? {
 pub fn Store.pack(self, count: Size, plants: Seeds) -> Packed? {
   claim if result is some(packed) {
     packed.packets.size == count
-      and every packet in packed.packets { plants_in(packet, @lots) == plants }
+      and take_oldest_first(packed.packets, packed.left.lots)
+      and every packet in packed.packets { is_right_for(packet, plants, @lots) }
   }
 
   // The packets hold just what's gone from the lots, and the reserve is still there.

@@ -1,7 +1,9 @@
 // One line's plan: which sites it's sown at, their packets, and how much of it is multiplied.
 import json { Json }
 import ./growth { Rate, is_enough }
-import ./packing { Packet, Store, are_same_lots, living_in, plants_in, taken_by }
+import ./packing {
+  Packet, Store, are_same_lots, is_right_for, living_in, take_oldest_first, taken_by,
+}
 import ./sowing { Sowing, carried_by, is_sown_from }
 
 // The most seasons ahead that a trial can be.
@@ -46,11 +48,11 @@ pub data Allotment {
 
 spec fn most_taken_by(site: Site) -> Int { site.replicates * (site.plants_per_plot + 1) }
 
-// A site that's sown now has a packet for every plot, each enough for its plants. Others have none.
+// A site that's sown now has a packet for every plot, each right for its plants. Others have none.
 spec fn is_whole(decision: Decision, lots: [packing.Lot]) -> Bool {
   Decision { site, verdict, packets } = decision
   packets.size == (if verdict == :kept and site.seasons_ahead == 0 { site.replicates } else { 0 })
-    and every packet in packets { plants_in(packet, lots) == site.plants_per_plot }
+    and every packet in packets { is_right_for(packet, site.plants_per_plot, lots) }
 }
 
 // No site is kept while a more important one of its season is dropped.
@@ -107,6 +109,8 @@ fn Allotment.with_site(self, site: Site, supply: Supply) -> (Allotment, List<Pac
 
   claim if result is some((larger, packets)) {
     is_whole(Decision { site, verdict: :kept, packets }, @store.lots)
+      and take_oldest_first(packets, larger.store.lots)
+      and packing.has_only_shrunk(@store.lots, larger.store.lots)
       and larger.store.reserve == @store.reserve
       and (living_in(larger.store.lots) >= @store.reserve or larger.store == @store)
       and are_same_lots(@store.lots, larger.store.lots)
@@ -158,6 +162,11 @@ pub fn plan(sites: [Site], supply: Supply) -> Plan {
       == lots[at].seeds
   }
 
+  // A packet is only topped up, and rounded up again, when a lot has run out.
+  claim every decision in result.decisions {
+    take_oldest_first(decision.packets, result.allotment.store.lots)
+  }
+
   // What's left has the whole reserve, unless nothing was taken.
   claim living_in(result.allotment.sowing.left.lots) >= supply.store.reserve
     or result.allotment.sowing.left.lots == lots
@@ -197,6 +206,10 @@ pub fn plan(sites: [Site], supply: Supply) -> Plan {
       decision.verdict == :kept or has_dropped[decision.site.seasons_ahead]
     }
 
+    invariant every decision in decisions {
+      take_oldest_first(decision.packets, allotment.store.lots)
+    }
+
     invariant are_same_lots(lots, allotment.store.lots)
       and allotment.store.reserve == supply.store.reserve
     invariant every at in 0..lots.size {
@@ -217,6 +230,12 @@ pub fn plan(sites: [Site], supply: Supply) -> Plan {
     if has_dropped[site.seasons_ahead] {
       decisions.push(Decision { site, verdict: :outranked, packets: [] })
     } else if allotment.with_site(site, supply) is some((larger, packets)) {
+      prove every decision in decisions {
+        take_oldest_first(decision.packets, larger.store.lots)
+      } by {
+        packing.used_up_stays_so(decision.packets, allotment.store.lots, larger.store.lots)
+      }
+
       allotment = larger
       decisions.push(Decision { site, verdict: :kept, packets })
     } else {

@@ -40,6 +40,11 @@ pub spec fn sprouts(seeds: Int, germination: Germination) -> Int {
   seeds * germination.sprouted / germination.tested
 }
 
+// With one seed fewer, these would give fewer plants.
+pub spec fn are_all_needed(seeds: Int, germination: Germination) -> Bool {
+  seeds > 0 and sprouts(seeds - 1, germination) < sprouts(seeds, germination)
+}
+
 pub fn Germination.living(self, seeds: Seeds) -> Seeds {
   claim result == sprouts(seeds, self)
   claim result * @tested <= seeds * @sprouted < (result + 1) * @tested
@@ -51,6 +56,7 @@ pub fn Germination.living(self, seeds: Seeds) -> Seeds {
 pub fn Germination.seeds_for(self, plants: Seeds) -> Int {
   require @sprouted > 0
   claim sprouts(result, self) == plants
+  claim plants == 0 or are_all_needed(result, self)
   claim (result - 1) * @sprouted < plants * @tested <= result * @sprouted
 
   (plants * @tested).ceil_div(@sprouted)

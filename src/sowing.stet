@@ -1,6 +1,8 @@
 // How much of a line to multiply this season, so that the next one starts with enough.
 import ./growth { Rate, harvest_of }
-import ./packing { Packet, Store, are_same_lots, living_in, plants_in, taken_by }
+import ./packing {
+  Packet, Store, are_same_lots, is_right_for, living_in, take_oldest_first, taken_by,
+}
 import ./seed { Seeds }
 
 // `packets` has one packet for all of the plants, or is empty if there are none to sow.
@@ -15,7 +17,8 @@ pub spec fn carried_by(sowing: Sowing, rate: Rate) -> Int {
 // reserve.
 pub spec fn is_sown_from(sowing: Sowing, store: Store) -> Bool {
   sowing.packets.size == min(sowing.plants, 1)
-    and (every packet in sowing.packets { plants_in(packet, store.lots) == sowing.plants })
+    and (every packet in sowing.packets { is_right_for(packet, sowing.plants, store.lots) })
+    and take_oldest_first(sowing.packets, sowing.left.lots)
     and sowing.left.reserve == store.reserve
     and are_same_lots(store.lots, sowing.left.lots)
     and (every at in 0..store.lots.size {
