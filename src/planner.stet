@@ -4,7 +4,7 @@ import ./growth { Rate, is_enough }
 import ./packing {
   Packet, Store, are_same_lots, is_right_for, living_in, take_oldest_first, taken_by,
 }
-import ./sowing { Sowing, carried_by, is_sown_from }
+import ./sowing { Sowing, carried_by, carried_by_fewer, is_sown_from }
 
 // The most seasons ahead that a trial can be.
 pub const horizon = 20
@@ -84,6 +84,17 @@ spec fn Allotment.keeps_promises(self, supply: Supply) -> Bool {
   is_enough(carried_by(@sowing, supply.rate) + supply.incoming, @demands, supply.rate)
 }
 
+// It only multiplies if the shelf won't do, and one plant fewer wouldn't be sure to.
+spec fn Allotment.sows_least(self, supply: Supply) -> Bool {
+  Supply { incoming, rate, .. } = supply
+  if @sowing.plants > 0 {
+    not is_enough(living_in(@store.lots) - @store.reserve + incoming, @demands, rate)
+      and not is_enough(carried_by_fewer(@sowing, @store, rate) + incoming, @demands, rate)
+  } else {
+    true
+  }
+}
+
 // The living seed that would be spare if every later site were supplied from the shelf.
 spec fn Allotment.unpromised(self) -> Int {
   living_in(@store.lots) - @store.reserve - @demands.sum()
@@ -99,6 +110,7 @@ fn Allotment.with_site(self, site: Site, supply: Supply) -> (Allotment, List<Pac
   require @demands.size == horizon, @demands.all(demand => demand >= 0)
   claim if result is some((larger, _)) {
     larger.keeps_promises(supply)
+      and larger.sows_least(supply)
       and is_sown_from(larger.sowing, larger.store)
       and larger.demands.size == horizon
       and every at in 0..horizon {
@@ -137,6 +149,13 @@ fn Allotment.with_site(self, site: Site, supply: Supply) -> (Allotment, List<Pac
   proof growth.more_is_enough(
     needed,
     carried_by(to_sow, supply.rate) + supply.incoming,
+    demands,
+    supply.rate,
+  )
+  proof growth.more_is_enough(store.spare() + supply.incoming, needed - 1, demands, supply.rate)
+  proof growth.more_is_enough(
+    carried_by_fewer(to_sow, store, supply.rate) + supply.incoming,
+    needed - 1,
     demands,
     supply.rate,
   )
@@ -183,6 +202,8 @@ pub fn plan(sites: [Site], supply: Supply) -> Plan {
     result.allotment.keeps_promises(supply)
   }
 
+  claim result.allotment.sows_least(supply)
+
   // A line with seed for everything loses no site.
   claim if supply.incoming >= 0
       and living_in(lots) - supply.store.reserve >= sites.sum(site => most_taken_by(site)) {
@@ -222,6 +243,7 @@ pub fn plan(sites: [Site], supply: Supply) -> Plan {
       allotment.keeps_promises(supply)
     }
 
+    invariant allotment.sows_least(supply)
     invariant if has_plenty {
       allotment.unpromised() >= ranked[rank..].sum(site => most_taken_by(site))
         and not has_dropped.has(true)

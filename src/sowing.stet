@@ -1,5 +1,5 @@
 // How much of a line to multiply this season, so that the next one starts with enough.
-import ./growth { Rate, harvest_of }
+import ./growth { Rate, grown, harvest_of }
 import ./packing {
   Packet, Store, are_same_lots, is_right_for, living_in, take_oldest_first, taken_by,
 }
@@ -27,6 +27,12 @@ pub spec fn is_sown_from(sowing: Sowing, store: Store) -> Bool {
     and (sowing.left == store or living_in(sowing.left.lots) >= store.reserve)
 }
 
+// The most that's sure to be carried over by sowing one plant fewer, whose packet may lose a living
+// seed to rounding.
+pub spec fn carried_by_fewer(sowing: Sowing, store: Store, rate: Rate) -> Int {
+  living_in(store.lots) - store.reserve - sowing.plants + harvest_of(sowing.plants - 1, rate)
+}
+
 pub fn nothing(store: Store) -> Sowing {
   claim is_sown_from(result, store) and result.plants == 0 and result.left == store
 
@@ -43,12 +49,20 @@ pub fn to_carry(wanted: Int, store: Store, rate: Rate) -> Sowing? {
   // Nothing is sown if what's on the shelf will do.
   claim if living_in(store.lots) - store.reserve >= wanted { result?.plants == some(0) }
 
+  // It only gives up if sowing all that's spare would fall short, and sows no more than it has to.
+  claim if grown(living_in(store.lots) - store.reserve, rate) >= wanted { result is not none }
+  claim if result is some(sowing) and sowing.plants > 0 {
+    carried_by_fewer(sowing, store, rate) < wanted
+  }
+
   spare = store.spare()
   if spare >= wanted { return nothing(store) }
   if rate <= 1 { return none }
 
   // Rounding the packet up may cost a living seed, and then it takes a few more plants.
   for plants in growth.plants_to_gain(wanted - spare, rate)..=spare {
+    invariant spare - plants + harvest_of(plants - 1, rate) < wanted
+
     packed = try store.pack(1, plants)
     if packed.left.spare() + growth.expected_harvest(plants, rate) >= wanted {
       return Sowing { plants, packets: packed.packets, left: packed.left }
