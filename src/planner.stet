@@ -1,9 +1,10 @@
 // One line's plan: which sites it's sown at, their packets, and how much of it is multiplied.
 import json { Json }
-import ./growth { Rate, is_enough }
+import ./growth { Rate, grown, is_enough }
 import ./packing {
   Packet, Store, are_same_lots, is_right_for, living_in, take_oldest_first, taken_by,
 }
+import ./seed { sprouts }
 import ./sowing { Sowing, carried_by, carried_by_fewer, is_sown_from }
 
 // The most seasons ahead that a trial can be.
@@ -68,6 +69,16 @@ spec fn is_in_priority_order(decisions: [Decision]) -> Bool {
   }
 }
 
+// By priority. A tie goes to the sooner season, and then to the older site.
+spec fn comes_before(first: Site, second: Site) -> Bool {
+  if first.priority != second.priority { return first.priority < second.priority }
+  if first.seasons_ahead != second.seasons_ahead {
+    return first.seasons_ahead < second.seasons_ahead
+  }
+
+  first.id < second.id
+}
+
 spec fn taken_by_sites(decisions: [Decision], lot: Int) -> Int {
   decisions.sum(decision => taken_by(decision.packets, lot))
 }
@@ -77,6 +88,55 @@ spec fn promised(decisions: [Decision], seasons_ahead: Int) -> Int {
     is_due = decision.verdict == :kept and decision.site.seasons_ahead == seasons_ahead
     if is_due { most_taken_by(decision.site) } else { 0 }
   })
+}
+
+// Whether `spare` living seeds are sure to stretch to this site, and still meet the later seasons'
+// `demands`, if all that this season doesn't need is multiplied.
+spec fn stretches_to(site: Site, spare: Int, demands: [Int], supply: Supply) -> Bool {
+  Supply { incoming, rate, .. } = supply
+  asked = most_taken_by(site)
+  if site.seasons_ahead == 0 {
+    return spare >= asked and is_enough(grown(spare - asked, rate) + incoming, demands, rate)
+  }
+
+  due = site.seasons_ahead - 1
+  due < demands.size
+    and is_enough(
+      grown(spare, rate) + incoming,
+      demands.with_item_at(due, demands[due] + asked),
+      rate,
+    )
+}
+
+// The living seed beyond the reserve, once these sites have their packets.
+spec fn spare_after(decisions: [Decision], store: Store) -> Int {
+  range_list(0, store.lots.size).sum(at => {
+    sprouts(store.lots[at].seeds - taken_by_sites(decisions, at), store.lots[at].germination)
+  }) - store.reserve
+}
+
+spec fn demands_of(decisions: [Decision]) -> [Int] {
+  range_list(0, horizon).map(at => promised(decisions, at + 1))
+}
+
+spec fn drops_a_site_of(decisions: [Decision], seasons_ahead: Int) -> Bool {
+  decisions.any(each => each.site.seasons_ahead == seasons_ahead and each.verdict != :kept)
+}
+
+// A site is only dropped for the reason that it's given, which looks at none of the sites after it.
+spec fn has_true_reason(decision: Decision, earlier: [Decision], supply: Supply) -> Bool {
+  is_outranked = drops_a_site_of(earlier, decision.site.seasons_ahead)
+  match decision.verdict {
+    :outranked => is_outranked
+    :kept => not is_outranked
+    :too_little_seed => not is_outranked
+      and not stretches_to(
+        decision.site,
+        spare_after(earlier, supply.store),
+        demands_of(earlier),
+        supply,
+      )
+  }
 }
 
 // What's held back, multiplied and already in the field is enough for every later season.
@@ -131,6 +191,10 @@ fn Allotment.with_site(self, site: Site, supply: Supply) -> (Allotment, List<Pac
       }
   }
 
+  claim if stretches_to(site, living_in(@store.lots) - @store.reserve, @demands, supply) {
+    result is not none
+  }
+
   claim if supply.incoming >= 0 and @unpromised() >= most_taken_by(site) { result is not none }
   claim if result is some((larger, _)) {
     larger.unpromised() >= @unpromised() - most_taken_by(site)
@@ -145,6 +209,17 @@ fn Allotment.with_site(self, site: Site, supply: Supply) -> (Allotment, List<Pac
   }
 
   needed = growth.needed_for(demands, supply.rate)
+  spec most_carried = grown(living_in(store.lots) - store.reserve, supply.rate)
+  spec least_spare = living_in(@store.lots)
+    - @store.reserve
+    - if site.seasons_ahead == 0 { most_taken_by(site) } else { 0 }
+  prove grown(least_spare, supply.rate) <= most_carried
+  proof growth.more_is_enough(
+    grown(least_spare, supply.rate) + supply.incoming,
+    needed - 1,
+    demands,
+    supply.rate,
+  )
   to_sow = try sowing.to_carry(needed - supply.incoming, store, supply.rate)
   proof growth.more_is_enough(
     needed,
@@ -169,6 +244,18 @@ pub fn plan(sites: [Site], supply: Supply) -> Plan {
   // Each site is decided once, and gets all of its plots or none.
   claim is_permutation(result.decisions.map(decision => decision.site), sites)
   claim every decision in result.decisions { is_whole(decision, lots) }
+
+  // Sites are decided in the breeder's order. One is only dropped if the seed that's left by those
+  // before it won't stretch to it, or if one of those in its season was dropped.
+  claim every later in 0..result.decisions.size {
+    every at in 0..later {
+      not comes_before(result.decisions[later].site, result.decisions[at].site)
+    }
+  }
+
+  claim every at in 0..result.decisions.size {
+    has_true_reason(result.decisions[at], result.decisions[..at], supply)
+  }
 
   claim is_in_priority_order(result.decisions)
 
@@ -244,11 +331,19 @@ pub fn plan(sites: [Site], supply: Supply) -> Plan {
     }
 
     invariant allotment.sows_least(supply)
+    invariant every at in 0..decisions.size {
+      has_true_reason(decisions[at], decisions[..at], supply)
+    }
+
+    invariant every ahead in 0..=horizon { has_dropped[ahead] == drops_a_site_of(decisions, ahead) }
     invariant if has_plenty {
       allotment.unpromised() >= ranked[rank..].sum(site => most_taken_by(site))
         and not has_dropped.has(true)
     }
 
+    prove allotment.demands == demands_of(decisions)
+    prove living_in(allotment.store.lots) - allotment.store.reserve
+      == spare_after(decisions, supply.store)
     if has_dropped[site.seasons_ahead] {
       decisions.push(Decision { site, verdict: :outranked, packets: [] })
     } else if allotment.with_site(site, supply) is some((larger, packets)) {
