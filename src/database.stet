@@ -189,5 +189,44 @@ pub Migrations is db.Schema {
         """,
       message: "That's more than a million seeds for each plant that was sown.",
     ),
+    // These two count living seed for themselves, as a check on src/stock.stet and the planner.
+    // They only judge a filling as it's recorded, since a later test or a higher reserve doesn't
+    // undo it. No request should be able to break them, so they have no message.
+    db_rules.on_insert(
+      "filling_leaves_reserve",
+      "filling",
+      """
+        (select line.reserve from line where line.id = new.line_id) <= (
+          select coalesce(sum(div(
+              (lot.seeds - (select coalesce(sum(tested), 0) from germination_test where lot_id = lot.id)
+                - (select coalesce(sum(scoop.seeds), 0) from scoop where lot_id = lot.id))
+                * coalesce(latest.sprouted, line.assumed_germination_percent, 0),
+              coalesce(latest.tested, 100))), 0)
+          from lot
+            join line on line.id = lot.line_id
+            left join lateral (select sprouted, tested from germination_test where lot_id = lot.id
+              order by tested_on desc, id desc limit 1) latest on true
+          where lot.line_id = new.line_id and not exists (select 1 from filling sown
+            where sown.id = lot.multiplication_id and sown.season >= new.season))
+        """,
+    ),
+    // A packet's lots also have to be the line's own, and harvested in time.
+    db_rules.on_insert(
+      "packets_give_their_plants",
+      "filling",
+      """
+        (select bool_and(packets.is_usable and packets.plants = new.plants_per_packet) from (
+          select sum(div(scoop.seeds * coalesce(latest.sprouted, line.assumed_germination_percent, 0),
+              coalesce(latest.tested, 100))) as plants,
+            bool_and(lot.line_id = new.line_id and not exists (select 1 from filling sown
+              where sown.id = lot.multiplication_id and sown.season >= new.season)) as is_usable
+          from scoop
+            join lot on lot.id = scoop.lot_id
+            join line on line.id = lot.line_id
+            left join lateral (select sprouted, tested from germination_test where lot_id = lot.id
+              order by tested_on desc, id desc limit 1) latest on true
+          where scoop.filling_id = new.id group by scoop.packet) packets)
+        """,
+    ),
   ]
 }

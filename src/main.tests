@@ -7,6 +7,7 @@ import tasks
 import server/access_test { Customer }
 import server/db { Db, Schema }
 import server/request_search
+import server/row
 import server/scenarios { Reply, TestClient, anonymous, as_user }
 import server/test_db
 import ./planner
@@ -560,6 +561,96 @@ test "a failed crop counts against the line's rate, unless the breeder ignores i
     change_line(line, `{"ignored_seasons":[1]}`)
     plan = plan_of(line)
     expect plan.json_at("rate") == "10.00" and plan.int_at("multiplication.plants") == 4
+  })
+}
+
+// ## The database's own checks
+
+// Records a multiplication of line 1 as a faulty route might, with no plan. Each scoop is a lot and
+// its seeds. Returns "saved", or why the database refused.
+fn fill_unplanned(plants: Int, scoops: [(Int, Int)]) -> Text {
+  with db.Pool = db.new_pool(), Db = test_db.of_scene() {
+    db.transaction(tx => {
+      now = season.current(edit tx)
+      id = row.required(tx.execute_one<Int>("""
+        insert into {access.fillings()} (line_id, season, plants_per_packet, plots, filled_by)
+        values (1, {now}, {plants}, 1, 1) returning id
+        """))
+      for (lot, seeds) in scoops {
+        tx.execute("""
+          insert into {access.scoops()} (filling_id, packet, lot_id, seeds)
+          values ({id}, 1, {lot}, {seeds})
+          """)
+      }
+    }) catch e {
+      return "{e.detail()}"
+    }
+  }
+
+  "saved"
+}
+
+test "the database refuses a packet that reaches the reserve by one seed" {
+  with_server(() => {
+    line = add_line("B-17", reserve: 51)
+    lot = add_tested_lot(line, seeds: 268, percent: 90)
+    _ = created(record_test(lot, sprouted: 100, on_day: "2026-10-01"))  // an older one
+    _ = add_lot(line, seeds: 5000)
+    _ = add_tested_lot(add_line("B-18"), seeds: 5000)
+
+    // The 56 seeds that are left are 50 living.
+    expect fill_unplanned(100, [(lot, 112)]).contains("filling_leaves_reserve")
+    change_line(line, `{"reserve":50}`)
+    expect fill_unplanned(100, [(lot, 112)]) == "saved"
+    expect fill_unplanned(1, [(lot, 2)]).contains("filling_leaves_reserve")
+
+    change_line(line, `{"assumed_germination_percent":1,"reserve":98}`)
+    expect fill_unplanned(1, [(lot, 2)]) == "saved"
+    expect fill_unplanned(1, [(lot, 2)]).contains("filling_leaves_reserve")
+  })
+}
+
+test "the database doesn't count or pack a harvest until the next season" {
+  with_server(() => {
+    line = add_growing_line()
+    lot = created(harvest(line, created(fill_multiplication(plan_of(line))), seeds: 700))
+    _ = created(record_test(lot, sprouted: 100))
+    expect fill_unplanned(11, [(1, 11)]).contains("filling_leaves_reserve")
+    expect fill_unplanned(11, [(lot, 11)]).contains("packets_give_their_plants")
+
+    expect set_season(2).status() == 200
+    expect fill_unplanned(11, [(1, 11)]) == "saved" and fill_unplanned(11, [(lot, 11)]) == "saved"
+  })
+}
+
+test "the database refuses a packet that's short, too full, or from another line" {
+  with_server(() => {
+    line = add_line("B-17")
+    (good, poor) = (add_tested_lot(line, 500, percent: 90), add_tested_lot(line, 500, percent: 50))
+    other = add_tested_lot(add_line("B-18"), seeds: 500)
+    wrong: List<List<(Int, Int)>> = [
+      [],
+      [(good, 55)],
+      [(good, 57)],
+      [(good, 44), (poor, 21)],
+      [(other, 50)],
+    ]
+    for scoops in wrong {
+      expect fill_unplanned(50, scoops).contains("packets_give_their_plants")
+    }
+
+    expect fill_unplanned(50, [(good, 44), (poor, 22)]) == "saved"
+  })
+}
+
+test "the database lets only one of several packets have the last seed beyond the reserve" {
+  with_server(() => {
+    line = add_line("B-17", reserve: 250)
+    lots = List.filled_by(3, _ => add_tested_lot(line, seeds: 100))
+    verdicts = tasks.map_index(3, at => fill_unplanned(50, [(lots[at], 50)]))
+    expect verdicts.count(verdict => verdict == "saved") == 1
+    expect verdicts.count(verdict => verdict.contains("filling_leaves_reserve")) == 2
+    expect stock_of(line).int_at("living") == 250
   })
 }
 
