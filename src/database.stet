@@ -5,6 +5,8 @@ import server/idempotency_sql
 
 pub type Migrations {}
 
+const packets_are_final: Literal = "Filled packets can't be changed, but they can be undone."
+
 // At startup the server runs any of these that it hasn't run before. To change a table, add a step
 // at the end, and never edit one that has run.
 pub Migrations is db.Schema {
@@ -227,6 +229,22 @@ pub Migrations is db.Schema {
               order by tested_on desc, id desc limit 1) latest on true
           where scoop.filling_id = new.id group by scoop.packet) packets)
         """,
+    ),
+    // A filling is recorded whole and undone whole, so that nothing gets around those two checks.
+    // `filled_at` is the time of the transaction that recorded it.
+    db_rules.on_update("filling_is_final", "filling", "false", message: packets_are_final),
+    db_rules.on_update("scoop_is_final", "scoop", "false", message: packets_are_final),
+    db_rules.on_insert(
+      "scoop_comes_with_its_filling",
+      "scoop",
+      "not exists (select 1 from filling where filling.id = new.filling_id and filled_at <> now())",
+      message: packets_are_final,
+    ),
+    db_rules.on_delete(
+      "scoop_goes_with_its_filling",
+      "scoop",
+      "not exists (select 1 from filling where filling.id = old.filling_id)",
+      message: packets_are_final,
     ),
   ]
 }

@@ -8,7 +8,7 @@ import server/access_test { Customer }
 import server/db { Db, Schema }
 import server/request_search
 import server/row
-import server/scenarios { Reply, TestClient, anonymous, as_user }
+import server/scenarios { Reply, TestClient, anonymous, as_user, wait }
 import server/test_db
 import ./planner
 import ./seed
@@ -566,15 +566,16 @@ test "a failed crop counts against the line's rate, unless the breeder ignores i
 
 // ## The database's own checks
 
-// Records a multiplication of line 1 as a faulty route might, with no plan. Each scoop is a lot and
-// its seeds. Returns "saved", or why the database refused.
-fn fill_unplanned(plants: Int, scoops: [(Int, Int)]) -> Text {
+// Records one packet of line 1 as a faulty route might, with no plan. Each scoop is a lot and its
+// seeds. Returns "saved", or why the database refused.
+fn fill_unplanned(plants: Int, scoops: [(Int, Int)], site: Int? = none) -> Text {
   with db.Pool = db.new_pool(), Db = test_db.of_scene() {
     db.transaction(tx => {
-      now = season.current(edit tx)
+      (now, trial) = (season.current(edit tx), site.map(_ => 1))
       id = row.required(tx.execute_one<Int>("""
-        insert into {access.fillings()} (line_id, season, plants_per_packet, plots, filled_by)
-        values (1, {now}, {plants}, 1, 1) returning id
+        insert into {access.fillings()}
+          (line_id, season, trial_id, site_id, plants_per_packet, plots, filled_by)
+        values (1, {now}, {trial}, {site}, {plants}, 1, 1) returning id
         """))
       for (lot, seeds) in scoops {
         tx.execute("""
@@ -640,6 +641,49 @@ test "the database refuses a packet that's short, too full, or from another line
     }
 
     expect fill_unplanned(50, [(good, 44), (poor, 22)]) == "saved"
+  })
+}
+
+test "the database keeps a recorded packet from being changed" {
+  with_server(() => {
+    line = add_line("B-17", reserve: 100)
+    lots = List.filled_by(3, _ => add_tested_lot(line, seeds: 100))
+    expect fill_unplanned(50, [(lots[0], 30), (lots[1], 20)]) == "saved"
+    wait(1s)
+
+    with db.Pool = db.new_pool(), Db = test_db.of_scene() {
+      (fillings, scoops) = (access.fillings(), access.scoops())
+      expect db.transaction(tx => tx.execute("update {scoops} set seeds = 100")) fails error.Error {
+        status: 409,
+        ..,
+      }
+
+      expect db.transaction(
+        tx => tx.execute("delete from {scoops} where seeds = 20")
+      ) fails error.Error { status: 409, .. }
+      expect db.transaction(
+        tx => tx.execute(
+          "insert into {scoops} (filling_id, packet, lot_id, seeds) values (1, 1, 3, 100)"
+        )
+      ) fails error.Error { status: 409, .. }
+      expect db.transaction(
+        tx => tx.execute("update {fillings} set plants_per_packet = 60")
+      ) fails error.Error { status: 409, .. }
+    }
+
+    expect stock_of(line).int_at("living") == 250
+    expect breeder().delete("/fillings/1").status() == 204
+    expect stock_of(line).int_at("living") == 300
+  })
+}
+
+// Each of these packets is right for its plants, and leaves the reserve.
+test "the database refuses a new filling for part of a site, or from an overdrawn lot" {
+  with_server(() => {
+    line = add_short_line()
+    _ = add_tested_lot(line, seeds: 5000)
+    expect fill_unplanned(450, [(1, 500)]).contains("more seeds than the lot has")
+    expect fill_unplanned(50, [(1, 56)], site: 1).contains("its trial's season and plots")
   })
 }
 
