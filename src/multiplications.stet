@@ -2,7 +2,7 @@
 import sql { Row }
 import server/db { Tx }
 import ./access
-import ./growth { Crop, Rate }
+import ./growth { Crop, Rate, harvest_of }
 import ./lines { Line }
 import ./season { Season }
 import ./seed { Seeds }
@@ -19,6 +19,46 @@ pub fn of_line(edit tx: Tx, line: Line) -> List<Sown> {
     """)
 }
 
+// ## Terms for the claims
+
+spec fn Sown.lot_in(self, lots: [stock.Lot]) -> stock.Lot? {
+  if @lot_id is some(id) { lots.first_where(lot => lot.id == id) } else { none }
+}
+
+// The living seed that it gave, if it counts toward the line's rate.
+spec fn Sown.counted_yield(self, lots: [stock.Lot], ignored: [Season]) -> Seeds? {
+  if ignored.has(@season) { none } else { @lot_in(lots)?.living_at_harvest }
+}
+
+spec fn counted_plants(sown: [Sown], lots: [stock.Lot], ignored: [Season]) -> Int {
+  sown.sum(each => if each.counted_yield(lots, ignored) is none { 0 } else { each.plants })
+}
+
+spec fn counted_harvests(sown: [Sown], lots: [stock.Lot], ignored: [Season]) -> Int {
+  sown.sum(each => each.counted_yield(lots, ignored) else 0)
+}
+
+// The pooled rate, in hundredths.
+pub spec fn measured_rate(sown: [Sown], lots: [stock.Lot], ignored: [Season]) -> Int? {
+  plants = counted_plants(sown, lots, ignored)
+  if plants == 0 { none } else { 100 * counted_harvests(sown, lots, ignored) / plants }
+}
+
+// A harvest that has been recorded takes the place of what the rate promised.
+spec fn Sown.expected(self, lots: [stock.Lot], rate: Rate) -> Int {
+  match @lot_in(lots) {
+    none => harvest_of(@plants, rate)
+    some(lot) if lot.germination is none => min(harvest_of(@plants, rate), lot.seeds_left)
+    some(lot) => lot.plants_from(lot.seeds_left)
+  }
+}
+
+pub spec fn in_field(sown: [Sown], lots: [stock.Lot], now: Season, rate: Rate) -> Int {
+  sown.sum(each => if each.season == now { each.expected(lots, rate) } else { 0 })
+}
+
+// ## Rates and harvests
+
 fn Sown.harvest(self, lots: [stock.Lot]) -> stock.Lot? {
   id = try @lot_id
   lots.first_where(lot => lot.id == id) else panic("a harvest is a lot of the same line")
@@ -26,15 +66,32 @@ fn Sown.harvest(self, lots: [stock.Lot]) -> stock.Lot? {
 
 // Leaves out those that haven't been harvested, or whose germination isn't known yet.
 pub fn past_rate(sown: [Sown], lots: [stock.Lot], ignored: [Season]) -> Rate? {
-  growth.past_rate(sown.filter_map(each => {
-    if ignored.has(each.season) { return none }
-    lot = try each.harvest(lots)
-    some(Crop { sown: each.plants, harvested: try lot.living_at_harvest })
-  }))
+  claim result?.units == measured_rate(sown, lots, ignored)
+
+  var crops = List<Crop>()
+  for at, each in sown {
+    invariant crops.sum(crop => crop.sown) == counted_plants(sown[..at], lots, ignored)
+    invariant crops.sum(crop => crop.harvested) == counted_harvests(sown[..at], lots, ignored)
+
+    if ignored.has(each.season) { continue }
+    harvested = each.harvest(lots)?.living_at_harvest else continue
+    crops.push(Crop { sown: each.plants, harvested })
+  }
+
+  growth.past_rate(crops)
 }
 
 // The living seed that next season can expect from this one's multiplications.
 pub fn incoming(sown: [Sown], lots: [stock.Lot], now: Season, rate: Rate) -> Int {
+  claim result == in_field(sown, lots, now, rate)
+
+  // Once the harvests are in, no rate can promise seed that isn't there.
+  claim if sown.all(each => each.season != now or each.lot_id is not none) {
+    0
+      <= result
+      <= sown.sum(each => if each.season == now { each.lot_in(lots)?.seeds_left else 0 } else { 0 })
+  }
+
   sown.filter(each => each.season == now).sum(each => {
     expected = growth.expected_harvest(each.plants, rate)
     lot = each.harvest(lots) else return expected

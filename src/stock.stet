@@ -7,7 +7,7 @@ import server/verbs { Verbs }
 import ./access { User }
 import ./lines { Line }
 import ./season { Season }
-import ./seed { Germination, LotWeight, SeedSize, Seeds }
+import ./seed { Germination, LotWeight, SeedSize, Seeds, sprouts }
 
 pub fn add_routes(edit router: http.Router<Text>) {
   router.query("GET /lines/:line_id/seed", show_stock)
@@ -24,18 +24,47 @@ data LotRow is Row {
   latest_test: json.AsText<Germination>?,
 }
 
-pub data Lot is Json {
-  id: Int,
-  grams: LotWeight,
-  thousand_seed_grams: SeedSize,
-  seeds_harvested: Seeds,
-  seeds_left: Seeds,
-  is_tested: Bool,
-  germination: Germination?,  // none if it has no test, and the breeder assumes nothing
-  living: Seeds,
-  living_at_harvest: Seeds?,  // by its first test, so that aging doesn't count against the line
-  grown_in: Season?,          // if it's the harvest of a multiplication
+pub type Lot {
+  pub readonly id: Int,
+  pub readonly grams: LotWeight,
+  pub readonly thousand_seed_grams: SeedSize,
+  pub readonly seeds_harvested: Seeds,
+  pub readonly seeds_left: Seeds,
+  pub readonly is_tested: Bool,
+  // none if it has no test, and the breeder assumes nothing
+  pub readonly germination: Germination?,
+  pub readonly living: Seeds,
+  // by its first test, so that aging doesn't count against the line
+  pub readonly living_at_harvest: Seeds?,
+  pub readonly grown_in: Season?,  // if it's the harvest of a multiplication
 }
+  claim @living == if @germination is some(known) { sprouts(@seeds_left, known) } else { 0 }
+
+pub Lot is Json
+
+// ## Terms for the claims
+
+// The plants to expect of this many of the lot's seeds.
+pub spec fn Lot.plants_from(self, seeds: Int) -> Int {
+  if @germination is some(known) { sprouts(seeds, known) } else { 0 }
+}
+
+pub spec fn Lot.is_on_shelf(self, now: Season) -> Bool {
+  if @grown_in is some(grown) { grown + 1 <= now } else { true }
+}
+
+// The living seed that can be packed this season, or counts toward the reserve.
+pub spec fn living_on_shelf(lots: [Lot], now: Season) -> Int {
+  lots.sum(lot => if lot.is_on_shelf(now) { lot.plants_from(lot.seeds_left) } else { 0 })
+}
+
+spec fn test_or_assumed(test: json.AsText<Germination>?, line: Line) -> Germination? {
+  if test is some(found) { return found.value }
+  percent = try line.settings.value.assumed_germination_percent
+  Germination { sprouted: percent, tested: 100 }
+}
+
+// ## Counting
 
 // A season's harvest comes too late for that season's plots.
 pub fn Lot.is_in_time_for(self, now: Season) -> Bool { @grown_in is not some(grown) or grown < now }
@@ -56,23 +85,35 @@ pub fn lots_of(edit tx: Tx, line: Line) -> List<Lot> {
     from {access.lots()} where line_id = {line.id} order by id
     """)
 
-  rows.map(lot => {
-    germination = lot.latest_test?.value else line.assumed_germination()
-    at_harvest = lot.first_test?.value else line.assumed_germination()
-    Lot {
-      id: lot.id,
-      grams: lot.grams,
-      thousand_seed_grams: lot.thousand_seed_grams,
-      seeds_harvested: lot.seeds,
-      seeds_left: lot.seeds_left,
-      is_tested: lot.latest_test is not none,
-      germination,
-      living: germination?.living(lot.seeds_left) else 0,
-      // A failed crop has nothing to test.
-      living_at_harvest: if lot.seeds == 0 { 0 } else { at_harvest?.living(lot.seeds) },
-      grown_in: lot.grown_in,
-    }
-  })
+  rows.map(row => row.counted(line))
+}
+
+fn LotRow.counted(self, line: Line) -> Lot {
+  claim result.id == @id, result.seeds_left == @seeds_left, result.grown_in == @grown_in
+  claim result.thousand_seed_grams == @thousand_seed_grams
+
+  // What's left goes by the latest test, and what was harvested by the first.
+  claim result.germination == test_or_assumed(@latest_test, line)
+  claim match test_or_assumed(@first_test, line) {
+    some(first) => result.living_at_harvest is some(living) and living == sprouts(@seeds, first)
+    none => result.living_at_harvest == if @seeds == 0 { some(0) } else { none }
+  }
+
+  germination = @latest_test?.value else line.assumed_germination()
+  at_harvest = @first_test?.value else line.assumed_germination()
+  Lot {
+    id: @id,
+    grams: @grams,
+    thousand_seed_grams: @thousand_seed_grams,
+    seeds_harvested: @seeds,
+    seeds_left: @seeds_left,
+    is_tested: @latest_test is not none,
+    germination,
+    living: germination?.living(@seeds_left) else 0,
+    // A failed crop has nothing to test.
+    living_at_harvest: if @seeds == 0 { 0 } else { at_harvest?.living(@seeds) },
+    grown_in: @grown_in,
+  }
 }
 
 data Stock is Json { living: Int, reserve: Seeds, available: Int, lots: List<Lot> }
@@ -80,8 +121,13 @@ data Stock is Json { living: Int, reserve: Seeds, available: Int, lots: List<Lot
 fn show_stock(_: User, edit tx: Tx, line_id: Int) -> Stock {
   line = lines.find(edit tx, line_id)
   lots = lots_of(edit tx, line)
-  now = season.current(edit tx)
+  add_up(lots, line.settings.value.reserve, season.current(edit tx))
+}
+
+fn add_up(take lots: List<Lot>, reserve: Seeds, now: Season) -> Stock {
+  claim result.living == living_on_shelf(result.lots, now) and result.lots == old lots
+  claim result.available == max(result.living - reserve, 0)
+
   living = lots.filter(lot => lot.is_in_time_for(now)).sum(lot => lot.living)
-  reserve = line.settings.value.reserve
   Stock { living, reserve, available: max(living - reserve, 0), lots }
 }
