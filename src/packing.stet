@@ -79,6 +79,12 @@ pub proof fn used_up_stays_so(packets: [Packet], before: [Lot], after: [Lot]) {
   claim take_oldest_first(packets, after)
 }
 
+pub proof fn right_for_the_same_lots(packets: [Packet], plants: Int, before: [Lot], after: [Lot]) {
+  require are_same_lots(before, after),
+    every packet in packets { is_right_for(packet, plants, after) }
+  claim every packet in packets { is_right_for(packet, plants, before) }
+}
+
 // ## Packing
 
 // The living seeds beyond the reserve. It's negative if the line has fallen below its reserve.

@@ -50,7 +50,7 @@ pub data Allotment {
 spec fn most_taken_by(site: Site) -> Int { site.replicates * (site.plants_per_plot + 1) }
 
 // A site that's sown now has a packet for every plot, each right for its plants. Others have none.
-spec fn is_whole(decision: Decision, lots: [packing.Lot]) -> Bool {
+pub spec fn is_whole(decision: Decision, lots: [packing.Lot]) -> Bool {
   Decision { site, verdict, packets } = decision
   packets.size == (if verdict == :kept and site.seasons_ahead == 0 { site.replicates } else { 0 })
     and every packet in packets { is_right_for(packet, site.plants_per_plot, lots) }
@@ -79,7 +79,7 @@ spec fn comes_before(first: Site, second: Site) -> Bool {
   first.id < second.id
 }
 
-spec fn taken_by_sites(decisions: [Decision], lot: Int) -> Int {
+pub spec fn taken_by_sites(decisions: [Decision], lot: Int) -> Int {
   decisions.sum(decision => taken_by(decision.packets, lot))
 }
 
@@ -184,7 +184,8 @@ fn Allotment.with_site(self, site: Site, supply: Supply) -> (Allotment, List<Pac
       and take_oldest_first(packets, larger.store.lots)
       and packing.has_only_shrunk(@store.lots, larger.store.lots)
       and larger.store.reserve == @store.reserve
-      and (living_in(larger.store.lots) >= @store.reserve or larger.store == @store)
+      and (living_in(larger.store.lots) >= @store.reserve
+        or (larger.store == @store and packets.is_empty()))
       and are_same_lots(@store.lots, larger.store.lots)
       and every at in 0..@store.lots.size {
         larger.store.lots[at].seeds + taken_by(packets, at) == @store.lots[at].seeds
@@ -275,10 +276,13 @@ pub fn plan(sites: [Site], supply: Supply) -> Plan {
 
   // What's left has the whole reserve, unless nothing was taken.
   claim living_in(result.allotment.sowing.left.lots) >= supply.store.reserve
-    or result.allotment.sowing.left.lots == lots
+    or (result.allotment.sowing.left.lots == lots
+      and result.allotment.sowing.plants == 0
+      and result.decisions.all(decision => decision.packets.is_empty()))
 
   // The multiplication's packet is right, and every later site that's kept can be supplied.
   claim is_sown_from(result.allotment.sowing, result.allotment.store)
+  claim are_same_lots(lots, result.allotment.store.lots)
   claim result.allotment.store.reserve == supply.store.reserve
   claim result.allotment.demands.size == horizon
   claim every at in 0..horizon {
@@ -325,7 +329,7 @@ pub fn plan(sites: [Site], supply: Supply) -> Plan {
     }
 
     invariant living_in(allotment.store.lots) >= supply.store.reserve
-      or allotment.store.lots == lots
+      or (allotment.store.lots == lots and decisions.all(decision => decision.packets.is_empty()))
     invariant if decisions.any(decision => decision.verdict == :kept) {
       allotment.keeps_promises(supply)
     }

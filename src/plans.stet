@@ -1,5 +1,7 @@
 // Gives the planner a line's records, and words its answer for the breeder. A plan is never stored,
 // so it always follows the latest records.
+part proofs/plans
+
 import format { Flat }
 import json { Json }
 import sql { Row }
@@ -13,7 +15,7 @@ import ./multiplications { Sown }
 import ./packing
 import ./planner { PlantsPerPlot, Replicates, Verdict }
 import ./season { Season }
-import ./seed { Grams, Seeds }
+import ./seed { Grams, Seeds, are_all_needed }
 import ./stock
 
 // For any route that makes a plan. The slowest line that the limits allow takes under a second.
@@ -72,6 +74,65 @@ pub data Multiplication is Json {
 // its own trials, and what it has to hold back or multiply for later ones.
 pub data LaterSeason is Json { season: Int, for_trials: Int, needed: Int }
 
+// ## Terms for the claims
+
+// The lots that packets may come from.
+spec fn shelf_of(lots: [stock.Lot], now: Season) -> [stock.Lot] {
+  lots.filter(lot => lot.plants_from(lot.seeds_left) > 0 and lot.is_on_shelf(now))
+}
+
+spec fn Scoop.lot_in(self, lots: [stock.Lot]) -> stock.Lot? {
+  lots.first_where(lot => lot.id == @lot_id)
+}
+
+spec fn Scoop.plants(self, lots: [stock.Lot]) -> Int {
+  if @lot_in(lots) is some(lot) { lot.plants_from(@seeds) } else { 0 }
+}
+
+// It's from one of these lots, has no seed to spare, and is weighed to the milligram above.
+spec fn Scoop.is_right(self, lots: [stock.Lot]) -> Bool {
+  lot = @lot_in(lots) else return false
+  lot.germination is some(germination)
+    and are_all_needed(@seeds, germination)
+    and (@grams.units - 1) * 1000 < @seeds * lot.thousand_seed_grams.units <= @grams.units * 1000
+}
+
+spec fn Packet.is_right_for(self, plants: Int, lots: [stock.Lot]) -> Bool {
+  @scoops.sum(scoop => scoop.plants(lots)) == plants
+    and @seeds == @scoops.sum(scoop => scoop.seeds)
+    and every scoop in @scoops { scoop.is_right(lots) }
+}
+
+spec fn are_right_for(packets: [Packet], count: Int, plants: Int, lots: [stock.Lot]) -> Bool {
+  packets.size == count and every packet in packets { packet.is_right_for(plants, lots) }
+}
+
+spec fn SitePackets.is_whole(self, lots: [stock.Lot]) -> Bool {
+  are_right_for(@packets, @site.value.replicates, @site.value.plants_per_plot, lots)
+}
+
+pub spec fn Packet.seeds_from(self, lot_id: Int) -> Int {
+  @scoops.sum(scoop => if scoop.lot_id == lot_id { scoop.seeds } else { 0 })
+}
+
+pub spec fn taken_by(packets: [Packet], lot_id: Int) -> Int {
+  packets.sum(packet => packet.seeds_from(lot_id))
+}
+
+spec fn taken_by_sites(packet_list: [SitePackets], lot_id: Int) -> Int {
+  packet_list.sum(each => taken_by(each.packets, lot_id))
+}
+
+// What the lot would have left if all of the plan's packets were filled.
+spec fn LinePlan.seeds_left_in(self, lot: stock.Lot) -> Int {
+  multiplied = if @multiplication is some(each) { taken_by(each.packets, lot.id) } else { 0 }
+  lot.seeds_left - taken_by_sites(@packet_list, lot.id) - multiplied
+}
+
+spec fn LinePlan.living_left_in(self, lots: [stock.Lot]) -> Int {
+  lots.sum(lot => lot.plants_from(@seeds_left_in(lot)))
+}
+
 // ## Making a plan
 
 fn show_plan(_: User, edit tx: Tx, line_id: Int) -> LinePlan { plan_of(edit tx, line_id) }
@@ -129,33 +190,44 @@ fn open_sites(edit tx: Tx, line: Line, now: Season) -> List<Site> {
     where entry.line_id = {line.id} and trial.season >= {now}
       and not exists (select 1 from {access.fillings()}
         where filling.site_id = site.id and filling.line_id = entry.line_id)
+    order by site.id
     """)
 }
 
 fn make_plan(line: Line, now: Season, lots: [stock.Lot], sown: [Sown], sites: [Site]) -> LinePlan {
+  require every at in 1..lots.size { lots[at - 1].id < lots[at].id }
+  require every at in 1..sites.size { sites[at - 1].site_id < sites[at].site_id }
+  spec shelf = shelf_of(lots, now)
+  spec reserve = line.settings.value.reserve
+
+  // All of the packets together overdraw no lot, and leave the whole reserve.
+  claim every lot in shelf { result.seeds_left_in(lot) >= 0 }
+  claim result.living_left_in(shelf) >= reserve
+    or (result.packet_list.is_empty() and result.multiplication is none)
+  claim result.available == max(stock.living_on_shelf(lots, now) - reserve, 0)
+
+  // A listed site has a packet for every plot, and each packet is right for its plants.
+  claim every each in result.packet_list { each.is_whole(shelf) }
+  claim if result.multiplication is some(each) {
+    are_right_for(each.packets, 1, each.plants, shelf)
+  }
+
   settings = line.settings.value
   past_rate = multiplications.past_rate(sown, lots, settings.ignored_seasons)
   known_rate = past_rate else settings.assumed_rate
   rate = known_rate else 0  // With no rate, no harvest can be counted on.
-  usable = lots.filter(lot => lot.living > 0 and lot.is_in_time_for(now))
-  store = packing.Store { lots: usable.map(lot => to_pack(lot)), reserve: settings.reserve }
+  usable = usable_lots(lots, now)
+  store = packing.Store { lots: to_pack(usable), reserve: settings.reserve }
+  proof shelf_has_rising_ids(lots, now)
+  proof shelf_has_all_living_seed(lots, now)
   incoming = multiplications.incoming(sown, lots, now, rate)
   supply = planner.Supply { store, incoming, rate }
-  plan = planner.plan(sites.map(site => site.to_plan(now)), supply)
+  to_plan = sites.map(site => site.to_plan(now))
+  plan = planner.plan(to_plan, supply)
+  proof each_id_has_one_site(sites, to_plan, plan.decisions, now)
 
-  sites_by_id = Map.of(sites, site => (site.site_id, site))
-  var packet_list = List<SitePackets>(), later_sites = List<Site>()
-  var dropped_sites = List<DroppedSite>()
-  for decision in plan.decisions {
-    site = sites_by_id.get(decision.site.id) else panic("the planner was given this site")
-    if decision.verdict != :kept {
-      dropped_sites.push(DroppedSite { site: Flat(site), reason: decision.verdict })
-    } else if site.season > now {
-      later_sites.push(site)
-    } else {
-      packet_list.push(SitePackets { site: Flat(site), packets: listed(decision.packets, usable) })
-    }
-  }
+  SiteLists { packet_list, later_sites, dropped_sites } =
+    list_sites(plan.decisions, sites, usable, now)
 
   sowing = plan.allotment.sowing
   multiplication = Multiplication {
@@ -165,7 +237,12 @@ fn make_plan(line: Line, now: Season, lots: [stock.Lot], sown: [Sown], sites: [S
     packets: listed(sowing.packets, usable),
   }
 
-  LinePlan {
+  proof packing.right_for_the_same_lots(
+    sowing.packets, sowing.plants, store.lots, plan.allotment.store.lots,
+  )
+  proof listing_is_right(sowing.packets, multiplication.packets, sowing.plants, usable)
+  proof listing_takes_the_same(sowing.packets, multiplication.packets, usable)
+  line_plan = LinePlan {
     line_id: line.id.value,
     line: settings.name,
     season: now,
@@ -183,11 +260,78 @@ fn make_plan(line: Line, now: Season, lots: [stock.Lot], sown: [Sown], sites: [S
       .map(lot => lot.id),
     unharvested_multiplication_ids: sown.filter(each => each.lot_id is none).map(each => each.id),
   }
+
+  prove every at in 0..usable.size {
+    line_plan.seeds_left_in(usable[at]) == sowing.left.lots[at].seeds
+  }
+
+  proof leaves_the_same(line_plan, usable, sowing.left.lots)
+  line_plan
 }
 
-fn to_pack(lot: stock.Lot) -> packing.Lot {
-  germination = lot.germination else panic("a lot that has living seed has a germination")
-  packing.Lot { seeds: lot.seeds_left, germination }
+data SiteLists {
+  packet_list: List<SitePackets> = [],
+  later_sites: List<Site> = [],
+  dropped_sites: List<DroppedSite> = [],
+}
+
+fn list_sites(
+  decisions: [planner.Decision],
+  sites: [Site],
+  lots: [stock.Lot],
+  now: Season,
+) -> SiteLists {
+  proved require have_rising_ids(lots), every lot in lots { lot.germination is not none }
+  proved require every decision in decisions {
+    planner.is_whole(decision, as_stored(lots)) and is_known_by_id(decision.site, sites, now)
+  }
+
+  claim every each in result.packet_list { each.is_whole(lots) }
+  claim every at in 0..lots.size {
+    taken_by_sites(result.packet_list, lots[at].id) == planner.taken_by_sites(decisions, at)
+  }
+
+  claim if decisions.all(decision => decision.packets.is_empty()) { result.packet_list.is_empty() }
+
+  sites_by_id = Map.of(sites, site => (site.site_id, site))
+  var lists = SiteLists {}
+  for done, decision in decisions {
+    invariant every each in lists.packet_list { each.is_whole(lots) }
+    invariant every at in 0..lots.size {
+      taken_by_sites(lists.packet_list, lots[at].id)
+        == planner.taken_by_sites(decisions[..done], at)
+    }
+
+    site = sites_by_id.get(decision.site.id) else panic("the planner was given this site")
+    prove sites.has(site) and is_planned_as(site, decision.site, now)
+    if decision.verdict != :kept {
+      lists.dropped_sites.push(DroppedSite { site: Flat(site), reason: decision.verdict })
+    } else if site.season > now {
+      lists.later_sites.push(site)
+    } else {
+      packets = listed(decision.packets, lots)
+      proof listing_is_right(decision.packets, packets, site.plants_per_plot, lots)
+      proof listing_takes_the_same(decision.packets, packets, lots)
+      lists.packet_list.push(SitePackets { site: Flat(site), packets })
+    }
+  }
+
+  lists
+}
+
+fn usable_lots(lots: [stock.Lot], now: Season) -> List<stock.Lot> {
+  claim identical(result, shelf_of(lots, now))
+
+  lots.filter(lot => lot.living > 0 and lot.is_in_time_for(now))
+}
+
+fn to_pack(lots: [stock.Lot]) -> List<packing.Lot> {
+  claim identical(result, as_stored(lots))
+
+  lots.map(lot => packing.Lot {
+    seeds: lot.seeds_left,
+    germination: lot.germination else panic("a lot that has living seed has a germination"),
+  })
 }
 
 fn Site.to_plan(self, now: Season) -> planner.Site {
@@ -202,6 +346,8 @@ fn Site.to_plan(self, now: Season) -> planner.Site {
 
 // `lots` are those of the planner's store, in the same order.
 fn listed(packets: [packing.Packet], lots: [stock.Lot]) -> List<Packet> {
+  claim are_listed_as(packets, result, lots)
+
   packets.map(packet => Packet {
     seeds: packet.scoops.sum(scoop => scoop.seeds),
     scoops: packet.scoops.map(scoop => Scoop {

@@ -24,7 +24,8 @@ pub spec fn is_sown_from(sowing: Sowing, store: Store) -> Bool {
     and (every at in 0..store.lots.size {
       sowing.left.lots[at].seeds + taken_by(sowing.packets, at) == store.lots[at].seeds
     })
-    and (sowing.left == store or living_in(sowing.left.lots) >= store.reserve)
+    and ((sowing.plants == 0 and sowing.left == store)
+      or living_in(sowing.left.lots) >= store.reserve)
 }
 
 // The most that's sure to be carried over by sowing one plant fewer, whose packet may lose a living
