@@ -57,7 +57,7 @@ pub spec fn is_whole(decision: Decision, lots: [packing.Lot]) -> Bool {
 }
 
 // No site is kept while a more important one of its season is dropped.
-spec fn is_in_priority_order(decisions: [Decision]) -> Bool {
+pub spec fn is_in_priority_order(decisions: [Decision]) -> Bool {
   every first in decisions {
     every second in decisions {
       if first.site.seasons_ahead == second.site.seasons_ahead
@@ -83,7 +83,7 @@ pub spec fn taken_by_sites(decisions: [Decision], lot: Int) -> Int {
   decisions.sum(decision => taken_by(decision.packets, lot))
 }
 
-spec fn promised(decisions: [Decision], seasons_ahead: Int) -> Int {
+pub spec fn promised(decisions: [Decision], seasons_ahead: Int) -> Int {
   decisions.sum(decision => {
     is_due = decision.verdict == :kept and decision.site.seasons_ahead == seasons_ahead
     if is_due { most_taken_by(decision.site) } else { 0 }
@@ -115,7 +115,7 @@ spec fn spare_after(decisions: [Decision], store: Store) -> Int {
   }) - store.reserve
 }
 
-spec fn demands_of(decisions: [Decision]) -> [Int] {
+pub spec fn demands_of(decisions: [Decision]) -> [Int] {
   range_list(0, horizon).map(at => promised(decisions, at + 1))
 }
 

@@ -9,7 +9,7 @@ import server/db { Tx }
 import server/http
 import server/verbs { Verbs }
 import ./access { User }
-import ./growth { Rate }
+import ./growth { Rate, harvest_of, is_enough }
 import ./lines { Line }
 import ./multiplications { Sown }
 import ./packing
@@ -133,6 +133,43 @@ spec fn LinePlan.living_left_in(self, lots: [stock.Lot]) -> Int {
   lots.sum(lot => lot.plants_from(@seeds_left_in(lot)))
 }
 
+spec fn LinePlan.plants_multiplied(self) -> Int { @multiplication?.plants else 0 }
+
+spec fn LinePlan.lists(self) -> SiteLists {
+  SiteLists { packet_list: @packet_list, later_sites: @later_sites, dropped_sites: @dropped_sites }
+}
+
+spec fn SiteLists.times_listed(self, site_id: Int) -> Int {
+  @packet_list.count(each => each.site.value.site_id == site_id)
+    + @later_sites.count(site => site.site_id == site_id)
+    + @dropped_sites.count(each => each.site.value.site_id == site_id)
+}
+
+// They have none but these sites, and only this season's get packets.
+spec fn SiteLists.are_drawn_from(self, sites: [Site], now: Season) -> Bool {
+  (every each in @packet_list { sites.has(each.site.value) and each.site.value.season == now })
+    and (every site in @later_sites { sites.has(site) and site.season > now })
+    and every each in @dropped_sites { sites.has(each.site.value) }
+}
+
+spec fn SiteLists.drop_as_decided(self, decisions: [planner.Decision]) -> Bool {
+  @dropped_sites.map(each => (each.site.value.site_id, each.reason))
+    == decisions.filter(each => each.verdict != :kept).map(each => (each.site.id, each.verdict))
+}
+
+// The living seed that these sites may take in each season, from the next one on.
+spec fn demands_of(sites: [Site], now: Season) -> [Int] {
+  range_list(0, planner.horizon).map(at => demand_in(sites, now + 1 + at))
+}
+
+spec fn demand_in(sites: [Site], season: Int) -> Int {
+  sites.sum(site => if site.season == season {
+    site.replicates * (site.plants_per_plot + 1)
+  } else {
+    0
+  })
+}
+
 // ## Making a plan
 
 fn show_plan(_: User, edit tx: Tx, line_id: Int) -> LinePlan { plan_of(edit tx, line_id) }
@@ -210,6 +247,42 @@ fn make_plan(line: Line, now: Season, lots: [stock.Lot], sown: [Sown], sites: [S
   claim every each in result.packet_list { each.is_whole(shelf) }
   claim if result.multiplication is some(each) {
     are_right_for(each.packets, 1, each.plants, shelf)
+      and each.plots == each.plants.ceil_div(line.settings.value.plants_per_multiplication_plot)
+  }
+
+  // Every site is packed now, promised for later, or dropped, and only one of those.
+  claim result.lists().are_drawn_from(sites, now)
+  claim every site in sites { result.lists().times_listed(site.site_id) == 1 }
+
+  // The rate and the seed in the field follow from the records.
+  claim match multiplications.measured_rate(sown, lots, line.settings.value.ignored_seasons) {
+    some(units) => result.rate?.units == some(units)
+    none => result.rate == line.settings.value.assumed_rate
+  }
+
+  claim result.incoming == multiplications.in_field(sown, lots, now, result.rate else 0)
+
+  // What's left, multiplied and in the field is enough for every site that's promised.
+  claim result.later_sites.is_empty()
+    or is_enough(
+      result.living_left_in(shelf)
+        - reserve
+        + harvest_of(result.plants_multiplied(), result.rate else 0)
+        + result.incoming,
+      demands_of(result.later_sites, now),
+      result.rate else 0,
+    )
+
+  // The planner is given all of the sites and seed, and just the sites that it drops are dropped.
+  // So what's proved of its order and its reasons holds here too.
+  claim any planner.plan(given, supply) returned plan {
+    are_planned_as(sites, given, now)
+      and supply.store.lots == as_stored(shelf)
+      and supply.store.reserve == reserve
+      and supply.incoming == result.incoming
+      and supply.rate == (result.rate else 0)
+      and result.lists().drop_as_decided(plan.decisions)
+      and result.plants_multiplied() == plan.allotment.sowing.plants
   }
 
   settings = line.settings.value
@@ -266,6 +339,7 @@ fn make_plan(line: Line, now: Season, lots: [stock.Lot], sown: [Sown], sites: [S
   }
 
   proof leaves_the_same(line_plan, usable, sowing.left.lots)
+  prove plan.allotment.demands == demands_of(line_plan.later_sites, now)
   line_plan
 }
 
@@ -293,6 +367,17 @@ fn list_sites(
 
   claim if decisions.all(decision => decision.packets.is_empty()) { result.packet_list.is_empty() }
 
+  claim result.are_drawn_from(sites, now) and result.drop_as_decided(decisions)
+  claim every id: Int {
+    result.times_listed(id) == decisions.count(each => each.site.id == id)
+  }
+
+  claim every at in 0..planner.horizon {
+    demand_in(result.later_sites, now + 1 + at) == planner.promised(decisions, at + 1)
+  }
+
+  claim result.later_sites.is_empty() or decisions.any(decision => decision.verdict == :kept)
+
   sites_by_id = Map.of(sites, site => (site.site_id, site))
   var lists = SiteLists {}
   for done, decision in decisions {
@@ -300,6 +385,16 @@ fn list_sites(
     invariant every at in 0..lots.size {
       taken_by_sites(lists.packet_list, lots[at].id)
         == planner.taken_by_sites(decisions[..done], at)
+    }
+
+    invariant lists.are_drawn_from(sites, now)
+    invariant lists.drop_as_decided(decisions[..done])
+    invariant every id: Int {
+      lists.times_listed(id) == decisions[..done].count(each => each.site.id == id)
+    }
+
+    invariant every at in 0..planner.horizon {
+      demand_in(lists.later_sites, now + 1 + at) == planner.promised(decisions[..done], at + 1)
     }
 
     site = sites_by_id.get(decision.site.id) else panic("the planner was given this site")
