@@ -44,6 +44,16 @@ data Filling is Json, Row {
 
 data ScoopRow is Json, Row { filling_id: Int, packet: Int, lot_id: Int, seeds: Seeds }
 
+// The same packets, each with the same seeds from the same lots.
+spec fn Filled.is_as_listed(self, listed: [plans.Packet]) -> Bool {
+  @packets.size == listed.size and every at in 0..listed.size {
+    (ours, theirs) = (@packets[at].scoops, listed[at].scoops)
+    ours.size == theirs.size and every i in 0..ours.size {
+      ours[i].lot_id == theirs[i].lot_id and ours[i].seeds == theirs[i].seeds
+    }
+  }
+}
+
 fn fill_site(
   user: User,
   edit tx: Tx,
@@ -51,6 +61,19 @@ fn fill_site(
   site_id: Int,
   filled: Filled,
 ) -> Created<Filling> {
+  // It saves all of this site's packets from the line's plan, and only if those were filled.
+  claim before save_scoops(_, _, packets) {
+    any plans.plan_of(_, planned_id) returned plan {
+      planned_id == line_id
+        and plan.packet_list.any(
+          each => each.site.value.site_id == site_id and each.packets == packets
+        )
+        and filled.is_as_listed(packets)
+    }
+  }
+
+  claim if succeeds { save_scoops.calls.size == 1 }
+
   plan = plans.plan_of(edit tx, line_id)
   listed = plan.packet_list.first_where(each => each.site.value.site_id == site_id)
     else fail error.conflict("That site isn't on the line's packet list.", code: "not_listed")
@@ -69,6 +92,16 @@ fn fill_site(
 }
 
 fn fill_multiplication(user: User, edit tx: Tx, line_id: Int, filled: Filled) -> Created<Filling> {
+  claim before save_scoops(_, _, packets) {
+    any plans.plan_of(_, planned_id) returned plan {
+      planned_id == line_id
+        and plan.multiplication?.packets == some(packets)
+        and filled.is_as_listed(packets)
+    }
+  }
+
+  claim if succeeds { save_scoops.calls.size == 1 }
+
   plan = plans.plan_of(edit tx, line_id)
   listed = plan.multiplication
     else fail error.conflict("The line's plan has nothing to multiply.", code: "not_listed")
@@ -85,6 +118,8 @@ fn fill_multiplication(user: User, edit tx: Tx, line_id: Int, filled: Filled) ->
 
 // The technician says what went into the packets, so that a list that's out of date is noticed.
 fn check_as_listed(filled: Filled, listed: [plans.Packet]) {
+  claim succeeds == filled.is_as_listed(listed)
+
   expected = listed.map(packet => Packet {
     scoops: packet.scoops.map(scoop => Scoop { lot_id: scoop.lot_id, seeds: scoop.seeds }),
   })
@@ -95,19 +130,31 @@ fn check_as_listed(filled: Filled, listed: [plans.Packet]) {
 }
 
 fn save_scoops(edit tx: Tx, filling: Filling, packets: [plans.Packet]) {
-  var rows = List<ScoopRow>()
-  for at, packet in packets {
-    for scoop in packet.scoops {
-      rows.push(ScoopRow {
-        filling_id: filling.id,
-        packet: at + 1,
-        lot_id: scoop.lot_id,
-        seeds: scoop.seeds,
-      })
-    }
+  _ = tx.insert_all(access.scoops(), rows_of(filling.id, packets))
+}
+
+spec fn seeds_from(rows: [ScoopRow], lot_id: Int) -> Int {
+  rows.sum(scoop => if scoop.lot_id == lot_id { scoop.seeds } else { 0 })
+}
+
+fn rows_of(filling_id: Int, packets: [plans.Packet]) -> List<ScoopRow> {
+  // Each lot is charged just what the packets take from it.
+  claim every lot_id: Int {
+    seeds_from(result, lot_id) == plans.taken_by(packets, lot_id)
   }
 
-  _ = tx.insert_all(access.scoops(), rows)
+  var rows = List<ScoopRow>()
+  for at, packet in packets {
+    invariant every lot_id: Int {
+      seeds_from(rows, lot_id) == plans.taken_by(packets[..at], lot_id)
+    }
+
+    rows.append(packet.scoops.map(scoop => {
+      ScoopRow { filling_id, packet: at + 1, lot_id: scoop.lot_id, seeds: scoop.seeds }
+    }))
+  }
+
+  rows
 }
 
 data Recorded is Json { filling: Flat<Filling>, scoops: List<ScoopRow> }

@@ -21,6 +21,14 @@ import ./season
 import ./stock
 import ./trials
 
+// Whichever route saves packets, they come from a plan that was made in the same transaction.
+claim before fillings.save_scoops(_, _, packets) inside db.change {
+  any plans.plan_of(_, _) returned plan {
+    plan.packet_list.any(each => each.packets == packets)
+      or plan.multiplication?.packets == some(packets)
+  }
+}
+
 fn add_routes(edit router: http.Router<Text>) {
   accounts.add_routes(edit router)
   lines.add_routes(edit router)
