@@ -1,6 +1,5 @@
 // These tests run the real server beside an empty database, on a simulated network and clock.
 import error
-import json
 import keys { FakeKeys }
 import sim
 import tasks
@@ -10,104 +9,20 @@ import server/request_search
 import server/row
 import server/scenarios { Reply, TestClient, anonymous, as_user, wait }
 import server/test_db
+import ./client {
+  add_account, add_line, add_lot, add_sites, add_tested_lot, admin_token, breeder, change_line,
+  created, enter, fill_multiplication, fill_site, harvest, plan_of, post_site, post_trial,
+  record_test, set_season, stock_of, weights_of,
+}
 import ./planner
-import ./seed
 
 with scenarios
-
-const admin_token: Str = "the admin's token for tests"
 
 // The test database accepts any client, so its password is empty.
 with Keys, KeyChecks =
   FakeKeys.with_keys([("DATABASE_URL", "".bytes), ("ADMIN_TOKEN", admin_token.bytes)])
 
 fn with_server(scene: fn()) { test_db.run(main, database.Migrations.steps, scene) }
-
-fn with_token(name: Str, token: Str) -> TestClient {
-  as_user(name).with_header("authorization", "Bearer {token}")
-}
-
-fn breeder() -> TestClient { with_token("breeder", admin_token) }
-
-fn add_account(name: Str, role: Str = "technician") -> TestClient {
-  id = created(
-    breeder().post("/accounts", json.object().put("name", name).put("role", role).finish())
-  )
-  with_token(name, breeder().post("/accounts/{id}/token", "").text_at("token"))
-}
-
-fn created(reply: Reply) -> Int {
-  expect reply.status() == 201
-  reply.int_at("id")
-}
-
-fn add_line(name: Str, reserve: Int = 0) -> Int {
-  created(
-    breeder().post("/lines", json.object().put("name", name).put("reserve", reserve).finish())
-  )
-}
-
-// A thousand of these seeds weigh 40 g.
-fn weights_of(seeds: Int) -> json.Writer {
-  json.object().put("grams", seed.Grams.units(seeds * 40)).put("thousand_seed_grams", 40)
-}
-
-fn add_lot(line: Int, seeds: Int) -> Int {
-  created(breeder().post("/lines/{line}/lots", weights_of(seeds).finish()))
-}
-
-fn record_test(lot: Int, sprouted: Int, tested: Int = 100, on_day: Str = "2027-03-01") -> Reply {
-  body = json.object().put("tested_on", on_day).put("tested", tested).put("sprouted", sprouted)
-  breeder().post("/lots/{lot}/tests", body.finish())
-}
-
-fn stock_of(line: Int) -> Reply { breeder().get("/lines/{line}/seed") }
-
-fn set_season(number: Int) -> Reply {
-  breeder().put("/season", json.object().put("season", number).finish())
-}
-
-fn post_trial(in_season: Int, replicates: Int = 2, plants: Int = 50) -> Reply {
-  body = json.object().put("name", "Yield").put("season", in_season).put("replicates", replicates)
-  breeder().post("/trials", body.put("plants_per_plot", plants).finish())
-}
-
-fn post_site(trial: Int, name: Str, priority: Int) -> Reply {
-  body = json.object().put("name", name).put("priority", priority).finish()
-  breeder().post("/trials/{trial}/sites", body)
-}
-
-fn enter(line: Int, trial: Int) -> Reply { breeder().put("/trials/{trial}/lines/{line}", "") }
-
-// Enters the line in a new trial, and returns the ids of its sites, which have these priorities.
-fn add_sites(line: Int, in_season: Int, priorities: [Int], plants: Int = 50) -> List<Int> {
-  trial = created(post_trial(in_season, plants: plants))
-  expect enter(line, trial).status() == 204
-  priorities.map(priority => created(post_site(trial, "Site {priority}", priority)))
-}
-
-// A lot that has this many seeds left after its test.
-fn add_tested_lot(line: Int, seeds: Int, percent: Int = 100) -> Int {
-  lot = add_lot(line, seeds + 100)
-  _ = created(record_test(lot, sprouted: percent))
-  lot
-}
-
-fn change_line(line: Int, body: Str) {
-  expect breeder().patch("/lines/{line}", body).status() == 200
-}
-
-fn plan_of(line: Int) -> Reply { breeder().get("/lines/{line}/plan") }
-
-// The request's body for the packets at this place in a plan, such as "packet_list.0".
-fn packets_at(plan: Reply, place: Str) -> Text {
-  "\{\"packets\":{plan.json_at("{place}.packets")}}"
-}
-
-fn fill_site(client: TestClient, plan: Reply, at: Int) -> Reply {
-  (line, site) = (plan.int_at("line_id"), plan.int_at("packet_list.{at}.site_id"))
-  client.post("/lines/{line}/sites/{site}/packets", packets_at(plan, "packet_list.{at}"))
-}
 
 // ## Accounts and lines
 
@@ -475,16 +390,6 @@ fn add_growing_line() -> Int {
   _ = add_tested_lot(line, seeds: 60)
   _ = add_sites(line, 2, priorities: [1], plants: 204)
   line
-}
-
-fn fill_multiplication(plan: Reply) -> Reply {
-  breeder()
-    .post("/lines/{plan.int_at("line_id")}/multiplications", packets_at(plan, "multiplication"))
-}
-
-fn harvest(line: Int, multiplication: Int, seeds: Int) -> Reply {
-  body = weights_of(seeds).put("multiplication_id", multiplication).finish()
-  breeder().post("/lines/{line}/lots", body)
 }
 
 test "a handful is multiplied, harvested, and packed for next season's trial" {
