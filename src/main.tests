@@ -14,6 +14,7 @@ import ./client {
   created, enter, fill_multiplication, fill_site, harvest, plan_of, post_site, post_trial,
   record_test, set_season, stock_of, weights_of,
 }
+import ./history
 import ./planner
 
 with scenarios
@@ -601,6 +602,15 @@ test "the database lets only one of several packets have the last seed beyond th
     expect verdicts.count(verdict => verdict.contains("filling_leaves_reserve")) == 2
     expect stock_of(line).int_at("living") == 250
   })
+}
+
+// ## Generated histories
+
+test "two lines keep the rules through fillings, harvests, tests and seasons" (
+  steps: [history.Step; 16],
+) {
+  set_time_limit(2m)
+  with_server(() => history.play(steps))
 }
 
 // ## Every route
