@@ -431,6 +431,17 @@ test "seed that ages in the store doesn't lower the line's rate" {
   })
 }
 
+test "a harvest's first test is that of the earliest date, and then the first entered" {
+  with_server(() => {
+    line = add_growing_line()
+    lot = created(harvest(line, created(fill_multiplication(plan_of(line))), seeds: 1000))
+    _ = created(record_test(lot, sprouted: 20))
+    _ = created(record_test(lot, sprouted: 80, on_day: "2025-10-01"))  // entered late
+    _ = created(record_test(lot, sprouted: 60, on_day: "2025-10-01"))
+    expect plan_of(line).json_at("rate") == "20.00"
+  })
+}
+
 test "a multiplication that was never harvested isn't counted on in a later season" {
   with_server(() => {
     line = add_growing_line()
