@@ -626,14 +626,28 @@ test "two lines keep the rules through fillings, harvests, tests and seasons" (
 
 // ## Every route
 
-// Takes a line through each kind of record, so that generated requests have examples to start from.
-fn set_up_program(name: Str) -> Customer {
-  (chief, technician) = (add_account("{name} chief", "breeder"), add_account(name))
+// A line whose plan has a site to fill and seed to multiply.
+fn add_busy_line(name: Str) -> Int {
   line = add_line(name, reserve: 10)
   change_line(line, `{"assumed_rate":10}`)
   _ = add_tested_lot(line, seeds: 400, percent: 90)
   _ = add_sites(line, 1, priorities: [1, 3])
   _ = add_sites(line, 2, priorities: [2], plants: 400)
+  line
+}
+
+// Takes a line through each kind of record, so that generated requests have examples to start from.
+fn set_up_program(name: Str) -> Customer {
+  (chief, technician) = (add_account("{name} chief", "breeder"), add_account(name))
+
+  // These are undone, so that the same packets are accepted when a generated request sends them.
+  waiting = add_busy_line("{name} 2")
+  plan = plan_of(waiting)
+  for filling in [created(fill_site(technician, plan, 0)), created(fill_multiplication(plan))] {
+    expect technician.delete("/fillings/{filling}").status() == 204
+  }
+
+  line = add_busy_line(name)
   _ = created(fill_site(technician, plan_of(line), 0))
   _ = created(harvest(line, created(fill_multiplication(plan_of(line))), seeds: 700))
   fillings = "/lines/{line}/fillings"
