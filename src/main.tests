@@ -636,22 +636,24 @@ fn add_busy_line(name: Str) -> Int {
   line
 }
 
+fn undo(filled: Reply) {
+  expect breeder().delete("/fillings/{created(filled)}").status() == 204
+}
+
 // Takes a line through each kind of record, so that generated requests have examples to start from.
 fn set_up_program(name: Str) -> Customer {
   (chief, technician) = (add_account("{name} chief", "breeder"), add_account(name))
 
-  // These are undone, so that the same packets are accepted when a generated request sends them.
+  // This line's packets are undone, so that they're accepted when a generated request sends them.
   waiting = add_busy_line("{name} 2")
-  plan = plan_of(waiting)
-  for filling in [created(fill_site(technician, plan, 0)), created(fill_multiplication(plan))] {
-    expect technician.delete("/fillings/{filling}").status() == 204
-  }
+  undo(fill_site(technician, plan_of(waiting), 0))
 
   line = add_busy_line(name)
   _ = created(fill_site(technician, plan_of(line), 0))
   _ = created(harvest(line, created(fill_multiplication(plan_of(line))), seeds: 700))
   fillings = "/lines/{line}/fillings"
   _ = technician.get("{fillings}?after={technician.get("{fillings}?limit=1").text_at("next")}")
+  undo(fill_multiplication(plan_of(waiting)))
   Customer {
     people: [chief, technician],
     never_changes: [
