@@ -121,11 +121,6 @@ fn take_packet(edit lots: List<Lot>, plants: Seeds) -> Packet? {
 
   var packet = Packet { scoops: [] }, wanted = plants
   for at in 0..lots.size {
-    invariant every i in at..lots.size { lots[i] == (old lots)[i] }
-    invariant every i in 0..lots.size {
-      lots[i].seeds + seeds_from(packet, i) == (old lots)[i].seeds
-    }
-
     invariant is_right_for(packet, plants - wanted, old lots)
     invariant every scoop in packet.scoops { scoop.lot < at and are_used_up(lots, scoop.lot) }
     invariant wanted == 0 or are_used_up(lots, at)

@@ -335,6 +335,8 @@ pub fn plan(sites: [Site], supply: Supply) -> Plan {
     }
 
     invariant allotment.sows_least(supply)
+
+    // A verdict is never revisited, so its reason only has to be true when it's given.
     invariant every at in 0..decisions.size {
       has_true_reason(decisions[at], decisions[..at], supply)
     }

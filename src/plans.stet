@@ -334,6 +334,7 @@ fn make_plan(line: Line, now: Season, lots: [stock.Lot], sown: [Sown], sites: [S
     unharvested_multiplication_ids: sown.filter(each => each.lot_id is none).map(each => each.id),
   }
 
+  // Lot by lot, the reply's packets leave what the planner's do.
   prove every at in 0..usable.size {
     line_plan.seeds_left_in(usable[at]) == sowing.left.lots[at].seeds
   }

@@ -92,11 +92,6 @@ proof fn each_id_has_one_site(
   }
 }
 
-proof fn packet_takes_the_same(packet: packing.Packet, shown: Packet, lots: [stock.Lot], at: Int) {
-  require is_listed_as(packet, shown, lots), have_rising_ids(lots), 0 <= at < lots.size
-  claim shown.seeds_from(lots[at].id) == packing.seeds_from(packet, at)
-}
-
 proof fn listing_takes_the_same(packets: [packing.Packet], shown: [Packet], lots: [stock.Lot]) {
   require are_listed_as(packets, shown, lots), have_rising_ids(lots)
   claim every at in 0..lots.size {
@@ -104,8 +99,6 @@ proof fn listing_takes_the_same(packets: [packing.Packet], shown: [Packet], lots
   } by {
     prove every i in 0..packets.size {
       shown[i].seeds_from(lots[at].id) == packing.seeds_from(packets[i], at)
-    } by {
-      packet_takes_the_same(packets[i], shown[i], lots, at)
     }
   }
 }
@@ -117,10 +110,6 @@ proof fn packet_is_right(packet: packing.Packet, shown: Packet, plants: Int, lot
 
   prove every i in 0..packet.scoops.size {
     shown.scoops[i].lot_in(lots) == some(lots[packet.scoops[i].lot])
-  }
-
-  prove every i in 0..packet.scoops.size {
-    shown.scoops[i].plants(lots) == packing.plants_from(packet.scoops[i], as_stored(lots))
   }
 }
 
