@@ -248,6 +248,7 @@ fn make_plan(line: Line, now: Season, lots: [stock.Lot], sown: [Sown], sites: [S
   claim if result.multiplication is some(each) {
     are_right_for(each.packets, 1, each.plants, shelf)
       and each.plots == each.plants.ceil_div(line.settings.value.plants_per_multiplication_plot)
+      and each.expected_harvest == harvest_of(each.plants, result.rate else 0)
   }
 
   // Every site is packed now, promised for later, or dropped, and only one of those.
