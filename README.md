@@ -64,19 +64,36 @@ Besides its `name` and its `reserve`, in living seeds, a line may have:
 A line can have 500 lots, and 2,000 sites over this season and later ones. A site can have 20 plots of 100,000 plants, and a lot can weigh 10 tonnes.
 
 ## What's proved, and what's tested
-**Proved** of the planner, for any lots, sites and rate that it's given:
-- A plan's packets, taken together, leave the line's whole reserve and overdraw no lot. A line that's below its reserve gives up no seed.
-- Each packet holds whole seeds, and is expected to give exactly its plants at its lots' germination.
-- A site that's kept this season has a packet for every plot, and any other site has none.
-- No site is kept while a more important one of the same season is dropped. A line that has seed for all of its sites, with one living seed to spare for each packet, loses none.
-- What's held back, multiplied and already in the field covers every later site that's kept, if harvests match the rate and seed keeps its germination.
+A proof covers every input, but only the calls that return, and it can't see what a SQL statement reads or writes.
 
-The arithmetic from weights to seeds, from seeds to living seeds, and from past crops to a rate is proved too.
+**Proved of a line's plan,** from the rows that were read to the lot ids, seeds and grams in the reply:
+- Its packets, taken together, leave the line's whole reserve and overdraw no lot. A line that's below its reserve gives up no seed, and a harvest isn't packed or counted toward the reserve until the next season.
+- Each packet is expected to give exactly its plants at its lots' germination, and would fall short with any one seed taken out.
+- Each open site is packed now, promised for later or dropped, and only one of those. A site that's packed has a packet for every plot.
+- What's held back, multiplied and already in the field covers every site that's promised, if harvests match the rate and seed keeps its germination.
+- It drops just the sites that the planner does, for the same reasons, and multiplies as many plants.
 
-**Checked by the database at every write:** no lot is overdrawn by tests and packets, and a filled site has all of its plots and is only filled once.
+**Proved of the planner:**
+- Sites are decided in priority order over all seasons, and a tie goes to the sooner season and then the older site. No site is kept while a more important one of its season is dropped.
+- A site is `outranked` just when one before it in its season was dropped. It has `too_little_seed` only if what the kept sites before it leave won't stretch to it, so it's never dropped for a less important site of any season. That allows one living seed for rounding up each of its own packets, each packet of a later season, and each multiplication.
+- Nothing is multiplied if the shelf will do, and otherwise no more plants than are needed, with the same allowance.
+- A packet takes nothing from a lot while the plan leaves living seed in one before it.
+
+Also proved is the arithmetic from weights to seeds, from a lot's tests to its living seed, and from harvests to the line's rate and to what's expected from the field.
+
+**Proved of the two routes that record packets:** they only save packets that the line's plan lists in the same transaction, and that the technician sent.
+
+**Checked at run time, by the database,** whichever route writes:
+- As a filling is recorded, it leaves the line's reserve, and each packet gives exactly its plants, from the line's own lots that were harvested in time. The database counts the living seed for itself.
+- After that, its packets can't be changed, other than by undoing all of them.
+- At every write, no lot is overdrawn by tests and packets, and a filled site has all of its plots and is only filled once.
+
+Each plan also checks that its lots and sites were read in order of their ids, which the proofs rely on.
 
 **Only tested:**
-- Reading the planner's inputs from the records, which includes choosing a lot's test and the harvests that make the rate, and turning its answer into the reply.
-- That only the packets which the plan lists can be recorded, even with several technicians at once or a lost reply.
-- That a site is never dropped for a less important one of another season, that a line which is short drops no more sites than it has to, and that the fewest plants are multiplied.
+- The SQL that reads a plan's rows, which chooses a lot's first and latest tests, adds up its used seeds and finds the open sites, the code that hands those rows on, and the SQL that saves a filling. src/history.tests takes two lines through generated fillings, undoings, harvests, tests and changes of season, and after each step compares their stock and plans with a plain ledger.
+- That packets which the plan lists are accepted, and only once, even with several technicians at once or a lost reply.
+- What happens within those allowances for rounding. A plain planner that counts a seed at a time has to agree on every site, packet and plant.
+- That a promised site gets its packets when its season comes, and that filling some packets leaves the rest of the list as it was.
+- A plan's `outlook`, and its lists of untested lots and unharvested multiplications.
 - That a technician can't change what the breeder decides.

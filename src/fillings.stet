@@ -1,6 +1,7 @@
 // The packets that technicians have filled. A filling is all of a line's packets for one site, or
 // its packet for multiplication plots. It's only accepted if it's what the line's plan lists in the
-// same transaction, so the rules that are proved of a plan hold for what's recorded.
+// same transaction, so the rules that are proved of a plan hold for what's recorded. The database
+// checks the reserve and the packets again (src/database.stet).
 import error
 import format { Flat }
 import json { Json }
