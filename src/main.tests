@@ -7,12 +7,12 @@ import server/access_test { Customer }
 import server/db { Db, Schema }
 import server/request_search
 import server/row
-import server/scenarios { Reply, TestClient, anonymous, as_user, wait }
+import server/scenarios { Reply, TestClient, anonymous, as_user, start, wait }
 import server/test_db
 import ./client {
   add_account, add_line, add_lot, add_sites, add_tested_lot, admin_token, breeder, change_line,
   created, enter, fill_multiplication, fill_site, harvest, plan_of, post_site, post_trial,
-  record_test, set_season, stock_of, weights_of,
+  record_test, set_season, stock_of, weights_of, with_token,
 }
 import ./history
 import ./planner
@@ -33,6 +33,20 @@ test "only a breeder hands out tokens, and a new token ends the last one" {
     expect tom.post("/accounts/2/token", "").status() == 403
     expect breeder().post("/accounts/2/token", "").status() == 201
     expect tom.post("/accounts/2/token", "").status() == 401
+  })
+}
+
+fn restart_with_admin_token(token: Str) {
+  Keys.put("ADMIN_TOKEN", token.bytes)
+  start([])
+}
+
+test "a leaked ADMIN_TOKEN can't be traded for a token that outlasts it" {
+  with_server(() => {
+    traded = breeder().post("/accounts/1/token", "")
+    restart_with_admin_token("the token that replaces the leaked one")
+    expect breeder().get("/season").status() == 401
+    expect traded.status() == 409
   })
 }
 
