@@ -50,6 +50,39 @@ test "a leaked ADMIN_TOKEN can't be traded for a token that outlasts it" {
   })
 }
 
+// In the order of their accounts' ids.
+type Holder = admin | chief | technician
+type TokenStep = ask_for(Holder) | change_setting
+
+test "however an account gets its tokens, only the newest one works" (steps: [TokenStep; 4]) {
+  with_server(() => {
+    _ = (add_account("chief", "breeder"), add_account("tom"))
+    var tokens: List<List<Text>> = [[admin_token], [], []]  // by holder, oldest first
+    for number, step in steps {
+      match step {
+        :ask_for(holder) => {
+          admin = with_token("admin", tokens[Int(Holder.admin)].last() else panic("it has one"))
+          reply = admin.post("/accounts/{Int(holder) + 1}/token", "")
+          expect reply.status() == 201 or (holder == :admin and reply.status() == 409)
+          if reply.status() == 201 { tokens[Int(holder)].push(reply.text_at("token")) }
+        }
+        :change_setting => {
+          token = "the admin's token since step {number}"
+          restart_with_admin_token(token)
+          tokens[Int(Holder.admin)].push(token)
+        }
+      }
+
+      for held in tokens {
+        for at, token in held {
+          status = with_token("holder", token).get("/season").status()
+          expect status == if at == held.size - 1 { 200 } else { 401 }
+        }
+      }
+    }
+  })
+}
+
 test "a breeder adds a line, under a name of its own" {
   with_server(() => {
     line = `{"name":"B-17","reserve":50}`
