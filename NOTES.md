@@ -17,6 +17,7 @@ The spec is a short brief. These are the readings that the program takes until t
 5. Sites are dropped in the breeder's priority order, and only when the seed won't stretch to them.
 6. A future site is only promised if the seed held back and multiplied will cover it, at the line's past rate.
 7. Only a breeder changes a reserve, a trial or a priority.
+8. Only an account's newest token works.
 
 ## Other rules
 - A germination test uses up the seeds that it tests. It records what has already happened, so it's accepted even if it takes the line below its reserve.

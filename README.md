@@ -53,6 +53,8 @@ Every route but `GET /healthz` takes a bearer token. Everyone may read everythin
 | Record filled packets, by sending back the plan's `packets` | `POST /lines/:id/sites/:site_id/packets`, `POST /lines/:id/multiplications` | anyone |
 | See filled packets, or undo them | `GET /lines/:id/fillings`, `DELETE /fillings/:id` | anyone |
 
+Account 1 is the admin's, and its only token is ADMIN_TOKEN. To end that one, change the setting and restart.
+
 A list that goes on has a `next`, to pass as `?after=`. A write that repeats an `idempotency-key` header is only done once, apart from making a token.
 
 Besides its `name` and its `reserve`, in living seeds, a line may have:
@@ -96,4 +98,4 @@ Each plan also checks that its lots and sites were read in order of their ids, w
 - What happens within those allowances for rounding. A plain planner that counts a seed at a time has to agree on every site, packet and plant.
 - That a promised site gets its packets when its season comes, and that filling some packets leaves the rest of the list as it was.
 - A plan's `outlook`, and its lists of untested lots and unharvested multiplications.
-- That a technician can't change what the breeder decides.
+- That a technician can't change what the breeder decides, and that only an account's newest token works.

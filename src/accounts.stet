@@ -1,4 +1,5 @@
 // Breeders add accounts, and hand out their tokens.
+import error
 import json { Json }
 import sql { Row }
 import server/auth
@@ -29,6 +30,10 @@ fn add_account(breeder: Breeder, edit tx: Tx, new: NewAccount) -> Created<Added>
 
 // The account's last token stops working. `must_change` fails with 404 if no row matches.
 fn replace_token(breeder: Breeder, edit tx: Tx, id: Int) -> http.Response {
+  if id == access.admin_id {
+    fail error.conflict("The admin's token is changed by setting ADMIN_TOKEN.", code: "admin")
+  }
+
   token = auth.new_token()
   tx.must_change(
     "update {access.editable_accounts(breeder)} set token_hash = {token.hash} where id = {id}"

@@ -246,5 +246,14 @@ pub Migrations is db.Schema {
       "not exists (select 1 from filling where filling.id = old.filling_id)",
       message: packets_are_final,
     ),
+    // The admin's only token is ADMIN_TOKEN. One that was stored would outlast a change of that.
+    db.step(
+      "admin_has_no_stored_token",
+      """
+        update account set token_hash = null where id = 1;
+        alter table account
+          add constraint admin_has_no_stored_token check (id <> 1 or token_hash is null)
+        """,
+    ).ignorable(),
   ]
 }

@@ -2,6 +2,7 @@
 import error
 import keys { FakeKeys }
 import sim
+import sql
 import tasks
 import server/access_test { Customer }
 import server/db { Db, Schema }
@@ -47,6 +48,17 @@ test "a leaked ADMIN_TOKEN can't be traded for a token that outlasts it" {
     restart_with_admin_token("the token that replaces the leaked one")
     expect breeder().get("/season").status() == 401
     expect traded.status() == 409
+  })
+}
+
+test "an upgrade ends a token that was stored for the admin, and no other" {
+  stored: Sql = """
+    insert into account (name, role) values ('tom', 'technician');
+    update account set token_hash = sha256(name::bytea)
+    """
+  test_db.run(main, database.Migrations.steps[..24], inserts: [stored], () => {
+    expect breeder().get("/season").status() == 200
+    expect test_db.rows("select name from account where token_hash is not null") == [["tom"]]
   })
 }
 
