@@ -26,7 +26,7 @@ The spec is a short brief. These are the readings that the program takes until t
 - Sites of equal priority go by season, soonest first, and then in the order that they were added.
 - A later season's packet is planned at one living seed more than its plants, which is the most that rounding up can cost. Seed isn't expected to lose germination on the shelf.
 - Lots are packed in the order that they were recorded, even if a newer one germinates better and would take fewer seeds.
-- Rounding is done lot by lot, so a site that misses by a seed or so can come back once the line's multiplication has been filled.
+- Rounding is done lot by lot, so a site that narrowly misses can come back once the line's multiplication has been filled. The plan may then list a second multiplication, or drop a less important later site that it had promised.
 - The season begins at 1, and only changes when a breeder sets it. A trial can't be put in a past season, or more than 20 ahead.
 - Packets are only recorded if they're exactly what the line's plan lists at that moment. Once filled, they stay filled, even if a later test or a higher reserve would have dropped their site. Anyone can undo a filling until its season is over.
 - Once a site has packets, its trial's season and plots can't change, the site, the trial and the line's entry can't be deleted, and the current season can't go back before theirs.

@@ -96,6 +96,6 @@ Each plan also checks that its lots and sites were read in order of their ids, w
 - The SQL that reads a plan's rows, which chooses a lot's first and latest tests, adds up its used seeds and finds the open sites, the code that hands those rows on, and the SQL that saves a filling. src/history.tests takes two lines through generated fillings, undoings, harvests, tests and changes of season, and after each step compares their stock and plans with a plain ledger.
 - That packets which the plan lists are accepted, and only once, even with several technicians at once or a lost reply.
 - What happens within those allowances for rounding. A plain planner that counts a seed at a time has to agree on every site, packet and plant.
-- That a promised site gets its packets when its season comes, and that filling some packets leaves the rest of the list as it was.
+- That a promised site gets its packets when its season comes, and that filling some packets leaves this season's other listed packets as they were.
 - A plan's `outlook`, and its lists of untested lots and unharvested multiplications.
 - That a technician can't change what the breeder decides, and that only an account's newest token works.

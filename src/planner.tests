@@ -172,6 +172,36 @@ test "a site that missed by one seed can come back after the multiplication is f
   expect after_sowing(before, sites, supply).kept() == [1, 2, 3]
 }
 
+test "a site that comes back can cost a less important one its promise" {
+  lots = [(61, 95), (37, 90)].map(((seeds, sprouted)) => {
+    packing.Lot { seeds, germination: Germination { sprouted, tested: 100 } }
+  })
+
+  supply = Supply { store: Store { lots, reserve: 5 }, incoming: 0, rate: 5 }
+  three_plots = [site_of(1, 1, 60, ahead: 1), site_of(2, 2, 7), site_of(3, 3, 8)]
+  sites = three_plots.map(site => Site { ..site, replicates: 3 }) + [site_of(4, 4, 27, ahead: 2)]
+  before = plan(sites, supply)
+  expect before.kept() == [1, 2, 4]
+  expect after_sowing(before, sites, supply).kept() == [1, 2, 3]
+}
+
+test "filling the multiplication's packet spoils no listed packet, with dropped sites in the plan" (
+  line: SomeLine,
+) {
+  before = plan(line.open_sites(), line.supply())
+  after = after_sowing(before, line.open_sites(), line.supply())
+  for decision in before.decisions.filter(decision => not decision.packets.is_empty()) {
+    expect after.decisions.has(decision)
+  }
+
+  // The most important site whose verdict changes is one that comes back.
+  for at, decision in after.decisions {
+    if decision.verdict == before.decisions[at].verdict { continue }
+    expect decision.verdict == :kept
+    break
+  }
+}
+
 // ## A plain planner
 // It follows NOTES.md a seed at a time, and calls nothing of the real one. So it says just where a
 // site stops fitting, which the claims only do to within the rounding of its packets.
