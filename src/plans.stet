@@ -237,6 +237,9 @@ fn make_plan(line: Line, now: Season, lots: [stock.Lot], sown: [Sown], sites: [S
   spec shelf = shelf_of(lots, now)
   spec reserve = line.settings.value.reserve
 
+  // A filling is recorded in the plan's season, which decides when its harvest can be packed.
+  claim result.line_id == line.id.value, result.season == now
+
   // All of the packets together overdraw no lot, and leave the whole reserve.
   claim every lot in shelf { result.seeds_left_in(lot) >= 0 }
   claim result.living_left_in(shelf) >= reserve
