@@ -6,8 +6,9 @@ The spec is a short brief. These are the readings that the program takes until t
 1. **Is a site dropped for one line, or for the whole trial?** For one line. The trial's other lines are still sown there.
 2. **How do sites of different seasons compare?** A site's priority is compared across all of a line's trials, so a future site can take seed from a less important one now. Within a season the order is strict: once a site is dropped, so is every site after it, even a smaller one that would fit. But a site that can't be supplied doesn't take other seasons' sites down with it, or a line with too little seed to test now would never be multiplied.
 3. **Is the reserve counted in seeds, or in living seeds?** In living seeds, over all of a line's lots. It isn't used for multiplication either, so a line that is down to its reserve stands still until the breeder lowers it.
-4. **Should multiplication allow for a poor harvest?** It doesn't. The plan sows the least that is enough at the line's past rate, as late as it can, so a harvest below that rate can cost a site.
+4. **Should multiplication allow for a poor harvest, or for testing it?** It doesn't. The plan sows the least that is enough at the line's past rate, as late as it can, so a harvest below that rate can cost a site. So can one that's right at the rate, since its germination test uses up seed, and without a test or an assumed germination it counts for nothing. The alternative is a margin that the breeder sets for each line.
 5. **May a packet hold seed of two lots?** Yes. When a lot runs out, the packet is topped up from the line's next lot, so that no site is dropped over leftovers.
+6. **Can a line be sown again once that season's harvest is in?** Yes, as in a winter nursery. After a short harvest, the plan lists another multiplication for the same season and keeps promising next season's sites. If nobody sows it, they only show as dropped once the season is changed. The alternative is for a harvest to end the line's sowing for that season, so that they show as dropped at once.
 
 ## Rules that must always hold
 1. A line's protected reserve is never put into packets.

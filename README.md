@@ -72,7 +72,7 @@ A proof covers every input, but only the calls that return, and it can't see wha
 - Its packets, taken together, leave the line's whole reserve and overdraw no lot. A line that's below its reserve gives up no seed, and a harvest isn't packed or counted toward the reserve until the next season.
 - Each packet is expected to give exactly its plants at its lots' germination, and would fall short with any one seed taken out.
 - Each open site is packed now, promised for later or dropped, and only one of those. A site that's packed has a packet for every plot.
-- What's held back, multiplied and already in the field covers every site that's promised, if harvests match the rate and seed keeps its germination.
+- What's held back, multiplied and already in the field covers every site that's promised, if harvests match the rate, seed keeps its germination and no more of it goes to tests. Testing a harvest can therefore cost a promised site (question 4 in NOTES.md).
 - It drops just the sites that the planner does, for the same reasons, and multiplies as many plants.
 
 **Proved of the planner:**
@@ -96,6 +96,6 @@ Each plan also checks that its lots and sites were read in order of their ids, w
 - The SQL that reads a plan's rows, which chooses a lot's first and latest tests, adds up its used seeds and finds the open sites, the code that hands those rows on, and the SQL that saves a filling. src/history.tests takes two lines through generated fillings, undoings, harvests, tests and changes of season, and after each step compares their stock and plans with a plain ledger.
 - That packets which the plan lists are accepted, and only once, even with several technicians at once or a lost reply.
 - What happens within those allowances for rounding. A plain planner that counts a seed at a time has to agree on every site, packet and plant.
-- That a promised site gets its packets when its season comes, and that filling some packets leaves this season's other listed packets as they were.
+- That a promised site gets its packets when its season comes, on the same conditions, and that filling some packets leaves this season's other listed packets as they were.
 - A plan's `outlook`, and its lists of untested lots and unharvested multiplications.
 - That a technician can't change what the breeder decides, and that only an account's newest token works.

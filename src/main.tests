@@ -480,6 +480,21 @@ test "a handful is multiplied, harvested, and packed for next season's trial" {
   })
 }
 
+// NOTES.md asks the owner about both of these.
+test "a harvest at the rate is short by its test's seeds, and the plan asks to sow again" {
+  with_server(() => {
+    line = add_growing_line()
+    lot = created(harvest(line, created(fill_multiplication(plan_of(line))), seeds: 400))
+    _ = created(record_test(lot, sprouted: 50, tested: 50))
+    plan = plan_of(line)
+    expect plan.json_at("rate") == "10.00" and plan.int_at("incoming") == 350
+    expect plan.int_at("multiplication.plants") == 6 and plan.int_at("later_sites.size") == 1
+
+    expect set_season(2).status() == 200
+    expect plan_of(line).text_at("dropped_sites.0.reason") == "too_little_seed"
+  })
+}
+
 test "seed that ages in the store doesn't lower the line's rate" {
   with_server(() => {
     line = add_growing_line()
