@@ -68,14 +68,14 @@ A line can have 500 lots, and 2,000 sites over this season and later ones. A sit
 ## What's proved, and what's tested
 A proof covers every input, but only the calls that return, and it can't see what a SQL statement reads or writes.
 
-**Proved of a line's plan,** from the rows that were read to the lot ids, seeds and grams in the reply:
-- Its packets, taken together, leave the line's whole reserve and overdraw no lot. A line that's below its reserve gives up no seed, and a harvest isn't packed or counted toward the reserve until the next season.
+**Proved of a line's plan,** from the rows that were read to the lot ids and seeds in the reply. It goes by the records at that moment, and a later test or correction doesn't take back packets that are filled.
+- Its packets, taken together, leave the line's whole reserve and overdraw no lot. That's counted in seeds, and their grams are rounded up to the milligram. A line that's below its reserve gives up no seed, and a harvest isn't packed or counted toward the reserve until the next season.
 - Each packet is expected to give exactly its plants at its lots' germination, and would fall short with any one seed taken out.
 - Each open site is packed now, promised for later or dropped, and only one of those. A site that's packed has a packet for every plot.
 - What's held back, multiplied and already in the field covers every site that's promised, if harvests match the rate, seed keeps its germination and no more of it goes to tests. Testing a harvest can therefore cost a promised site (question 4 in NOTES.md).
 - It drops just the sites that the planner does, for the same reasons, and multiplies as many plants.
 
-**Proved of the planner:**
+**Proved of the planner,** which only decides sites whose packets haven't been filled:
 - Sites are decided in priority order over all seasons, and a tie goes to the sooner season and then the older site. No site is kept while a more important one of its season is dropped.
 - A site is `outranked` just when one before it in its season was dropped. It has `too_little_seed` only if what the kept sites before it leave won't stretch to it, so it's never dropped for a less important site of any season. That allows one living seed for rounding up each of its own packets, each packet of a later season, and each multiplication.
 - Nothing is multiplied if the shelf will do, and otherwise no more plants than are needed, with the same allowance.
