@@ -1,19 +1,11 @@
 # Notes
 
 ## Open questions
-The spec is a short brief. These are the readings that the program takes until the owner says otherwise.
+The spec is a short brief. These are the readings that the program takes until the owner says otherwise. Each keeps the number that the owner knows it by.
 
-1. **Is a site dropped for one line, or for the whole trial?** For one line. The trial's other lines are still sown there.
-2. **How do sites of different seasons compare?** A site's priority is compared across all of a line's trials, so a future site can take seed from a less important one now. Within a season the order is strict: once a site is dropped, so is every site after it, even a smaller one that would fit. But a site that can't be supplied doesn't take other seasons' sites down with it, or a line with too little seed to test now would never be multiplied.
-3. **Is the reserve counted in seeds, or in living seeds?** In living seeds, over all of a line's lots. It isn't used for multiplication either, so a line that is down to its reserve stands still until the breeder lowers it.
-4. **Should multiplication allow for a poor harvest, or for testing it?** It doesn't. The plan sows the least that is enough at the line's past rate, as late as it can, so a harvest below that rate can cost a site. So can one that's right at the rate, since its germination test uses up seed, and without a test or an assumed germination it counts for nothing. The alternative is a margin that the breeder sets for each line.
-5. **May a packet hold seed of two lots?** Yes. When a lot runs out, the packet is topped up from the line's next lot, so that no site is dropped over leftovers.
-6. **Can a line be sown again once that season's harvest is in?** Yes, as in a winter nursery. After a short harvest, the plan lists another multiplication for the same season and keeps promising next season's sites. If nobody sows it, they only show as dropped once the season is changed. The alternative is for a harvest to end the line's sowing for that season, so that they show as dropped at once.
-7. **What if a correction shows that filled packets took the reserve?** Nothing happens. If the reserve was in a lot that's then deleted, as when it was entered under the wrong line, the packets stay filled, and the plan only says that 0 is available. The alternative is to warn in the plan, or to refuse the correction until this season's packets are undone.
-8. **Is a spare seed for each later plot too cautious?** It's kept, since a later packet's lots aren't known yet. It matters when plots are small: 30 perfect seeds aren't promised to 20 single-plant plots next season, and may go to a less important site now. The alternative is to count exactly when the seed is already on the shelf.
-9. **Is any lot too poor to pack?** No. If the oldest lot germinates at 1%, a plot of 50 plants gets 5,000 of its seeds, even beside a good lot. The alternative is a least germination for each line.
-10. **How is seed recorded that leaves outside the plan,** such as a gift, a spill or a packet from an outdated list? It can't be, except by lowering the lot's weight, which also lowers the line's past rate if the lot is a multiplication's harvest. The alternative is a record of withdrawals.
-11. **Should accounts be listed and closed?** They aren't. A breeder shuts someone out by giving their account a new token, but can't see what other accounts that person added.
+- **4. Should multiplication allow for a poor harvest, or for testing it?** It doesn't. The plan sows the least that is enough at the line's past rate, as late as it can, so a harvest below that rate can cost a site. So can one that's right at the rate, since its germination test uses up seed, and without a test or an assumed germination it counts for nothing. The alternative is a margin that the breeder sets for each line.
+- **6. Can a line be sown again once that season's harvest is in?** Yes, as in a winter nursery. After a short harvest, the plan lists another multiplication for the same season and keeps promising next season's sites. If nobody sows it, they only show as dropped once the season is changed. The alternative is for a harvest to end the line's sowing for that season, so that they show as dropped at once.
+- **10. How is seed recorded that leaves outside the plan,** such as a gift, a spill or a packet from an outdated list? It can't be, except by lowering the lot's weight, which also lowers the line's past rate if the lot is a multiplication's harvest. The alternative is a record of withdrawals.
 
 ## Rules that must always hold
 1. A line's protected reserve is never put into packets.
@@ -24,14 +16,20 @@ The spec is a short brief. These are the readings that the program takes until t
 6. A future site is only promised if the seed held back and multiplied will cover it, at the line's past rate.
 7. Only a breeder changes a reserve, a trial or a priority.
 8. Only an account's newest token works.
+9. A plan's `reserve_shortfall` is above 0 exactly when the line is below its reserve, and such a plan puts no seed into packets.
 
 ## Other rules
+- The reserve is counted in living seeds, over all of a line's lots. It isn't used for multiplication either, so a line that is down to its reserve stands still until the breeder lowers it.
+- A line's `reserve_shortfall` is its reserve less the living seed that counts toward it now, or 0 if the reserve is whole, whatever the cause. A correction is accepted even if it shows that filled packets took the reserve, and they stay filled.
 - A germination test uses up the seeds that it tests. It records what has already happened, so it's accepted even if it takes the line below its reserve.
 - A lot's germination is that of its test with the latest date, or the later entry of that date. A test can't be dated after tomorrow, in UTC.
 - A lot can't be corrected to fewer seeds than have been used, or deleted once any have.
+- A site is dropped for one line. The trial's other lines are still sown there.
+- A site's priority is compared across all of a line's trials, so a future site can take seed from a less important one now. Within a season the order is strict: once a site is dropped, so is every site after it, even a smaller one that would fit. But a site that can't be supplied doesn't take other seasons' sites down with it.
 - Sites of equal priority go by season, soonest first, and then in the order that they were added.
-- A later season's packet is planned at one living seed more than its plants, which is the most that rounding up can cost. Seed isn't expected to lose germination on the shelf.
-- Lots are packed in the order that they were recorded, even if a newer one germinates better and would take fewer seeds.
+- A later season's packet is planned at one living seed more than its plants, which is the most that rounding up can cost. That holds even for perfect seed that's already on the shelf, so 30 such seeds aren't promised to 20 single-plant plots next season. Seed isn't expected to lose germination on the shelf.
+- Lots are packed in the order that they were recorded, even if a newer one germinates better and would take fewer seeds. No lot is too poor to pack: at 1% germination, a plot of 50 plants gets 5,000 seeds.
+- When a lot runs out, the packet is topped up from the line's next lot, so that no site is dropped over leftovers.
 - Rounding is done lot by lot, so a site that narrowly misses can come back once the line's multiplication has been filled. The plan may then list a second multiplication, or drop a less important later site that it had promised.
 - A scoop's grams are rounded up to the milligram. Seed that's lighter than that has to be counted, since weighing it out takes more than is recorded.
 - The season begins at 1, and only changes when a breeder sets it. A trial can't be put in a past season, or more than 20 ahead. A past trial still accepts sites and lines, though no plan lists them.
@@ -40,3 +38,4 @@ The spec is a short brief. These are the readings that the program takes until t
 - A line's past rate is the living seed harvested, by each lot's first test, over the living seed sown, pooled over its multiplications and rounded down to two places. A line with no rate, or a rate of 1 or less, isn't multiplied.
 - A multiplication has one harvest, of at most a million seeds a plant, which can be packed from the next season on. Until then it doesn't count toward the reserve. If it isn't recorded by that season, nothing is expected of it.
 - A harvest that's recorded without its `multiplication_id` is taken for other seed. It can be packed at once, and the multiplication's harvest is still expected on top of it. The id can't be added later, so the lot has to be deleted and entered again.
+- Only a breeder can list the accounts, and the list shows nothing of any token. An account can't be closed. To shut someone out, a breeder gives their account a new token.
