@@ -555,6 +555,54 @@ test "a failed crop counts against the line's rate, unless the breeder ignores i
   })
 }
 
+// ## A season's sowing ends with its harvest
+
+// Its untested lots count in full.
+fn add_perfect_line(name: Str, reserve: Int) -> Int {
+  line = add_line(name, reserve)
+  change_line(line, `{"assumed_germination_percent":100,"assumed_rate":20}`)
+  line
+}
+
+// In 2027, a line of 300 seeds has 81 plants in the field, for sites A, B and C in 2028. Returns
+// the line and that multiplication.
+fn add_sown_line(name: Str = "S") -> (Int, Int) {
+  expect set_season(2027).status() == 200
+  (line, trial) = (add_perfect_line(name, reserve: 20), created(post_trial(2028, 3, 200)))
+  _ = add_lot(line, seeds: 300)
+  expect enter(line, trial).status() == 204
+  for at, site in ["A", "B", "C"] { _ = created(post_site(trial, site, at + 1)) }
+
+  plan = plan_of(line)
+  expect plan.int_at("multiplication.plants") == 81
+  (line, created(fill_multiplication(plan)))
+}
+
+// The names of the sites in one of a plan's lists, as in "A B".
+fn sites_in(plan: Reply, list: Str) -> Text {
+  List.filled_by(plan.int_at("{list}.size"), at => plan.text_at("{list}.{at}.site")).join(" ")
+}
+
+fn lists_multiplication(plan: Reply) -> Bool { plan.contains(`"multiplication"`) }
+
+test "a short harvest drops next season's sites at once, and nothing more can be sown" {
+  with_server(() => {
+    (line, sown) = add_sown_line()
+    _ = created(harvest(line, sown, seeds: 1000))
+
+    plan = plan_of(line)
+    expect plan.int_at("available") == 199 and plan.int_at("incoming") == 1000
+    expect plan.json_at("rate") == "12.34"
+    expect sites_in(plan, "later_sites") == "A" and sites_in(plan, "dropped_sites") == "B C"
+    expect plan.text_at("dropped_sites.0.reason") == "too_little_seed"
+    expect plan.text_at("dropped_sites.1.reason") == "outranked"
+    expect not lists_multiplication(plan)
+
+    packets = `{"packets":[{"scoops":[{"lot_id":1,"seeds":54}]}]}`
+    expect breeder().post("/lines/{line}/multiplications", packets).status() == 409
+  })
+}
+
 // ## The database's own checks
 
 // Records one packet of line 1 as a faulty route might, with no plan. Each scoop is a lot and its
