@@ -17,6 +17,7 @@ The spec is a short brief. These are the readings that the program takes until t
 7. Only a breeder changes a reserve, a trial or a priority.
 8. Only an account's newest token works.
 9. A plan's `reserve_shortfall` is above 0 exactly when the line is below its reserve, and such a plan puts no seed into packets.
+10. No site is promised on the strength of sowing more in a season whose harvest is in for that line.
 
 ## Other rules
 - The reserve is counted in living seeds, over all of a line's lots. It isn't used for multiplication either, so a line that is down to its reserve stands still until the breeder lowers it.

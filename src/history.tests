@@ -119,6 +119,10 @@ fn Book.harvest_of(self, filling: Filling) -> Lot? {
   @lots.first_where(lot => lot.grown_from?.id == some(filling.id))
 }
 
+fn Book.has_harvested(self, season: Int) -> Bool {
+  @lots.any(lot => lot.grown_from?.season == some(season))
+}
+
 fn Book.rate(self) -> Rate? {
   var sown = 0, harvested = 0
   for lot in @lots {
@@ -237,13 +241,14 @@ fn Ledger.record(
   expect packets.size == (@sites.first_where(site => some(site.id) == site_id)?.replicates else 1)
 }
 
-// Rule 2, and through the planner, rules 5 and 6.
+// Rules 2 and 10, and through the planner, rules 5 and 6.
 fn Ledger.check(self) {
   plans = json.decode<Plans>(breeder().get("/plans").body).items
   for line in Line.all {
     book = @books[Int(line)]
     expect book.lots.all(lot => book.left(lot) >= 0)
     expect json.decode<Stock>(client.stock_of(book.id).body) == book.stock(@season)
+    if book.has_harvested(@season) { expect plans[Int(line)].multiplication is none }
     expect plans[Int(line)] == @plan(line)
   }
 }

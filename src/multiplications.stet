@@ -57,6 +57,10 @@ pub spec fn in_field(sown: [Sown], lots: [stock.Lot], now: Season, rate: Rate) -
   sown.sum(each => if each.season == now { each.expected(lots, rate) } else { 0 })
 }
 
+pub spec fn has_harvest_of(sown: [Sown], season: Season) -> Bool {
+  sown.any(each => each.season == season and each.lot_id is not none)
+}
+
 // ## Rates and harvests
 
 fn Sown.harvest(self, lots: [stock.Lot]) -> stock.Lot? {

@@ -277,6 +277,9 @@ fn make_plan(line: Line, now: Season, lots: [stock.Lot], sown: [Sown], sites: [S
       result.rate else 0,
     )
 
+  // Once a harvest of this season is in, none of that is seed that has yet to be sown.
+  claim if multiplications.has_harvest_of(sown, now) { result.multiplication is none }
+
   // The planner is given all of the sites and seed, and just the sites that it drops are dropped.
   // So what's proved of its order and its reasons holds here too.
   claim any planner.plan(given, supply) returned plan {
