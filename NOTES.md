@@ -4,7 +4,6 @@
 The spec is a short brief. These are the readings that the program takes until the owner says otherwise. Each keeps the number that the owner knows it by.
 
 - **4. Should multiplication allow for a poor harvest, or for testing it?** It doesn't. The plan sows the least that is enough at the line's past rate, as late as it can, so a harvest below that rate can cost a site. So can one that's right at the rate, since its germination test uses up seed, and without a test or an assumed germination it counts for nothing. The alternative is a margin that the breeder sets for each line.
-- **6. Can a line be sown again once that season's harvest is in?** Yes, as in a winter nursery. After a short harvest, the plan lists another multiplication for the same season and keeps promising next season's sites. If nobody sows it, they only show as dropped once the season is changed. The alternative is for a harvest to end the line's sowing for that season, so that they show as dropped at once.
 - **10. How is seed recorded that leaves outside the plan,** such as a gift, a spill or a packet from an outdated list? It can't be, except by lowering the lot's weight, which also lowers the line's past rate if the lot is a multiplication's harvest. The alternative is a record of withdrawals.
 
 ## Rules that must always hold
@@ -38,5 +37,6 @@ The spec is a short brief. These are the readings that the program takes until t
 - Once a site has packets, its trial's season and plots can't change, the site, the trial and the line's entry can't be deleted, and the current season can't go back before theirs.
 - A line's past rate is the living seed harvested, by each lot's first test, over the living seed sown, pooled over its multiplications and rounded down to two places. A line with no rate, or a rate of 1 or less, isn't multiplied.
 - A multiplication has one harvest, of at most a million seeds a plant, which can be packed from the next season on. Until then it doesn't count toward the reserve. If it isn't recorded by that season, nothing is expected of it.
-- A harvest that's recorded without its `multiplication_id` is taken for other seed. It can be packed at once, and the multiplication's harvest is still expected on top of it. The id can't be added later, so the lot has to be deleted and entered again.
+- Once a harvest is recorded for any of a line's multiplications of the current season, even a harvest of nothing, the line's sowing is over for that season. Its plan lists no multiplication, and recording one gets 409. Its sites are decided on what's on the shelf, what's harvested or still in the field, and what later seasons can multiply. Deleting the harvest opens the sowing again. A late entry of an earlier season's harvest doesn't end it.
+- A harvest that's recorded without its `multiplication_id` is taken for other seed. It can be packed at once, it doesn't end the sowing, and the multiplication's harvest is still expected on top of it. The id can't be added later, so the lot has to be deleted and entered again.
 - Only a breeder can list the accounts, and the list shows nothing of any token. An account can't be closed. To shut someone out, a breeder gives their account a new token.

@@ -35,6 +35,8 @@ The line has 220 living seeds beyond its reserve. The plan lists two packets of 
     api POST /lines/1/multiplications '{"packets": [{"scoops": [{"lot_id": 1, "seeds": 88}]}]}'
     api POST /lines/1/lots '{"multiplication_id": 2, "grams": 80, "thousand_seed_grams": 41}'
 
+That harvest ends the line's sowing for the season, so if it's short, the plan drops the lost sites at once. A winter nursery therefore needs a season number of its own.
+
 ## Routes
 Every route but `GET /healthz` takes a bearer token. Everyone may read everything.
 
@@ -73,6 +75,7 @@ A proof covers every input, but only the calls that return, and it can't see wha
 - Each packet is expected to give exactly its plants at its lots' germination, and would fall short with any one seed taken out.
 - Each open site is packed now, promised for later or dropped, and only one of those. A site that's packed has a packet for every plot.
 - What's held back, multiplied and already in the field covers every site that's promised, if harvests match the rate, seed keeps its germination and no more of it goes to tests. Testing a harvest can therefore cost a promised site (question 4 in NOTES.md).
+- Once a harvest of one of this season's multiplications is recorded, it lists no multiplication, so no site is promised on the strength of sowing more.
 - It drops just the sites that the planner does, for the same reasons, and multiplies as many plants.
 
 **Proved of the planner,** which only decides sites whose packets haven't been filled:

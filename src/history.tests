@@ -180,6 +180,7 @@ fn Ledger.plan(self, line: Line) -> Plan {
       store: packing.Store { lots, reserve: book.reserve },
       incoming: book.incoming(@season),
       rate: book.rate() else 0,
+      can_sow: not book.has_harvested(@season),
     },
   )
 

@@ -480,15 +480,16 @@ test "a handful is multiplied, harvested, and packed for next season's trial" {
   })
 }
 
-// NOTES.md asks the owner about both of these.
-test "a harvest at the rate is short by its test's seeds, and the plan asks to sow again" {
+// This is question 4 in NOTES.md.
+test "a harvest at the rate is short by its test's seeds, which costs a promised site" {
   with_server(() => {
     line = add_growing_line()
     lot = created(harvest(line, created(fill_multiplication(plan_of(line))), seeds: 400))
     _ = created(record_test(lot, sprouted: 50, tested: 50))
     plan = plan_of(line)
     expect plan.json_at("rate") == "10.00" and plan.int_at("incoming") == 350
-    expect plan.int_at("multiplication.plants") == 6 and plan.int_at("later_sites.size") == 1
+    expect not lists_multiplication(plan) and plan.int_at("later_sites.size") == 0
+    expect plan.text_at("dropped_sites.0.reason") == "too_little_seed"
 
     expect set_season(2).status() == 200
     expect plan_of(line).text_at("dropped_sites.0.reason") == "too_little_seed"
@@ -600,6 +601,74 @@ test "a short harvest drops next season's sites at once, and nothing more can be
 
     packets = `{"packets":[{"scoops":[{"lot_id":1,"seeds":54}]}]}`
     expect breeder().post("/lines/{line}/multiplications", packets).status() == 409
+  })
+}
+
+// Site D needs more in 2029 than the line has.
+fn add_far_site(line: Int) {
+  trial = created(post_trial(2029, 3, 1000))
+  expect enter(line, trial).status() == 204
+  _ = created(post_site(trial, "D", 4))
+}
+
+test "later seasons still multiply, and only a recorded harvest of this one ends its sowing" {
+  with_server(() => {
+    (line, sown) = add_sown_line()
+    lot = created(harvest(line, sown, seeds: 1000))
+    add_far_site(line)
+    ended = plan_of(line)
+    expect sites_in(ended, "later_sites") == "A D" and sites_in(ended, "dropped_sites") == "B C"
+    expect not lists_multiplication(ended)
+
+    expect breeder().delete("/lots/{lot}").status() == 204
+    reopened = plan_of(line)
+    expect reopened.int_at("incoming") == 1620 and sites_in(reopened, "later_sites") == "A B C D"
+    expect reopened.int_at("multiplication.plants") == 8
+
+    expect set_season(2028).status() == 200
+    _ = created(harvest(line, sown, seeds: 1000))  // entered late
+    next = plan_of(line)
+    expect sites_in(next, "packet_list") == "A" and sites_in(next, "dropped_sites") == "B C"
+    expect sites_in(next, "later_sites") == "D" and next.int_at("multiplication.plants") == 212
+    expect fill_multiplication(next).status() == 201
+  })
+}
+
+test "a harvest of nothing ends the sowing, and what's still in the field counts" {
+  with_server(() => {
+    (line, first) = add_sown_line()
+    change_line(line, `{"ignored_seasons":[2027]}`)  // This keeps the rate at 20.
+    add_far_site(line)
+    second = created(fill_multiplication(plan_of(line)))
+    _ = created(harvest(line, second, seeds: 0))
+
+    plan = plan_of(line)
+    expect plan.int_at("incoming") == 1620 and not lists_multiplication(plan)
+    expect sites_in(plan, "later_sites") == "A B C" and sites_in(plan, "dropped_sites") == "D"
+    expect plan.json_at("unharvested_multiplication_ids") == "[{first}]"
+    expect breeder().get("/lines/{line}/fillings").int_at("items.size") == 2
+  })
+}
+
+test "another line's harvest doesn't end the sowing, and nor does a lot from elsewhere" {
+  with_server(() => {
+    (line, _) = add_sown_line()
+    (other, sown) = add_sown_line("T")
+    add_far_site(line)
+    _ = created(harvest(other, sown, seeds: 1000))
+    _ = add_lot(line, seeds: 10)
+    expect fill_multiplication(plan_of(line)).status() == 201
+  })
+}
+
+test "a multiplication that was listed before the harvest can't be recorded after it" {
+  with_server(() => {
+    (line, sown) = add_sown_line()
+    add_far_site(line)
+    printed = plan_of(line)
+    _ = created(harvest(line, sown, seeds: 1620))  // just as expected
+    expect tasks.map_index(2, _ => fill_multiplication(printed).status()) == [409, 409]
+    expect stock_of(line).int_at("living") == 219
   })
 }
 

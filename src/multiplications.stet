@@ -85,6 +85,11 @@ pub fn past_rate(sown: [Sown], lots: [stock.Lot], ignored: [Season]) -> Rate? {
   growth.past_rate(crops)
 }
 
+// Any harvest of this season's multiplications ends the line's sowing, even a harvest of nothing.
+pub fn can_sow(sown: [Sown], now: Season) -> Bool {
+  sown.all(each => each.season != now or each.lot_id is none)
+}
+
 // The living seed that next season can expect from this one's multiplications.
 pub fn incoming(sown: [Sown], lots: [stock.Lot], now: Season, rate: Rate) -> Int {
   claim result == in_field(sown, lots, now, rate)

@@ -24,7 +24,8 @@ pub data Site {
 }
 
 // `incoming` is the living seed that next season gets from multiplications that are already sown.
-pub data Supply { store: Store, incoming: Int, rate: Rate }
+// `can_sow` is false once it's too late to multiply any more this season. Later seasons still can.
+pub data Supply { store: Store, incoming: Int, rate: Rate, can_sow: Bool }
 
 // A site is `outranked` if one before it in the same season was dropped.
 pub type Verdict = kept | too_little_seed | outranked
@@ -90,19 +91,25 @@ pub spec fn promised(decisions: [Decision], seasons_ahead: Int) -> Int {
   })
 }
 
+// The most that's sure to reach next season from the seed that this one can spare.
+spec fn Supply.most_carried(self, spare: Int) -> Int {
+  if @can_sow { grown(spare, @rate) } else { spare }
+}
+
 // Whether `spare` living seeds are sure to stretch to this site, and still meet the later seasons'
-// `demands`, if all that this season doesn't need is multiplied.
+// `demands`, if all that this season doesn't need is carried over.
 spec fn stretches_to(site: Site, spare: Int, demands: [Int], supply: Supply) -> Bool {
   Supply { incoming, rate, .. } = supply
   asked = most_taken_by(site)
   if site.seasons_ahead == 0 {
-    return spare >= asked and is_enough(grown(spare - asked, rate) + incoming, demands, rate)
+    return spare >= asked
+      and is_enough(supply.most_carried(spare - asked) + incoming, demands, rate)
   }
 
   due = site.seasons_ahead - 1
   due < demands.size
     and is_enough(
-      grown(spare, rate) + incoming,
+      supply.most_carried(spare) + incoming,
       demands.with_item_at(due, demands[due] + asked),
       rate,
     )
@@ -144,11 +151,13 @@ spec fn Allotment.keeps_promises(self, supply: Supply) -> Bool {
   is_enough(carried_by(@sowing, supply.rate) + supply.incoming, @demands, supply.rate)
 }
 
-// It only multiplies if the shelf won't do, and one plant fewer wouldn't be sure to.
+// It only multiplies if there's still time, the shelf won't do, and one plant fewer wouldn't be
+// sure to.
 spec fn Allotment.sows_least(self, supply: Supply) -> Bool {
   Supply { incoming, rate, .. } = supply
   if @sowing.plants > 0 {
-    not is_enough(living_in(@store.lots) - @store.reserve + incoming, @demands, rate)
+    supply.can_sow
+      and not is_enough(living_in(@store.lots) - @store.reserve + incoming, @demands, rate)
       and not is_enough(carried_by_fewer(@sowing, @store, rate) + incoming, @demands, rate)
   } else {
     true
@@ -210,18 +219,20 @@ fn Allotment.with_site(self, site: Site, supply: Supply) -> (Allotment, List<Pac
   }
 
   needed = growth.needed_for(demands, supply.rate)
-  spec most_carried = grown(living_in(store.lots) - store.reserve, supply.rate)
+  spec most_carried = supply.most_carried(living_in(store.lots) - store.reserve)
   spec least_spare = living_in(@store.lots)
     - @store.reserve
     - if site.seasons_ahead == 0 { most_taken_by(site) } else { 0 }
-  prove grown(least_spare, supply.rate) <= most_carried
+  prove supply.most_carried(least_spare) <= most_carried
   proof growth.more_is_enough(
-    grown(least_spare, supply.rate) + supply.incoming,
+    supply.most_carried(least_spare) + supply.incoming,
     needed - 1,
     demands,
     supply.rate,
   )
-  to_sow = try sowing.to_carry(needed - supply.incoming, store, supply.rate)
+  wanted = needed - supply.incoming
+  if not supply.can_sow and store.spare() < wanted { return none }
+  to_sow = try sowing.to_carry(wanted, store, supply.rate)
   proof growth.more_is_enough(
     needed,
     carried_by(to_sow, supply.rate) + supply.incoming,

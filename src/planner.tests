@@ -2,7 +2,7 @@ import ./seed { Germination, Seeds }
 
 fn supply_of(seeds: Seeds, reserve: Seeds = 0, rate: Rate = 0, incoming: Int = 0) -> Supply {
   lot = packing.Lot { seeds, germination: Germination { sprouted: 1, tested: 1 } }
-  Supply { store: Store { lots: [lot], reserve }, incoming, rate }
+  Supply { store: Store { lots: [lot], reserve }, incoming, rate, can_sow: true }
 }
 
 // A site of two plots.
@@ -86,7 +86,7 @@ fn SomeLine.open_sites(self) -> List<Site> {
   })
 }
 
-fn SomeLine.supply(self) -> Supply {
+fn SomeLine.supply(self, can_sow: Bool = true) -> Supply {
   lots = @lots.map(lot => packing.Lot {
     seeds: lot.seeds % 64,
     germination: Germination { sprouted: lot.tenths, tested: 10 },
@@ -96,6 +96,7 @@ fn SomeLine.supply(self) -> Supply {
     store: Store { lots, reserve: @reserve },
     incoming: 3 * (@in_field else 0),
     rate: Rate.units(@rate * 55),
+    can_sow,
   }
 }
 
@@ -109,7 +110,7 @@ test "a promised site gets its packets when its season comes, if harvests match 
   line: SomeLine,
   tenths: Tenths,
 ) {
-  var supply = line.supply()
+  var supply = line.supply(can_sow: each(true, false))
   promised_ids = plan(line.open_sites(), supply).kept()
   var sites = line.open_sites().filter(site => promised_ids.has(site.id))
   while not sites.is_empty() {
@@ -118,8 +119,11 @@ test "a promised site gets its packets when its season comes, if harvests match 
     for decision in this_season.decisions { supply.take_out(decision.packets) }
     supply.take_out(this_season.allotment.sowing.packets)
 
-    living = supply.incoming + this_season.allotment.sowing.plants * supply.rate.units / 100
+    // A packet that's listed too late to be sown gives nothing.
+    plants = if supply.can_sow { this_season.allotment.sowing.plants } else { 0 }
+    living = supply.incoming + plants * supply.rate.units / 100
     supply.incoming = 0
+    supply.can_sow = true
     germination = Germination { sprouted: tenths, tested: 10 }
     supply.store.lots.push(packing.Lot { seeds: (living * 10).ceil_div(tenths), germination })
     sites.retain(site => site.seasons_ahead > 0)
@@ -129,15 +133,17 @@ test "a promised site gets its packets when its season comes, if harvests match 
 
 test "a site is never dropped for the sake of less important ones" (line: SomeLine, least: Few) {
   important = line.open_sites().filter(site => site.priority <= least)
-  with_others = plan(line.open_sites(), line.supply()).kept()
-  expect plan(important, line.supply()).kept()
+  supply = line.supply(can_sow: each(true, false))
+  with_others = plan(line.open_sites(), supply).kept()
+  expect plan(important, supply).kept()
     == with_others.filter(id => line.sites[id].priority <= least)
 }
 
 test "filling one site's packets leaves the rest of the list as it was" (line: SomeLine) {
-  before = plan(line.open_sites(), line.supply())
+  can_sow = each(true, false)
+  before = plan(line.open_sites(), line.supply(can_sow))
   for filled in before.decisions.filter(decision => not decision.packets.is_empty()) {
-    var supply = line.supply()
+    var supply = line.supply(can_sow)
     supply.take_out(filled.packets)
     after = plan(line.open_sites().filter(site => site != filled.site), supply)
     expect after.decisions == before.decisions.filter(decision => decision != filled)
@@ -165,7 +171,7 @@ test "a site that missed by one seed can come back after the multiplication is f
     packing.Lot { seeds, germination: Germination { sprouted, tested: 10 } }
   })
 
-  supply = Supply { store: Store { lots, reserve: 7 }, incoming: 0, rate: 3.85 }
+  supply = Supply { store: Store { lots, reserve: 7 }, incoming: 0, rate: 3.85, can_sow: true }
   sites = [site_of(1, 1, 2), site_of(2, 1, 50, ahead: 1), site_of(3, 2, 8)]
   before = plan(sites, supply)
   expect before.kept() == [1, 2]
@@ -177,7 +183,7 @@ test "a site that comes back can cost a less important one its promise" {
     packing.Lot { seeds, germination: Germination { sprouted, tested: 100 } }
   })
 
-  supply = Supply { store: Store { lots, reserve: 5 }, incoming: 0, rate: 5 }
+  supply = Supply { store: Store { lots, reserve: 5 }, incoming: 0, rate: 5, can_sow: true }
   three_plots = [site_of(1, 1, 60, ahead: 1), site_of(2, 2, 7), site_of(3, 3, 8)]
   sites = three_plots.map(site => Site { ..site, replicates: 3 }) + [site_of(4, 4, 27, ahead: 2)]
   before = plan(sites, supply)
@@ -256,7 +262,8 @@ fn plain_plan(sites: [Site], supply: Supply) -> PlainPlan? {
     }
   }
 
-  for plants in 0..=max(plain_spare(store), 0) {
+  most_plants = if supply.can_sow { max(plain_spare(store), 0) } else { 0 }
+  for plants in 0..=most_plants {
     var left = copy store, all_packets = packets
     if plants > 0 {
       all_packets.push(plain_packet(edit left, plants) else continue)
@@ -272,7 +279,7 @@ fn plain_plan(sites: [Site], supply: Supply) -> PlainPlan? {
 }
 
 test "the planner agrees with a plain one on every site, reason and packet" (line: SomeLine) {
-  supply = line.supply()
+  supply = line.supply(can_sow: each(true, false))
   var kept = List<Site>(), dropped = List<Site>(), verdicts = List<(Int, Verdict)>()
   var expected = PlainPlan { packets: [], plants_multiplied: 0 }
   for site in line.open_sites().sorted_by(site => (site.priority, site.seasons_ahead, site.id)) {

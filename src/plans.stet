@@ -288,6 +288,7 @@ fn make_plan(line: Line, now: Season, lots: [stock.Lot], sown: [Sown], sites: [S
       and supply.store.reserve == reserve
       and supply.incoming == result.incoming
       and supply.rate == (result.rate else 0)
+      and supply.can_sow != multiplications.has_harvest_of(sown, now)
       and result.lists().drop_as_decided(plan.decisions)
       and result.plants_multiplied() == plan.allotment.sowing.plants
   }
@@ -301,7 +302,7 @@ fn make_plan(line: Line, now: Season, lots: [stock.Lot], sown: [Sown], sites: [S
   proof shelf_has_rising_ids(lots, now)
   proof shelf_has_all_living_seed(lots, now)
   incoming = multiplications.incoming(sown, lots, now, rate)
-  supply = planner.Supply { store, incoming, rate }
+  supply = planner.Supply { store, incoming, rate, can_sow: multiplications.can_sow(sown, now) }
   to_plan = sites.map(site => site.to_plan(now))
   plan = planner.plan(to_plan, supply)
   proof each_id_has_one_site(sites, to_plan, plan.decisions, now)
