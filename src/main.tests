@@ -1,5 +1,6 @@
 // These tests run the real server beside an empty database, on a simulated network and clock.
 import error
+import json
 import keys { FakeKeys }
 import sim
 import sql
@@ -247,6 +248,22 @@ test "a trial has sites in priority order, and lines" {
     expect breeder().delete("/trials/{trial}/lines/{line}").status() == 204
     smaller = breeder().get("/trials/{trial}")
     expect smaller.int_at("sites.size") == 1 and smaller.int_at("line_ids.size") == 0
+  })
+}
+
+// ## Names
+
+test "a stray space doesn't make a second line, or rename a site" {
+  with_server(() => {
+    _ = add_line("B-17")
+    for name in ["B-17 ", " B-17", " ", "\t"] {
+      body = json.object().put("name", name).put("reserve", 0).finish()
+      expect breeder().post("/lines", body).status() == 400
+    }
+
+    site = created(post_site(created(post_trial(1)), "Upland", 1))
+    expect breeder().patch("/sites/{site}", `{"name":"Upland "}`).status() == 400
+    _ = (add_line("b-17"), add_line("B 17"))
   })
 }
 
