@@ -267,6 +267,65 @@ test "a stray space doesn't make a second line, or rename a site" {
   })
 }
 
+// All that Unicode counts as white space.
+const white_space: List<u32> = [
+  0x09, 0x0A, 0x0B, 0x0C, 0x0D, 0x20, 0x85, 0xA0, 0x1680, 0x2000, 0x2001, 0x2002, 0x2003, 0x2004,
+  0x2005, 0x2006, 0x2007, 0x2008, 0x2009, 0x200A, 0x2028, 0x2029, 0x202F, 0x205F, 0x3000,
+]
+
+// Each way to give a record a name.
+type Naming = new_account | new_line | new_trial | new_site | line | trial | site
+
+fn Naming.send(self, name: Str) -> Reply {
+  body = json.object().put("name", name)
+  match self {
+    :new_account => breeder().post("/accounts", body.put("role", "technician").finish())
+    :new_line => breeder().post("/lines", body.put("reserve", 0).finish())
+    :new_trial => breeder().post(
+      "/trials",
+      body.put("season", 1).put("replicates", 1).put("plants_per_plot", 1).finish(),
+    )
+    :new_site => post_site(1, name, 1)
+    :line => breeder().patch("/lines/1", body.finish())
+    :trial => breeder().patch("/trials/1", body.finish())
+    :site => breeder().patch("/sites/1", body.finish())
+  }
+}
+
+fn stored_names() -> List<Text> {
+  rows = test_db.rows("""
+    select name from account union all select name from line
+    union all select name from trial union all select name from site
+    """)
+  rows.map(columns => columns[0] else panic("a name is never null"))
+}
+
+fn expect_no_stray_space() {
+  for name in stored_names() {
+    chars = name.char_list()
+    expect not white_space.has(u32(chars[0])) and not white_space.has(u32(chars[chars.size - 1]))
+  }
+}
+
+test "however a record is named, white space is refused at either end, and kept inside" {
+  naming = each(Naming.all)
+  with_server(() => {
+    _ = add_sites(add_line("B-17"), 1, priorities: [1])
+    for space in white_space.map(code => Char(code)) {
+      for name in ["{space}", "{space}B", "B{space}", "{space}B{space}"] {
+        expect naming.send(name).status() == 400
+      }
+
+      // The last byte of "à" is also that of a no-break space.
+      inside = "É{space}à"
+      expect naming.send(inside).status() is 200 | 201
+      expect stored_names().has(inside)
+    }
+
+    expect_no_stray_space()
+  })
+}
+
 // ## Plans
 
 test "the plan lists packets for the important sites, and drops the rest to spare the reserve" {
@@ -883,7 +942,15 @@ test "no route lets a technician change what the breeder decides" {
 // Each search makes some 35,000 calls to Postgres, so all 128 of them take over 20 minutes.
 type SearchSeed = sim.Seed where it < 12
 
+// The search also finds routes that are added later, which `Naming` may not list.
+fn with_names_checked(scene: fn()) {
+  with_server(() => {
+    scene()
+    expect_no_stray_space()
+  })
+}
+
 test "no sequence of requests makes the server fail" (seed_number: SearchSeed) {
   set_time_limit(5m)
-  request_search.run(with_server, seed_number, set_up_program, requests: 300)
+  request_search.run(with_names_checked, seed_number, set_up_program, requests: 300)
 }
