@@ -39,4 +39,5 @@ The spec is a short brief. These are the readings that the program takes until t
 - A multiplication has one harvest, of at most a million seeds a plant, which can be packed from the next season on. Until then it doesn't count toward the reserve. If it isn't recorded by that season, nothing is expected of it.
 - Once a harvest is recorded for any of a line's multiplications of the current season, even a harvest of nothing, the line's sowing is over for that season. Its plan lists no multiplication, and recording one gets 409. Its sites are decided on what's on the shelf, what's harvested or still in the field, and what later seasons can multiply. Deleting the harvest opens the sowing again. A late entry of an earlier season's harvest doesn't end it.
 - A harvest that's recorded without its `multiplication_id` is taken for other seed. It can be packed at once, it doesn't end the sowing, and the multiplication's harvest is still expected on top of it. The id can't be added later, so the lot has to be deleted and entered again.
+- A new or changed name of a line, trial, site or account gets 400 if it begins or ends with white space, as Unicode defines that, so a no-break space counts. Names that differ in case are different. A record that already has such a name can still be read, planned and corrected, even by a PATCH that repeats the name.
 - Only a breeder can list the accounts, and the list shows nothing of any token. An account can't be closed. To shut someone out, a breeder gives their account a new token.

@@ -101,4 +101,5 @@ Each plan also checks that its lots and sites were read in order of their ids, w
 - What happens within those allowances for rounding. A plain planner that counts a seed at a time has to agree on every site, packet and plant.
 - That a promised site gets its packets when its season comes, on the same conditions, and that filling some packets leaves this season's other listed packets as they were.
 - A plan's `outlook`, and its lists of untested lots and unharvested multiplications.
+- That a new or changed name has no white space at either end.
 - That a technician can't change what the breeder decides, and that only an account's newest token works.

@@ -8,6 +8,7 @@ import server/http { Created }
 import server/row
 import server/verbs { Verbs }
 import ./access { Breeder, Role }
+import ./names { Name }
 
 pub fn add_routes(edit router: http.Router<Text>) {
   router.change("POST /accounts", add_account)
@@ -16,12 +17,11 @@ pub fn add_routes(edit router: http.Router<Text>) {
   router.change("POST /accounts/:id/token", replace_token, key: :ignored)
 }
 
-type Name = Text where 1 <= it.char_count() <= 100
-
 data NewAccount is Json { name: Name, role: Role }
 data Added is Json, Row { id: Int }
 
 fn add_account(breeder: Breeder, edit tx: Tx, new: NewAccount) -> Created<Added> {
+  names.check_new(new.name)
   Created(row.required(tx.execute_one<Added>("""
     insert into {access.editable_accounts(breeder)} (name, role) values ({new.name}, {new.role})
     returning *

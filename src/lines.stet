@@ -11,6 +11,7 @@ import server/row_ids { Id }
 import server/verbs { Verbs }
 import ./access { Breeder, Lines, User }
 import ./growth { Rate }
+import ./names { Name }
 import ./planner { PlantsPerPlot }
 import ./season { Season }
 import ./seed { Germination, Seeds }
@@ -22,7 +23,6 @@ pub fn add_routes(edit router: http.Router<Text>) {
   router.change("PATCH /lines/:id", change_line)
 }
 
-pub type Name = Text where 1 <= it.char_count() <= 100
 type Percent = Int where 1 <= it <= 100
 type Seasons = List<Season> where it.size <= 100
 
@@ -53,6 +53,7 @@ fn show_line(_: User, edit tx: Tx, id: Int) -> Line { find(edit tx, id) }
 pub fn find(edit tx: Tx, id: Int) -> Line { error.found(tx.find<Line>(access.lines(), id)) }
 
 fn add_line(breeder: Breeder, edit tx: Tx, new: Settings) -> Created<Line> {
+  names.check_new(new.name)
   tx.insert(access.editable_lines(breeder), new)
   Created(row.required(tx.one<Line>("select * from {access.lines()} where name = {new.name}")))
 }
@@ -60,6 +61,7 @@ fn add_line(breeder: Breeder, edit tx: Tx, new: Settings) -> Created<Line> {
 fn change_line(breeder: Breeder, edit tx: Tx, id: Int, patch: http.Patch<Settings>) -> Line {
   line = find(edit tx, id)
   changed = Line { id: line.id, settings: Flat(patch.applied_to(line.settings.value)) }
+  names.check_change(line.settings.value.name, changed.settings.value.name)
   tx.save(access.editable_lines(breeder), line, changed)
   changed
 }

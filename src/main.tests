@@ -326,6 +326,35 @@ test "however a record is named, white space is refused at either end, and kept 
   })
 }
 
+test "a record that already has a stray space is still read, planned and corrected" {
+  stored: Sql = """
+    insert into account (name, role) values ('tom ', 'technician');
+    insert into line (name, reserve, ignored_seasons, plants_per_multiplication_plot)
+      values ('B-17 ', 0, array[]::bigint[], 100);
+    insert into trial (name, season, replicates, plants_per_plot) values (' Yield', 1, 2, 50);
+    insert into site (trial_id, name, priority) values (1, ' ', 1)
+    """
+  test_db.run(main, database.Migrations.steps, inserts: [stored], () => {
+    tom = with_token("tom", breeder().post("/accounts/2/token", "").text_at("token"))
+    expect tom.get("/lines").text_at("items.0.name") == "B-17 "
+    expect tom.get("/trials/1").text_at("sites.0.name") == " "
+    expect breeder().patch("/lines/1", `{"reserve":5}`).text_at("name") == "B-17 "
+    expect breeder().patch("/trials/1", `{"replicates":3}`).text_at("name") == " Yield"
+    expect breeder().patch("/sites/1", `{"priority":2}`).text_at("name") == " "
+
+    _ = add_tested_lot(1, seeds: 200)
+    expect enter(1, 1).status() == 204
+    expect fill_site(tom, plan_of(1), 0).status() == 201
+
+    for (naming, name) in [(Naming.line, "B-17 "), (Naming.trial, " Yield"), (Naming.site, " ")] {
+      expect naming.send(name).status() == 200
+      expect naming.send("{name} ").status() == 400
+      expect naming.send("Mended").status() == 200
+      expect naming.send(name).status() == 400
+    }
+  })
+}
+
 // ## Plans
 
 test "the plan lists packets for the important sites, and drops the rest to spare the reserve" {

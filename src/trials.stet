@@ -10,7 +10,8 @@ import server/row
 import server/row_ids { Id }
 import server/verbs { Verbs }
 import ./access { Breeder, Sites, Trials, User }
-import ./lines { Name }
+import ./lines
+import ./names { Name }
 import ./planner { PlantsPerPlot, Replicates }
 import ./season { Season }
 
@@ -64,6 +65,7 @@ fn check_not_past(edit tx: Tx, design: Design) {
 }
 
 fn add_trial(breeder: Breeder, edit tx: Tx, new: Design) -> Created<Trial> {
+  names.check_new(new.name)
   check_not_past(edit tx, new)
   Created(row.required(tx.execute_one<Trial>("""
     insert into {access.editable_trials(breeder)} (name, season, replicates, plants_per_plot)
@@ -75,6 +77,7 @@ fn add_trial(breeder: Breeder, edit tx: Tx, new: Design) -> Created<Trial> {
 fn change_trial(breeder: Breeder, edit tx: Tx, id: Int, patch: http.Patch<Design>) -> Trial {
   trial = find(edit tx, id)
   design = patch.applied_to(trial.design.value)
+  names.check_change(trial.design.value.name, design.name)
   if design.season != trial.design.value.season { check_not_past(edit tx, design) }
   changed = Trial { id: trial.id, design: Flat(design) }
   tx.save(access.editable_trials(breeder), trial, changed)
@@ -94,6 +97,7 @@ data SiteSettings is Json, Row { name: Name, priority: Priority }
 data Site is Json, Row { id: Id<Sites>, trial_id: Int, settings: Flat<SiteSettings> }
 
 fn add_site(breeder: Breeder, edit tx: Tx, trial_id: Int, new: SiteSettings) -> Created<Site> {
+  names.check_new(new.name)
   _ = find(edit tx, trial_id)
   Created(
     tx.execute_one<Site>("""
@@ -108,6 +112,7 @@ fn add_site(breeder: Breeder, edit tx: Tx, trial_id: Int, new: SiteSettings) -> 
 fn change_site(breeder: Breeder, edit tx: Tx, id: Int, patch: http.Patch<SiteSettings>) -> Site {
   site = error.found(tx.find<Site>(access.sites(), id))
   changed = Site { ..copy site, settings: Flat(patch.applied_to(site.settings.value)) }
+  names.check_change(site.settings.value.name, changed.settings.value.name)
   tx.save(access.editable_sites(breeder), site, changed)
   changed
 }
