@@ -57,6 +57,8 @@ Every route but `GET /healthz` takes a bearer token. Everyone may read everythin
 
 Account 1 is the admin's, and its only token is ADMIN_TOKEN. To end that one, change the setting and restart.
 
+A plan and a line's seed listing have `available`, the living seed beyond the reserve, and `reserve_shortfall`, the living seed that's missing from it. If a correction leaves a shortfall, this season's packets can still be undone.
+
 A list that goes on has a `next`, to pass as `?after=`. A write that repeats an `idempotency-key` header is only done once, apart from making a token.
 
 Besides its `name` and its `reserve`, in living seeds, a line may have:
@@ -72,6 +74,7 @@ A proof covers every input, but only the calls that return, and it can't see wha
 
 **Proved of a line's plan,** from the rows that were read to the lot ids and seeds in the reply. It goes by the records at that moment, and a later test or correction doesn't take back packets that are filled.
 - Its packets, taken together, leave the line's whole reserve and overdraw no lot. That's counted in seeds, and their grams are rounded up to the milligram. A line that's below its reserve gives up no seed, and a harvest isn't packed or counted toward the reserve until the next season.
+- Its `reserve_shortfall` is just what the line's living seed falls short of its reserve by, as is that of the seed listing. A plan that has one lists no packets.
 - Each packet is expected to give exactly its plants at its lots' germination, and would fall short with any one seed taken out.
 - Each open site is packed now, promised for later or dropped, and only one of those. A site that's packed has a packet for every plot.
 - What's held back, multiplied and already in the field covers every site that's promised, if harvests match the rate, seed keeps its germination and no more of it goes to tests. Testing a harvest can therefore cost a promised site (question 4 in NOTES.md).

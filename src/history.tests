@@ -54,6 +54,7 @@ data Dropped is Json { site_id: Int, reason: Verdict }
 
 data Plan is Json {
   available: Int = 0,
+  reserve_shortfall: Int = 0,
   incoming: Int = 0,
   rate: Rate? = none,
   packet_list: List<Listed> = [],
@@ -64,7 +65,7 @@ data Plan is Json {
 
 data Plans is Json { items: List<Plan> }
 data Left is Json { id: Int, seeds_left: Int, living: Int }
-data Stock is Json { living: Int, lots: List<Left> }
+data Stock is Json { living: Int, reserve_shortfall: Int, lots: List<Left> }
 
 // ## The ledger
 
@@ -114,6 +115,7 @@ fn Book.shelf(self, now: Int) -> List<Lot> {
 }
 
 fn Book.living_on_shelf(self, now: Int) -> Int { @shelf(now).sum(lot => @living(lot)) }
+fn Book.shortfall(self, now: Int) -> Int { max(@reserve - @living_on_shelf(now), 0) }
 
 fn Book.harvest_of(self, filling: Filling) -> Lot? {
   @lots.first_where(lot => lot.grown_from?.id == some(filling.id))
@@ -150,7 +152,7 @@ fn Book.has_filled(self, site: Site) -> Bool {
 
 fn Book.stock(self, now: Int) -> Stock {
   lots = @lots.map(lot => Left { id: lot.id, seeds_left: @left(lot), living: @living(lot) })
-  Stock { living: @living_on_shelf(now), lots }
+  Stock { living: @living_on_shelf(now), reserve_shortfall: @shortfall(now), lots }
 }
 
 fn by_lot_id(packets: [packing.Packet], lots: [Lot]) -> List<Packet> {
@@ -186,6 +188,7 @@ fn Ledger.plan(self, line: Line) -> Plan {
 
   var plan = Plan {
     available: max(book.living_on_shelf(@season) - book.reserve, 0),
+    reserve_shortfall: book.shortfall(@season),
     incoming: book.incoming(@season),
     rate: book.rate(),
   }
@@ -242,15 +245,21 @@ fn Ledger.record(
   expect packets.size == (@sites.first_where(site => some(site.id) == site_id)?.replicates else 1)
 }
 
-// Rules 2 and 10, and through the planner, rules 5 and 6.
+// Rules 2, 9 and 10, and through the planner, rules 5 and 6.
 fn Ledger.check(self) {
   plans = json.decode<Plans>(breeder().get("/plans").body).items
   for line in Line.all {
     book = @books[Int(line)]
     expect book.lots.all(lot => book.left(lot) >= 0)
     expect json.decode<Stock>(client.stock_of(book.id).body) == book.stock(@season)
-    if book.has_harvested(@season) { expect plans[Int(line)].multiplication is none }
-    expect plans[Int(line)] == @plan(line)
+
+    shown = plans[Int(line)]
+    if book.shortfall(@season) > 0 {
+      expect shown.packet_list.is_empty() and shown.multiplication is none
+    }
+
+    if book.has_harvested(@season) { expect shown.multiplication is none }
+    expect shown == @plan(line)
   }
 }
 

@@ -777,6 +777,46 @@ test "a multiplication that was listed before the harvest can't be recorded afte
   })
 }
 
+// ## A reserve that's short
+
+// Of the program's only line, in all three places that show them.
+fn expect_standing(line: Int, available: Int, shortfall: Int) {
+  plans = breeder().get("/plans")
+  for (reply, place) in [(plan_of(line), ""), (stock_of(line), ""), (plans, "items.0.")] {
+    expect reply.int_at("{place}available") == available
+    expect reply.int_at("{place}reserve_shortfall") == shortfall
+  }
+}
+
+test "a harvest doesn't make up a short reserve until the next season" {
+  with_server(() => {
+    (line, sown) = add_sown_line()
+    _ = created(harvest(line, sown, seeds: 1000))
+    change_line(line, `{"reserve":250}`)
+    expect_standing(line, available: 0, shortfall: 31)
+
+    expect set_season(2028).status() == 200
+    expect_standing(line, available: 969, shortfall: 0)
+  })
+}
+
+test "a correction shows that filled packets took the reserve, while they can still be undone" {
+  with_server(() => {
+    expect set_season(2027).status() == 200
+    line = add_perfect_line("W", reserve: 100)
+    (_, second) = (add_lot(line, seeds: 100), add_lot(line, seeds: 100))
+    _ = add_sites(line, 2027, priorities: [1], plants: 40)
+    filling = created(fill_site(breeder(), plan_of(line), 0))
+    expect_standing(line, available: 20, shortfall: 0)
+
+    expect breeder().delete("/lots/{second}").status() == 204
+    expect_standing(line, available: 0, shortfall: 80)
+
+    expect breeder().delete("/fillings/{filling}").status() == 204
+    expect_standing(line, available: 0, shortfall: 0)
+  })
+}
+
 // ## The database's own checks
 
 // Records one packet of line 1 as a faulty route might, with no plan. Each scoop is a lot and its

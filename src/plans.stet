@@ -35,7 +35,8 @@ pub data LinePlan is Json {
   line: Text,
   season: Season,
   available: Int,  // the living seed beyond the reserve, before any of these packets are filled
-  incoming: Int,   // what next season can expect from multiplications that are already filled
+  reserve_shortfall: Int,  // the living seed that's missing from the reserve
+  incoming: Int,  // what next season can expect from multiplications that are already filled
   rate: Rate?,
   is_rate_measured: Bool,
   packet_list: List<SitePackets>,
@@ -246,6 +247,12 @@ fn make_plan(line: Line, now: Season, lots: [stock.Lot], sown: [Sown], sites: [S
     or (result.packet_list.is_empty() and result.multiplication is none)
   claim result.available == max(stock.living_on_shelf(lots, now) - reserve, 0)
 
+  // A line that's below its reserve says by how much, and gives up no seed.
+  claim result.reserve_shortfall == max(reserve - stock.living_on_shelf(lots, now), 0)
+  claim if result.reserve_shortfall > 0 {
+    result.packet_list.is_empty() and result.multiplication is none
+  }
+
   // A listed site has a packet for every plot, and each packet is right for its plants.
   claim every each in result.packet_list { each.is_whole(shelf) }
   claim if result.multiplication is some(each) {
@@ -328,6 +335,7 @@ fn make_plan(line: Line, now: Season, lots: [stock.Lot], sown: [Sown], sites: [S
     line: settings.name,
     season: now,
     available: max(store.spare(), 0),
+    reserve_shortfall: max(-store.spare(), 0),
     incoming,
     rate: known_rate,
     is_rate_measured: past_rate is not none,
@@ -347,6 +355,7 @@ fn make_plan(line: Line, now: Season, lots: [stock.Lot], sown: [Sown], sites: [S
     line_plan.seeds_left_in(usable[at]) == sowing.left.lots[at].seeds
   }
 
+  proof packing_adds_no_seed(plan, store.lots)
   proof leaves_the_same(line_plan, usable, sowing.left.lots)
   prove plan.allotment.demands == demands_of(line_plan.later_sites, now)
   line_plan

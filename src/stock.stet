@@ -116,7 +116,13 @@ fn LotRow.counted(self, line: Line) -> Lot {
   }
 }
 
-data Stock is Json { living: Int, reserve: Seeds, available: Int, lots: List<Lot> }
+data Stock is Json {
+  living: Int,
+  reserve: Seeds,
+  available: Int,
+  reserve_shortfall: Int,
+  lots: List<Lot>,
+}
 
 fn show_stock(_: User, edit tx: Tx, line_id: Int) -> Stock {
   line = lines.find(edit tx, line_id)
@@ -127,7 +133,14 @@ fn show_stock(_: User, edit tx: Tx, line_id: Int) -> Stock {
 fn add_up(take lots: List<Lot>, reserve: Seeds, now: Season) -> Stock {
   claim result.living == living_on_shelf(result.lots, now) and result.lots == old lots
   claim result.available == max(result.living - reserve, 0)
+  claim result.reserve_shortfall == max(reserve - result.living, 0)
 
   living = lots.filter(lot => lot.is_in_time_for(now)).sum(lot => lot.living)
-  Stock { living, reserve, available: max(living - reserve, 0), lots }
+  Stock {
+    living,
+    reserve,
+    available: max(living - reserve, 0),
+    reserve_shortfall: max(reserve - living, 0),
+    lots,
+  }
 }

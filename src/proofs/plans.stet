@@ -133,3 +133,27 @@ proof fn leaves_the_same(plan: LinePlan, lots: [stock.Lot], left: [packing.Lot])
   require every at in 0..lots.size { plan.seeds_left_in(lots[at]) == left[at].seeds }
   claim plan.living_left_in(lots) == packing.living_in(left)
 }
+
+proof fn packing_adds_no_seed(plan: planner.Plan, lots: [packing.Lot]) {
+  spec sowing = plan.allotment.sowing
+
+  require packing.are_same_lots(lots, sowing.left.lots)
+  require every at in 0..lots.size {
+    sowing.left.lots[at].seeds
+        + planner.taken_by_sites(plan.decisions, at)
+        + packing.taken_by(sowing.packets, at)
+      == lots[at].seeds
+  }
+
+  claim packing.living_in(sowing.left.lots) <= packing.living_in(lots)
+
+  prove every at in 0..lots.size { sowing.left.lots[at].seeds <= lots[at].seeds } by {
+    prove every packet in sowing.packets { packing.seeds_from(packet, at) >= 0 }
+    prove packing.taken_by(sowing.packets, at) >= 0
+    prove every each in plan.decisions { packing.taken_by(each.packets, at) >= 0 } by {
+      prove every packet in each.packets { packing.seeds_from(packet, at) >= 0 }
+    }
+
+    prove planner.taken_by_sites(plan.decisions, at) >= 0
+  }
+}
