@@ -38,11 +38,11 @@ The line has 220 living seeds beyond its reserve. The plan lists two packets of 
 That harvest ends the line's sowing for the season, so if it's short, the plan drops the lost sites at once. A winter nursery therefore needs a season number of its own.
 
 ## Routes
-Every route but `GET /healthz` takes a bearer token. Everyone may read everything.
+Every route but `GET /healthz` takes a bearer token. Everyone may read everything but the accounts, which only a breeder can list.
 
 | To | Call | Who writes |
 |-|-|-|
-| Add an account (`name`, and a `role` of `breeder` or `technician`), and give it a token, which ends its last one | `POST /accounts`, `POST /accounts/:id/token` | breeder |
+| List the accounts, add one (`name`, and a `role` of `breeder` or `technician`), or give one a token, which ends its last one | `GET`, `POST /accounts`; `POST /accounts/:id/token` | breeder |
 | See or set the current season | `GET`, `PUT /season` | breeder |
 | Keep lines | `GET`, `POST /lines`; `GET`, `PATCH /lines/:id` | breeder |
 | Keep trials | `GET`, `POST /trials`; `GET`, `PATCH`, `DELETE /trials/:id` | breeder |
@@ -105,4 +105,4 @@ Each plan also checks that its lots and sites were read in order of their ids, w
 - That a promised site gets its packets when its season comes, on the same conditions, and that filling some packets leaves this season's other listed packets as they were.
 - A plan's `outlook`, and its lists of untested lots and unharvested multiplications.
 - That a new or changed name has no white space at either end.
-- That a technician can't change what the breeder decides, and that only an account's newest token works.
+- That a technician can't change what the breeder decides or list the accounts, that the list shows nothing of any token, and that only an account's newest token works.

@@ -52,6 +52,8 @@ Accounts is tables.OfMember {
   member_column = "id"
 }
 
+pub fn accounts(breeder: Breeder) -> sql.Rows<Accounts> { editable_accounts(breeder).read_only() }
+
 pub fn editable_accounts(breeder: Breeder) -> sql.Writable<Accounts, sql.Everyone> {
   Accounts.whole().for_staff(breeder)
 }

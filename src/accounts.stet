@@ -1,20 +1,28 @@
-// Breeders add accounts, and hand out their tokens.
+// Breeders add and list accounts, and hand out their tokens.
 import error
 import json { Json }
 import sql { Row }
 import server/auth
-import server/db { Tx }
+import server/db { Page, Tx }
 import server/http { Created }
+import server/owned
 import server/row
 import server/verbs { Verbs }
 import ./access { Breeder, Role }
 import ./names { Name }
 
 pub fn add_routes(edit router: http.Router<Text>) {
+  router.read("GET /accounts", list_accounts)
   router.change("POST /accounts", add_account)
 
   // A token is never stored, so a retry can't be sent the same one. It gets a new one.
   router.change("POST /accounts/:id/token", replace_token, key: :ignored)
+}
+
+data Account is Json, Row { id: Int, name: Name, role: Role }
+
+fn list_accounts(breeder: Breeder, paging: owned.Wanted<500>) -> Page<Account> {
+  db.page<Account>(access.accounts(breeder), "id", paging.page())
 }
 
 data NewAccount is Json { name: Name, role: Role }

@@ -38,6 +38,26 @@ test "only a breeder hands out tokens, and a new token ends the last one" {
   })
 }
 
+test "only a breeder lists the accounts, and sees nothing of their tokens" {
+  with_server(() => {
+    crew = add_account("Field crew")
+    expect breeder().get("/accounts").json_at("items")
+      == `[{"id":1,"name":"admin","role":"breeder"},{"id":2,"name":"Field crew","role":"technician"}]`
+    expect crew.get("/accounts").status() == 403 and anonymous().get("/accounts").status() == 401
+  })
+}
+
+test "any breeder gets the accounts a page at a time, with those that have no token" {
+  with_server(() => {
+    chief = add_account("chief", "breeder")
+    _ = created(chief.post("/accounts", `{"name":"ann","role":"technician"}`))
+    first = chief.get("/accounts?limit=2")
+    expect first.int_at("items.size") == 2 and first.text_at("items.1.name") == "chief"
+    expect chief.get("/accounts?after={first.text_at("next")}").body
+      == `{"items":[{"id":3,"name":"ann","role":"technician"}]}`
+  })
+}
+
 fn restart_with_admin_token(token: Str) {
   Keys.put("ADMIN_TOKEN", token.bytes)
   start([])
@@ -336,6 +356,7 @@ test "a record that already has a stray space is still read, planned and correct
     """
   test_db.run(main, database.Migrations.steps, inserts: [stored], () => {
     tom = with_token("tom", breeder().post("/accounts/2/token", "").text_at("token"))
+    expect breeder().get("/accounts").text_at("items.1.name") == "tom "
     expect tom.get("/lines").text_at("items.0.name") == "B-17 "
     expect tom.get("/trials/1").text_at("sites.0.name") == " "
     expect breeder().patch("/lines/1", `{"reserve":5}`).text_at("name") == "B-17 "
@@ -992,6 +1013,7 @@ fn set_up_program(name: Str) -> Customer {
   undo(fill_multiplication(plan_of(waiting)))
   Customer {
     people: [chief, technician],
+    refused: [(technician, "/accounts/*")],
     never_changes: [
       ([technician], "select id, name, role, token_hash::text from account"),
       ([technician], "select * from program"),
