@@ -1,6 +1,6 @@
 #!/usr/bin/env python3
 """Runs the built server on a real database: the largest and the slowest lines that the limits
-allow, and then several technicians who race to fill the same packets."""
+allow, several technicians who race to fill the same packets, and full pages of accounts."""
 import collections
 import json
 import os
@@ -79,7 +79,23 @@ def largest_line():
     assert plan["dropped_sites"] and plan["multiplication"]
     assert ok("GET", "/plans")["items"] == [plan]
     assert fill(line, plan["packet_list"][-1]) == 201
-    ok("POST", f"/lines/{line}/multiplications", {"packets": plan["multiplication"]["packets"]})
+    sown = ok("POST", f"/lines/{line}/multiplications", {"packets": plan["multiplication"]["packets"]})
+
+    # The crop fails, and its harvest takes the place of the last lot.
+    ok("DELETE", f"/lots/{ok('GET', f'/lines/{line}/seed')['lots'][-1]['id']}")
+    ok("PATCH", f"/lines/{line}", {"ignored_seasons": [1]})
+    in_field = ok("GET", f"/lines/{line}/plan")
+    ok("POST", f"/lines/{line}/lots", {**harvest, "grams": 0, "multiplication_id": sown["id"]})
+    started = time.time()
+    plan = ok("GET", f"/lines/{line}/plan")
+    print(f"the largest plan after a harvest took {time.time() - started:.2f} s")
+    assert len(plan["later_sites"]) == 200 and "multiplication" not in plan
+    assert len(plan["dropped_sites"]) > len(in_field["dropped_sites"])
+
+    ok("PATCH", f"/lines/{line}", {"reserve": 10**12})
+    plan, stock = ok("GET", f"/lines/{line}/plan"), ok("GET", f"/lines/{line}/seed")
+    assert plan["reserve_shortfall"] == stock["reserve_shortfall"] == 10**12 - stock["living"]
+    assert len(plan["dropped_sites"]) == 1999
 
 
 def slowest_line():
@@ -130,12 +146,24 @@ def racing_technicians():
         assert stock["living"] >= 100 > (lot["seeds_left"] - 3 * 56) * 0.9
 
 
+def many_accounts():
+    names = [f"{number:🌱>100}" for number in range(1100)]
+    for name in names:
+        ok("POST", "/accounts", {"name": name, "role": "technician"})
+
+    pages = [ok("GET", "/accounts?limit=500")]
+    while "next" in pages[-1]:
+        pages.append(ok("GET", f"/accounts?limit=500&after={pages[-1]['next']}"))
+    assert [account["name"] for page in pages for account in page["items"]] == ["admin"] + names
+
+
 server = subprocess.Popen([os.environ["PROGRAM"]], env={**os.environ, "ADMIN_TOKEN": TOKEN})
 try:
     wait_until_up()
     largest_line()
     slowest_line()
     racing_technicians()
+    many_accounts()
 finally:
     server.terminate()
     server.wait()
