@@ -147,13 +147,5 @@ proof fn packing_adds_no_seed(plan: planner.Plan, lots: [packing.Lot]) {
 
   claim packing.living_in(sowing.left.lots) <= packing.living_in(lots)
 
-  prove every at in 0..lots.size { sowing.left.lots[at].seeds <= lots[at].seeds } by {
-    prove every packet in sowing.packets { packing.seeds_from(packet, at) >= 0 }
-    prove packing.taken_by(sowing.packets, at) >= 0
-    prove every each in plan.decisions { packing.taken_by(each.packets, at) >= 0 } by {
-      prove every packet in each.packets { packing.seeds_from(packet, at) >= 0 }
-    }
-
-    prove planner.taken_by_sites(plan.decisions, at) >= 0
-  }
+  prove every at in 0..lots.size { sowing.left.lots[at].seeds <= lots[at].seeds }
 }
