@@ -74,7 +74,7 @@ A proof covers every input, but only the calls that return, and it can't see wha
 
 **Proved of a line's plan,** from the rows that were read to the lot ids and seeds in the reply. It goes by the records at that moment, and a later test or correction doesn't take back packets that are filled.
 - Its packets, taken together, leave the line's whole reserve and overdraw no lot. That's counted in seeds, and their grams are rounded up to the milligram. A line that's below its reserve gives up no seed, and a harvest isn't packed or counted toward the reserve until the next season.
-- Its `reserve_shortfall` is just what the line's living seed falls short of its reserve by, as is that of the seed listing. A plan that has one lists no packets.
+- Its `reserve_shortfall`, like the seed listing's, is the reserve less the living seed that counts toward it now, or 0 if the reserve is whole. If it's above 0, the plan lists no packets, for sites or for multiplication.
 - Each packet is expected to give exactly its plants at its lots' germination, and would fall short with any one seed taken out.
 - Each open site is packed now, promised for later or dropped, and only one of those. A site that's packed has a packet for every plot.
 - What's held back, multiplied and already in the field covers every site that's promised, if harvests match the rate, seed keeps its germination and no more of it goes to tests. Testing a harvest can therefore cost a promised site (question 4 in NOTES.md).
@@ -83,7 +83,7 @@ A proof covers every input, but only the calls that return, and it can't see wha
 
 **Proved of the planner,** which only decides sites whose packets haven't been filled:
 - Sites are decided in priority order over all seasons, and a tie goes to the sooner season and then the older site. No site is kept while a more important one of its season is dropped.
-- A site is `outranked` just when one before it in its season was dropped. It has `too_little_seed` only if what the kept sites before it leave won't stretch to it, so it's never dropped for a less important site of any season. That allows one living seed for rounding up each of its own packets, each packet of a later season, and each multiplication.
+- A site is `outranked` just when one before it in its season was dropped. It has `too_little_seed` only if what the kept sites before it leave won't stretch to it, so it's never dropped for a less important site of any season. That allows one living seed for rounding up each of its own packets, each packet of a later season, and each multiplication. Once this season's harvest is in, only later seasons can stretch the seed by multiplying it.
 - Nothing is multiplied if the shelf will do, and otherwise no more plants than are needed, with the same allowance.
 - A packet takes nothing from a lot while the plan leaves living seed in one before it.
 
@@ -99,7 +99,7 @@ Also proved is the arithmetic from weights to seeds, from a lot's tests to its l
 Each plan also checks that its lots and sites were read in order of their ids, which the proofs rely on.
 
 **Only tested:**
-- The SQL that reads a plan's rows, which chooses a lot's first and latest tests, adds up its used seeds and finds the open sites, the code that hands those rows on, and the SQL that saves a filling. src/history.tests takes two lines through generated fillings, undoings, harvests, tests and changes of season, and after each step compares their stock and plans with a plain ledger.
+- The SQL that reads a plan's rows, which chooses a lot's first and latest tests, adds up its used seeds and finds the open sites and each multiplication's harvest, the code that hands those rows on, and the SQL that saves a filling. src/history.tests takes two lines through generated fillings, undoings, harvests, tests and changes of season, and after each step compares their stock and plans with a plain ledger.
 - That packets which the plan lists are accepted, and only once, even with several technicians at once or a lost reply.
 - What happens within those allowances for rounding. A plain planner that counts a seed at a time has to agree on every site, packet and plant.
 - That a promised site gets its packets when its season comes, on the same conditions, and that filling some packets leaves this season's other listed packets as they were.
