@@ -3,20 +3,21 @@
 ## Open questions
 The spec is a short brief. These are the readings that the program takes until the owner says otherwise. Each keeps the number that the owner knows it by.
 
-- **4. Should multiplication allow for a poor harvest, or for testing it?** It doesn't. The plan sows the least that is enough at the line's past rate, as late as it can, so a harvest below that rate can cost a site. So can one that's right at the rate, since its germination test uses up seed, and without a test or an assumed germination it counts for nothing. The alternative is a margin that the breeder sets for each line.
 - **10. How is seed recorded that leaves outside the plan,** such as a gift, a spill or a packet from an outdated list? It can't be, except by lowering the lot's weight, which also lowers the line's past rate if the lot is a multiplication's harvest. The alternative is a record of withdrawals.
 
 ## Rules that must always hold
-1. A line's protected reserve is never put into packets.
+1. A line's protected reserve is never put into packets, and that includes the packet for extra plants.
 2. No seed is used twice: packets and germination tests never take more from a lot than it has.
 3. Packets hold whole seeds, rounded up to allow for those that won't sprout.
 4. A site gets all of its repeated plots or none.
 5. Sites are dropped in the breeder's priority order, and only when the seed won't stretch to them.
 6. A future site is only promised if the seed held back and multiplied will cover it, at the line's past rate.
-7. Only a breeder changes a reserve, a trial or a priority.
+7. Only a breeder changes a reserve, a margin, a line's `seeds_per_test`, a trial or a priority.
 8. Only an account's newest token works.
 9. A plan's `reserve_shortfall` is above 0 exactly when the line is below its reserve, and such a plan puts no seed into packets.
 10. No site is promised on the strength of sowing more in a season whose harvest is in for that line.
+11. A margin never costs a site. For the same records, the same sites are packed, promised and dropped, with the same packets, whatever `harvest_margin_percent` and `seeds_per_test` are.
+12. A promised site that isn't shown at risk is covered even if every harvest to come is poor.
 
 ## Other rules
 - The reserve is counted in living seeds, over all of a line's lots. It isn't used for multiplication either, so a line that is down to its reserve stands still until the breeder lowers it.
@@ -38,6 +39,11 @@ The spec is a short brief. These are the readings that the program takes until t
 - A line's past rate is the living seed harvested, by each lot's first test, over the living seed sown, pooled over its multiplications and rounded down to two places. A line with no rate, or a rate of 1 or less, isn't multiplied.
 - A multiplication has one harvest, of at most a million seeds a plant, which can be packed from the next season on. Until then it doesn't count toward the reserve. If it isn't recorded by that season, nothing is expected of it.
 - Once a harvest is recorded for any of a line's multiplications of the current season, even a harvest of nothing, the line's sowing is over for that season. Its plan lists no multiplication, and recording one gets 409. Its sites are decided on what's on the shelf, what's harvested or still in the field, and what later seasons can multiply. Deleting the harvest opens the sowing again. A late entry of an earlier season's harvest doesn't end it.
+- The poor rate is the line's rate, assumed or measured, less its margin, rounded down to two places. A multiplication's poor harvest is its plants times that, rounded down, less `seeds_per_test`, and never below 0.
+- When harvests are taken to be poor, each of this season's recorded multiplications counts as it does in `incoming`, but at the poor rate, less `seeds_per_test` until its harvest has a test, and never below 0. So the margin doesn't cut a harvest whose living seed is known. Each later season holds its spare seed or multiplies it, for one poor harvest, with the usual allowances for rounding.
+- A promised site is at risk if, once the plan's packets are filled and with poor harvests, the seed beyond the reserve wouldn't cover it, the promised sites decided before it, and the promised sites of earlier seasons, which get packed first.
+- Sites are decided and packed at the full rate. From the seed that they leave, the plan multiplies the fewest plants that leave no site at risk. Failing that, it's the most plants that leave the reserve whole and keep every promise, if their poor harvest is more than the plants sown, and otherwise what it would be with both settings at 0. A line that's below its reserve, or whose harvest is in, multiplies nothing, but still shows its sites at risk.
+- Recorded multiplications stay when a setting changes, so raising the margin before the harvest can list another, with a test of its own.
 - A harvest that's recorded without its `multiplication_id` is taken for other seed. It can be packed at once, it doesn't end the sowing, and the multiplication's harvest is still expected on top of it. The id can't be added later, so the lot has to be deleted and entered again.
 - A new or changed name of a line, trial, site or account gets 400 if it begins or ends with white space, as Unicode defines that, so a no-break space counts. Names that differ in case are different. A record that already has such a name can still be read, planned and corrected, even by a PATCH that repeats the name.
 - Only a breeder can list the accounts, and the list shows nothing of any token. An account can't be closed. To shut someone out, a breeder gives their account a new token.
