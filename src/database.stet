@@ -255,5 +255,15 @@ pub Migrations is db.Schema {
           add constraint admin_has_no_stored_token check (id <> 1 or token_hash is null)
         """,
     ).ignorable(),
+    db.step(
+      "add_line_margin",
+      """
+        alter table line
+          add column harvest_margin_percent integer not null default 0
+            check (harvest_margin_percent between 0 and 90),
+          add column seeds_per_test integer not null default 0
+            check (seeds_per_test between 0 and 1000)
+        """,
+    ),
   ]
 }

@@ -5,6 +5,12 @@ import ./seed { Seeds }
 // The living seeds harvested for each one sown.
 pub type Rate = Decimal(2) where 0 <= it <= 1_000_000
 
+// How far below a line's rate a harvest may fall, in percent.
+pub type Margin = Int where 0 <= it <= 90
+
+// What each harvest loses to its germination test.
+pub type SeedsPerTest = Int where 0 <= it <= 1000
+
 // A multiplication that has been harvested.
 pub data Crop { sown: Seeds, harvested: Seeds } where sown > 0 and harvested <= sown * 1_000_000
 

@@ -10,7 +10,7 @@ import server/row
 import server/row_ids { Id }
 import server/verbs { Verbs }
 import ./access { Breeder, Lines, User }
-import ./growth { Rate }
+import ./growth { Margin, Rate, SeedsPerTest }
 import ./names { Name }
 import ./planner { PlantsPerPlot }
 import ./season { Season }
@@ -36,6 +36,8 @@ pub data Settings is Json, Row {
   // of 0, and never be multiplied again.
   ignored_seasons: Seasons = [],
   plants_per_multiplication_plot: PlantsPerPlot = 100,
+  harvest_margin_percent: Margin = 0,
+  seeds_per_test: SeedsPerTest = 0,
 }
 
 pub data Line is Json, Row { id: Id<Lines>, settings: Flat<Settings> }
