@@ -33,6 +33,24 @@ pub fn expected_harvest(plants: Seeds, rate: Rate) -> Int {
   Int(i128(plants) * rate.units / 100)
 }
 
+pub fn poor_rate(rate: Rate, margin: Margin) -> Rate {
+  claim result.units * 100 <= rate.units * (100 - margin) < (result.units + 1) * 100
+  claim result <= rate
+
+  Rate.units(rate.units * (100 - margin) / 100)
+}
+
+pub spec fn tested_harvest_of(plants: Int, rate: Rate, seeds_per_test: SeedsPerTest) -> Int {
+  max(harvest_of(plants, rate) - seeds_per_test, 0)
+}
+
+// What's left of a harvest after its germination test.
+pub fn tested_harvest(plants: Seeds, rate: Rate, seeds_per_test: SeedsPerTest) -> Int {
+  claim result == tested_harvest_of(plants, rate, seeds_per_test)
+
+  max(expected_harvest(plants, rate) - seeds_per_test, 0)
+}
+
 // The fewest plants whose harvest exceeds the seed sown by `gain`.
 pub fn plants_to_gain(gain: Int, rate: Rate) -> Int {
   require gain > 0, rate > 1

@@ -7,6 +7,14 @@ expect expected_harvest(1_000_000_000_000, 1_000_000) == 1_000_000_000_000_000_0
 expect plants_to_gain(90, 10) == 10
 expect plants_to_gain(91, 10) == 11
 
+expect poor_rate(20, 30) == 14
+expect poor_rate(12.34, 30) == 8.63
+expect poor_rate(0.09, 90) == 0
+expect poor_rate(1_000_000, 0) == 1_000_000
+
+expect tested_harvest(3, 16.66, 10) == 39
+expect tested_harvest(3, 16.66, 50) == 0
+
 test "a far trial is divided by the rate once for each season" {
   expect needed_for([], 10) == 0
   expect needed_for([5000], 10) == 5000

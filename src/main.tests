@@ -831,6 +831,55 @@ test "a multiplication that was listed before the harvest can't be recorded afte
   })
 }
 
+// ## Poor harvests
+
+// In 2027, a line with a reserve of 20, a margin of 30 and 50 seeds per test.
+fn add_insured_line(name: Str, seeds: Int = 300) -> Int {
+  expect set_season(2027).status() == 200
+  line = add_perfect_line(name, reserve: 20)
+  change_line(line, `{"harvest_margin_percent":30,"seeds_per_test":50}`)
+  _ = add_lot(line, seeds)
+  line
+}
+
+// The trial has a site of each name, whose priorities count up from `first_priority`.
+fn add_trial(line: Int, season: Int, plots: Int, plants: Int, sites: [Str], first_priority: Int) {
+  trial = created(post_trial(season, plots, plants))
+  expect enter(line, trial).status() == 204
+  for at, site in sites { _ = created(post_site(trial, site, first_priority + at)) }
+}
+
+// An insured line that's in a trial at A, B and C in 2028, which needs 1,809 living seeds.
+fn add_line_like_s(seeds: Int = 300) -> Int {
+  line = add_insured_line("S", seeds)
+  add_trial(line, 2028, 3, 200, ["A", "B", "C"], first_priority: 2)
+  line
+}
+
+test "a line only has a poor rate if it has a rate" {
+  with_server(() => {
+    line = add_line("B-17")
+    change_line(line, `{"harvest_margin_percent":30}`)
+    expect not plan_of(line).contains(`"poor_rate"`)
+
+    change_line(line, `{"assumed_rate":12.34}`)
+    expect plan_of(line).json_at("poor_rate") == "8.63"
+    expect breeder().get("/plans").json_at("items.0.poor_rate") == "8.63"
+  })
+}
+
+test "a line whose poor harvest gains nothing only multiplies what it would anyway" {
+  with_server(() => {
+    line = add_line_like_s()
+    change_line(line, `{"assumed_rate":5,"harvest_margin_percent":80}`)
+    plan = plan_of(line)
+    expect sites_in(plan, "later_sites") == "A B" and sites_in(plan, "dropped_sites") == "C"
+    expect plan.text_at("dropped_sites.0.reason") == "too_little_seed"
+    expect plan.json_at("poor_rate") == "1.00" and plan.int_at("multiplication.plants") == 232
+    expect plan.int_at("multiplication.poor_harvest") == 182
+  })
+}
+
 // ## A reserve that's short
 
 // Of the program's only line, in all three places that show them.

@@ -9,7 +9,7 @@ import server/db { Tx }
 import server/http
 import server/verbs { Verbs }
 import ./access { User }
-import ./growth { Rate, harvest_of, is_enough }
+import ./growth { Rate, harvest_of, is_enough, tested_harvest_of }
 import ./lines { Line }
 import ./multiplications { Sown }
 import ./packing
@@ -38,6 +38,7 @@ pub data LinePlan is Json {
   reserve_shortfall: Int,  // the living seed that's missing from the reserve
   incoming: Int,  // what next season can expect from multiplications that are already filled
   rate: Rate?,
+  poor_rate: Rate?,  // the rate less the line's margin
   is_rate_measured: Bool,
   packet_list: List<SitePackets>,
   multiplication: Multiplication?,
@@ -68,6 +69,7 @@ pub data Multiplication is Json {
   plants: Seeds,
   plots: Int,
   expected_harvest: Int,
+  poor_harvest: Int,  // at the poor rate, and less its germination test
   packets: List<Packet>,
 }
 
@@ -237,6 +239,8 @@ fn make_plan(line: Line, now: Season, lots: [stock.Lot], sown: [Sown], sites: [S
   require every at in 1..sites.size { sites[at - 1].site_id < sites[at].site_id }
   spec shelf = shelf_of(lots, now)
   spec reserve = line.settings.value.reserve
+  spec margin = line.settings.value.harvest_margin_percent
+  spec seeds_per_test = line.settings.value.seeds_per_test
 
   // A filling is recorded in the plan's season, which decides when its harvest can be packed.
   claim result.line_id == line.id.value, result.season == now
@@ -259,6 +263,8 @@ fn make_plan(line: Line, now: Season, lots: [stock.Lot], sown: [Sown], sites: [S
     are_right_for(each.packets, 1, each.plants, shelf)
       and each.plots == each.plants.ceil_div(line.settings.value.plants_per_multiplication_plot)
       and each.expected_harvest == harvest_of(each.plants, result.rate else 0)
+      and each.poor_harvest
+        == tested_harvest_of(each.plants, result.poor_rate else 0, seeds_per_test)
   }
 
   // Every site is packed now, promised for later, or dropped, and only one of those.
@@ -269,6 +275,11 @@ fn make_plan(line: Line, now: Season, lots: [stock.Lot], sown: [Sown], sites: [S
   claim match multiplications.measured_rate(sown, lots, line.settings.value.ignored_seasons) {
     some(units) => result.rate?.units == some(units)
     none => result.rate == line.settings.value.assumed_rate
+  }
+
+  claim match result.rate {
+    some(rate) => result.poor_rate?.units == some(rate.units * (100 - margin) / 100)
+    none => result.poor_rate is none
   }
 
   claim result.incoming == multiplications.in_field(sown, lots, now, result.rate else 0)
@@ -304,6 +315,7 @@ fn make_plan(line: Line, now: Season, lots: [stock.Lot], sown: [Sown], sites: [S
   past_rate = multiplications.past_rate(sown, lots, settings.ignored_seasons)
   known_rate = past_rate else settings.assumed_rate
   rate = known_rate else 0  // With no rate, no harvest can be counted on.
+  poor_rate = growth.poor_rate(rate, settings.harvest_margin_percent)
   usable = usable_lots(lots, now)
   store = packing.Store { lots: to_pack(usable), reserve: settings.reserve }
   proof shelf_has_rising_ids(lots, now)
@@ -322,6 +334,7 @@ fn make_plan(line: Line, now: Season, lots: [stock.Lot], sown: [Sown], sites: [S
     plants: sowing.plants,
     plots: sowing.plants.ceil_div(settings.plants_per_multiplication_plot),
     expected_harvest: growth.expected_harvest(sowing.plants, rate),
+    poor_harvest: growth.tested_harvest(sowing.plants, poor_rate, settings.seeds_per_test),
     packets: listed(sowing.packets, usable),
   }
 
@@ -338,6 +351,7 @@ fn make_plan(line: Line, now: Season, lots: [stock.Lot], sown: [Sown], sites: [S
     reserve_shortfall: max(-store.spare(), 0),
     incoming,
     rate: known_rate,
+    poor_rate: if known_rate is none { none } else { poor_rate },
     is_rate_measured: past_rate is not none,
     packet_list,
     multiplication: if sowing.plants > 0 { multiplication } else { none },
