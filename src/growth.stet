@@ -40,15 +40,15 @@ pub fn poor_rate(rate: Rate, margin: Margin) -> Rate {
   Rate.units(rate.units * (100 - margin) / 100)
 }
 
-pub spec fn tested_harvest_of(plants: Int, rate: Rate, seeds_per_test: SeedsPerTest) -> Int {
-  max(harvest_of(plants, rate) - seeds_per_test, 0)
+pub spec fn tested_harvest_of(plants: Int, rate: Rate, per_test: SeedsPerTest) -> Int {
+  max(harvest_of(plants, rate) - per_test, 0)
 }
 
 // What's left of a harvest after its germination test.
-pub fn tested_harvest(plants: Seeds, rate: Rate, seeds_per_test: SeedsPerTest) -> Int {
-  claim result == tested_harvest_of(plants, rate, seeds_per_test)
+pub fn tested_harvest(plants: Seeds, rate: Rate, per_test: SeedsPerTest) -> Int {
+  claim result == tested_harvest_of(plants, rate, per_test)
 
-  max(expected_harvest(plants, rate) - seeds_per_test, 0)
+  max(expected_harvest(plants, rate) - per_test, 0)
 }
 
 // The fewest plants whose harvest exceeds the seed sown by `gain`.
@@ -62,47 +62,63 @@ pub fn plants_to_gain(gain: Int, rate: Rate) -> Int {
 }
 
 // The most that some seed can become in a season, either on the shelf or all sown. Its packet may
-// lose one living seed to rounding.
-pub spec fn grown(seed: Int, rate: Rate) -> Int {
-  if seed > 0 { max(seed, harvest_of(seed - 1, rate)) } else { seed }
+// lose one living seed to rounding, and its harvest loses `per_test`.
+pub spec fn grown(seed: Int, rate: Rate, per_test: SeedsPerTest) -> Int {
+  if seed > 0 { max(seed, harvest_of(seed - 1, rate) - per_test) } else { seed }
 }
 
 // Whether this seed supplies each season's demand in turn, when what's left over is grown on.
-pub spec fn is_enough(seed: Int, demands: [Int], rate: Rate) -> Bool {
+pub spec fn is_enough(seed: Int, demands: [Int], rate: Rate, per_test: SeedsPerTest) -> Bool {
   if demands.is_empty() { return seed >= 0 }
-  seed >= demands[0] and is_enough(grown(seed - demands[0], rate), demands[1..], rate)
+  seed >= demands[0]
+    and is_enough(grown(seed - demands[0], rate, per_test), demands[1..], rate, per_test)
 }
 
-pub proof fn more_is_enough(less: Int, more: Int, demands: [Int], rate: Rate) {
-  claim if less <= more and is_enough(less, demands, rate) { is_enough(more, demands, rate) }
+pub proof fn more_is_enough(
+  less: Int,
+  more: Int,
+  demands: [Int],
+  rate: Rate,
+  per_test: SeedsPerTest,
+) {
+  claim if less <= more and is_enough(less, demands, rate, per_test) {
+    is_enough(more, demands, rate, per_test)
+  }
 
   if demands.is_empty() { return }
-  more_is_enough(grown(less - demands[0], rate), grown(more - demands[0], rate), demands[1..], rate)
+  more_is_enough(
+    grown(less - demands[0], rate, per_test),
+    grown(more - demands[0], rate, per_test),
+    demands[1..],
+    rate,
+    per_test,
+  )
 }
 
 // The least seed that becomes `wanted` in a season.
-fn seed_before(wanted: Int, rate: Rate) -> Int {
+fn seed_before(wanted: Int, rate: Rate, per_test: SeedsPerTest) -> Int {
   require wanted >= 0
   claim 0 <= result <= wanted
-  claim grown(result - 1, rate) < wanted <= grown(result, rate)
+  claim grown(result - 1, rate, per_test) < wanted <= grown(result, rate, per_test)
 
   if rate <= 1 { return wanted }
-  min(wanted, (100 * wanted).ceil_div(rate.units) + 1)
+  min(wanted, (100 * (wanted + per_test)).ceil_div(rate.units) + 1)
 }
 
 // Works backward from the last season, to the least seed that the first has to start with.
-pub fn needed_for(demands: [Int], rate: Rate) -> Int {
+pub fn needed_for(demands: [Int], rate: Rate, per_test: SeedsPerTest = 0) -> Int {
   require demands.all(demand => demand >= 0)
   claim 0 <= result <= demands.sum()
-  claim is_enough(result, demands, rate) and not is_enough(result - 1, demands, rate)
+  claim is_enough(result, demands, rate, per_test)
+    and not is_enough(result - 1, demands, rate, per_test)
 
   var needed = 0
   for at, demand in reverse demands {
     invariant 0 <= needed <= demands[at..].sum()
-    invariant is_enough(needed, demands[at..], rate)
+    invariant is_enough(needed, demands[at..], rate, per_test)
 
-    carried = seed_before(needed, rate)
-    proof more_is_enough(needed, grown(carried, rate), demands[at + 1..], rate)
+    carried = seed_before(needed, rate, per_test)
+    proof more_is_enough(needed, grown(carried, rate, per_test), demands[at + 1..], rate, per_test)
     needed = demand + carried
   }
 

@@ -30,3 +30,10 @@ test "seed is kept on the shelf when sowing it would gain nothing" {
 
   expect needed_for([0, 1], 10) == 1
 }
+
+test "each harvest on the way loses its test, and seed that's held loses nothing" {
+  expect needed_for([5000], 10, per_test: 50) == 5000
+  expect needed_for([0, 5000], 10, per_test: 50) == 506
+  expect needed_for([0, 0, 5000], 10, per_test: 50) == 57
+  expect needed_for([0, 0, 100], 10, per_test: 1000) == 100
+}

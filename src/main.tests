@@ -856,6 +856,15 @@ fn add_line_like_s(seeds: Int = 300) -> Int {
   line
 }
 
+// The names of the promised sites that are at risk, as in "A B".
+fn sites_at_risk(plan: Reply) -> Text {
+  List
+    .filled_by(plan.int_at("later_sites.size"), at => "later_sites.{at}")
+    .filter(site => plan.json_at("{site}.at_risk") == "true")
+    .map(site => plan.text_at("{site}.site"))
+    .join(" ")
+}
+
 test "a line only has a poor rate if it has a rate" {
   with_server(() => {
     line = add_line("B-17")
@@ -877,6 +886,39 @@ test "a line whose poor harvest gains nothing only multiplies what it would anyw
     expect plan.text_at("dropped_sites.0.reason") == "too_little_seed"
     expect plan.json_at("poor_rate") == "1.00" and plan.int_at("multiplication.plants") == 232
     expect plan.int_at("multiplication.poor_harvest") == 182
+    expect sites_at_risk(plan) == "A B"
+  })
+}
+
+// The shelf has 199 living seeds to spare, and each site needs 603.
+test "a harvest counts at the poor rate until its living seed is known, and is tested once" {
+  with_server(() => {
+    (line, sown) = add_sown_line()
+    expect plan_of(line).json_at("later_sites.2.at_risk") == "false"
+    _ = created(record_test(1, sprouted: 1, tested: 1))
+    change_line(line, `{"assumed_germination_percent":null}`)
+    lot = created(harvest(line, sown, seeds: 1700))
+    change_line(line, `{"harvest_margin_percent":1}`)
+    expect sites_at_risk(plan_of(line)) == "C"  // 81 plants give 1,603.
+
+    change_line(line, `{"assumed_germination_percent":100,"seeds_per_test":89}`)
+    change_line(line, `{"harvest_margin_percent":90}`)
+    expect sites_at_risk(plan_of(line)) == ""
+    change_line(line, `{"seeds_per_test":90}`)
+    expect sites_at_risk(plan_of(line)) == "C"
+
+    _ = created(record_test(lot, sprouted: 89, tested: 89))
+    expect sites_in(plan_of(line), "later_sites") == "A B C" and sites_at_risk(plan_of(line)) == ""
+  })
+}
+
+test "a line that's below its reserve multiplies nothing, but shows its sites at risk" {
+  with_server(() => {
+    (line, _) = add_sown_line()
+    change_line(line, `{"reserve":250,"harvest_margin_percent":30}`)
+    plan = plan_of(line)
+    expect plan.int_at("reserve_shortfall") == 31 and not lists_multiplication(plan)
+    expect sites_in(plan, "later_sites") == "A B" and sites_at_risk(plan) == "B"
   })
 }
 

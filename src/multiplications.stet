@@ -2,7 +2,7 @@
 import sql { Row }
 import server/db { Tx }
 import ./access
-import ./growth { Crop, Rate, harvest_of }
+import ./growth { Crop, Rate, SeedsPerTest, harvest_of }
 import ./lines { Line }
 import ./season { Season }
 import ./seed { Seeds }
@@ -53,8 +53,18 @@ spec fn Sown.expected(self, lots: [stock.Lot], rate: Rate) -> Int {
   }
 }
 
-pub spec fn in_field(sown: [Sown], lots: [stock.Lot], now: Season, rate: Rate) -> Int {
-  sown.sum(each => if each.season == now { each.expected(lots, rate) } else { 0 })
+// Each harvest that has no test yet loses `per_test`.
+pub spec fn in_field(
+  sown: [Sown],
+  lots: [stock.Lot],
+  now: Season,
+  rate: Rate,
+  per_test: SeedsPerTest,
+) -> Int {
+  sown.sum(each => {
+    lost = if each.lot_in(lots)?.is_tested == some(true) { 0 } else { per_test }
+    if each.season == now { max(each.expected(lots, rate) - lost, 0) } else { 0 }
+  })
 }
 
 pub spec fn has_harvest_of(sown: [Sown], season: Season) -> Bool {
@@ -90,9 +100,16 @@ pub fn can_sow(sown: [Sown], now: Season) -> Bool {
   sown.all(each => each.season != now or each.lot_id is none)
 }
 
-// The living seed that next season can expect from this one's multiplications.
-pub fn incoming(sown: [Sown], lots: [stock.Lot], now: Season, rate: Rate) -> Int {
-  claim result == in_field(sown, lots, now, rate)
+// The living seed that next season can expect from this one's multiplications, if each harvest
+// that has no test yet loses `per_test`.
+pub fn incoming(
+  sown: [Sown],
+  lots: [stock.Lot],
+  now: Season,
+  rate: Rate,
+  per_test: SeedsPerTest = 0,
+) -> Int {
+  claim result == in_field(sown, lots, now, rate, per_test)
 
   // Once the harvests are in, no rate can promise seed that isn't there.
   claim if sown.all(each => each.season != now or each.lot_id is not none) {
@@ -103,9 +120,10 @@ pub fn incoming(sown: [Sown], lots: [stock.Lot], now: Season, rate: Rate) -> Int
 
   sown.filter(each => each.season == now).sum(each => {
     expected = growth.expected_harvest(each.plants, rate)
-    lot = each.harvest(lots) else return expected
+    lot = each.harvest(lots) else return max(expected - per_test, 0)
 
     // Between a harvest and its test, all that's known is that it can't have more than its seeds.
-    if lot.germination is none { min(expected, lot.seeds_left) } else { lot.living }
+    living = if lot.germination is none { min(expected, lot.seeds_left) } else { lot.living }
+    if lot.is_tested { living } else { max(living - per_test, 0) }
   })
 }

@@ -48,7 +48,7 @@ pub data Allotment {
 
 // ## Terms for the claims
 
-spec fn most_taken_by(site: Site) -> Int { site.replicates * (site.plants_per_plot + 1) }
+pub spec fn most_taken_by(site: Site) -> Int { site.replicates * (site.plants_per_plot + 1) }
 
 // A site that's sown now has a packet for every plot, each right for its plants. Others have none.
 pub spec fn is_whole(decision: Decision, lots: [packing.Lot]) -> Bool {
@@ -93,7 +93,7 @@ pub spec fn promised(decisions: [Decision], seasons_ahead: Int) -> Int {
 
 // The most that's sure to reach next season from the seed that this one can spare.
 spec fn Supply.most_carried(self, spare: Int) -> Int {
-  if @can_sow { grown(spare, @rate) } else { spare }
+  if @can_sow { grown(spare, @rate, 0) } else { spare }
 }
 
 // Whether `spare` living seeds are sure to stretch to this site, and still meet the later seasons'
@@ -103,7 +103,7 @@ spec fn stretches_to(site: Site, spare: Int, demands: [Int], supply: Supply) -> 
   asked = most_taken_by(site)
   if site.seasons_ahead == 0 {
     return spare >= asked
-      and is_enough(supply.most_carried(spare - asked) + incoming, demands, rate)
+      and is_enough(supply.most_carried(spare - asked) + incoming, demands, rate, 0)
   }
 
   due = site.seasons_ahead - 1
@@ -112,6 +112,7 @@ spec fn stretches_to(site: Site, spare: Int, demands: [Int], supply: Supply) -> 
       supply.most_carried(spare) + incoming,
       demands.with_item_at(due, demands[due] + asked),
       rate,
+      0,
     )
 }
 
@@ -148,7 +149,7 @@ spec fn has_true_reason(decision: Decision, earlier: [Decision], supply: Supply)
 
 // What's held back, multiplied and already in the field is enough for every later season.
 spec fn Allotment.keeps_promises(self, supply: Supply) -> Bool {
-  is_enough(carried_by(@sowing, supply.rate) + supply.incoming, @demands, supply.rate)
+  is_enough(carried_by(@sowing, supply.rate) + supply.incoming, @demands, supply.rate, 0)
 }
 
 // It only multiplies if there's still time, the shelf won't do, and one plant fewer wouldn't be
@@ -157,8 +158,8 @@ spec fn Allotment.sows_least(self, supply: Supply) -> Bool {
   Supply { incoming, rate, .. } = supply
   if @sowing.plants > 0 {
     supply.can_sow
-      and not is_enough(living_in(@store.lots) - @store.reserve + incoming, @demands, rate)
-      and not is_enough(carried_by_fewer(@sowing, @store, rate) + incoming, @demands, rate)
+      and not is_enough(living_in(@store.lots) - @store.reserve + incoming, @demands, rate, 0)
+      and not is_enough(carried_by_fewer(@sowing, @store, rate) + incoming, @demands, rate, 0)
   } else {
     true
   }
@@ -172,7 +173,7 @@ spec fn Allotment.unpromised(self) -> Int {
 // ## Planning
 
 // The most living seed that a site can take, since each packet may lose one to rounding.
-fn Site.demand(self) -> Int { @replicates * (@plants_per_plot + 1) }
+pub fn Site.demand(self) -> Int { @replicates * (@plants_per_plot + 1) }
 
 // Returns the allotment with one more site, and that site's packets, if the seed stretches to it.
 fn Allotment.with_site(self, site: Site, supply: Supply) -> (Allotment, List<Packet>)? {
@@ -229,6 +230,7 @@ fn Allotment.with_site(self, site: Site, supply: Supply) -> (Allotment, List<Pac
     needed - 1,
     demands,
     supply.rate,
+    0,
   )
   wanted = needed - supply.incoming
   if not supply.can_sow and store.spare() < wanted { return none }
@@ -238,13 +240,15 @@ fn Allotment.with_site(self, site: Site, supply: Supply) -> (Allotment, List<Pac
     carried_by(to_sow, supply.rate) + supply.incoming,
     demands,
     supply.rate,
+    0,
   )
-  proof growth.more_is_enough(store.spare() + supply.incoming, needed - 1, demands, supply.rate)
+  proof growth.more_is_enough(store.spare() + supply.incoming, needed - 1, demands, supply.rate, 0)
   proof growth.more_is_enough(
     carried_by_fewer(to_sow, store, supply.rate) + supply.incoming,
     needed - 1,
     demands,
     supply.rate,
+    0,
   )
   (Allotment { store, demands, sowing: to_sow }, packets)
 }

@@ -10,6 +10,7 @@ import server/http
 import server/verbs { Verbs }
 import ./access { User }
 import ./growth { Rate, harvest_of, is_enough, tested_harvest_of }
+import ./insurance
 import ./lines { Line }
 import ./multiplications { Sown }
 import ./packing
@@ -42,7 +43,7 @@ pub data LinePlan is Json {
   is_rate_measured: Bool,
   packet_list: List<SitePackets>,
   multiplication: Multiplication?,
-  later_sites: List<Site>,
+  later_sites: List<LaterSite>,
   dropped_sites: List<DroppedSite>,
   outlook: List<LaterSeason>,
   untested_lot_ids: List<Int>,
@@ -63,6 +64,7 @@ pub data Site is Json, Row {
 pub data Scoop is Json { lot_id: Int, seeds: Seeds, grams: Grams }
 pub data Packet is Json { seeds: Int, scoops: List<Scoop> }
 pub data SitePackets is Json { site: Flat<Site>, packets: List<Packet> }
+pub data LaterSite is Json { site: Flat<Site>, at_risk: Bool }
 pub data DroppedSite is Json { site: Flat<Site>, reason: Verdict }
 
 pub data Multiplication is Json {
@@ -138,8 +140,10 @@ spec fn LinePlan.living_left_in(self, lots: [stock.Lot]) -> Int {
 
 spec fn LinePlan.plants_multiplied(self) -> Int { @multiplication?.plants else 0 }
 
+spec fn LinePlan.promised(self) -> [Site] { @later_sites.map(each => each.site.value) }
+
 spec fn LinePlan.lists(self) -> SiteLists {
-  SiteLists { packet_list: @packet_list, later_sites: @later_sites, dropped_sites: @dropped_sites }
+  SiteLists { packet_list: @packet_list, later_sites: @promised(), dropped_sites: @dropped_sites }
 }
 
 spec fn SiteLists.times_listed(self, site_id: Int) -> Int {
@@ -282,7 +286,7 @@ fn make_plan(line: Line, now: Season, lots: [stock.Lot], sown: [Sown], sites: [S
     none => result.poor_rate is none
   }
 
-  claim result.incoming == multiplications.in_field(sown, lots, now, result.rate else 0)
+  claim result.incoming == multiplications.in_field(sown, lots, now, result.rate else 0, 0)
 
   // What's left, multiplied and in the field is enough for every site that's promised.
   claim result.later_sites.is_empty()
@@ -291,8 +295,9 @@ fn make_plan(line: Line, now: Season, lots: [stock.Lot], sown: [Sown], sites: [S
         - reserve
         + harvest_of(result.plants_multiplied(), result.rate else 0)
         + result.incoming,
-      demands_of(result.later_sites, now),
+      demands_of(result.promised(), now),
       result.rate else 0,
+      0,
     )
 
   // Once a harvest of this season is in, none of that is seed that has yet to be sown.
@@ -329,7 +334,14 @@ fn make_plan(line: Line, now: Season, lots: [stock.Lot], sown: [Sown], sites: [S
   SiteLists { packet_list, later_sites, dropped_sites } =
     list_sites(plan.decisions, sites, usable, now)
 
+  poor = insurance.Poor {
+    rate: poor_rate,
+    seeds_per_test: settings.seeds_per_test,
+    incoming: multiplications.incoming(sown, lots, now, poor_rate, settings.seeds_per_test),
+  }
+
   sowing = plan.allotment.sowing
+  risks = poor.risks(later_sites.map(site => site.to_plan(now)), plan.allotment.demands, sowing)
   multiplication = Multiplication {
     plants: sowing.plants,
     plots: sowing.plants.ceil_div(settings.plants_per_multiplication_plot),
@@ -355,7 +367,10 @@ fn make_plan(line: Line, now: Season, lots: [stock.Lot], sown: [Sown], sites: [S
     is_rate_measured: past_rate is not none,
     packet_list,
     multiplication: if sowing.plants > 0 { multiplication } else { none },
-    later_sites,
+    later_sites: List.filled_by(later_sites.size, at => LaterSite {
+      site: Flat(later_sites[at]),
+      at_risk: risks[at],
+    }),
     dropped_sites,
     outlook: outlook_of(plan.allotment.demands, rate, now),
     untested_lot_ids: lots
@@ -371,7 +386,7 @@ fn make_plan(line: Line, now: Season, lots: [stock.Lot], sown: [Sown], sites: [S
 
   proof packing_adds_no_seed(plan, store.lots)
   proof leaves_the_same(line_plan, usable, sowing.left.lots)
-  prove plan.allotment.demands == demands_of(line_plan.later_sites, now)
+  prove plan.allotment.demands == demands_of(line_plan.promised(), now)
   line_plan
 }
 

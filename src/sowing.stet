@@ -51,7 +51,7 @@ pub fn to_carry(wanted: Int, store: Store, rate: Rate) -> Sowing? {
   claim if living_in(store.lots) - store.reserve >= wanted { result?.plants == some(0) }
 
   // It only gives up if sowing all that's spare would fall short, and sows no more than it has to.
-  claim if grown(living_in(store.lots) - store.reserve, rate) >= wanted { result is not none }
+  claim if grown(living_in(store.lots) - store.reserve, rate, 0) >= wanted { result is not none }
   claim if result is some(sowing) and sowing.plants > 0 {
     carried_by_fewer(sowing, store, rate) < wanted
   }
