@@ -1,8 +1,8 @@
-// What poor harvests would do to a plan's promises. The sites have already been decided, at the
-// full rate, and nothing here changes that.
+// What poor harvests would do to a plan's promises, and how much to multiply against them. The
+// sites have already been decided and packed, at the full rate, and nothing here changes that.
 import ./growth { Rate, SeedsPerTest, is_enough, tested_harvest_of }
 import ./packing { living_in }
-import ./planner { Site, horizon, most_taken_by }
+import ./planner { Allotment, Site, Supply, horizon, most_taken_by }
 import ./sowing { Sowing }
 
 // `incoming` is what next season gets from multiplications that are already sown, if they're poor.
@@ -57,4 +57,31 @@ pub fn Poor.risks(self, promised: [Site], demands: [Int], sown: Sowing) -> List<
   }
 
   risks
+}
+
+// ## Extra plants
+
+// The multiplication that takes the place of the allotment's own, which is the least that will do
+// at the full rate. It comes from the seed that this season's sites leave.
+pub fn Poor.insure(self, allotment: Allotment, supply: Supply) -> Sowing {
+  Allotment { store, demands, sowing: least } = allotment
+  needed = growth.needed_for(demands, @rate, @seeds_per_test)
+  if not supply.can_sow or @carried(least) >= needed { return least }
+
+  // The fewest plants that leave no site at risk.
+  wanted = needed - @incoming + @seeds_per_test
+  if sowing.to_carry(wanted, store, @rate) is some(enough) { return enough }
+
+  // Or else the most, if even a poor harvest gains by them. A packet can lose a living seed to
+  // rounding, and with it the reserve or a promise, so it may take up to a hundred plants fewer.
+  for_promises = growth.needed_for(demands, supply.rate) - supply.incoming
+  for plants in reverse least.plants + 1..=store.spare() {
+    if growth.tested_harvest(plants, @rate, @seeds_per_test) <= plants { break }
+    packed = store.pack(1, plants) else continue
+    if packed.left.spare() + growth.expected_harvest(plants, supply.rate) >= for_promises {
+      return Sowing { plants, packets: packed.packets, left: packed.left }
+    }
+  }
+
+  least
 }

@@ -45,3 +45,32 @@ test "a later site waits for less important ones of earlier seasons, and they wa
 test "a less important site of a later season puts no other at risk" {
   expect risks_with(50, [(1, 50), (2, 200)]) == [false, true]
 }
+
+// The plants for one site next season, which needs `demand`.
+fn plants_for(demand: Int, store: Store, rate: Rate, poor_rate: Rate, per_test: Int = 0) -> Int {
+  supply = Supply { store, incoming: 0, rate, can_sow: true }
+  plan = planner.plan(sites_of([(1, demand)]), supply)
+  expect plan.decisions[0].verdict == :kept
+  poor = Poor { rate: poor_rate, seeds_per_test: per_test, incoming: 0 }
+  poor.insure(plan.allotment, supply).plants
+}
+
+test "nothing is sown, or lost to a test, if the shelf will do" {
+  expect plants_for(100, store_of(100), 10, 5, per_test: 50) == 0
+  expect plants_for(101, store_of(100), 10, 5, per_test: 50) == 13
+}
+
+test "all of the seed is only sown if its poor harvest is more than the plants" {
+  expect plants_for(190, store_of(100), 10, 1.5, per_test: 49) == 100
+  expect plants_for(190, store_of(100), 10, 1.5, per_test: 50) == 10
+}
+
+// 85 plants would take 95 seeds, and the five that are left are only four living.
+test "the most plants stop short of a packet whose rounding would take the reserve" {
+  expect plants_for(500, store_of(100, percent: 90, reserve: 5), 10, 2) == 84
+}
+
+// The shelf has 115 to spare. From 109 plants on, rounding loses one, and the harvest is no larger.
+test "the most plants stop short of a packet whose rounding would break a promise" {
+  expect plants_for(117, store_of(129, percent: 90, reserve: 1), 1.02, 1.01) == 108
+}

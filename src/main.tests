@@ -639,8 +639,7 @@ test "a handful is multiplied, harvested, and packed for next season's trial" {
   })
 }
 
-// This is question 4 in NOTES.md.
-test "a harvest at the rate is short by its test's seeds, which costs a promised site" {
+test "with no seeds per test, a harvest at the rate is short by its test, which costs a site" {
   with_server(() => {
     line = add_growing_line()
     lot = created(harvest(line, created(fill_multiplication(plan_of(line))), seeds: 400))
@@ -877,6 +876,115 @@ test "a line only has a poor rate if it has a rate" {
   })
 }
 
+// The plan's plants, its extra plants and their poor harvest.
+fn multiplied(plan: Reply) -> (Int, Int, Int) {
+  (
+    plan.int_at("multiplication.plants"),
+    plan.int_at("multiplication.extra_plants"),
+    plan.int_at("multiplication.poor_harvest"),
+  )
+}
+
+test "idle seed is multiplied until no site is at risk, and only that packet can be recorded" {
+  with_server(() => {
+    line = add_line_like_s()
+    plan = plan_of(line)
+    expect plan.json_at("poor_rate") == "14.00"
+    expect sites_in(plan, "later_sites") == "A B C" and sites_at_risk(plan) == ""
+    expect multiplied(plan) == (122, 41, 1658)
+    expect plan.int_at("multiplication.expected_harvest") == 2440
+    expect breeder().get("/plans").json_at("items.0") == plan.body
+
+    least = `{"packets":[{"scoops":[{"lot_id":1,"seeds":81}]}]}`
+    expect breeder().post("/lines/{line}/multiplications", least).status() == 409
+    expect tasks.map_index(2, _ => fill_multiplication(plan).status()).sorted() == [201, 409]
+    sown = plan_of(line)
+    expect sown.int_at("available") == 158 and sown.int_at("incoming") == 2440
+    expect not lists_multiplication(sown)
+    expect sites_in(sown, "later_sites") == "A B C" and sites_at_risk(sown) == ""
+  })
+}
+
+test "a poor harvest and its test cost an insured line no site" {
+  with_server(() => {
+    line = add_line_like_s()
+    lot = created(harvest(line, created(fill_multiplication(plan_of(line))), seeds: 1708))
+    _ = created(record_test(lot, sprouted: 50, tested: 50))
+    plan = plan_of(line)
+    expect plan.int_at("incoming") == 1658
+    expect plan.json_at("rate") == "14.00" and plan.json_at("poor_rate") == "9.80"
+    expect sites_in(plan, "later_sites") == "A B C" and sites_at_risk(plan) == ""
+
+    expect set_season(2028).status() == 200
+    expect sites_in(plan_of(line), "packet_list") == "A B C"
+  })
+}
+
+test "a harvest that's worse than poor shows which site its test would cost" {
+  with_server(() => {
+    line = add_line_like_s()
+    _ = created(harvest(line, created(fill_multiplication(plan_of(line))), seeds: 1660))
+    plan = plan_of(line)
+    expect sites_in(plan, "later_sites") == "A B C" and sites_at_risk(plan) == "C"
+    expect not lists_multiplication(plan)
+  })
+}
+
+test "raising the margin lists a second multiplication, with a test of its own" {
+  with_server(() => {
+    line = add_line_like_s()
+    _ = created(fill_multiplication(plan_of(line)))
+    change_line(line, `{"harvest_margin_percent":50}`)
+    plan = plan_of(line)
+    expect plan.json_at("poor_rate") == "10.00" and multiplied(plan) == (59, 59, 540)
+    expect sites_in(plan, "later_sites") == "A B C" and sites_at_risk(plan) == ""
+
+    _ = created(fill_multiplication(plan))
+    expect not lists_multiplication(plan_of(line)) and sites_at_risk(plan_of(line)) == ""
+    change_line(line, `{"seeds_per_test":51}`)
+    expect multiplied(plan_of(line)) == (6, 6, 9)
+  })
+}
+
+test "extra plants take only the seed that this season's sites leave" {
+  with_server(() => {
+    line = add_line_like_s()
+    add_trial(line, 2027, 2, 80, ["E"], first_priority: 5)
+    plan = plan_of(line)
+    expect sites_in(plan, "packet_list") == "E" and plan.int_at("packet_list.0.packets.size") == 2
+    for at in 0..2 { expect plan.int_at("packet_list.0.packets.{at}.seeds") == 80 }
+    expect sites_in(plan, "later_sites") == "A B C" and sites_at_risk(plan) == "C"
+    expect multiplied(plan) == (120, 31, 1630)
+
+    _ = created(fill_multiplication(plan))
+    _ = created(fill_site(breeder(), plan, 0))
+    expect stock_of(line).int_at("living") == 20 and sites_at_risk(plan_of(line)) == "C"
+  })
+}
+
+test "a far trial is insured with plants that it wouldn't otherwise need yet" {
+  with_server(() => {
+    line = add_insured_line("F")
+    add_trial(line, 2029, 3, 1500, ["D"], first_priority: 1)
+    plan = plan_of(line)
+    expect multiplied(plan) == (8, 8, 62)
+    expect sites_in(plan, "later_sites") == "D" and sites_at_risk(plan) == ""
+
+    change_line(line, `{"harvest_margin_percent":0,"seeds_per_test":0}`)
+    expect not lists_multiplication(plan_of(line))
+  })
+}
+
+test "the most important site can be at risk, since earlier seasons' sites get packed first" {
+  with_server(() => {
+    line = add_line_like_s(seeds: 150)
+    add_trial(line, 2029, 3, 1500, ["D"], first_priority: 1)
+    plan = plan_of(line)
+    expect sites_in(plan, "later_sites") == "D A B C" and sites_at_risk(plan) == "D C"
+    expect multiplied(plan) == (130, 29, 1770)
+  })
+}
+
 test "a line whose poor harvest gains nothing only multiplies what it would anyway" {
   with_server(() => {
     line = add_line_like_s()
@@ -884,8 +992,7 @@ test "a line whose poor harvest gains nothing only multiplies what it would anyw
     plan = plan_of(line)
     expect sites_in(plan, "later_sites") == "A B" and sites_in(plan, "dropped_sites") == "C"
     expect plan.text_at("dropped_sites.0.reason") == "too_little_seed"
-    expect plan.json_at("poor_rate") == "1.00" and plan.int_at("multiplication.plants") == 232
-    expect plan.int_at("multiplication.poor_harvest") == 182
+    expect plan.json_at("poor_rate") == "1.00" and multiplied(plan) == (232, 0, 182)
     expect sites_at_risk(plan) == "A B"
   })
 }

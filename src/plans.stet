@@ -69,6 +69,7 @@ pub data DroppedSite is Json { site: Flat<Site>, reason: Verdict }
 
 pub data Multiplication is Json {
   plants: Seeds,
+  extra_plants: Int,  // how many of them are only sown against a poor harvest
   plots: Int,
   expected_harvest: Int,
   poor_harvest: Int,  // at the poor rate, and less its germination test
@@ -313,7 +314,8 @@ fn make_plan(line: Line, now: Season, lots: [stock.Lot], sown: [Sown], sites: [S
       and supply.rate == (result.rate else 0)
       and supply.can_sow != multiplications.has_harvest_of(sown, now)
       and result.lists().drop_as_decided(plan.decisions)
-      and result.plants_multiplied() == plan.allotment.sowing.plants
+      and result.plants_multiplied() - (result.multiplication?.extra_plants else 0)
+        == plan.allotment.sowing.plants
   }
 
   settings = line.settings.value
@@ -340,10 +342,11 @@ fn make_plan(line: Line, now: Season, lots: [stock.Lot], sown: [Sown], sites: [S
     incoming: multiplications.incoming(sown, lots, now, poor_rate, settings.seeds_per_test),
   }
 
-  sowing = plan.allotment.sowing
+  sowing = poor.insure(plan.allotment, supply)
   risks = poor.risks(later_sites.map(site => site.to_plan(now)), plan.allotment.demands, sowing)
   multiplication = Multiplication {
     plants: sowing.plants,
+    extra_plants: sowing.plants - plan.allotment.sowing.plants,
     plots: sowing.plants.ceil_div(settings.plants_per_multiplication_plot),
     expected_harvest: growth.expected_harvest(sowing.plants, rate),
     poor_harvest: growth.tested_harvest(sowing.plants, poor_rate, settings.seeds_per_test),
