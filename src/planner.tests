@@ -1,3 +1,4 @@
+import ./insurance { Poor }
 import ./seed { Germination, Seeds }
 
 fn supply_of(seeds: Seeds, reserve: Seeds = 0, rate: Rate = 0, incoming: Int = 0) -> Supply {
@@ -237,7 +238,7 @@ fn plain_packet(edit store: Store, plants: Int) -> Packet? {
 }
 
 // Plays the later seasons forward, from the living seed that the next one starts with.
-fn lasts_through(sites: [Site], carried: Int, rate: Rate) -> Bool {
+fn lasts_through(sites: [Site], carried: Int, rate: Rate, per_test: Int = 0) -> Bool {
   var seed = carried
   for ahead in 1..=3 {
     for site in sites {
@@ -245,7 +246,7 @@ fn lasts_through(sites: [Site], carried: Int, rate: Rate) -> Bool {
     }
 
     if seed < 0 { return false }
-    seed = max(seed, (seed - 1) * rate.units / 100)
+    seed = max(seed, (seed - 1) * rate.units / 100 - per_test)
   }
 
   true
@@ -300,4 +301,146 @@ test "the planner agrees with a plain one on every site, reason and packet" (lin
   expect decisions.flat_map(decision => decision.packets) + allotment.sowing.packets
     == expected.packets
   expect allotment.sowing.plants == expected.plants_multiplied
+}
+
+// ## Poor harvests
+
+type Ninths = Int where 0 <= it <= 9
+
+data SomeMargin { tenths: Ninths, per_test: Tenths? }
+
+// What's in the field is cut by the margin too.
+fn SomeMargin.poor(self, supply: Supply) -> Poor {
+  per_test = 2 * (@per_test else 0)
+  Poor {
+    rate: Rate.units(supply.rate.units * (10 - @tenths) / 10),
+    seeds_per_test: per_test,
+    incoming: max(supply.incoming * (10 - @tenths) / 10 - per_test, 0),
+  }
+}
+
+fn plain_harvest(plants: Int, poor: Poor) -> Int {
+  max(plants * poor.rate.units / 100 - poor.seeds_per_test, 0)
+}
+
+fn Plan.later_sites(self) -> List<Site> {
+  @decisions
+    .filter(decision => decision.verdict == :kept and decision.site.seasons_ahead > 0)
+    .map(decision => decision.site)
+}
+
+// The plan with its extra plants, and whether each of its later sites is at risk.
+fn insured_plan(sites: [Site], supply: Supply, poor: Poor) -> (Plan, List<Bool>) {
+  var insured = plan(sites, supply)
+  insured.allotment.sowing = poor.insure(insured.allotment, supply)
+  risks = poor.risks(insured.later_sites(), insured.allotment.demands, insured.allotment.sowing)
+  (insured, risks)
+}
+
+// A promised site, those decided before it, and those of earlier seasons.
+fn sites_through(promised: [Site], at: Int) -> List<Site> {
+  promised.filter(site => {
+    promised[..at + 1].has(site) or site.seasons_ahead < promised[at].seasons_ahead
+  })
+}
+
+data Choice { plants: Int, packets: List<Packet>, keeps_promises: Bool, risks: List<Bool> }
+
+// Each multiplication that leaves the reserve whole, from no plants up.
+fn plain_choices(promised: [Site], store: Store, supply: Supply, poor: Poor) -> List<Choice> {
+  var choices = List<Choice>()
+  for plants in 0..=(if supply.can_sow { max(plain_spare(store), 0) } else { 0 }) {
+    var left = copy store, packets = List<Packet>()
+    if plants > 0 { packets.push(plain_packet(edit left, plants) else continue) }
+
+    at_rate = plain_spare(left) + plants * supply.rate.units / 100 + supply.incoming
+    if_poor = plain_spare(left) + plain_harvest(plants, poor) + poor.incoming
+    choices.push(Choice {
+      plants,
+      packets,
+      keeps_promises: promised.is_empty() or lasts_through(promised, at_rate, supply.rate),
+      risks: List.filled_by(promised.size, at => {
+        not lasts_through(sites_through(promised, at), if_poor, poor.rate, poor.seeds_per_test)
+      }),
+    })
+  }
+
+  choices
+}
+
+test "the extra plants and the sites at risk agree with trying every multiplication" (
+  line: SomeLine,
+  margin: SomeMargin,
+) {
+  supply = line.supply(can_sow: each(true, false))
+  poor = margin.poor(supply)
+  (insured, risks) = insured_plan(line.open_sites(), supply, poor)
+
+  choices = plain_choices(insured.later_sites(), insured.allotment.store, supply, poor)
+  keeping = choices.filter(choice => choice.keeps_promises)
+  (least, most) = (keeping[0], keeping[keeping.size - 1])
+  expected = choices.first_where(choice => not choice.risks.has(true))
+    else if plain_harvest(most.plants, poor) > most.plants { most } else { least }
+
+  sown = insured.allotment.sowing
+  expect (sown.plants, sown.packets, risks) == (expected.plants, expected.packets, expected.risks)
+  expect sown.plants >= least.plants and expected.keeps_promises
+}
+
+// Each later plan has the site and those that it waits for. Question 12 in NOTES.md says why.
+test "a site that isn't at risk gets its packets, even if every harvest is poor" (
+  line: SomeLine,
+  margin: SomeMargin,
+  tenths: Tenths,
+) {
+  first_supply = line.supply(can_sow: each(true, false))
+  (first, risks) = insured_plan(line.open_sites(), first_supply, margin.poor(first_supply))
+  for at, is_at_risk in risks {
+    if is_at_risk { continue }
+
+    var supply = copy first_supply
+    var current = copy first
+    var sites = sites_through(first.later_sites(), at)
+    while not sites.is_empty() {
+      poor = margin.poor(supply)
+      for decision in current.decisions { supply.take_out(decision.packets) }
+      supply.take_out(current.allotment.sowing.packets)
+
+      living = poor.incoming + plain_harvest(current.allotment.sowing.plants, poor)
+      supply.incoming = 0
+      supply.can_sow = true
+      germination = Germination { sprouted: tenths, tested: 10 }
+      supply.store.lots.push(packing.Lot { seeds: (living * 10).ceil_div(tenths), germination })
+      for edit site in sites { site.seasons_ahead -= 1 }
+
+      (next, next_risks) = insured_plan(sites, supply, margin.poor(supply))
+      expect next.kept().size == sites.size and not next_risks.has(true)
+      sites = next.later_sites()
+      current = next
+    }
+  }
+}
+
+test "filling a packet with extra plants spoils no site, and leaves nothing more to multiply" (
+  line: SomeLine,
+  margin: SomeMargin,
+) {
+  poor = margin.poor(line.supply())
+  (before, risks) = insured_plan(line.open_sites(), line.supply(), poor)
+  kept = before.decisions.filter(decision => decision.verdict == :kept)
+  with_dropped = after_sowing(before, line.open_sites(), line.supply())
+  for decision in kept.filter(decision => not decision.packets.is_empty()) {
+    expect with_dropped.decisions.has(decision)
+  }
+
+  sown = before.allotment.sowing
+  var supply = line.supply()
+  supply.take_out(sown.packets)
+  supply.incoming += sown.plants * supply.rate.units / 100
+  (after, risks_after) = insured_plan(kept.map(decision => decision.site), supply, Poor {
+    ..poor,
+    incoming: poor.incoming + plain_harvest(sown.plants, poor),
+  })
+
+  expect after.decisions == kept and after.allotment.sowing.plants == 0 and risks_after == risks
 }
