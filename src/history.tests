@@ -1,11 +1,13 @@
 // Takes two lines through generated steps on the real server, and keeps the same records in a plain
 // ledger. The ledger says which steps have to be accepted, and what the server has to show after
-// each. It calls none of the server's code except the planner, which has its own claims and model.
+// each. It calls none of the server's code except the planner and its insurance, which have their
+// own claims and model.
 import json { Json }
 import tasks
 import server/scenarios { Reply }
 import ./client { breeder, created }
 import ./growth { Rate }
+import ./insurance
 import ./packing
 import ./planner { Verdict }
 import ./seed { Germination }
@@ -13,7 +15,7 @@ import ./seed { Germination }
 // ## Steps
 // The numbers are small, so that lines are often short, and lots often run out.
 
-type Line = first | second
+pub type Line = first | second
 type Pick = Int where 0 <= it <= 5  // which lot, site or filling, counting back from the newest
 type Few = Int where 0 <= it <= 3
 type Tenths = Int where 0 <= it <= 10
@@ -33,6 +35,7 @@ pub type Step =
   | delete_test(Line, Pick)
   | set_reserve(Line, Tenths)
   | assume(Line, germination: Tenths, rate: Tenths)
+  | set_margin(Line, margin: Tenths, per_test: Tenths)
   | ignore_season(Line, ago: Few)
   | add_site(priority: Few, ahead: Few, replicates: Few, plants: Tenths)
   | set_priority(Pick, Few)
@@ -48,8 +51,15 @@ data Scoop is Json { lot_id: Int, seeds: Int }
 data Packet is Json { scoops: List<Scoop> }
 data Filled is Json { packets: List<Packet> }
 data Listed is Json { site_id: Int, packets: List<Packet> }
-data Multiplication is Json { plants: Int, packets: List<Packet> }
-data Later is Json { site_id: Int }
+
+data Multiplication is Json {
+  plants: Int,
+  extra_plants: Int,
+  poor_harvest: Int,
+  packets: List<Packet>,
+}
+
+data Later is Json { site_id: Int, at_risk: Bool }
 data Dropped is Json { site_id: Int, reason: Verdict }
 
 data Plan is Json {
@@ -57,6 +67,7 @@ data Plan is Json {
   reserve_shortfall: Int = 0,
   incoming: Int = 0,
   rate: Rate? = none,
+  poor_rate: Rate? = none,
   packet_list: List<Listed> = [],
   multiplication: Multiplication? = none,
   later_sites: List<Later> = [],
@@ -85,6 +96,8 @@ data Book {
   assumed_percent: Int? = none,
   assumed_rate: Rate? = none,
   ignored_season: Int? = none,
+  margin: Int = 0,
+  per_test: Int = 0,
   lots: List<Lot> = [],
   fillings: List<Filling> = [],
   printed: Plan = Plan {},
@@ -146,6 +159,22 @@ fn Book.incoming(self, now: Int) -> Int {
   })
 }
 
+fn Book.poor_rate(self) -> Rate? {
+  @rate().map(rate => Rate.units(rate.units * (100 - @margin) / 100))
+}
+
+fn Book.at_poor_rate(self, plants: Int) -> Int { plants * (@poor_rate()?.units else 0) / 100 }
+
+fn Book.poor_incoming(self, now: Int) -> Int {
+  @fillings.filter(each => each.site_id is none and each.season == now).sum(filling => {
+    feared = @at_poor_rate(filling.plants)
+    lot = @harvest_of(filling) else return max(feared - @per_test, 0)
+    if not lot.tests.is_empty() { return @living(lot) }
+    untested = if @assumed_percent is none { min(feared, @left(lot)) } else { @living(lot) }
+    max(untested - @per_test, 0)
+  })
+}
+
 fn Book.has_filled(self, site: Site) -> Bool {
   @fillings.any(filling => filling.site_id == some(site.id))
 }
@@ -169,6 +198,13 @@ fn Ledger.plan(self, line: Line) -> Plan {
     germination: Germination { sprouted: book.percent_now(lot) else 0, tested: 100 },
   })
 
+  supply = planner.Supply {
+    store: packing.Store { lots, reserve: book.reserve },
+    incoming: book.incoming(@season),
+    rate: book.rate() else 0,
+    can_sow: not book.has_harvested(@season),
+  }
+
   open = @sites.filter(site => site.season >= @season and not book.has_filled(site))
   planned = planner.plan(
     open.map(site => planner.Site {
@@ -178,12 +214,7 @@ fn Ledger.plan(self, line: Line) -> Plan {
       replicates: site.replicates,
       plants_per_plot: site.plants,
     }),
-    planner.Supply {
-      store: packing.Store { lots, reserve: book.reserve },
-      incoming: book.incoming(@season),
-      rate: book.rate() else 0,
-      can_sow: not book.has_harvested(@season),
-    },
+    supply,
   )
 
   var plan = Plan {
@@ -191,23 +222,37 @@ fn Ledger.plan(self, line: Line) -> Plan {
     reserve_shortfall: book.shortfall(@season),
     incoming: book.incoming(@season),
     rate: book.rate(),
+    poor_rate: book.poor_rate(),
   }
 
+  var promised = List<planner.Site>()
   for decision in planned.decisions {
     site_id = decision.site.id
     if decision.verdict != :kept {
       plan.dropped_sites.push(Dropped { site_id, reason: decision.verdict })
     } else if decision.site.seasons_ahead > 0 {
-      plan.later_sites.push(Later { site_id })
+      promised.push(decision.site)
     } else {
       plan.packet_list.push(Listed { site_id, packets: by_lot_id(decision.packets, shelf) })
     }
   }
 
-  sowing = planned.allotment.sowing
+  poor = insurance.Poor {
+    rate: book.poor_rate() else 0,
+    seeds_per_test: book.per_test,
+    incoming: book.poor_incoming(@season),
+  }
+
+  sowing = poor.insure(planned.allotment, supply)
+  for at, at_risk in poor.risks(promised, planned.allotment.demands, sowing) {
+    plan.later_sites.push(Later { site_id: promised[at].id, at_risk })
+  }
+
   if sowing.plants > 0 {
     plan.multiplication = Multiplication {
       plants: sowing.plants,
+      extra_plants: sowing.plants - planned.allotment.sowing.plants,
+      poor_harvest: max(book.at_poor_rate(sowing.plants) - book.per_test, 0),
       packets: by_lot_id(sowing.packets, shelf),
     }
   }
@@ -245,7 +290,8 @@ fn Ledger.record(
   expect packets.size == (@sites.first_where(site => some(site.id) == site_id)?.replicates else 1)
 }
 
-// Rules 2, 9 and 10, and through the planner, rules 5 and 6.
+// Rules 2, 9 and 10, and through the planner, rules 5, 6 and 12. It's given no margin, which checks
+// rule 11.
 fn Ledger.check(self) {
   plans = json.decode<Plans>(breeder().get("/plans").body).items
   for line in Line.all {
@@ -259,6 +305,11 @@ fn Ledger.check(self) {
     }
 
     if book.has_harvested(@season) { expect shown.multiplication is none }
+    if book.margin == 0 and book.per_test == 0 {
+      expect shown.later_sites.all(site => not site.at_risk)
+      expect (shown.multiplication?.extra_plants else 0) == 0
+    }
+
     expect shown == @plan(line)
   }
 }
@@ -362,6 +413,13 @@ fn Book.assume(edit self, germination: Tenths, rate: Tenths) {
   client.change_line(@id, "\{\"assumed_germination_percent\":{percent},\"assumed_rate\":{assumed}}")
 }
 
+fn Book.set_margin(edit self, margin: Tenths, per_test: Tenths) {
+  @margin = margin * 9
+  @per_test = per_test * 3
+  body = json.object().put("harvest_margin_percent", @margin).put("seeds_per_test", @per_test)
+  client.change_line(@id, body.finish())
+}
+
 fn Ledger.add_site(edit self, priority: Int, ahead: Int, replicates: Int, plants: Int) {
   trial = created(client.post_trial(@season + ahead, replicates, plants))
   for book in @books { expect client.enter(book.id, trial).status() == 204 }
@@ -414,6 +472,7 @@ fn Ledger.take_step(edit self, step: Step) {
       client.change_line(book.id, "\{\"reserve\":{book.reserve}}")
     }
     :assume(line, germination, rate) => @books[Int(line)].assume(germination, rate)
+    :set_margin(line, margin, per_test) => @books[Int(line)].set_margin(margin, per_test)
     :ignore_season(line, ago) => {
       edit book = @books[Int(line)]
       book.ignored_season = @season - ago
@@ -438,6 +497,7 @@ fn Ledger.take_step(edit self, step: Step) {
 }
 
 // Both lines begin with sites to fill and seed to multiply. One is short, and has two small lots.
+// The other has a margin.
 const opening: List<Step> = [
   :add_lot(:first, 35),
   :test_lot(:first, 0, 7, 1),
@@ -448,6 +508,7 @@ const opening: List<Step> = [
   :add_lot(:second, 150),
   :assume(:second, 9, 4),
   :set_reserve(:second, 3),
+  :set_margin(:second, 2, 3),
   :add_site(0, 0, 1, 9),
   :add_site(1, 1, 2, 8),
   :add_site(2, 0, 2, 6),

@@ -1212,6 +1212,20 @@ test "two lines keep the rules through fillings, harvests, tests and seasons" (
   with_server(() => history.play(steps))
 }
 
+// The first line assumes no germination, and the second does.
+test "a margin follows a multiplication through its harvest, its test and the next season" {
+  line = each(history.Line.all)
+  (margin, per_test, seeds) = (each(0, 3, 10), each(0, 10), each(20, 200))
+  with_server(() => history.play([
+    :set_margin(line, margin, per_test),
+    :fill_multiplication(line),
+    :harvest(line, 0, u8(seeds)),
+    :test_lot(line, 0, 9, 1),
+    :fill_all_at_once(line),
+    :next_season,
+  ]))
+}
+
 // ## Every route
 
 // A line whose plan has a site to fill and seed to multiply.
