@@ -57,6 +57,25 @@ def fill(line, site):
     return call("POST", path, {"packets": site["packets"]})[0]
 
 
+def insured_plan(name, line, margin, seeds_per_test):
+    """Returns the plan under these settings, which have to leave its sites as they are without."""
+    def sites_of(plan):
+        return plan["packet_list"], [site["site_id"] for site in plan["later_sites"]], plan["dropped_sites"]
+
+    plain = ok("GET", f"/lines/{line}/plan")
+    assert not any(site["at_risk"] for site in plain["later_sites"])
+    ok("PATCH", f"/lines/{line}", {"harvest_margin_percent": margin, "seeds_per_test": seeds_per_test})
+    started = time.time()
+    plan = ok("GET", f"/lines/{line}/plan")
+    print(f"the {name} plan took {time.time() - started:.2f} s with a margin of {margin} and tests of {seeds_per_test}")
+    ok("PATCH", f"/lines/{line}", {"harvest_margin_percent": 0, "seeds_per_test": 0})
+
+    assert sites_of(plan) == sites_of(plain)
+    sown = plan["multiplication"]
+    assert sown["plants"] - sown["extra_plants"] == plain["multiplication"]["plants"]
+    return plan
+
+
 def largest_line():
     settings = {"name": "largest", "reserve": 10**6, "assumed_germination_percent": 87, "assumed_rate": 1.01}
     line = ok("POST", "/lines", settings)["id"]
@@ -78,6 +97,8 @@ def largest_line():
     assert len(plan["packet_list"]) + len(plan["dropped_sites"]) == 1800
     assert plan["dropped_sites"] and plan["multiplication"]
     assert ok("GET", "/plans")["items"] == [plan]
+    assert insured_plan("largest", line, 0, 1000)["multiplication"]["extra_plants"] > 0
+    assert insured_plan("largest", line, 90, 1000)["later_sites"][-1]["at_risk"]
     assert fill(line, plan["packet_list"][-1]) == 201
     sown = ok("POST", f"/lines/{line}/multiplications", {"packets": plan["multiplication"]["packets"]})
 
@@ -113,7 +134,30 @@ def slowest_line():
     print(f"the slowest plan took {time.time() - started:.2f} s")
     assert len(plan["packet_list"]) == 1999 and plan["multiplication"]
     assert ok("GET", f"/plans?after={line - 1}")["items"] == [plan]
+    assert insured_plan("slowest", line, 0, 1000)["multiplication"]["extra_plants"] > 0
     assert fill(line, plan["packet_list"][0]) == 201
+
+
+def most_promised_line():
+    # All 2,000 sites are promised, over every later season, and even all of the seed won't insure them.
+    settings = {"name": "promised", "reserve": 10**6, "assumed_germination_percent": 87, "assumed_rate": 4}
+    line = ok("POST", "/lines", settings)["id"]
+    for _ in range(500):
+        ok("POST", f"/lines/{line}/lots", {"grams": 250.001, "thousand_seed_grams": 1})
+    for season in range(2, 22):
+        add_trial([line], season, 20, 100_000, range(1, 101))
+
+    plan = insured_plan("most promised", line, 40, 1000)
+    assert len(plan["later_sites"]) == 2000
+    assert {site["at_risk"] for site in plan["later_sites"]} == {True, False}
+    assert plan["available"] - plan["multiplication"]["plants"] in (0, 1)
+
+    ok("PATCH", f"/lines/{line}", {"harvest_margin_percent": 40, "seeds_per_test": 1000})
+    assert ok("GET", f"/plans?after={line - 1}")["items"] == [plan]
+    ok("POST", f"/lines/{line}/multiplications", {"packets": plan["multiplication"]["packets"]})
+    sown = ok("GET", f"/lines/{line}/plan")
+    assert sown["later_sites"] == plan["later_sites"] and "multiplication" not in sown
+    assert sown["reserve_shortfall"] == 0
 
 
 def racing_technicians():
@@ -162,6 +206,7 @@ try:
     wait_until_up()
     largest_line()
     slowest_line()
+    most_promised_line()
     racing_technicians()
     many_accounts()
 finally:
