@@ -95,6 +95,55 @@ pub proof fn more_is_enough(
   )
 }
 
+// What's enough with poor harvests is enough with better ones.
+pub proof fn better_is_enough(
+  less: Int,
+  more: Int,
+  demands: [Int],
+  poor: Rate,
+  per_test: SeedsPerTest,
+  rate: Rate,
+) {
+  require poor <= rate
+  claim if less <= more and is_enough(less, demands, poor, per_test) {
+    is_enough(more, demands, rate, 0)
+  }
+
+  if demands.is_empty() { return }
+  better_is_enough(
+    grown(less - demands[0], poor, per_test),
+    grown(more - demands[0], rate, 0),
+    demands[1..],
+    poor,
+    per_test,
+    rate,
+  )
+}
+
+pub proof fn smaller_demands_are_met(
+  less: Int,
+  more: Int,
+  larger: [Int],
+  smaller: [Int],
+  rate: Rate,
+  per_test: SeedsPerTest,
+) {
+  require smaller.size == larger.size, every at in 0..larger.size { smaller[at] <= larger[at] }
+  claim if less <= more and is_enough(less, larger, rate, per_test) {
+    is_enough(more, smaller, rate, per_test)
+  }
+
+  if larger.is_empty() { return }
+  smaller_demands_are_met(
+    grown(less - larger[0], rate, per_test),
+    grown(more - smaller[0], rate, per_test),
+    larger[1..],
+    smaller[1..],
+    rate,
+    per_test,
+  )
+}
+
 // The least seed that becomes `wanted` in a season.
 fn seed_before(wanted: Int, rate: Rate, per_test: SeedsPerTest) -> Int {
   require wanted >= 0
@@ -111,6 +160,10 @@ pub fn needed_for(demands: [Int], rate: Rate, per_test: SeedsPerTest = 0) -> Int
   claim 0 <= result <= demands.sum()
   claim is_enough(result, demands, rate, per_test)
     and not is_enough(result - 1, demands, rate, per_test)
+  claim every seed: Int { is_enough(seed, demands, rate, per_test) == (seed >= result) } by {
+    more_is_enough(result, seed, demands, rate, per_test)
+    more_is_enough(seed, result - 1, demands, rate, per_test)
+  }
 
   var needed = 0
   for at, demand in reverse demands {

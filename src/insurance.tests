@@ -1,5 +1,4 @@
-import ./packing { Store }
-import ./seed { Germination, Seeds }
+import ./seed { Germination }
 
 fn store_of(seeds: Seeds, percent: seed.Sprouted = 100, reserve: Seeds = 0) -> Store {
   germination = Germination { sprouted: percent, tested: 100 }

@@ -148,13 +148,13 @@ spec fn has_true_reason(decision: Decision, earlier: [Decision], supply: Supply)
 }
 
 // What's held back, multiplied and already in the field is enough for every later season.
-spec fn Allotment.keeps_promises(self, supply: Supply) -> Bool {
+pub spec fn Allotment.keeps_promises(self, supply: Supply) -> Bool {
   is_enough(carried_by(@sowing, supply.rate) + supply.incoming, @demands, supply.rate, 0)
 }
 
 // It only multiplies if there's still time, the shelf won't do, and one plant fewer wouldn't be
 // sure to.
-spec fn Allotment.sows_least(self, supply: Supply) -> Bool {
+pub spec fn Allotment.sows_least(self, supply: Supply) -> Bool {
   Supply { incoming, rate, .. } = supply
   if @sowing.plants > 0 {
     supply.can_sow

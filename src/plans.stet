@@ -9,7 +9,7 @@ import server/db { Tx }
 import server/http
 import server/verbs { Verbs }
 import ./access { User }
-import ./growth { Rate, harvest_of, is_enough, tested_harvest_of }
+import ./growth { Rate, SeedsPerTest, harvest_of, is_enough, tested_harvest_of }
 import ./insurance
 import ./lines { Line }
 import ./multiplications { Sown }
@@ -17,6 +17,7 @@ import ./packing
 import ./planner { PlantsPerPlot, Replicates, Verdict }
 import ./season { Season }
 import ./seed { Grams, Seeds, are_all_needed }
+import ./sowing { Sowing }
 import ./stock
 
 // For any route that makes a plan. The slowest line that the limits allow takes under a second.
@@ -141,10 +142,14 @@ spec fn LinePlan.living_left_in(self, lots: [stock.Lot]) -> Int {
 
 spec fn LinePlan.plants_multiplied(self) -> Int { @multiplication?.plants else 0 }
 
-spec fn LinePlan.promised(self) -> [Site] { @later_sites.map(each => each.site.value) }
+spec fn sites_of(later: [LaterSite]) -> [Site] { later.map(each => each.site.value) }
 
 spec fn LinePlan.lists(self) -> SiteLists {
-  SiteLists { packet_list: @packet_list, later_sites: @promised(), dropped_sites: @dropped_sites }
+  SiteLists {
+    packet_list: @packet_list,
+    later_sites: sites_of(@later_sites),
+    dropped_sites: @dropped_sites,
+  }
 }
 
 spec fn SiteLists.times_listed(self, site_id: Int) -> Int {
@@ -165,6 +170,13 @@ spec fn SiteLists.drop_as_decided(self, decisions: [planner.Decision]) -> Bool {
     == decisions.filter(each => each.verdict != :kept).map(each => (each.site.id, each.verdict))
 }
 
+spec fn SiteLists.promise_as_decided(self, decisions: [planner.Decision]) -> Bool {
+  @later_sites.map(site => site.site_id)
+    == decisions
+      .filter(each => each.verdict == :kept and each.site.seasons_ahead > 0)
+      .map(each => each.site.id)
+}
+
 // The living seed that these sites may take in each season, from the next one on.
 spec fn demands_of(sites: [Site], now: Season) -> [Int] {
   range_list(0, planner.horizon).map(at => demand_in(sites, now + 1 + at))
@@ -175,6 +187,40 @@ spec fn demand_in(sites: [Site], season: Int) -> Int {
     site.replicates * (site.plants_per_plot + 1)
   } else {
     0
+  })
+}
+
+// The demands of one site, the sites decided before it, and all the sites of earlier seasons.
+spec fn demands_through(sites: [Site], at: Int, now: Season) -> [Int] {
+  range_list(0, planner.horizon).map(due => {
+    demand_in(if now + 1 + due < sites[at].season { sites } else { sites[..at + 1] }, now + 1 + due)
+  })
+}
+
+// Next season starts with `carried`, and later harvests are at this rate, less their tests.
+spec fn show_their_risks(
+  sites: [LaterSite],
+  carried: Int,
+  rate: Rate,
+  per_test: SeedsPerTest,
+  now: Season,
+) -> Bool {
+  every at in 0..sites.size {
+    sites[at].at_risk
+      != is_enough(carried, demands_through(sites_of(sites), at, now), rate, per_test)
+  }
+}
+
+// The demands of the sites that aren't at risk.
+spec fn safe_demands_of(sites: [LaterSite], now: Season) -> [Int] {
+  range_list(0, planner.horizon).map(at => safe_demand_in(sites, now + 1 + at))
+}
+
+spec fn safe_demand_in(sites: [LaterSite], season: Int) -> Int {
+  sites.sum(each => if each.at_risk or each.site.value.season != season {
+    0
+  } else {
+    each.site.value.replicates * (each.site.value.plants_per_plot + 1)
   })
 }
 
@@ -296,10 +342,34 @@ fn make_plan(line: Line, now: Season, lots: [stock.Lot], sown: [Sown], sites: [S
         - reserve
         + harvest_of(result.plants_multiplied(), result.rate else 0)
         + result.incoming,
-      demands_of(result.promised(), now),
+      demands_of(sites_of(result.later_sites), now),
       result.rate else 0,
       0,
     )
+
+  // A site is at risk just if poor harvests wouldn't cover it, the sites decided before it, and
+  // those of earlier seasons.
+  spec poor_field =
+    multiplications.in_field(sown, lots, now, result.poor_rate else 0, seeds_per_test)
+  spec if_poor = result.living_left_in(shelf)
+    - reserve
+    + tested_harvest_of(result.plants_multiplied(), result.poor_rate else 0, seeds_per_test)
+    + poor_field
+  claim show_their_risks(result.later_sites, if_poor, result.poor_rate else 0, seeds_per_test, now)
+
+  // Poor harvests leave enough for all of the sites that aren't at risk, taken together.
+  claim result.later_sites.all(each => each.at_risk)
+    or is_enough(
+      if_poor,
+      safe_demands_of(result.later_sites, now),
+      result.poor_rate else 0,
+      seeds_per_test,
+    )
+
+  claim if margin == 0 and seeds_per_test == 0 {
+    result.later_sites.all(each => not each.at_risk)
+      and (result.multiplication?.extra_plants else 0) == 0
+  }
 
   // Once a harvest of this season is in, none of that is seed that has yet to be sown.
   claim if multiplications.has_harvest_of(sown, now) { result.multiplication is none }
@@ -314,8 +384,31 @@ fn make_plan(line: Line, now: Season, lots: [stock.Lot], sown: [Sown], sites: [S
       and supply.rate == (result.rate else 0)
       and supply.can_sow != multiplications.has_harvest_of(sown, now)
       and result.lists().drop_as_decided(plan.decisions)
+      and result.lists().promise_as_decided(plan.decisions)
       and result.plants_multiplied() - (result.multiplication?.extra_plants else 0)
         == plan.allotment.sowing.plants
+  }
+
+  // None of that depends on the margin or the seeds per test, and nor do the sites' packets.
+  claim any list_sites(decisions, given, usable, season) returned lists {
+    (any planner.plan(_, _) returned plan { decisions == plan.decisions })
+      and given == sites
+      and usable == shelf
+      and season == now
+      and result.lists() == lists
+  }
+
+  claim planner.plan.calls.size == 1
+
+  // It multiplies what's chosen against poor harvests, so what's proved of that holds here too.
+  claim any insurance.Poor.insure(poor, allotment, insured) returned sowing {
+    (any planner.plan(_, supply) returned plan {
+      allotment == plan.allotment and insured == supply
+    })
+      and poor.rate == (result.poor_rate else 0)
+      and poor.seeds_per_test == seeds_per_test
+      and poor.incoming == poor_field
+      and result.plants_multiplied() == sowing.plants
   }
 
   settings = line.settings.value
@@ -343,7 +436,7 @@ fn make_plan(line: Line, now: Season, lots: [stock.Lot], sown: [Sown], sites: [S
   }
 
   sowing = poor.insure(plan.allotment, supply)
-  risks = poor.risks(later_sites.map(site => site.to_plan(now)), plan.allotment.demands, sowing)
+  prove plan.allotment.demands == demands_of(later_sites, now)
   multiplication = Multiplication {
     plants: sowing.plants,
     extra_plants: sowing.plants - plan.allotment.sowing.plants,
@@ -370,10 +463,7 @@ fn make_plan(line: Line, now: Season, lots: [stock.Lot], sown: [Sown], sites: [S
     is_rate_measured: past_rate is not none,
     packet_list,
     multiplication: if sowing.plants > 0 { multiplication } else { none },
-    later_sites: List.filled_by(later_sites.size, at => LaterSite {
-      site: Flat(later_sites[at]),
-      at_risk: risks[at],
-    }),
+    later_sites: with_risks(later_sites, poor, plan.allotment.demands, sowing, now),
     dropped_sites,
     outlook: outlook_of(plan.allotment.demands, rate, now),
     untested_lot_ids: lots
@@ -387,9 +477,9 @@ fn make_plan(line: Line, now: Season, lots: [stock.Lot], sown: [Sown], sites: [S
     line_plan.seeds_left_in(usable[at]) == sowing.left.lots[at].seeds
   }
 
-  proof packing_adds_no_seed(plan, store.lots)
+  proof packing_adds_no_seed(plan, sowing, store.lots)
   proof leaves_the_same(line_plan, usable, sowing.left.lots)
-  prove plan.allotment.demands == demands_of(line_plan.promised(), now)
+  prove plan.allotment.demands == demands_of(sites_of(line_plan.later_sites), now)
   line_plan
 }
 
@@ -418,6 +508,7 @@ fn list_sites(
   claim if decisions.all(decision => decision.packets.is_empty()) { result.packet_list.is_empty() }
 
   claim result.are_drawn_from(sites, now) and result.drop_as_decided(decisions)
+  claim result.promise_as_decided(decisions)
   claim every id: Int {
     result.times_listed(id) == decisions.count(each => each.site.id == id)
   }
@@ -439,6 +530,7 @@ fn list_sites(
 
     invariant lists.are_drawn_from(sites, now)
     invariant lists.drop_as_decided(decisions[..done])
+    invariant lists.promise_as_decided(decisions[..done])
     invariant every id: Int {
       lists.times_listed(id) == decisions[..done].count(each => each.site.id == id)
     }
@@ -462,6 +554,38 @@ fn list_sites(
   }
 
   lists
+}
+
+// `sites` are the promised ones, in the order that they were decided.
+fn with_risks(
+  sites: [Site],
+  poor: insurance.Poor,
+  demands: [Int],
+  sown: Sowing,
+  now: Season,
+) -> List<LaterSite> {
+  spec carried = poor.carried_by(sown)
+  proved require demands == demands_of(sites, now), every site in sites { site.season > now }
+  claim sites_of(result) == sites
+  claim show_their_risks(result, carried, poor.rate, poor.seeds_per_test, now)
+  claim result.all(each => each.at_risk)
+    or is_enough(carried, safe_demands_of(result, now), poor.rate, poor.seeds_per_test)
+  claim if poor.covers(sown, demands) { result.all(each => not each.at_risk) }
+
+  planned = sites.map(site => site.to_plan(now))
+  proof demands_are_planned_as(sites, planned, now)
+  risks = poor.risks(planned, demands, sown)
+  later = List.filled_by(sites.size, at => LaterSite { site: Flat(sites[at]), at_risk: risks[at] })
+  prove sites_of(later) == sites
+  prove every at in 0..sites.size {
+    insurance.demands_through(planned, at) == demands_through(sites, at, now)
+  } by {
+    waits_for_the_same(sites, planned, at, now)
+  }
+
+  proof safe_sites_are_covered(later, carried, poor.rate, poor.seeds_per_test, now)
+  proof none_is_at_risk(later, carried, poor.rate, poor.seeds_per_test, now)
+  later
 }
 
 fn usable_lots(lots: [stock.Lot], now: Season) -> List<stock.Lot> {

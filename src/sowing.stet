@@ -3,7 +3,7 @@ import ./growth { Rate, grown, harvest_of }
 import ./packing {
   Packet, Store, are_same_lots, is_right_for, living_in, take_oldest_first, taken_by,
 }
-import ./seed { Seeds }
+import ./seed { Seeds, sprouts }
 
 // `packets` has one packet for all of the plants, or is empty if there are none to sow.
 pub data Sowing { plants: Seeds, packets: List<Packet>, left: Store }
@@ -32,6 +32,19 @@ pub spec fn is_sown_from(sowing: Sowing, store: Store) -> Bool {
 // seed to rounding.
 pub spec fn carried_by_fewer(sowing: Sowing, store: Store, rate: Rate) -> Int {
   living_in(store.lots) - store.reserve - sowing.plants + harvest_of(sowing.plants - 1, rate)
+}
+
+pub proof fn needs_spare_seed(sowing: Sowing, store: Store) {
+  require is_sown_from(sowing, store)
+  claim sowing.plants == 0 or living_in(store.lots) >= store.reserve
+
+  prove every at in 0..store.lots.size { sowing.left.lots[at].seeds <= store.lots[at].seeds }
+  prove every at in 0..store.lots.size {
+    sprouts(sowing.left.lots[at].seeds, sowing.left.lots[at].germination)
+      <= sprouts(store.lots[at].seeds, store.lots[at].germination)
+  }
+
+  prove living_in(sowing.left.lots) <= living_in(store.lots)
 }
 
 pub fn nothing(store: Store) -> Sowing {
