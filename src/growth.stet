@@ -162,16 +162,14 @@ pub fn needed_for(demands: [Int], rate: Rate, per_test: SeedsPerTest = 0) -> Int
     and not is_enough(result - 1, demands, rate, per_test)
   claim every seed: Int { is_enough(seed, demands, rate, per_test) == (seed >= result) } by {
     more_is_enough(result, seed, demands, rate, per_test)
-    more_is_enough(seed, result - 1, demands, rate, per_test)
   }
 
   var needed = 0
   for at, demand in reverse demands {
-    invariant 0 <= needed <= demands[at..].sum()
+    // It's enough for the seasons that have been looked at.
     invariant is_enough(needed, demands[at..], rate, per_test)
 
     carried = seed_before(needed, rate, per_test)
-    proof more_is_enough(needed, grown(carried, rate, per_test), demands[at + 1..], rate, per_test)
     needed = demand + carried
   }
 

@@ -134,30 +134,17 @@ pub fn Poor.insure(self, allotment: Allotment, supply: Supply) -> Sowing {
   Allotment { store, demands, sowing: least } = allotment
   needed = growth.needed_for(demands, @rate, @seeds_per_test)
   promised = growth.needed_for(demands, supply.rate)
-  prove every seed: Int {
-    is_enough(seed, demands, @rate, @seeds_per_test) == (seed >= needed)
-  } by {
-    growth.more_is_enough(needed, seed, demands, @rate, @seeds_per_test)
-    growth.more_is_enough(seed, needed - 1, demands, @rate, @seeds_per_test)
-  }
-
-  prove every seed: Int {
-    is_enough(seed, demands, supply.rate, 0) == (seed >= promised)
-  } by {
-    growth.more_is_enough(promised, seed, demands, supply.rate, 0)
-    growth.more_is_enough(seed, promised - 1, demands, supply.rate, 0)
-  }
 
   proof growth.better_is_enough(needed, needed, demands, @rate, @seeds_per_test, supply.rate)
-  proof sowing.needs_spare_seed(least, store)
   if not supply.can_sow or @carried(least) >= needed { return least }
 
-  // The fewest plants that leave no site at risk.
+  // The shelf won't do either, so what follows sows something.
   prove promised <= needed
-  prove if least.plants > 0 { spare + supply.incoming < promised }
-  prove spare + @incoming < needed
-  prove @is_enough(grown(spare, @rate, @seeds_per_test), demands)
-    == (grown(spare, @rate, @seeds_per_test) + @incoming >= needed)
+  prove if least.plants > 0 { spare + supply.incoming < promised } by {
+    growth.more_is_enough(promised, spare + supply.incoming, demands, supply.rate, 0)
+  }
+
+  // The fewest plants that leave no site at risk.
   wanted = needed - @incoming + @seeds_per_test
   if sowing.to_carry(wanted, store, @rate) is some(enough) {
     proof sowing.needs_spare_seed(enough, store)
@@ -188,6 +175,7 @@ fn Poor.most_to_sow(self, wanted: Int, store: Store, rate: Rate, more_than: Seed
   // A packet can lose a living seed to rounding, and with it the reserve or a promise. At the
   // lowest rate that gains anything, avoiding that may take a hundred plants fewer.
   for plants in reverse more_than + 1..store.spare() + 1 {
+    // None of the larger numbers was sure to carry enough.
     invariant every more in plants..spare { spare - more - 1 + harvest_of(more, rate) < wanted }
 
     if growth.tested_harvest(plants, @rate, @seeds_per_test) <= plants {

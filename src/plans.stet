@@ -436,7 +436,6 @@ fn make_plan(line: Line, now: Season, lots: [stock.Lot], sown: [Sown], sites: [S
   }
 
   sowing = poor.insure(plan.allotment, supply)
-  prove plan.allotment.demands == demands_of(later_sites, now)
   multiplication = Multiplication {
     plants: sowing.plants,
     extra_plants: sowing.plants - plan.allotment.sowing.plants,
@@ -576,7 +575,6 @@ fn with_risks(
   proof demands_are_planned_as(sites, planned, now)
   risks = poor.risks(planned, demands, sown)
   later = List.filled_by(sites.size, at => LaterSite { site: Flat(sites[at]), at_risk: risks[at] })
-  prove sites_of(later) == sites
   prove every at in 0..sites.size {
     insurance.demands_through(planned, at) == demands_through(sites, at, now)
   } by {

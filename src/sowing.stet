@@ -38,13 +38,10 @@ pub proof fn needs_spare_seed(sowing: Sowing, store: Store) {
   require is_sown_from(sowing, store)
   claim sowing.plants == 0 or living_in(store.lots) >= store.reserve
 
-  prove every at in 0..store.lots.size { sowing.left.lots[at].seeds <= store.lots[at].seeds }
   prove every at in 0..store.lots.size {
     sprouts(sowing.left.lots[at].seeds, sowing.left.lots[at].germination)
       <= sprouts(store.lots[at].seeds, store.lots[at].germination)
   }
-
-  prove living_in(sowing.left.lots) <= living_in(store.lots)
 }
 
 pub fn nothing(store: Store) -> Sowing {

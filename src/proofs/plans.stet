@@ -193,8 +193,6 @@ proof fn safe_demand_is_within(sites: [LaterSite], count: Int, season: Int) {
   claim safe_demand_in(sites, season) <= demand_in(sites_of(sites)[..count], season)
 
   prove safe_demand_in(sites[count..], season) == 0
-  prove safe_demand_in(sites, season) == safe_demand_in(sites[..count], season)
-  prove sites_of(sites)[..count] == sites_of(sites[..count])
 }
 
 proof fn safe_sites_are_covered(
@@ -234,7 +232,6 @@ proof fn waits_for_no_more_than_all(sites: [Site], at: Int, now: Season) {
     demands_through(sites, at, now)[due] <= demands_of(sites, now)[due]
   } by {
     prove demand_in(sites[at + 1..], now + 1 + due) >= 0
-    prove demand_in(sites[..at + 1], now + 1 + due) <= demand_in(sites, now + 1 + due)
   }
 }
 
