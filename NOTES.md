@@ -4,6 +4,7 @@
 The spec is a short brief. These are the readings that the program takes until the owner says otherwise. Each keeps the number that the owner knows it by.
 
 - **10. How is seed recorded that leaves outside the plan,** such as a gift, a spill or a packet from an outdated list? It can't be, except by lowering the lot's weight, which also lowers the line's past rate if the lot is a multiplication's harvest. The alternative is a record of withdrawals.
+- **12. Should a later plan protect a site that an earlier one showed as safe?** It doesn't. A site that isn't at risk has seed enough, if later seasons hold or multiply that seed for it. But each season's plan is made afresh, with its sites decided at the full rate, so it can spend that seed on a less important site: by multiplying for one although a poor harvest would lose seed, or by packing one that had been dropped. That plan shows the first site at risk, before any of its packets are filled. The alternative is to let a margin cost the less important site, which rule 11 forbids.
 
 ## Rules that must always hold
 1. A line's protected reserve is never put into packets, and that includes the packet for extra plants.
@@ -17,7 +18,7 @@ The spec is a short brief. These are the readings that the program takes until t
 9. A plan's `reserve_shortfall` is above 0 exactly when the line is below its reserve, and such a plan puts no seed into packets.
 10. No site is promised on the strength of sowing more in a season whose harvest is in for that line.
 11. A margin never costs a site. For the same records, the same sites are packed, promised and dropped, with the same packets, whatever `harvest_margin_percent` and `seeds_per_test` are.
-12. A promised site that isn't shown at risk is covered even if every harvest to come is poor.
+12. A promised site that isn't shown at risk is covered even if every harvest to come is poor. That goes by today's poor rate, and question 12 has its limit.
 
 ## Other rules
 - The reserve is counted in living seeds, over all of a line's lots. It isn't used for multiplication either, so a line that is down to its reserve stands still until the breeder lowers it.

@@ -1029,6 +1029,39 @@ test "a line that's below its reserve multiplies nothing, but shows its sites at
   })
 }
 
+// This and the next are question 12 in NOTES.md.
+test "a later plan can sow, for a less important site, the seed that a safe one could have held" {
+  with_server(() => {
+    line = add_insured_line("S", seeds: 170)
+    change_line(line, `{"assumed_rate":10,"harvest_margin_percent":90}`)
+    add_trial(line, 2029, 1, 139, ["X"], first_priority: 1)
+    add_trial(line, 2029, 1, 599, ["Y"], first_priority: 2)
+    expect sites_at_risk(plan_of(line)) == "Y" and not lists_multiplication(plan_of(line))
+
+    expect set_season(2028).status() == 200
+    expect multiplied(plan_of(line)) == (66, 0, 16) and sites_at_risk(plan_of(line)) == "X Y"
+  })
+}
+
+test "a later plan can pack a site that was dropped, with the seed that made another safe" {
+  with_server(() => {
+    line = add_insured_line("S", seeds: 120)
+    change_line(line, `{"assumed_rate":10,"harvest_margin_percent":50,"ignored_seasons":[2027]}`)
+    add_trial(line, 2029, 1, 2000, ["X"], first_priority: 1)
+    add_trial(line, 2029, 1, 7900, ["Y"], first_priority: 2)
+    add_trial(line, 2028, 1, 200, ["Z"], first_priority: 3)
+    plan = plan_of(line)
+    expect sites_in(plan, "dropped_sites") == "Z" and sites_at_risk(plan) == "Y"
+
+    lot = created(harvest(line, created(fill_multiplication(plan)), seeds: 500))
+    _ = created(record_test(lot, sprouted: 50, tested: 50))
+    expect set_season(2028).status() == 200
+    next = plan_of(line)
+    expect sites_in(next, "packet_list") == "Z" and sites_in(next, "dropped_sites") == "Y"
+    expect sites_at_risk(next) == "X"
+  })
+}
+
 // ## A reserve that's short
 
 // Of the program's only line, in all three places that show them.
