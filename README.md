@@ -2,7 +2,7 @@
 
 An HTTP service, on Postgres, that follows a breeding program's seed from harvest to packets and plots, and decides how much to test now and how much to multiply.
 
-Technicians record harvests, germination tests and the packets that they fill. The breeder sets each line's reserve, and the trials with their sites' priorities. For each line, the service derives its *living seed*, which is the seed that's expected to sprout, and works backward from future trials through the line's past multiplication rate. The plan has this season's packet list, the multiplication plots and the sites that must be dropped. NOTES.md has the open questions and the finer rules.
+Technicians record harvests, germination tests and the packets that they fill. The breeder sets each line's reserve, and the trials with their sites' priorities. For each line, the service derives its *living seed*, which is the seed that's expected to sprout, and works backward from future trials through the line's past multiplication rate. The plan has this season's packet list, the multiplication plots, the sites that must be dropped and those that a poor harvest would put at risk. NOTES.md has the open questions and the finer rules.
 
 ## Running it
 Build it with `stet release`. It needs Postgres 14 or later, and makes its own tables.
@@ -15,7 +15,7 @@ It listens on 127.0.0.1:8080, unless you set HOST or PORT. In another shell with
     api() { curl -sS -X "$1" "127.0.0.1:8080$2" -H "Authorization: Bearer $ADMIN_TOKEN" ${3:+--json} ${3:+"$3"}; echo; }
 
     api PUT /season '{"season": 2027}'
-    api POST /lines '{"name": "B-17", "reserve": 50, "assumed_rate": 20}'
+    api POST /lines '{"name": "B-17", "reserve": 50, "assumed_rate": 20, "harvest_margin_percent": 20, "seeds_per_test": 50}'
     api POST /lines/1/lots '{"grams": 14, "thousand_seed_grams": 40}'
     api POST /lots/1/tests '{"tested_on": "2027-01-05", "tested": 50, "sprouted": 45}'
 
@@ -29,10 +29,10 @@ It listens on 127.0.0.1:8080, unless you set HOST or PORT. In another shell with
 
     api GET /lines/1/plan
 
-The line has 220 living seeds beyond its reserve. The plan lists two packets of 56 seeds for the home farm, multiplies 79 plants for next year's trial, and drops Upland. Record the packets as they're filled, and then the harvest:
+The line has 220 living seeds beyond its reserve. The plan lists two packets of 56 seeds for the home farm, multiplies 103 plants for next year's trial, and drops Upland. At the line's rate, 79 plants would do. The other 24 are `extra_plants`, so that the trial isn't at risk even if the harvest is 20% short and 50 of its living seeds go to a test. Record the packets as they're filled, and then the harvest:
 
     api POST /lines/1/sites/1/packets '{"packets": [{"scoops": [{"lot_id": 1, "seeds": 56}]}, {"scoops": [{"lot_id": 1, "seeds": 56}]}]}'
-    api POST /lines/1/multiplications '{"packets": [{"scoops": [{"lot_id": 1, "seeds": 88}]}]}'
+    api POST /lines/1/multiplications '{"packets": [{"scoops": [{"lot_id": 1, "seeds": 115}]}]}'
     api POST /lines/1/lots '{"multiplication_id": 2, "grams": 80, "thousand_seed_grams": 41}'
 
 That harvest ends the line's sowing for the season, so if it's short, the plan drops the lost sites at once. A winter nursery therefore needs a season number of its own.
@@ -66,6 +66,9 @@ Besides its `name` and its `reserve`, in living seeds, a line may have:
 - `assumed_rate`, the living seeds harvested for each one sown, which is used until the line has a past rate.
 - `ignored_seasons`, whose harvests are left out of that rate, as after hail.
 - `plants_per_multiplication_plot`, which is 100 by default. One packet holds the seed for all of a multiplication's plots, and the last plot may be short.
+- `harvest_margin_percent`, from 0 to 90, which is how far below its rate a harvest may fall, and `seeds_per_test`, from 0 to 1,000, the living seeds that each harvest loses to its germination test. Both are 0 by default.
+
+Those last two say what a *poor harvest* is. They never change which sites are packed, promised or dropped, but the seed that the sites leave idle is multiplied as insurance. A plan's `poor_rate` is its `rate` less the margin. Its multiplication has a `poor_harvest`, and `extra_plants`, which is how many more it has than with both settings at 0. Each of its `later_sites` is `at_risk` if poor harvests wouldn't cover it. `rate`, `incoming`, `expected_harvest` and `outlook` go by the full rate.
 
 A line can have 500 lots, and 2,000 sites over this season and later ones. A site can have 20 plots of 100,000 plants, and a lot can weigh 10 tonnes.
 
@@ -77,15 +80,22 @@ A proof covers every input, but only the calls that return, and it can't see wha
 - Its `reserve_shortfall`, like the seed listing's, is the reserve less the living seed that counts toward it now, or 0 if the reserve is whole. If it's above 0, the plan lists no packets, for sites or for multiplication.
 - Each packet is expected to give exactly its plants at its lots' germination, and would fall short with any one seed taken out.
 - Each open site is packed now, promised for later or dropped, and only one of those. A site that's packed has a packet for every plot.
-- What's held back, multiplied and already in the field covers every site that's promised, if harvests match the rate, seed keeps its germination and no more of it goes to tests. Testing a harvest can therefore cost a promised site (question 4 in NOTES.md).
+- What's held back, multiplied and already in the field covers every site that's promised, if harvests match the rate, seed keeps its germination and no more of it goes to tests. Testing a harvest can therefore cost a promised site, unless `seeds_per_test` allows for it.
 - Once a harvest of one of this season's multiplications is recorded, it lists no multiplication, so no site is promised on the strength of sowing more.
-- It drops just the sites that the planner does, for the same reasons, and multiplies as many plants.
+- It promises and drops just the sites that the planner does, in the same order and for the same reasons, and multiplies the planner's plants and its `extra_plants`.
+- The sites and their packets are worked out from the shelf, the reserve, the field and the full rate, and not from the margin or `seeds_per_test`. With both at 0, no site is at risk and there are no extra plants.
+- Its `poor_rate`, `poor_harvest` and each `at_risk` are just as NOTES.md defines them. If every harvest to come is poor, at today's poor rate, there's still seed enough for all of the sites that aren't at risk, taken together. It isn't proved that later plans keep that seed for them, and they may not (question 12 in NOTES.md).
 
 **Proved of the planner,** which only decides sites whose packets haven't been filled:
 - Sites are decided in priority order over all seasons, and a tie goes to the sooner season and then the older site. No site is kept while a more important one of its season is dropped.
 - A site is `outranked` just when one before it in its season was dropped. It has `too_little_seed` only if what the kept sites before it leave won't stretch to it, so it's never dropped for a less important site of any season. That allows one living seed for rounding up each of its own packets, each packet of a later season, and each multiplication. Once this season's harvest is in, only later seasons can stretch the seed by multiplying it.
-- Nothing is multiplied if the shelf will do, and otherwise no more plants than are needed, with the same allowance.
+- At the full rate, nothing is multiplied if the shelf will do, and otherwise no more plants than are needed, with the same allowance.
 - A packet takes nothing from a lot while the plan leaves living seed in one before it.
+
+**Proved of the extra plants,** allowing one living seed for rounding up their packet:
+- There are none if poor harvests would cover all of the promised sites without them.
+- If it isn't too late to sow, and sowing all that's spare would cover those sites, the plan leaves none of them at risk, with no more plants than that takes.
+- Otherwise there are only extra plants if the poor harvest is more than the plants sown, and no larger number would gain too, leave the reserve and keep every promise.
 
 Also proved is the arithmetic from weights to seeds, from a lot's tests to its living seed, and from harvests to the line's rate and to what's expected from the field.
 
@@ -99,10 +109,12 @@ Also proved is the arithmetic from weights to seeds, from a lot's tests to its l
 Each plan also checks that its lots and sites were read in order of their ids, which the proofs rely on.
 
 **Only tested:**
-- The SQL that reads a plan's rows, which chooses a lot's first and latest tests, adds up its used seeds and finds the open sites and each multiplication's harvest, the code that hands those rows on, and the SQL that saves a filling. src/history.tests takes two lines through generated fillings, undoings, harvests, tests and changes of season, and after each step compares their stock and plans with a plain ledger.
+- The SQL that reads a plan's rows, which chooses a lot's first and latest tests, adds up its used seeds and finds the open sites and each multiplication's harvest, the code that hands those rows on, and the SQL that saves a filling. src/history.tests takes two lines through generated fillings, undoings, harvests, tests and changes of margin and season, and after each step compares their stock and plans with a plain ledger.
 - That packets which the plan lists are accepted, and only once, even with several technicians at once or a lost reply.
-- What happens within those allowances for rounding. A plain planner that counts a seed at a time has to agree on every site, packet and plant.
+- What happens within those allowances for rounding. A plain planner that counts a seed at a time has to agree on every site, packet and plant, including the extra plants. That's also all that checks that a margin never leads to fewer plants.
 - That a promised site gets its packets when its season comes, on the same conditions, and that filling some packets leaves this season's other listed packets as they were.
+- That a site which isn't at risk gets its packets after poor harvests, if later plans have only that site, those decided before it and those of earlier seasons.
+- That the two settings are refused outside their ranges, and are 0 for lines that were stored without them.
 - A plan's `outlook`, and its lists of untested lots and unharvested multiplications.
 - That a new or changed name has no white space at either end.
 - That a technician can't change what the breeder decides or list the accounts, that the list shows nothing of any token, and that only an account's newest token works.
