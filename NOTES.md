@@ -3,13 +3,13 @@
 ## Open questions
 The spec is a short brief. These are the readings that the program takes until the owner says otherwise. Each keeps the number that the owner knows it by.
 
-- **10. How is seed recorded that leaves outside the plan,** such as a gift, a spill or a packet from an outdated list? It can't be, except by lowering the lot's weight, which also lowers the line's past rate if the lot is a multiplication's harvest. The alternative is a record of withdrawals.
-- **12. Should a later plan protect a site that an earlier one showed as safe?** It doesn't. A site that isn't at risk has seed enough, if later seasons hold or multiply that seed for it. But each season's plan is made afresh, with its sites decided at the full rate, so it can spend that seed on a less important site: by multiplying for one although a poor harvest would lose seed, or by packing one that had been dropped. That plan shows the first site at risk, before any of its packets are filled. The alternative is to let a margin cost the less important site, which rule 11 forbids.
+- **13. May a sample take the reserve, or come from a line that's below it?** A sample is a packet, so by rule 1 it gets 409 unless it leaves the whole reserve. This season's harvest doesn't count toward the reserve yet, but it's what will make up a short one. So a line that's below its reserve can give a sample of that harvest, if the shelf and this season's recorded harvests still add up to the reserve. It gives none from the shelf, even from a lot that's dead or has no known germination. To send one anyway, a breeder lowers the reserve. The alternative is to allow any sample that takes none of the living seed that counts now, which could give away the last of a line.
+- **14. What does a sample cost a harvest whose germination isn't known?** It takes its share. Such a harvest counts for what the rate expected, or for its seeds if those are fewer, so sampling a tenth of its seeds takes a tenth off that, rounded down, in `incoming` and at the poor rate. The alternative is to count it in full while it has that many seeds left, which would promise sites on seed that has been sent away, against rules 6 and 12.
 
 ## Rules that must always hold
-1. A line's protected reserve is never put into packets, and that includes the packet for extra plants.
-2. No seed is used twice: packets and germination tests never take more from a lot than it has.
-3. Packets hold whole seeds, rounded up to allow for those that won't sprout.
+1. A line's protected reserve is never put into packets, and that includes the packet for extra plants, and samples.
+2. No seed is used twice: packets, samples and germination tests never take more from a lot than it has.
+3. Packets hold whole seeds, rounded up to allow for those that won't sprout. A sample has just the seeds that were asked for.
 4. A site gets all of its repeated plots or none.
 5. Sites are dropped in the breeder's priority order, and only when the seed won't stretch to them.
 6. A future site is only promised if the seed held back and multiplied will cover it, at the line's past rate.
@@ -18,14 +18,19 @@ The spec is a short brief. These are the readings that the program takes until t
 9. A plan's `reserve_shortfall` is above 0 exactly when the line is below its reserve, and such a plan puts no seed into packets.
 10. No site is promised on the strength of sowing more in a season whose harvest is in for that line.
 11. A margin never costs a site. For the same records, the same sites are packed, promised and dropped, with the same packets, whatever `harvest_margin_percent` and `seeds_per_test` are.
-12. A promised site that isn't shown at risk is covered even if every harvest to come is poor. That goes by today's poor rate, and question 12 has its limit.
+12. A promised site that isn't shown at risk is covered even if every harvest to come is poor. That goes by today's poor rate, and doesn't bind a later season's plan.
+13. A sample never changes a line's past rate.
+14. Undoing a sample leaves the line's seed and plan as they'd be if it had never been recorded.
 
 ## Other rules
 - The reserve is counted in living seeds, over all of a line's lots. It isn't used for multiplication either, so a line that is down to its reserve stands still until the breeder lowers it.
 - A line's `reserve_shortfall` is its reserve less the living seed that counts toward it now, or 0 if the reserve is whole, whatever the cause. A correction is accepted even if it shows that filled packets took the reserve, and they stay filled.
 - A germination test uses up the seeds that it tests. It records what has already happened, so it's accepted even if it takes the line below its reserve.
 - A lot's germination is that of its test with the latest date, or the later entry of that date. A test can't be dated after tomorrow, in UTC.
-- A lot can't be corrected to fewer seeds than have been used, or deleted once any have.
+- A lot can't be corrected to fewer seeds than have been used, or deleted once any have. That includes its samples.
+- A spill or any other loss is recorded by correcting the lot's weight, which also lowers the line's past rate if the lot is a multiplication's harvest.
+- A sample's seeds are counted as they come, with no allowance for germination, and it may cost any site whose packets aren't filled. It keeps the `grams` that were weighed out, even if the lot's seed size is corrected. It stays recorded, even if a later test or a higher reserve would have refused it.
+- Anyone can undo a sample until its season is over. A sample doesn't stop a breeder from setting the season back.
 - A site is dropped for one line. The trial's other lines are still sown there.
 - A site's priority is compared across all of a line's trials, so a future site can take seed from a less important one now. Within a season the order is strict: once a site is dropped, so is every site after it, even a smaller one that would fit. But a site that can't be supplied doesn't take other seasons' sites down with it.
 - Sites of equal priority go by season, soonest first, and then in the order that they were added.
@@ -44,7 +49,8 @@ The spec is a short brief. These are the readings that the program takes until t
 - When harvests are taken to be poor, each of this season's recorded multiplications counts as it does in `incoming`, but at the poor rate, less `seeds_per_test` until its harvest has a test, and never below 0. So the margin doesn't cut a harvest whose living seed is known. Each later season holds its spare seed or multiplies it, for one poor harvest, with the usual allowances for rounding.
 - A promised site is at risk if, once the plan's packets are filled and with poor harvests, the seed beyond the reserve wouldn't cover it, the promised sites decided before it, and the promised sites of earlier seasons, which get packed first.
 - Sites are decided and packed at the full rate. From the seed that they leave, the plan multiplies the fewest plants that leave no site at risk. Failing that, it's the most plants that leave the reserve whole and keep every promise, if their poor harvest is more than the plants sown, and otherwise what it would be with both settings at 0. A line that's below its reserve, or whose harvest is in, multiplies nothing, but still shows its sites at risk.
+- A site that isn't at risk has seed enough, if later seasons hold or multiply that seed for it. But each season's plan is made afresh, with its sites decided at the full rate, so it can spend that seed on a less important site: by multiplying for one although a poor harvest would lose seed, or by packing one that had been dropped. That plan shows the first site at risk, before any of its packets are filled.
 - Recorded multiplications stay when a setting changes, so raising the margin before the harvest can list another, with a test of its own.
 - A harvest that's recorded without its `multiplication_id` is taken for other seed. It can be packed at once, it doesn't end the sowing, and the multiplication's harvest is still expected on top of it. The id can't be added later, so the lot has to be deleted and entered again.
-- A new or changed name of a line, trial, site or account gets 400 if it begins or ends with white space, as Unicode defines that, so a no-break space counts. Names that differ in case are different. A record that already has such a name can still be read, planned and corrected, even by a PATCH that repeats the name.
+- A new or changed name of a line, trial, site or account, or a sample's recipient, gets 400 if it begins or ends with white space, as Unicode defines that, so a no-break space counts. Names that differ in case are different. A record that already has such a name can still be read, planned and corrected, even by a PATCH that repeats the name.
 - Only a breeder can list the accounts, and the list shows nothing of any token. An account can't be closed. To shut someone out, a breeder gives their account a new token.

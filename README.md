@@ -84,7 +84,7 @@ A proof covers every input, but only the calls that return, and it can't see wha
 - Once a harvest of one of this season's multiplications is recorded, it lists no multiplication, so no site is promised on the strength of sowing more.
 - It promises and drops just the sites that the planner does, in the same order and for the same reasons, and multiplies the planner's plants and its `extra_plants`.
 - The sites and their packets are worked out from the shelf, the reserve, the field and the full rate, and not from the margin or `seeds_per_test`. With both at 0, no site is at risk and there are no extra plants.
-- Its `poor_rate`, `poor_harvest` and each `at_risk` are just as NOTES.md defines them. If every harvest to come is poor, at today's poor rate, there's still seed enough for all of the sites that aren't at risk, taken together. It isn't proved that later plans keep that seed for them, and they may not (question 12 in NOTES.md).
+- Its `poor_rate`, `poor_harvest` and each `at_risk` are just as NOTES.md defines them. If every harvest to come is poor, at today's poor rate, there's still seed enough for all of the sites that aren't at risk, taken together. It isn't proved that later plans keep that seed for them, and as NOTES.md says, they may not.
 
 **Proved of the planner,** which only decides sites whose packets haven't been filled:
 - Sites are decided in priority order over all seasons, and a tie goes to the sooner season and then the older site. No site is kept while a more important one of its season is dropped.

@@ -1029,7 +1029,7 @@ test "a line that's below its reserve multiplies nothing, but shows its sites at
   })
 }
 
-// This and the next are question 12 in NOTES.md.
+// This and the next show that rule 12 in NOTES.md doesn't bind a later season's plan.
 test "a later plan can sow, for a less important site, the seed that a safe one could have held" {
   with_server(() => {
     line = add_insured_line("S", seeds: 170)

@@ -387,7 +387,7 @@ test "the extra plants and the sites at risk agree with trying every multiplicat
   expect sown.plants >= least.plants and expected.keeps_promises
 }
 
-// Each later plan has the site and those that it waits for. Question 12 in NOTES.md says why.
+// Each later plan has the site and those that it waits for, since others could take its seed.
 test "a site that isn't at risk gets its packets, even if every harvest is poor" (
   line: SomeLine,
   margin: SomeMargin,
