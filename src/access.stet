@@ -123,3 +123,13 @@ pub type Scoops {}
 Scoops is tables.Shared { name = "scoop" }
 
 pub fn scoops() -> sql.Writable<Scoops, sql.Everyone> { Scoops.rows() }
+
+pub type Samples {}
+Samples is tables.Shared { name = "sample" }
+
+pub Samples is row_ids.Table {
+  Key = Int
+  fn column() -> row_ids.Column { Samples.whole().ids_in("id") }
+}
+
+pub fn samples() -> sql.Writable<Samples, sql.Everyone> { Samples.rows() }

@@ -105,3 +105,8 @@ pub fn harvest(line: Int, multiplication: Int, seeds: Int) -> Reply {
   body = weights_of(seeds).put("multiplication_id", multiplication).finish()
   breeder().post("/lines/{line}/lots", body)
 }
+
+pub fn post_sample(lot: Int, seeds: Int, recipient: Str = "Quality lab") -> Reply {
+  body = json.object().put("recipient", recipient).put("seeds", seeds).finish()
+  breeder().post("/lots/{lot}/samples", body)
+}

@@ -265,5 +265,29 @@ pub Migrations is db.Schema {
             check (seeds_per_test between 0 and 1000)
         """,
     ),
+    db.step(
+      "create_sample",
+      """
+        create table sample (
+          id bigserial primary key,
+          lot_id bigint not null references lot,
+          recipient text not null,
+          seeds integer not null check (seeds between 1 and 1000000),
+          season integer not null,
+          grams numeric(11, 3) not null check (grams > 0));
+        create index sample_by_lot on sample (lot_id, id)
+        """,
+    ),
+    db_rules.always(
+      "lot_covers_its_uses",
+      "lot",
+      """
+        seeds >= (select coalesce(sum(tested), 0) from germination_test where lot_id = lot.id)
+          + (select coalesce(sum(scoop.seeds), 0) from scoop where lot_id = lot.id)
+          + (select coalesce(sum(sample.seeds), 0) from sample where lot_id = lot.id)
+        """,
+      message: "That would use more seeds than the lot has.",
+    ),
+    db_rules.drop("lot_is_not_overdrawn"),
   ]
 }

@@ -17,6 +17,7 @@ import ./germination
 import ./lines
 import ./lots
 import ./plans
+import ./samples
 import ./season
 import ./stock
 import ./trials
@@ -39,6 +40,7 @@ fn add_routes(edit router: http.Router<Text>) {
   trials.add_routes(edit router)
   plans.add_routes(edit router)
   fillings.add_routes(edit router)
+  samples.add_routes(edit router)
   router.health("/healthz", () => true)
 }
 

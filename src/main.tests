@@ -13,8 +13,8 @@ import server/scenarios { Reply, TestClient, anonymous, as_user, start, wait }
 import server/test_db
 import ./client {
   add_account, add_line, add_lot, add_sites, add_tested_lot, admin_token, breeder, change_line,
-  created, enter, fill_multiplication, fill_site, harvest, plan_of, post_site, post_trial,
-  record_test, set_season, stock_of, weights_of, with_token,
+  created, enter, fill_multiplication, fill_site, harvest, plan_of, post_sample, post_site,
+  post_trial, record_test, set_season, stock_of, weights_of, with_token,
 }
 import ./history
 import ./planner
@@ -327,7 +327,7 @@ const white_space: List<u32> = [
 ]
 
 // Each way to give a record a name.
-type Naming = new_account | new_line | new_trial | new_site | line | trial | site
+type Naming = new_account | new_line | new_trial | new_site | line | trial | site | recipient
 
 fn Naming.send(self, name: Str) -> Reply {
   body = json.object().put("name", name)
@@ -342,6 +342,7 @@ fn Naming.send(self, name: Str) -> Reply {
     :line => breeder().patch("/lines/1", body.finish())
     :trial => breeder().patch("/trials/1", body.finish())
     :site => breeder().patch("/sites/1", body.finish())
+    :recipient => post_sample(1, 1, name)
   }
 }
 
@@ -349,6 +350,7 @@ fn stored_names() -> List<Text> {
   rows = test_db.rows("""
     select name from account union all select name from line
     union all select name from trial union all select name from site
+    union all select recipient from sample
     """)
   rows.map(columns => columns[0] else panic("a name is never null"))
 }
@@ -363,7 +365,8 @@ fn expect_no_stray_space() {
 test "however a record is named, white space is refused at either end, and kept inside" {
   naming = each(Naming.all)
   with_server(() => {
-    _ = add_sites(add_line("B-17"), 1, priorities: [1])
+    line = add_line("B-17")
+    _ = (add_sites(line, 1, priorities: [1]), add_lot(line, seeds: 100))
     for space in white_space.map(code => Char(code)) {
       for name in ["{space}", "{space}B", "B{space}", "{space}B{space}"] {
         expect naming.send(name).status() == 400
@@ -1102,6 +1105,161 @@ test "a correction shows that filled packets took the reserve, while they can st
   })
 }
 
+// ## Samples
+
+// In 2027, a line whose lot of 300 seeds has 240 living, of which 20 are its reserve. Returns the
+// line and that lot.
+fn add_line_to_sample() -> (Int, Int) {
+  expect set_season(2027).status() == 200
+  line = add_line("B-17", reserve: 20)
+  change_line(line, `{"assumed_germination_percent":80,"assumed_rate":20}`)
+  (line, add_lot(line, seeds: 300))
+}
+
+test "a sample leaves its lot at once, and the weight and the harvest stay as they were" {
+  with_server(() => {
+    (line, lot) = add_line_to_sample()
+    tom = add_account("tom")
+    sent = tom.post("/lots/{lot}/samples", `{"recipient":"Quality lab","seeds":25}`)
+    expect sent.status() == 201
+    expect sent.body
+      == `{"id":1,"lot_id":1,"recipient":"Quality lab","seeds":25,"season":2027,"grams":1.000}`
+
+    stock = stock_of(line)
+    expect stock.int_at("lots.0.seeds_left") == 275 and stock.int_at("living") == 220
+    expect stock.json_at("lots.0.grams") == "12.000"
+    expect stock.int_at("lots.0.seeds_harvested") == 300
+    expect_standing(line, available: 200, shortfall: 0)
+  })
+}
+
+test "a sample is weighed to the milligram above" {
+  with_server(() => {
+    (_, lot) = add_line_to_sample()
+    weights = `{"grams":10,"thousand_seed_grams":3.333}`
+    expect breeder().patch("/lots/{lot}", weights).status() == 200
+    expect post_sample(lot, 7).json_at("grams") == "0.024"
+  })
+}
+
+test "a sample needs a token, a lot, a recipient and a whole number of seeds" {
+  with_server(() => {
+    (line, lot) = add_line_to_sample()
+    path = "/lots/{lot}/samples"
+    for seeds in ["0", "2.5", "1000001"] {
+      expect breeder().post(path, "\{\"recipient\":\"Lab\",\"seeds\":{seeds}}").status() == 400
+    }
+
+    for recipient in ["", "Lab "] { expect post_sample(lot, 25, recipient).status() == 400 }
+    expect post_sample(99, 25).status() == 404
+    expect anonymous().post(path, `{"recipient":"Lab","seeds":25}`).status() == 401
+    expect stock_of(line).int_at("lots.0.seeds_left") == 300
+  })
+}
+
+test "a sample can empty a lot but not overdraw it, and its seeds can't be used again" {
+  with_server(() => {
+    (line, lot) = add_line_to_sample()
+    _ = add_lot(line, seeds: 300)
+    refused = post_sample(lot, 301)
+    expect refused.status() == 409 and refused.text_at("code") == "too_few_seeds"
+    _ = created(post_sample(lot, 300))
+
+    expect record_test(lot, sprouted: 8, tested: 10).status() == 409
+    expect breeder().patch("/lots/{lot}", `{"grams":11}`).status() == 409
+    expect breeder().delete("/lots/{lot}").status() == 409
+  })
+}
+
+test "the heaviest lot can be sampled whole, and no more" {
+  with_server(() => {
+    heaviest = `{"grams":10000000,"thousand_seed_grams":100000}`
+    lot = created(breeder().post("/lines/{add_line("B-17")}/lots", heaviest))
+    expect post_sample(lot, 1_000_000).status() == 409
+    expect post_sample(lot, 100_000).json_at("grams") == "10000000.000"
+  })
+}
+
+test "a sample never takes the reserve, even by one seed" {
+  with_server(() => {
+    (line, lot) = add_line_to_sample()
+    refused = post_sample(lot, 276)  // The 24 seeds that are left are 19 living.
+    expect refused.status() == 409 and refused.text_at("code") == "reserve"
+    expect_standing(line, available: 220, shortfall: 0)
+
+    _ = created(post_sample(lot, 275))
+    expect_standing(line, available: 0, shortfall: 0)
+    expect post_sample(lot, 1).status() == 409
+  })
+}
+
+// The shelf has 219 living seeds.
+test "this season's harvest can all be sampled, and doesn't free the reserve on the shelf" {
+  with_server(() => {
+    (line, sown) = add_sown_line()
+    fresh = created(harvest(line, sown, seeds: 1620))
+    expect post_sample(1, 200).status() == 409
+    _ = (created(post_sample(1, 199)), created(post_sample(fresh, 1620)))
+    expect_standing(line, available: 0, shortfall: 0)
+  })
+}
+
+// This and the next are question 13 in NOTES.md.
+test "a line that's below its reserve only gives the harvest that won't be needed to make it up" {
+  with_server(() => {
+    (line, sown) = add_sown_line()
+    fresh = created(harvest(line, sown, seeds: 1000))
+    change_line(line, `{"reserve":250}`)
+    expect post_sample(1, 1).status() == 409 and post_sample(fresh, 970).status() == 409
+    _ = created(post_sample(fresh, 969))
+    expect_standing(line, available: 0, shortfall: 31)
+
+    expect set_season(2028).status() == 200
+    expect_standing(line, available: 0, shortfall: 0)
+  })
+}
+
+test "a lot with no known germination is only sampled if other lots hold the reserve" {
+  with_server(() => {
+    line = add_line("B-17", reserve: 20)
+    untested = add_lot(line, seeds: 300)
+    expect post_sample(untested, 300).status() == 409
+
+    _ = add_tested_lot(line, seeds: 20)
+    expect post_sample(untested, 300).status() == 201
+  })
+}
+
+// Each of these takes more than half of what's beyond the reserve.
+test "samples and packets at the same moment can't reach the reserve between them" {
+  with_server(() => {
+    (line, lot) = add_line_to_sample()
+    other = add_lot(line, seeds: 300)
+    change_line(line, `{"reserve":240}`)
+    _ = add_sites(line, 2027, priorities: [1], plants: 80)
+    plan = plan_of(line)
+    statuses = tasks.map_index(4, at => match at {
+      0 => fill_site(breeder(), plan, 0).status()
+      1 => post_sample(lot, 200).status()
+      else => post_sample(other, 200).status()
+    })
+
+    expect statuses.sorted() == [201, 409, 409, 409]
+    expect_standing(line, available: 80, shortfall: 0)
+  })
+}
+
+test "a retry doesn't record a sample twice, even if a reply is lost" {
+  with_server(() => {
+    (line, lot) = add_line_to_sample()
+    tom = add_account("tom").with_header("idempotency-key", "k")
+    (path, body) = ("/lots/{lot}/samples", `{"recipient":"Lab","seeds":25}`)
+    _ = simulate(only: [:lost_reply], () => tom.post(path, body))
+    expect tom.post(path, body).status() == 201
+    expect stock_of(line).int_at("lots.0.seeds_left") == 275
+  })
+}
+
 // ## The database's own checks
 
 // Records one packet of line 1 as a faulty route might, with no plan. Each scoop is a lot and its
@@ -1282,8 +1440,12 @@ fn set_up_program(name: Str) -> Customer {
   // This line's packets are undone, so that they're accepted when a generated request sends them.
   waiting = add_busy_line("{name} 2")
   undo(fill_site(technician, plan_of(waiting), 0))
+  trial = plan_of(waiting).int_at("later_sites.0.trial_id")
+  expect breeder().delete("/trials/{trial}/lines/{waiting}").status() == 204
+  expect enter(waiting, trial).status() == 204
 
   line = add_busy_line(name)
+  _ = created(post_sample(stock_of(line).int_at("lots.0.id"), 2))
   _ = created(fill_site(technician, plan_of(line), 0))
   _ = created(harvest(line, created(fill_multiplication(plan_of(line))), seeds: 700))
   fillings = "/lines/{line}/fillings"

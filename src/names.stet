@@ -1,4 +1,4 @@
-// The names of lines, trials, sites and accounts.
+// The names of lines, trials, sites, accounts and the recipients of samples.
 import error
 import unicode
 

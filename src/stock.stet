@@ -76,6 +76,7 @@ pub fn lots_of(edit tx: Tx, line: Line) -> List<Lot> {
     select id, grams, thousand_seed_grams, seeds,
       (seeds - (select coalesce(sum(tested), 0) from {tests} where lot_id = lot.id)
         - (select coalesce(sum(scoop.seeds), 0) from {access.scoops()} where lot_id = lot.id)
+        - (select coalesce(sum(sample.seeds), 0) from {access.samples()} where lot_id = lot.id)
         )::bigint as seeds_left,
       (select season from {access.fillings()} where filling.id = lot.multiplication_id) as grown_in,
       (select jsonb_build_object('sprouted', sprouted, 'tested', tested) from {tests}

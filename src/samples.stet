@@ -1,0 +1,65 @@
+// Small packets of seed that are sent to a lab or a colleague. A sample comes out of what its lot
+// has left, and not out of what was harvested, so the line's past rate doesn't see it.
+import error
+import json { Json }
+import sql { Row }
+import server/db { Tx }
+import server/http { Created }
+import server/row
+import server/row_ids { Id }
+import server/verbs { Verbs }
+import ./access { Samples, User }
+import ./lines
+import ./names { Name }
+import ./season { Season }
+import ./seed { Grams, Seeds }
+import ./stock { Lot }
+
+pub fn add_routes(edit router: http.Router<Text>) {
+  router.change("POST /lots/:lot_id/samples", record_sample)
+}
+
+type SampleSeeds = Int where 1 <= it <= 1_000_000
+
+data NewSample is Json { recipient: Name, seeds: SampleSeeds }
+
+data Sample is Json, Row {
+  id: Id<Samples>,
+  lot_id: Int,
+  recipient: Name,
+  seeds: SampleSeeds,
+  season: Season,
+  grams: Grams,
+}
+
+fn record_sample(_: User, edit tx: Tx, lot_id: Int, new: NewSample) -> Created<Sample> {
+  line_id = error.found(tx.one<Int>("select line_id from {access.lots()} where id = {lot_id}"))
+  names.check_new(new.recipient)
+
+  line = lines.find(edit tx, line_id)
+  now = season.current(edit tx)
+  lots = stock.lots_of(edit tx, line)
+  lot = lots.first_where(each => each.id == lot_id) else panic("a lot is one of its line's")
+  check_can_give(lots, lot, new.seeds, line.settings.value.reserve, now)
+
+  grams = seed.weigh(new.seeds, lot.thousand_seed_grams)
+  Created(row.required(tx.execute_one<Sample>("""
+    insert into {access.samples()} (lot_id, recipient, seeds, season, grams)
+    values ({lot.id}, {new.recipient}, {new.seeds}, {now}, {grams})
+    returning *
+    """)))
+}
+
+// `lots` are all of the line's, including `lot`.
+fn check_can_give(lots: [Lot], lot: Lot, seeds: SampleSeeds, reserve: Seeds, now: Season) {
+  if seeds > lot.seeds_left {
+    fail error.conflict("That would use more seeds than the lot has.", code: "too_few_seeds")
+  }
+
+  // This season's harvests aren't part of the reserve yet, but they'll make up a short one.
+  counted = lots.filter(each => each.is_in_time_for(now) or not lot.is_in_time_for(now))
+  living_taken = lot.living - (lot.germination?.living(lot.seeds_left - seeds) else 0)
+  if counted.sum(each => each.living) - living_taken < reserve {
+    fail error.conflict("That wouldn't leave the line its reserve.", code: "reserve")
+  }
+}
