@@ -110,3 +110,5 @@ pub fn post_sample(lot: Int, seeds: Int, recipient: Str = "Quality lab") -> Repl
   body = json.object().put("recipient", recipient).put("seeds", seeds).finish()
   breeder().post("/lots/{lot}/samples", body)
 }
+
+pub fn samples_of(line: Int) -> Reply { breeder().get("/lines/{line}/samples") }

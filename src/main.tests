@@ -14,7 +14,7 @@ import server/test_db
 import ./client {
   add_account, add_line, add_lot, add_sites, add_tested_lot, admin_token, breeder, change_line,
   created, enter, fill_multiplication, fill_site, harvest, plan_of, post_sample, post_site,
-  post_trial, record_test, set_season, stock_of, weights_of, with_token,
+  post_trial, record_test, samples_of, set_season, stock_of, weights_of, with_token,
 }
 import ./history
 import ./planner
@@ -1116,10 +1116,10 @@ fn add_line_to_sample() -> (Int, Int) {
   (line, add_lot(line, seeds: 300))
 }
 
-test "a sample leaves its lot at once, and the weight and the harvest stay as they were" {
+test "a sample leaves its lot at once, but not its weight, and undoing it puts the seeds back" {
   with_server(() => {
     (line, lot) = add_line_to_sample()
-    tom = add_account("tom")
+    (tom, before) = (add_account("tom"), stock_of(line))
     sent = tom.post("/lots/{lot}/samples", `{"recipient":"Quality lab","seeds":25}`)
     expect sent.status() == 201
     expect sent.body
@@ -1130,15 +1130,93 @@ test "a sample leaves its lot at once, and the weight and the harvest stay as th
     expect stock.json_at("lots.0.grams") == "12.000"
     expect stock.int_at("lots.0.seeds_harvested") == 300
     expect_standing(line, available: 200, shortfall: 0)
+    expect tom.get("/lines/{line}/samples").json_at("items") == "[{sent.body}]"
+
+    expect tom.delete("/samples/1").status() == 204
+    expect stock_of(line).body == before.body and before.int_at("lots.0.seeds_left") == 300
+    expect_standing(line, available: 220, shortfall: 0)
+    expect samples_of(line).json_at("items") == "[]"
+    expect tom.delete("/samples/1").status() == 404
   })
 }
 
-test "a sample is weighed to the milligram above" {
+test "a sample is weighed to the milligram above, and keeps that weight after a correction" {
   with_server(() => {
-    (_, lot) = add_line_to_sample()
+    (line, lot) = add_line_to_sample()
     weights = `{"grams":10,"thousand_seed_grams":3.333}`
     expect breeder().patch("/lots/{lot}", weights).status() == 200
     expect post_sample(lot, 7).json_at("grams") == "0.024"
+
+    expect breeder().patch("/lots/{lot}", `{"thousand_seed_grams":5}`).status() == 200
+    expect samples_of(line).json_at("items.0.grams") == "0.024"
+  })
+}
+
+test "a sample can cost a site that isn't filled, until it's undone" {
+  with_server(() => {
+    (line, lot) = add_line_to_sample()
+    add_trial(line, 2027, 2, 40, ["X", "Y"], first_priority: 1)
+    before = plan_of(line)
+    for site in 0..2 {
+      packet = `{"seeds":50,"scoops":[{"lot_id":1,"seeds":50,"grams":2.000}]}`
+      expect before.json_at("packet_list.{site}.packets") == "[{packet},{packet}]"
+    }
+
+    sample = created(post_sample(lot, 120))
+    plan = plan_of(line)
+    expect plan.json_at("packet_list") == "[{before.json_at("packet_list.0")}]"
+    expect sites_in(plan, "dropped_sites") == "Y"
+    expect plan.text_at("dropped_sites.0.reason") == "too_little_seed"
+    expect fill_site(breeder(), before, 1).status() == 409
+
+    expect breeder().delete("/samples/{sample}").status() == 204
+    expect plan_of(line).body == before.body
+  })
+}
+
+test "a sample of this season's harvest lowers what's incoming, and not the line's rate" {
+  with_server(() => {
+    (line, sown) = add_sown_line()
+    fresh = created(harvest(line, sown, seeds: 1620))
+    before = plan_of(line)
+    expect before.int_at("incoming") == 1620 and sites_in(before, "later_sites") == "A B C"
+    expect before.json_at("rate") == "20.00" and before.json_at("is_rate_measured") == "true"
+
+    sample = created(post_sample(fresh, 100))
+    plan = plan_of(line)
+    expect plan.int_at("incoming") == 1520 and plan.json_at("rate") == "20.00"
+    expect sites_in(plan, "later_sites") == "A B" and sites_in(plan, "dropped_sites") == "C"
+    expect plan.text_at("dropped_sites.0.reason") == "too_little_seed"
+
+    expect breeder().delete("/samples/{sample}").status() == 204
+    expect plan_of(line).body == before.body
+  })
+}
+
+test "a sample can't be undone once its season is over" {
+  with_server(() => {
+    (line, lot) = add_line_to_sample()
+    sample = created(post_sample(lot, 25))
+    expect set_season(2028).status() == 200
+    expect breeder().delete("/samples/{sample}").status() == 409
+    expect samples_of(line).int_at("items.0.season") == 2027
+    expect stock_of(line).int_at("lots.0.seeds_left") == 275
+  })
+}
+
+test "a line's samples come a page at a time, oldest first, from all of its lots and no others" {
+  with_server(() => {
+    (line, first) = add_line_to_sample()
+    (second, other) = (add_lot(line, seeds: 300), add_lot(add_line("B-18"), seeds: 300))
+    sent = [second, other, first, second].map(lot => post_sample(lot, 5).body)
+    page = breeder().get("/lines/{line}/samples?limit=2")
+    expect page.json_at("items") == "[{sent[0]},{sent[2]}]"
+    expect breeder().get("/lines/{line}/samples?after={page.text_at("next")}").body
+      == "\{\"items\":[{sent[3]}]}"
+
+    expect samples_of(99).status() == 404
+    expect anonymous().get("/lines/{line}/samples").status() == 401
+    expect anonymous().delete("/samples/1").status() == 401
   })
 }
 

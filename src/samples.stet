@@ -3,8 +3,9 @@
 import error
 import json { Json }
 import sql { Row }
-import server/db { Tx }
+import server/db { Page, Tx }
 import server/http { Created }
+import server/owned
 import server/row
 import server/row_ids { Id }
 import server/verbs { Verbs }
@@ -17,6 +18,8 @@ import ./stock { Lot }
 
 pub fn add_routes(edit router: http.Router<Text>) {
   router.change("POST /lots/:lot_id/samples", record_sample)
+  router.query("GET /lines/:line_id/samples", list_samples)
+  router.change("DELETE /samples/:id", undo_sample)
 }
 
 type SampleSeeds = Int where 1 <= it <= 1_000_000
@@ -62,4 +65,21 @@ fn check_can_give(lots: [Lot], lot: Lot, seeds: SampleSeeds, reserve: Seeds, now
   if counted.sum(each => each.living) - living_taken < reserve {
     fail error.conflict("That wouldn't leave the line its reserve.", code: "reserve")
   }
+}
+
+fn list_samples(_: User, edit tx: Tx, line_id: Int, paging: owned.Wanted<500>) -> Page<Sample> {
+  _ = lines.find(edit tx, line_id)
+  of_line = access.samples()
+    .where("lot_id in (select lot.id from {access.lots()} where lot.line_id = {line_id})")
+  tx.page<Sample>(of_line, "id", paging.page())
+}
+
+// Puts the seeds back in their lot.
+fn undo_sample(_: User, edit tx: Tx, id: Int) {
+  sample = error.found(tx.find<Sample>(access.samples(), id))
+  if sample.season < season.current(edit tx) {
+    fail error.conflict("That sample was sent in an earlier season.", code: "season_over")
+  }
+
+  tx.delete(access.samples(), sample)
 }
