@@ -289,5 +289,56 @@ pub Migrations is db.Schema {
       message: "That would use more seeds than the lot has.",
     ),
     db_rules.drop("lot_is_not_overdrawn"),
+    // This is filling_leaves_reserve, with samples taken out of their lots.
+    db_rules.on_insert(
+      "filling_leaves_reserve_after_samples",
+      "filling",
+      """
+        (select line.reserve from line where line.id = new.line_id) <= (
+          select coalesce(sum(div(
+              (lot.seeds - (select coalesce(sum(tested), 0) from germination_test where lot_id = lot.id)
+                - (select coalesce(sum(scoop.seeds), 0) from scoop where lot_id = lot.id)
+                - (select coalesce(sum(sample.seeds), 0) from sample where lot_id = lot.id))
+                * coalesce(latest.sprouted, line.assumed_germination_percent, 0),
+              coalesce(latest.tested, 100))), 0)
+          from lot
+            join line on line.id = lot.line_id
+            left join lateral (select sprouted, tested from germination_test where lot_id = lot.id
+              order by tested_on desc, id desc limit 1) latest on true
+          where lot.line_id = new.line_id and not exists (select 1 from filling sown
+            where sown.id = lot.multiplication_id and sown.season >= new.season))
+        """,
+    ),
+    db_rules.drop("filling_leaves_reserve"),
+    // A check on src/samples.stet. This season's harvests only count for a sample of one of them.
+    db_rules.on_insert(
+      "sample_leaves_reserve",
+      "sample",
+      """
+        (select line.reserve <= coalesce(sum(div(
+              (lot.seeds - (select coalesce(sum(tested), 0) from germination_test where lot_id = lot.id)
+                - (select coalesce(sum(scoop.seeds), 0) from scoop where lot_id = lot.id)
+                - (select coalesce(sum(sample.seeds), 0) from sample where lot_id = lot.id))
+                * coalesce(latest.sprouted, line.assumed_germination_percent, 0),
+              coalesce(latest.tested, 100))), 0)
+          from lot sampled
+            join line on line.id = sampled.line_id
+            join lot on lot.line_id = sampled.line_id
+            left join lateral (select sprouted, tested from germination_test where lot_id = lot.id
+              order by tested_on desc, id desc limit 1) latest on true
+          where sampled.id = new.lot_id
+            and (not exists (select 1 from filling sown
+                where sown.id = lot.multiplication_id and sown.season >= new.season)
+              or exists (select 1 from filling sown
+                where sown.id = sampled.multiplication_id and sown.season >= new.season))
+          group by line.reserve)
+        """,
+    ),
+    db_rules.on_update(
+      "sample_is_final",
+      "sample",
+      "false",
+      message: "A sample can't be changed, but it can be undone.",
+    ),
   ]
 }

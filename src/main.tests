@@ -1472,6 +1472,61 @@ test "the database lets only one of several packets have the last seed beyond th
   })
 }
 
+test "the database doesn't count sampled seed toward the reserve that a packet leaves" {
+  with_server(() => {
+    line = add_line("B-17", reserve: 50)
+    lot = add_tested_lot(line, seeds: 200)
+    _ = created(post_sample(lot, 100))
+    expect fill_unplanned(51, [(lot, 51)]).contains("filling_leaves_reserve")
+    expect fill_unplanned(50, [(lot, 50)]) == "saved"
+  })
+}
+
+// Records a sample as a faulty route might. Returns "saved", or why the database refused.
+fn sample_unchecked(lot: Int, seeds: Int) -> Text {
+  with db.Pool = db.new_pool(), Db = test_db.of_scene() {
+    db.transaction(tx => {
+      now = season.current(edit tx)
+      tx.execute("""
+        insert into {access.samples()} (lot_id, recipient, seeds, season, grams)
+        values ({lot}, 'Lab', {seeds}, {now}, 1)
+        """)
+    }) catch e {
+      return "{e.detail()}"
+    }
+  }
+
+  "saved"
+}
+
+// The shelf has 219 living seeds, and the harvest 1,000.
+test "the database refuses a sample that overdraws its lot, or reaches the reserve by one seed" {
+  with_server(() => {
+    (line, sown) = add_sown_line()
+    fresh = created(harvest(line, sown, seeds: 1000))
+    _ = add_tested_lot(add_line("B-18"), seeds: 5000)
+    expect sample_unchecked(fresh, 1001).contains("more seeds than the lot has")
+    expect sample_unchecked(1, 200).contains("sample_leaves_reserve")
+    expect sample_unchecked(1, 199) == "saved"
+
+    change_line(line, `{"reserve":120}`)
+    expect sample_unchecked(fresh, 901).contains("sample_leaves_reserve")
+    expect sample_unchecked(fresh, 900) == "saved"
+  })
+}
+
+test "the database keeps a recorded sample from being changed" {
+  with_server(() => {
+    (_, lot) = add_line_to_sample()
+    _ = created(post_sample(lot, 25))
+    with db.Pool = db.new_pool(), Db = test_db.of_scene() {
+      expect db.transaction(
+        tx => tx.execute("update {access.samples()} set seeds = 300")
+      ) fails error.Error { status: 409, .. }
+    }
+  })
+}
+
 // ## Generated histories
 
 test "two lines keep the rules through fillings, harvests, tests and seasons" (
@@ -1521,6 +1576,7 @@ fn set_up_program(name: Str) -> Customer {
   trial = plan_of(waiting).int_at("later_sites.0.trial_id")
   expect breeder().delete("/trials/{trial}/lines/{waiting}").status() == 204
   expect enter(waiting, trial).status() == 204
+  expect breeder().patch("/trials/{trial}", `{"plants_per_plot":390}`).status() == 200
 
   line = add_busy_line(name)
   _ = created(post_sample(stock_of(line).int_at("lots.0.id"), 2))
