@@ -1193,6 +1193,27 @@ test "a sample of this season's harvest lowers what's incoming, and not the line
   })
 }
 
+// This is question 14 in NOTES.md. The 2,025 seeds are as many as the rate expects, if 80% sprout.
+test "a sample takes its share of a harvest whose germination isn't known" {
+  with_server(() => {
+    (line, sown) = add_sown_line()
+    _ = created(record_test(1, sprouted: 1, tested: 1))
+    change_line(line, `{"assumed_germination_percent":null,"harvest_margin_percent":30}`)
+    fresh = created(harvest(line, sown, seeds: 2025))
+    before = plan_of(line)
+    expect before.int_at("incoming") == 1620 and sites_in(before, "later_sites") == "A B C"
+    expect sites_at_risk(before) == "C"
+
+    _ = created(post_sample(fresh, 405))
+    plan = plan_of(line)
+    expect plan.int_at("incoming") == 1296 and sites_in(plan, "later_sites") == "A B"
+    expect sites_at_risk(plan) == "B"
+
+    change_line(line, `{"assumed_germination_percent":80}`)
+    expect plan_of(line).int_at("incoming") == 1296 and plan_of(line).json_at("rate") == "20.00"
+  })
+}
+
 test "a sample can't be undone once its season is over" {
   with_server(() => {
     (line, lot) = add_line_to_sample()

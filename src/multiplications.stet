@@ -48,7 +48,10 @@ pub spec fn measured_rate(sown: [Sown], lots: [stock.Lot], ignored: [Season]) ->
 spec fn Sown.expected(self, lots: [stock.Lot], rate: Rate) -> Int {
   match @lot_in(lots) {
     none => harvest_of(@plants, rate)
-    some(lot) if lot.germination is none => min(harvest_of(@plants, rate), lot.seeds_left)
+    some(lot) if lot.seeds_harvested == 0 and lot.germination is none => 0
+    some(lot) if lot.germination is none => {
+      min(harvest_of(@plants, rate), lot.seeds_harvested) * lot.seeds_left / lot.seeds_harvested
+    }
     some(lot) => lot.plants_from(lot.seeds_left)
   }
 }
@@ -122,8 +125,15 @@ pub fn incoming(
     expected = growth.expected_harvest(each.plants, rate)
     lot = each.harvest(lots) else return max(expected - per_test, 0)
 
-    // Between a harvest and its test, all that's known is that it can't have more than its seeds.
-    living = if lot.germination is none { min(expected, lot.seeds_left) } else { lot.living }
+    living = if lot.germination is none { presumed_living(lot, expected) } else { lot.living }
     if lot.is_tested { living } else { max(living - per_test, 0) }
   })
+}
+
+// Between a harvest and its test, all that's known is that it can't have more than its seeds.
+// Samples are counted out as they come, so they take their share of the living ones.
+fn presumed_living(harvest: stock.Lot, expected: Int) -> Int {
+  if harvest.seeds_harvested == 0 { return 0 }
+  at_harvest = min(expected, harvest.seeds_harvested)
+  Int(i128(at_harvest) * harvest.seeds_left / harvest.seeds_harvested)
 }
