@@ -33,6 +33,9 @@ pub type Step =
   | delete_lot(Line, Pick)
   | test_lot(Line, Pick, sprouted: Tenths, day: Few)
   | delete_test(Line, Pick)
+  | sample(Line, Pick, seeds: u8)
+  | sample_all_that_can_go(Line, Pick)
+  | undo_sample(Line, Pick)
   | set_reserve(Line, Tenths)
   | assume(Line, germination: Tenths, rate: Tenths)
   | set_margin(Line, margin: Tenths, per_test: Tenths)
@@ -77,6 +80,8 @@ data Plan is Json {
 data Plans is Json { items: List<Plan> }
 data Left is Json { id: Int, seeds_left: Int, living: Int }
 data Stock is Json { living: Int, reserve_shortfall: Int, lots: List<Left> }
+data Sample is Json { id: Int, lot_id: Int, seeds: Int, season: Int }
+data Samples is Json { items: List<Sample> }
 
 // ## The ledger
 
@@ -100,6 +105,7 @@ data Book {
   per_test: Int = 0,
   lots: List<Lot> = [],
   fillings: List<Filling> = [],
+  samples: List<Sample> = [],
   printed: Plan = Plan {},
 }
 
@@ -109,6 +115,7 @@ fn Book.used(self, lot: Lot) -> Int {
   scoops = @fillings.flat_map(filling => filling.packets).flat_map(packet => packet.scoops)
   lot.tests.size * seeds_per_test
     + scoops.sum(each => if each.lot_id == lot.id { each.seeds } else { 0 })
+    + @samples.sum(each => if each.lot_id == lot.id { each.seeds } else { 0 })
 }
 
 fn Book.left(self, lot: Lot) -> Int { lot.seeds - @used(lot) }
@@ -151,11 +158,16 @@ fn Book.rate(self) -> Rate? {
   if sown == 0 { @assumed_rate } else { Rate.units(100 * harvested / sown) }
 }
 
+// Of a harvest whose germination isn't known, if it had this many living seeds.
+fn Book.share_left(self, lot: Lot, living: Int) -> Int {
+  if living >= lot.seeds { @left(lot) } else { living * @left(lot) / lot.seeds }
+}
+
 fn Book.incoming(self, now: Int) -> Int {
   @fillings.filter(each => each.site_id is none and each.season == now).sum(filling => {
     hoped = filling.plants * (@rate()?.units else 0) / 100
     lot = @harvest_of(filling) else return hoped
-    if @percent_now(lot) is none { min(hoped, @left(lot)) } else { @living(lot) }
+    if @percent_now(lot) is none { @share_left(lot, hoped) } else { @living(lot) }
   })
 }
 
@@ -170,9 +182,19 @@ fn Book.poor_incoming(self, now: Int) -> Int {
     feared = @at_poor_rate(filling.plants)
     lot = @harvest_of(filling) else return max(feared - @per_test, 0)
     if not lot.tests.is_empty() { return @living(lot) }
-    untested = if @assumed_percent is none { min(feared, @left(lot)) } else { @living(lot) }
+    untested = if @assumed_percent is none { @share_left(lot, feared) } else { @living(lot) }
     max(untested - @per_test, 0)
   })
+}
+
+// The reserve has to be whole in the first season that the lot can be packed.
+fn Book.can_give(self, lot: Lot, seeds: Int, now: Int) -> Bool {
+  after = Book {
+    ..self,
+    samples: @samples + [Sample { id: 0, lot_id: lot.id, seeds, season: now }],
+  }
+
+  after.left(lot) >= 0 and after.shortfall(max(now, (lot.grown_from?.season else 0) + 1)) == 0
 }
 
 fn Book.has_filled(self, site: Site) -> Bool {
@@ -291,13 +313,14 @@ fn Ledger.record(
 }
 
 // Rules 2, 9 and 10, and through the planner, rules 5, 6 and 12. It's given no margin, which checks
-// rule 11.
+// rule 11. Its rates don't look at samples, and it forgets one that's undone, for rules 13 and 14.
 fn Ledger.check(self) {
   plans = json.decode<Plans>(breeder().get("/plans").body).items
   for line in Line.all {
     book = @books[Int(line)]
     expect book.lots.all(lot => book.left(lot) >= 0)
     expect json.decode<Stock>(client.stock_of(book.id).body) == book.stock(@season)
+    expect json.decode<Samples>(client.samples_of(book.id).body).items == book.samples
 
     shown = plans[Int(line)]
     if book.shortfall(@season) > 0 {
@@ -405,6 +428,31 @@ fn Book.delete_test(edit self, pick: Pick) {
   expect breeder().delete("/tests/{test.id}").status() == 204
 }
 
+fn Book.sample(edit self, pick: Pick, seeds: Int, now: Int) {
+  lot = @lots[position(pick, @lots.size) else return]
+  shortfall = @shortfall(now)
+  reply = client.post_sample(lot.id, seeds)
+  if is_done(reply, @can_give(lot, seeds, now)) {
+    @samples.push(Sample { id: created(reply), lot_id: lot.id, seeds, season: now })
+    expect @shortfall(now) == shortfall and @shortfall(now + 1) == 0  // rule 1
+  }
+}
+
+// It first asks for one seed too many.
+fn Book.sample_all_that_can_go(edit self, pick: Pick, now: Int) {
+  lot = @lots[position(pick, @lots.size) else return]
+  var most = 0
+  while @can_give(lot, most + 1, now) { most += 1 }
+  @sample(pick, most + 1, now)
+  if most > 0 { @sample(pick, most, now) }
+}
+
+fn Book.undo_sample(edit self, pick: Pick, now: Int) {
+  at = position(pick, @samples.size) else return
+  is_allowed = now <= @samples[at].season
+  if is_done(breeder().delete("/samples/{@samples[at].id}"), is_allowed) { @samples.remove(at) }
+}
+
 // An assumption of 0 is taken back.
 fn Book.assume(edit self, germination: Tenths, rate: Tenths) {
   @assumed_percent = if germination == 0 { none } else { germination * 10 - 3 }
@@ -466,6 +514,9 @@ fn Ledger.take_step(edit self, step: Step) {
     :delete_lot(line, pick) => @books[Int(line)].delete_lot(pick)
     :test_lot(line, pick, sprouted, day) => @books[Int(line)].test_lot(pick, sprouted, day)
     :delete_test(line, pick) => @books[Int(line)].delete_test(pick)
+    :sample(line, pick, seeds) => @books[Int(line)].sample(pick, Int(seeds) + 1, @season)
+    :sample_all_that_can_go(line, pick) => @books[Int(line)].sample_all_that_can_go(pick, @season)
+    :undo_sample(line, pick) => @books[Int(line)].undo_sample(pick, @season)
     :set_reserve(line, tenths) => {
       edit book = @books[Int(line)]
       book.reserve = tenths * 9

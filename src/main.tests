@@ -1550,7 +1550,7 @@ test "the database keeps a recorded sample from being changed" {
 
 // ## Generated histories
 
-test "two lines keep the rules through fillings, harvests, tests and seasons" (
+test "two lines keep the rules through fillings, harvests, tests, samples and seasons" (
   steps: [history.Step; 16],
 ) {
   set_time_limit(2m)
@@ -1568,6 +1568,27 @@ test "a margin follows a multiplication through its harvest, its test and the ne
     :test_lot(line, 0, 9, 1),
     :fill_all_at_once(line),
     :next_season,
+  ]))
+}
+
+test "samples follow a harvest through its test and the next season, whatever the reserve" {
+  line = each(history.Line.all)
+  (reserve, seeds) = (each(1, 10), each(0, 20, 250))
+  with_server(() => history.play([
+    :fill_multiplication(line),
+    :harvest(line, 0, u8(seeds)),
+    :set_reserve(line, reserve),
+    :sample(line, 0, 6),
+    :sample_all_that_can_go(line, 1),
+    :test_lot(line, 0, 9, 1),
+    :set_reserve(line, 10),
+    :sample_all_that_can_go(line, 0),
+    :undo_sample(line, 1),
+    :next_season,
+    :undo_sample(line, 0),
+    :sample(line, 0, 0),
+    :previous_season,
+    :undo_sample(line, 0),
   ]))
 }
 
