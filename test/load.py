@@ -1,6 +1,7 @@
 #!/usr/bin/env python3
 """Runs the built server on a real database: the largest and the slowest lines that the limits
-allow, several technicians who race to fill the same packets, and full pages of accounts."""
+allow, several technicians who race to fill the same packets or to send samples, and full pages of
+accounts and samples."""
 import collections
 import json
 import os
@@ -190,6 +191,40 @@ def racing_technicians():
         assert stock["living"] >= 100 > (lot["seeds_left"] - 3 * 56) * 0.9
 
 
+def sampled_line():
+    # Each of 500 lots has room for ten of the largest samples, but the reserve leaves room for 510.
+    settings = {"name": "sampled", "reserve": 4490 * 10**6, "assumed_germination_percent": 100}
+    line = ok("POST", "/lines", settings)["id"]
+    harvest = {"grams": 10**7, "thousand_seed_grams": 1000}
+    lots = [ok("POST", f"/lines/{line}/lots", harvest)["id"] for _ in range(500)]
+    add_trial([line], 1, 20, 100_000, range(1, 601))
+    before = ok("GET", f"/lines/{line}/seed"), ok("GET", f"/lines/{line}/plan")
+
+    def send(lot):
+        return call("POST", f"/lots/{lot}/samples", {"recipient": "🌱" * 100, "seeds": 10**6})
+
+    started = time.time()
+    replies = [send(lot) for lot in lots]
+    print(f"{len(replies)} samples of the largest line took {time.time() - started:.2f} s")
+    with ThreadPoolExecutor(8) as pool:
+        replies += pool.map(send, lots[:40])
+    statuses = collections.Counter(status for status, _ in replies)
+    assert statuses == {201: 510, 409: 30}, statuses
+
+    plan = ok("GET", f"/lines/{line}/plan")
+    assert plan["available"] == plan["reserve_shortfall"] == 0 and len(plan["dropped_sites"]) == 600
+
+    pages = [ok("GET", f"/lines/{line}/samples?limit=500")]
+    while "next" in pages[-1]:
+        pages.append(ok("GET", f"/lines/{line}/samples?limit=500&after={pages[-1]['next']}"))
+    sent = sorted((reply for status, reply in replies if status == 201), key=lambda sample: sample["id"])
+    assert [sample for page in pages for sample in page["items"]] == sent
+
+    for sample in sent:
+        ok("DELETE", f"/samples/{sample['id']}")
+    assert (ok("GET", f"/lines/{line}/seed"), ok("GET", f"/lines/{line}/plan")) == before
+
+
 def many_accounts():
     names = [f"{number:🌱>100}" for number in range(1100)]
     for name in names:
@@ -208,6 +243,7 @@ try:
     slowest_line()
     most_promised_line()
     racing_technicians()
+    sampled_line()
     many_accounts()
 finally:
     server.terminate()
