@@ -44,14 +44,19 @@ pub spec fn measured_rate(sown: [Sown], lots: [stock.Lot], ignored: [Season]) ->
   if plants == 0 { none } else { 100 * counted_harvests(sown, lots, ignored) / plants }
 }
 
+// What a lot has left of the living seed that it was harvested with.
+spec fn share_left(lot: stock.Lot, living: Int) -> Int {
+  claim if living >= 0 { 0 <= result <= lot.seeds_left }
+
+  if lot.seeds_harvested == 0 { return 0 }
+  min(living, lot.seeds_harvested) * lot.seeds_left / lot.seeds_harvested
+}
+
 // A harvest that has been recorded takes the place of what the rate promised.
 spec fn Sown.expected(self, lots: [stock.Lot], rate: Rate) -> Int {
   match @lot_in(lots) {
     none => harvest_of(@plants, rate)
-    some(lot) if lot.seeds_harvested == 0 and lot.germination is none => 0
-    some(lot) if lot.germination is none => {
-      min(harvest_of(@plants, rate), lot.seeds_harvested) * lot.seeds_left / lot.seeds_harvested
-    }
+    some(lot) if lot.germination is none => share_left(lot, harvest_of(@plants, rate))
     some(lot) => lot.plants_from(lot.seeds_left)
   }
 }
@@ -68,6 +73,29 @@ pub spec fn in_field(
     lost = if each.lot_in(lots)?.is_tested == some(true) { 0 } else { per_test }
     if each.season == now { max(each.expected(lots, rate) - lost, 0) } else { 0 }
   })
+}
+
+proof fn more_leaves_more(lot: stock.Lot, less: Int, more: Int) {
+  require 0 <= less <= more
+  claim share_left(lot, less) <= share_left(lot, more)
+}
+
+pub proof fn poor_field_gives_no_more(
+  sown: [Sown],
+  lots: [stock.Lot],
+  now: Season,
+  poor_rate: Rate,
+  rate: Rate,
+  per_test: SeedsPerTest,
+) {
+  require poor_rate <= rate
+  claim in_field(sown, lots, now, poor_rate, per_test) <= in_field(sown, lots, now, rate, 0)
+
+  prove every each in sown { each.expected(lots, poor_rate) <= each.expected(lots, rate) } by {
+    if each.lot_in(lots) is some(lot) {
+      more_leaves_more(lot, harvest_of(each.plants, poor_rate), harvest_of(each.plants, rate))
+    }
+  }
 }
 
 pub spec fn has_harvest_of(sown: [Sown], season: Season) -> Bool {
@@ -133,6 +161,18 @@ pub fn incoming(
 // Between a harvest and its test, all that's known is that it can't have more than its seeds.
 // Samples are counted out as they come, so they take their share of the living ones.
 fn presumed_living(harvest: stock.Lot, expected: Int) -> Int {
+  claim if expected >= 0 { result == share_left(harvest, expected) }
+
+  // With no samples it counts in full, and seed that has gone is never counted.
+  claim if expected >= 0 and harvest.seeds_left == harvest.seeds_harvested {
+    result == min(expected, harvest.seeds_left)
+  }
+
+  claim if expected >= 0 {
+    0 <= result <= harvest.seeds_left
+      and result * harvest.seeds_harvested <= expected * harvest.seeds_left
+  }
+
   if harvest.seeds_harvested == 0 { return 0 }
   at_harvest = min(expected, harvest.seeds_harvested)
   Int(i128(at_harvest) * harvest.seeds_left / harvest.seeds_harvested)

@@ -435,6 +435,7 @@ fn make_plan(line: Line, now: Season, lots: [stock.Lot], sown: [Sown], sites: [S
     incoming: multiplications.incoming(sown, lots, now, poor_rate, settings.seeds_per_test),
   }
 
+  proof multiplications.poor_field_gives_no_more(sown, lots, now, poor_rate, rate, seeds_per_test)
   sowing = poor.insure(plan.allotment, supply)
   multiplication = Multiplication {
     plants: sowing.plants,

@@ -91,7 +91,7 @@ pub fn lots_of(edit tx: Tx, line: Line) -> List<Lot> {
 
 fn LotRow.counted(self, line: Line) -> Lot {
   claim result.id == @id, result.seeds_left == @seeds_left, result.grown_in == @grown_in
-  claim result.thousand_seed_grams == @thousand_seed_grams
+  claim result.thousand_seed_grams == @thousand_seed_grams, result.seeds_harvested == @seeds
 
   // What's left goes by the latest test, and what was harvested by the first.
   claim result.germination == test_or_assumed(@latest_test, line)
