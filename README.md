@@ -2,7 +2,7 @@
 
 An HTTP service, on Postgres, that follows a breeding program's seed from harvest to packets and plots, and decides how much to test now and how much to multiply.
 
-Technicians record harvests, germination tests and the packets that they fill. The breeder sets each line's reserve, and the trials with their sites' priorities. For each line, the service derives its *living seed*, which is the seed that's expected to sprout, and works backward from future trials through the line's past multiplication rate. The plan has this season's packet list, the multiplication plots, the sites that must be dropped and those that a poor harvest would put at risk. NOTES.md has the open questions and the finer rules.
+Technicians record harvests, germination tests, the packets that they fill and the samples that they send. The breeder sets each line's reserve, and the trials with their sites' priorities. For each line, the service derives its *living seed*, which is the seed that's expected to sprout, and works backward from future trials through the line's past multiplication rate. The plan has this season's packet list, the multiplication plots, the sites that must be dropped and those that a poor harvest would put at risk. NOTES.md has the open questions and the finer rules.
 
 ## Running it
 Build it with `stet release`. It needs Postgres 14 or later, and makes its own tables.
@@ -37,6 +37,12 @@ The line has 220 living seeds beyond its reserve. The plan lists two packets of 
 
 That harvest ends the line's sowing for the season, so if it's short, the plan drops the lost sites at once. A winter nursery therefore needs a season number of its own.
 
+To send some of it to a lab, record a sample just before you fill the packet. The reply has the `grams` to weigh out, which here is 1.025:
+
+    api POST /lots/2/samples '{"recipient": "Quality lab", "seeds": 25}'
+
+Those seeds leave the lot at once, and the line's past rate stays as it was. A sample can cost a site whose packets aren't filled yet. It gets 409 if the lot has too few seeds (`too_few_seeds`), or if it wouldn't leave the line its reserve (`reserve`).
+
 ## Routes
 Every route but `GET /healthz` takes a bearer token. Everyone may read everything but the accounts, which only a breeder can list.
 
@@ -54,10 +60,11 @@ Every route but `GET /healthz` takes a bearer token. Everyone may read everythin
 | Get the plan of one line, or of all | `GET /lines/:id/plan`, `GET /plans` | |
 | Record filled packets, by sending back the plan's `packets` | `POST /lines/:id/sites/:site_id/packets`, `POST /lines/:id/multiplications` | anyone |
 | See filled packets, or undo them | `GET /lines/:id/fillings`, `DELETE /fillings/:id` | anyone |
+| Record a sample of up to a million `seeds` for a `recipient`, list a line's, or undo one until its season is over | `POST /lots/:id/samples`; `GET /lines/:id/samples`; `DELETE /samples/:id` | anyone |
 
 Account 1 is the admin's, and its only token is ADMIN_TOKEN. To end that one, change the setting and restart.
 
-A plan and a line's seed listing have `available`, the living seed beyond the reserve, and `reserve_shortfall`, the living seed that's missing from it. If a correction leaves a shortfall, this season's packets can still be undone.
+A plan and a line's seed listing have `available`, the living seed beyond the reserve, and `reserve_shortfall`, the living seed that's missing from it. If a correction leaves a shortfall, this season's packets and samples can still be undone.
 
 A list that goes on has a `next`, to pass as `?after=`. A write that repeats an `idempotency-key` header is only done once, apart from making a token.
 
@@ -80,7 +87,7 @@ A proof covers every input, but only the calls that return, and it can't see wha
 - Its `reserve_shortfall`, like the seed listing's, is the reserve less the living seed that counts toward it now, or 0 if the reserve is whole. If it's above 0, the plan lists no packets, for sites or for multiplication.
 - Each packet is expected to give exactly its plants at its lots' germination, and would fall short with any one seed taken out.
 - Each open site is packed now, promised for later or dropped, and only one of those. A site that's packed has a packet for every plot.
-- What's held back, multiplied and already in the field covers every site that's promised, if harvests match the rate, seed keeps its germination and no more of it goes to tests. Testing a harvest can therefore cost a promised site, unless `seeds_per_test` allows for it.
+- What's held back, multiplied and already in the field covers every site that's promised, if harvests match the rate, seed keeps its germination and no more of it goes to tests or samples. Testing a harvest can therefore cost a promised site, unless `seeds_per_test` allows for it.
 - Once a harvest of one of this season's multiplications is recorded, it lists no multiplication, so no site is promised on the strength of sowing more.
 - It promises and drops just the sites that the planner does, in the same order and for the same reasons, and multiplies the planner's plants and its `extra_plants`.
 - The sites and their packets are worked out from the shelf, the reserve, the field and the full rate, and not from the margin or `seeds_per_test`. With both at 0, no site is at risk and there are no extra plants.
@@ -97,24 +104,28 @@ A proof covers every input, but only the calls that return, and it can't see wha
 - If it isn't too late to sow, and sowing all that's spare would cover those sites, the plan leaves none of them at risk, with no more plants than that takes.
 - Otherwise there are only extra plants if the poor harvest is more than the plants sown, and no larger number would gain too, leave the reserve and keep every promise.
 
-Also proved is the arithmetic from weights to seeds, from a lot's tests to its living seed, and from harvests to the line's rate and to what's expected from the field.
+Also proved is the arithmetic from weights to seeds, from a lot's tests to its living seed, and from harvests to the line's rate and to what's expected from the field. The rate goes by the seeds that were harvested, and not by those that are left.
 
 **Proved of the two routes that record packets:** they only save packets that the line's plan lists in the same transaction, and that the technician sent.
+
+**Proved of the route that records a sample,** from the rows that were read: it saves none that would overdraw its lot, make or deepen a `reserve_shortfall`, or leave the shelf and this season's recorded harvests short of the reserve. That check refuses no other sample, except one from the shelf of a line that's already below its reserve.
 
 **Checked at run time, by the database,** whichever route writes:
 - As a filling is recorded, it leaves the line's reserve, and each packet gives exactly its plants, from the line's own lots that were harvested in time. The database counts the living seed for itself.
 - After that, its packets can't be changed, other than by undoing all of them.
-- At every write, no lot is overdrawn by tests and packets, and a filled site has all of its plots and is only filled once.
+- As a sample is recorded, it leaves the line's reserve, toward which this season's harvests only count if it's from one of them. After that, it can be undone but not changed.
+- At every write, no lot is overdrawn by tests, packets and samples, and a filled site has all of its plots and is only filled once.
 
-Each plan also checks that its lots and sites were read in order of their ids, which the proofs rely on.
+Each plan also checks that its lots and sites were read in order of their ids, which the proofs rely on. Each sample checks that its lot was read only once, and that no lot is from a later season.
 
 **Only tested:**
-- The SQL that reads a plan's rows, which chooses a lot's first and latest tests, adds up its used seeds and finds the open sites and each multiplication's harvest, the code that hands those rows on, and the SQL that saves a filling. src/history.tests takes two lines through generated fillings, undoings, harvests, tests and changes of margin and season, and after each step compares their stock and plans with a plain ledger.
+- The SQL that reads a plan's rows, which chooses a lot's first and latest tests, adds up its used seeds and finds the open sites and each multiplication's harvest, the code that hands those rows on, and the SQL that saves a filling or a sample. src/history.tests takes two lines through generated fillings, samples, undoings, harvests, tests and changes of margin and season, and after each step compares their stock, samples and plans with a plain ledger.
+- That a sample has the right `grams` and leaves the seeds harvested, and so the past rate, as they were, that undoing it restores the line's seed and plan, and that it can't be undone after its season.
 - That packets which the plan lists are accepted, and only once, even with several technicians at once or a lost reply.
 - What happens within those allowances for rounding. A plain planner that counts a seed at a time has to agree on every site, packet and plant, including the extra plants. That's also all that checks that a margin never leads to fewer plants.
 - That a promised site gets its packets when its season comes, on the same conditions, and that filling some packets leaves this season's other listed packets as they were.
 - That a site which isn't at risk gets its packets after poor harvests, if later plans have only that site, those decided before it and those of earlier seasons.
 - That the two settings are refused outside their ranges, and are 0 for lines that were stored without them.
 - A plan's `outlook`, and its lists of untested lots and unharvested multiplications.
-- That a new or changed name has no white space at either end.
+- That a new or changed name, or a sample's recipient, has no white space at either end.
 - That a technician can't change what the breeder decides or list the accounts, that the list shows nothing of any token, and that only an account's newest token works.
