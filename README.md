@@ -82,20 +82,20 @@ A line can have 500 lots, and 2,000 sites over this season and later ones. A sit
 ## What's proved, and what's tested
 A proof covers every input, but only the calls that return, and it can't see what a SQL statement reads or writes.
 
-**Proved of a line's plan,** from the rows that were read to the lot ids and seeds in the reply. It goes by the records at that moment, and a later test or correction doesn't take back packets that are filled.
-- Its packets, taken together, leave the line's whole reserve and overdraw no lot. That's counted in seeds, and their grams are rounded up to the milligram. A line that's below its reserve gives up no seed, and a harvest isn't packed or counted toward the reserve until the next season.
+**Proved of a line's plan,** from the rows that were read to the lot ids and seeds in the reply. It goes by the records at that moment, and a later test or correction doesn't take back packets that are filled. The proofs say that there's seed enough for a promise, but not that later plans keep it. Each season's plan is made afresh, so it can give that seed to another site, even one that had been dropped.
+- Its packets, taken together, leave the line's whole reserve and overdraw no lot. That's counted in seeds, and their grams are rounded up to the milligram. A harvest isn't packed or counted toward the reserve until the next season, if it was recorded with its `multiplication_id`.
 - Its `reserve_shortfall`, like the seed listing's, is the reserve less the living seed that counts toward it now, or 0 if the reserve is whole. If it's above 0, the plan lists no packets, for sites or for multiplication.
 - Each packet is expected to give exactly its plants at its lots' germination, and would fall short with any one seed taken out.
 - Each open site is packed now, promised for later or dropped, and only one of those. A site that's packed has a packet for every plot.
-- What's held back, multiplied and already in the field covers every site that's promised, if harvests match the rate, seed keeps its germination and no more of it goes to tests or samples. Testing a harvest can therefore cost a promised site, unless `seeds_per_test` allows for it.
+- What's held back, multiplied and already in the field covers every site that's promised, if harvests match the rate, seed keeps its germination and no more of it goes to tests or samples. Testing a harvest can therefore cost a promised site, unless `seeds_per_test` allows for it. So can leaving it untested, if the line has no assumed germination, since next season it counts for nothing.
 - Once a harvest of one of this season's multiplications is recorded, it lists no multiplication, so no site is promised on the strength of sowing more.
-- It promises and drops just the sites that the planner does, in the same order and for the same reasons, and multiplies the planner's plants and its `extra_plants`.
+- It promises, drops and multiplies just as the next two lists say.
 - The sites and their packets are worked out from the shelf, the reserve, the field and the full rate, and not from the margin or `seeds_per_test`. With both at 0, no site is at risk and there are no extra plants.
-- Its `poor_rate`, `poor_harvest` and each `at_risk` are just as NOTES.md defines them. If every harvest to come is poor, at today's poor rate, there's still seed enough for all of the sites that aren't at risk, taken together. It isn't proved that later plans keep that seed for them, and as NOTES.md says, they may not.
+- Its `poor_rate`, `poor_harvest` and each `at_risk` are just as NOTES.md defines them. If every harvest to come is poor, at today's poor rate, there's still seed enough for all of the sites that aren't at risk, taken together. Telling which harvests still have to lose `seeds_per_test` is only tested.
 
-**Proved of the planner,** which only decides sites whose packets haven't been filled:
+**Proved of how sites are decided.** This only covers sites whose packets haven't been filled. A filled site keeps its seed, even if a test or a sample then drops a more important one.
 - Sites are decided in priority order over all seasons, and a tie goes to the sooner season and then the older site. No site is kept while a more important one of its season is dropped.
-- A site is `outranked` just when one before it in its season was dropped. It has `too_little_seed` only if what the kept sites before it leave won't stretch to it, so it's never dropped for a less important site of any season. That allows one living seed for rounding up each of its own packets, each packet of a later season, and each multiplication. Once this season's harvest is in, only later seasons can stretch the seed by multiplying it.
+- A site is `outranked` just when one before it in its season was dropped. It has `too_little_seed` only if the seed won't stretch to it once the kept sites before it have theirs, so it's never dropped for a less important site of any season. That allows one living seed for rounding up each of its own packets, each packet of a later season, and each multiplication. Once this season's harvest is in, only later seasons can stretch the seed by multiplying it.
 - At the full rate, nothing is multiplied if the shelf will do, and otherwise no more plants than are needed, with the same allowance.
 - A packet takes nothing from a lot while the plan leaves living seed in one before it.
 
@@ -108,7 +108,10 @@ Also proved is the arithmetic from weights to seeds, from a lot's tests to its l
 
 **Proved of the two routes that record packets:** they only save packets that the line's plan lists in the same transaction, and that the technician sent.
 
-**Proved of the route that records a sample,** from the rows that were read: it saves none that would overdraw its lot, make or deepen a `reserve_shortfall`, or leave the shelf and this season's recorded harvests short of the reserve. That check refuses no other sample, except one from the shelf of a line that's already below its reserve.
+**Proved of the route that records a sample,** from the rows that were read. This too is counted in seeds, and not in the grams that are weighed out.
+- No sample overdraws its lot, or makes or deepens a `reserve_shortfall`.
+- After a sample, the shelf and this season's recorded harvests add up to at least the reserve.
+- The check of the seed refuses no other sample, except one from the shelf of a line that's already below its reserve.
 
 **Checked at run time, by the database,** whichever route writes:
 - As a filling is recorded, it leaves the line's reserve, and each packet gives exactly its plants, from the line's own lots that were harvested in time. The database counts the living seed for itself.
@@ -123,9 +126,10 @@ Each plan also checks that its lots and sites were read in order of their ids, w
 - That a sample has the right `grams` and leaves the seeds harvested, and so the past rate, as they were, that undoing it restores the line's seed and plan, and that it can't be undone after its season.
 - That packets which the plan lists are accepted, and only once, even with several technicians at once or a lost reply.
 - What happens within those allowances for rounding. A plain planner that counts a seed at a time has to agree on every site, packet and plant, including the extra plants. That's also all that checks that a margin never leads to fewer plants.
-- That a promised site gets its packets when its season comes, on the same conditions, and that filling some packets leaves this season's other listed packets as they were.
+- That a promised site gets its packets when its season comes, if harvests match the rate, seed keeps its germination, none goes to tests or samples, and later plans have only the promised sites. A site that was narrowly dropped can come back, and take a less important one's seed.
+- That filling some packets leaves this season's other listed packets as they were.
 - That a site which isn't at risk gets its packets after poor harvests, if later plans have only that site, those decided before it and those of earlier seasons.
 - That the two settings are refused outside their ranges, and are 0 for lines that were stored without them.
-- A plan's `outlook`, and its lists of untested lots and unharvested multiplications.
+- A plan's `outlook` and `is_rate_measured`, and its lists of untested lots and unharvested multiplications.
 - That a new or changed name, or a sample's recipient, has no white space at either end.
 - That a technician can't change what the breeder decides or list the accounts, that the list shows nothing of any token, and that only an account's newest token works.
