@@ -9,7 +9,7 @@ import server/access_test { Customer }
 import server/db { Db, Schema }
 import server/request_search
 import server/row
-import server/scenarios { Reply, TestClient, anonymous, as_user, start, wait }
+import server/scenarios { Reply, TestClient, anonymous, as_user, move_clock, start, wait }
 import server/test_db
 import ./client {
   add_account, add_line, add_lot, add_sites, add_tested_lot, admin_token, breeder, change_line,
@@ -1062,6 +1062,105 @@ test "a later plan can pack a site that was dropped, with the seed that made ano
     next = plan_of(line)
     expect sites_in(next, "packet_list") == "Z" and sites_in(next, "dropped_sites") == "Y"
     expect sites_at_risk(next) == "X"
+  })
+}
+
+// ## The living seed that was sown
+
+// In 2027, a line has lots of these sizes, and its 2028 sites have these plots and plants.
+fn add_line_to_multiply(lots: [Int], sites: [Str], plots: Int, plants: Int) -> Int {
+  expect set_season(2027).status() == 200
+  line = add_perfect_line("M", reserve: 0)
+  for seeds in lots { _ = add_lot(line, seeds) }
+  add_trial(line, 2028, plots, plants, sites, first_priority: 1)
+  line
+}
+
+// Records the plan's multiplication, which has to have this many plants.
+fn sow(line: Int, plants: Int) -> Int {
+  plan = plan_of(line)
+  expect plan.int_at("multiplication.plants") == plants
+  created(fill_multiplication(plan))
+}
+
+// The plan's rate, as in "20.00 assumed".
+fn rate_in(plan: Reply) -> Text {
+  kind = if plan.json_at("is_rate_measured") == "true" { "measured" } else { "assumed" }
+  "{plan.json_at("rate")} {kind}"
+}
+
+const a_week_ago: Str = "2027-02-22"  // A scene begins on March 1.
+
+test "a test that's entered after a multiplication's packet counts toward what was sown" {
+  with_server(() => {
+    line = add_line_to_multiply([1000], ["A"], 4, 1000)
+    first = sow(line, plants: 159)
+    _ = created(record_test(1, sprouted: 50, on_day: a_week_ago))
+    plan = plan_of(line)
+    expect plan.int_at("available") == 370 and plan.int_at("incoming") == 1580
+    expect plan.int_at("multiplication.packets.0.seeds") == 218
+
+    recorded = breeder().get("/lines/{line}/fillings")
+    expect recorded.int_at("items.0.scoops.0.seeds") == 159
+    expect recorded.int_at("items.0.plants_per_packet") == 159
+
+    second = sow(line, plants: 109)
+    _ = (created(harvest(line, first, seeds: 1580)), created(harvest(line, second, seeds: 2180)))
+    harvested = plan_of(line)
+    expect harvested.int_at("incoming") == 3760 and rate_in(harvested) == "20.00 measured"
+    expect sites_in(harvested, "later_sites") == "A"
+  })
+}
+
+// The packet is recorded early, in the morning or late on March 1, in UTC.
+test "a test that's dated over 30 days after the packet is put down to aging" {
+  (day, incoming) = each(("2027-03-31", 1580), ("2027-04-01", 3180))
+  shift = each(-9h, 0h, 14h + 55m)
+  with_server(() => {
+    line = add_line_to_multiply([1000], ["A"], 4, 1000)
+    move_clock(shift)
+    _ = sow(line, plants: 159)
+    move_clock(24h * 90)
+    _ = created(record_test(1, sprouted: 50, on_day: day))
+    expect plan_of(line).int_at("incoming") == incoming and plan_of(line).int_at("available") == 370
+  })
+}
+
+test "a multiplication of dead seed is expected to give nothing, and is left out of the rate" {
+  with_server(() => {
+    line = add_line_to_multiply([1000], ["A"], 4, 1000)
+    sown = sow(line, plants: 159)
+    _ = created(record_test(1, sprouted: 0, on_day: a_week_ago))
+    expect plan_of(line).int_at("incoming") == 0
+    expect plan_of(line).text_at("dropped_sites.0.reason") == "too_little_seed"
+
+    _ = created(harvest(line, sown, seeds: 100))
+    expect plan_of(line).int_at("incoming") == 100 and rate_in(plan_of(line)) == "20.00 assumed"
+  })
+}
+
+test "a harvest of over a million living seeds for each one sown is left out of the rate" {
+  (seeds, rate) = each((1_000_000, "1000000.00 measured"), (1_000_001, "20.00 assumed"))
+  with_server(() => {
+    line = add_line_to_multiply([1000], ["A"], 4, 1000)
+    _ = created(harvest(line, sow(line, plants: 159), seeds))
+    _ = created(record_test(1, sprouted: 1, on_day: a_week_ago))
+    expect plan_of(line).int_at("incoming") == seeds and rate_in(plan_of(line)) == rate
+  })
+}
+
+test "each scoop goes by its own lot, and a packet with an unknown one counts as it was filled" {
+  with_server(() => {
+    line = add_line_to_multiply([100, 900], ["A"], 4, 1000)
+    expect plan_of(line).int_at("multiplication.packets.0.scoops.1.seeds") == 59
+    _ = sow(line, plants: 159)
+    _ = created(record_test(2, sprouted: 50, on_day: a_week_ago))
+    expect plan_of(line).int_at("incoming") == 2580
+
+    change_line(line, `{"assumed_germination_percent":90}`)
+    expect plan_of(line).int_at("incoming") == 2380
+    change_line(line, `{"assumed_germination_percent":null}`)
+    expect plan_of(line).int_at("incoming") == 3180
   })
 }
 
