@@ -4,7 +4,8 @@
 // own claims and model.
 import json { Json }
 import tasks
-import server/scenarios { Reply }
+import time
+import server/scenarios { Reply, move_clock }
 import ./client { breeder, created }
 import ./growth { Rate }
 import ./insurance
@@ -31,7 +32,7 @@ pub type Step =
   | add_lot(Line, seeds: u8)
   | correct_lot(Line, Pick, seeds: u8)
   | delete_lot(Line, Pick)
-  | test_lot(Line, Pick, sprouted: Tenths, day: Few)
+  | test_lot(Line, Pick, sprouted: Tenths, day: Few)  // from two days ago to tomorrow
   | delete_test(Line, Pick)
   | sample(Line, Pick, seeds: u8)
   | sample_all_that_can_go(Line, Pick)
@@ -43,6 +44,8 @@ pub type Step =
   | add_site(priority: Few, ahead: Few, replicates: Few, plants: Tenths)
   | set_priority(Pick, Few)
   | delete_site(Pick)
+  | next_day
+  | next_month  // 30 days on
   | next_season
   | previous_season
   // Multiplies, harvests, tests and moves on, which the steps above would seldom do in that order.
@@ -87,8 +90,9 @@ data Samples is Json { items: List<Sample> }
 
 const seeds_per_test = 10
 
+// A day is counted from the start of the scene.
 data Test { id: Int, day: Int, sprouted: Int }
-data Filling { id: Int, season: Int, site_id: Int?, plants: Int, packets: List<Packet> }
+data Filling { id: Int, season: Int, day: Int, site_id: Int?, plants: Int, packets: List<Packet> }
 data Lot { id: Int, seeds: Int, grown_from: Filling?, tests: List<Test> = [] }
 
 // Each has a trial of its own, which both lines are entered in.
@@ -109,7 +113,7 @@ data Book {
   printed: Plan = Plan {},
 }
 
-data Ledger { season: Int, books: List<Book>, sites: List<Site> = [] }
+data Ledger { season: Int, today: Int = 0, books: List<Book>, sites: List<Site> = [] }
 
 fn Book.used(self, lot: Lot) -> Int {
   scoops = @fillings.flat_map(filling => filling.packets).flat_map(packet => packet.scoops)
@@ -145,13 +149,26 @@ fn Book.has_harvested(self, season: Int) -> Bool {
   @lots.any(lot => lot.grown_from?.season == some(season))
 }
 
+fn Book.living_sown(self, filling: Filling) -> Int {
+  var living = 0
+  for scoop in filling.packets[0].scoops {
+    lot = @lots.first_where(each => each.id == scoop.lot_id) else panic("a used lot is kept")
+    in_time = lot.in_order().filter(test => test.day - filling.day <= 30)
+    percent = @percent(in_time.last()) else return filling.plants
+    living += scoop.seeds * percent / 100
+  }
+
+  living
+}
+
 fn Book.rate(self) -> Rate? {
   var sown = 0, harvested = 0
   for lot in @lots {
     filling = lot.grown_from else continue
     percent = @percent(lot.in_order().first())
     if @ignored_season == some(filling.season) or (percent is none and lot.seeds > 0) { continue }
-    sown += filling.plants
+    if @living_sown(filling) == 0 { continue }  // No harvest here is near a million seeds.
+    sown += @living_sown(filling)
     harvested += lot.seeds * (percent else 0) / 100
   }
 
@@ -165,7 +182,7 @@ fn Book.share_left(self, lot: Lot, living: Int) -> Int {
 
 fn Book.incoming(self, now: Int) -> Int {
   @fillings.filter(each => each.site_id is none and each.season == now).sum(filling => {
-    hoped = filling.plants * (@rate()?.units else 0) / 100
+    hoped = @living_sown(filling) * (@rate()?.units else 0) / 100
     lot = @harvest_of(filling) else return hoped
     if @percent_now(lot) is none { @share_left(lot, hoped) } else { @living(lot) }
   })
@@ -179,7 +196,7 @@ fn Book.at_poor_rate(self, plants: Int) -> Int { plants * (@poor_rate()?.units e
 
 fn Book.poor_incoming(self, now: Int) -> Int {
   @fillings.filter(each => each.site_id is none and each.season == now).sum(filling => {
-    feared = @at_poor_rate(filling.plants)
+    feared = @at_poor_rate(@living_sown(filling))
     lot = @harvest_of(filling) else return max(feared - @per_test, 0)
     if not lot.tests.is_empty() { return @living(lot) }
     untested = if @assumed_percent is none { @share_left(lot, feared) } else { @living(lot) }
@@ -294,7 +311,15 @@ fn Ledger.record(
   packets: [Packet],
 ) {
   edit book = @books[Int(line)]
-  book.fillings.push(Filling { id: created(reply), season: @season, site_id, plants, packets })
+  book.fillings.push(Filling {
+    id: created(reply),
+    season: @season,
+    day: @today,
+    site_id,
+    plants,
+    packets,
+  })
+
   expect book.living_on_shelf(@season) >= book.reserve
 
   shelf = book.shelf(@season)
@@ -417,7 +442,8 @@ fn Book.delete_lot(edit self, pick: Pick) {
 
 fn Book.test_lot(edit self, pick: Pick, sprouted: Int, day: Int) {
   at = position(pick, @lots.size) else return
-  reply = client.record_test(@lots[at].id, sprouted, seeds_per_test, "2027-02-1{day}")
+  date = time.Date { year: 2027, month: 3, day: 1 }.plus_days(day) else panic("it's within years")
+  reply = client.record_test(@lots[at].id, sprouted, seeds_per_test, "{date}")
   if is_done(reply, @left(@lots[at]) >= seeds_per_test) {
     @lots[at].tests.push(Test { id: created(reply), day, sprouted })
   }
@@ -493,6 +519,11 @@ fn Ledger.set_season(edit self, season: Int) {
   if is_done(client.set_season(season), is_allowed) { @season = season }
 }
 
+fn Ledger.pass(edit self, days: Int) {
+  move_clock(24h * days)
+  @today += days
+}
+
 fn Ledger.take_step(edit self, step: Step) {
   match step {
     :fill_site(line, pick) => @fill_site(line, @plan(line), pick)
@@ -512,7 +543,9 @@ fn Ledger.take_step(edit self, step: Step) {
     }
     :correct_lot(line, pick, seeds) => @books[Int(line)].correct_lot(pick, seeds)
     :delete_lot(line, pick) => @books[Int(line)].delete_lot(pick)
-    :test_lot(line, pick, sprouted, day) => @books[Int(line)].test_lot(pick, sprouted, day)
+    :test_lot(line, pick, sprouted, day) => {
+      @books[Int(line)].test_lot(pick, sprouted, @today - 2 + day)
+    }
     :delete_test(line, pick) => @books[Int(line)].delete_test(pick)
     :sample(line, pick, seeds) => @books[Int(line)].sample(pick, Int(seeds) + 1, @season)
     :sample_all_that_can_go(line, pick) => @books[Int(line)].sample_all_that_can_go(pick, @season)
@@ -534,6 +567,8 @@ fn Ledger.take_step(edit self, step: Step) {
     }
     :set_priority(pick, priority) => @set_priority(pick, priority + 1)
     :delete_site(pick) => @delete_site(pick)
+    :next_day => @pass(1)
+    :next_month => @pass(30)
     :next_season => @set_season(@season + 1)
     :previous_season => @set_season(@season - 1)
     :grow_on(line, seeds, sprouted) => {

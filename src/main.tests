@@ -1670,6 +1670,26 @@ test "a margin follows a multiplication through its harvest, its test and the ne
   ]))
 }
 
+// The tests are dated from two days before the packet to 31 days after, and entered in any order.
+test "the seed that was sown follows its lot's tests, by their dates" {
+  line = each(history.Line.all)
+  pause = each(history.Step.next_day, history.Step.next_month)
+  (first_day, second_day, sprouted) = (each(0, 2, 3), each(1, 3), each(0, 4))
+  with_server(() => history.play([
+    :add_lot(line, 60),
+    :fill_multiplication(line),
+    :test_lot(line, 1, 6, first_day),
+    pause,
+    :test_lot(line, 1, sprouted, first_day),
+    :test_lot(line, 1, 8, second_day),
+    :harvest(line, 0, 200),
+    :assume(line, 6, 5),
+    :delete_test(line, 2),
+    :next_season,
+    :assume(line, 0, 5),
+  ]))
+}
+
 test "samples follow a harvest through its test and the next season, whatever the reserve" {
   line = each(history.Line.all)
   (reserve, seeds) = (each(1, 10), each(0, 20, 250))
