@@ -21,11 +21,12 @@ The spec is a short brief. These are the readings that the program takes until t
 12. A promised site that isn't shown at risk is covered even if every harvest to come is poor. That goes by today's poor rate, and doesn't bind a later season's plan.
 13. A sample never changes a line's past rate.
 14. Undoing a sample leaves the line's seed and plan as they'd be if it had never been recorded.
+15. A test counts toward a multiplication's living seed by its date, even if it's entered later.
 
 ## Other rules
 - The reserve is counted in living seeds, over all of a line's lots. It isn't used for multiplication either, so a line that is down to its reserve stands still until the breeder lowers it.
 - A line's `reserve_shortfall` is its reserve less the living seed that counts toward it now, or 0 if the reserve is whole, whatever the cause. A correction is accepted even if it shows that filled packets took the reserve, and they stay filled.
-- A germination test uses up the seeds that it tests. It records what has already happened, so it's accepted even if it takes the line below its reserve.
+- A germination test uses up the seeds that it tests. It records what has already happened, so it's accepted even if it takes the line below its reserve. But by rule 2 its lot has to have those seeds left, so if packets have emptied the lot, a late test needs the lot's weight corrected first.
 - A lot's germination is that of its test with the latest date, or the later entry of that date. A test can't be dated after tomorrow, in UTC.
 - A lot can't be corrected to fewer seeds than have been used, or deleted once any have. That includes its samples.
 - A spill or any other loss is recorded by correcting the lot's weight, which also lowers the line's past rate if the lot is a multiplication's harvest.
@@ -42,10 +43,11 @@ The spec is a short brief. These are the readings that the program takes until t
 - The season begins at 1, and only changes when a breeder sets it. A trial can't be put in a past season, or more than 20 ahead. A past trial still accepts sites and lines, though no plan lists them.
 - Packets are only recorded if they're exactly what the line's plan lists at that moment. Once filled, they stay filled, even if a later test or a higher reserve would have dropped their site. Anyone can undo a filling until its season is over.
 - Once a site has packets, its trial's season and plots can't change, the site, the trial and the line's entry can't be deleted, and the current season can't go back before theirs.
-- A line's past rate is the living seed harvested, by each lot's first test, over the living seed sown, pooled over its multiplications and rounded down to two places. A line with no rate, or a rate of 1 or less, isn't multiplied.
+- A multiplication's living seed sown is the sum over its scoops, each rounded down. A scoop goes by its lot's latest test that's dated at most 30 days after the day, in UTC, on which the packet was recorded, or else by the germination that the line now assumes. If any scoop has neither, the packet counts as the plants that it was filled for. Its expected harvest, its poor harvest and the past rate all go by that count, but the recorded packet stays as it is.
+- A line's past rate is the living seed harvested, by each lot's first test, over the living seed sown, pooled over its multiplications and rounded down to two places. A multiplication is left out if it has no living seed, or over a million living seeds harvested for each. A line with no rate, or a rate of 1 or less, isn't multiplied.
 - A multiplication has one harvest, of at most a million seeds a plant, which can be packed from the next season on. Until then it doesn't count toward the reserve. If it isn't recorded by that season, nothing is expected of it.
 - Once a harvest is recorded for any of a line's multiplications of the current season, even a harvest of nothing, the line's sowing is over for that season. Its plan lists no multiplication, and recording one gets 409. Its sites are decided on what's on the shelf, what's harvested or still in the field, and what later seasons can multiply. Deleting the harvest opens the sowing again. A late entry of an earlier season's harvest doesn't end it.
-- The poor rate is the line's rate, assumed or measured, less its margin, rounded down to two places. A multiplication's poor harvest is its plants times that, rounded down, less `seeds_per_test`, and never below 0.
+- The poor rate is the line's rate, assumed or measured, less its margin, rounded down to two places. A multiplication's poor harvest is its living seed sown times that, rounded down, less `seeds_per_test`, and never below 0.
 - When harvests are taken to be poor, each of this season's recorded multiplications counts as it does in `incoming`, but at the poor rate, less `seeds_per_test` until its harvest has a test, and never below 0. So the margin doesn't cut a harvest whose living seed is known. Each later season holds its spare seed or multiplies it, for one poor harvest, with the usual allowances for rounding.
 - A promised site is at risk if, once the plan's packets are filled and with poor harvests, the seed beyond the reserve wouldn't cover it, the promised sites decided before it, and the promised sites of earlier seasons, which get packed first.
 - Sites are decided and packed at the full rate. From the seed that they leave, the plan multiplies the fewest plants that leave no site at risk. Failing that, it's the most plants that leave the reserve whole and keep every promise, if their poor harvest is more than the plants sown, and otherwise what it would be with both settings at 0. A line that's below its reserve, or whose harvest is in, multiplies nothing, but still shows its sites at risk.

@@ -37,6 +37,8 @@ The line has 220 living seeds beyond its reserve. The plan lists two packets of 
 
 That harvest ends the line's sowing for the season, so if it's short, the plan drops the lost sites at once. A winter nursery therefore needs a season number of its own.
 
+A germination test can be entered after a multiplication's packet. It still counts toward the living seed that was sown, and so toward `incoming` and the line's rate, if it's dated at most 30 days after the packet was recorded, in UTC. A test that's dated later is put down to aging, and only affects what's left of the lot, even if the seed was poor all along.
+
 To send some of it to a lab, record a sample just before you fill the packet. The reply has the `grams` to weigh out, which here is 1.025:
 
     api POST /lots/2/samples '{"recipient": "Quality lab", "seeds": 25}'
@@ -104,7 +106,7 @@ A proof covers every input, but only the calls that return, and it can't see wha
 - If it isn't too late to sow, and sowing all that's spare would cover those sites, the plan leaves none of them at risk, with no more plants than that takes.
 - Otherwise there are only extra plants if the poor harvest is more than the plants sown, and no larger number would gain too, leave the reserve and keep every promise.
 
-Also proved is the arithmetic from weights to seeds, from a lot's tests to its living seed, and from harvests to the line's rate and to what's expected from the field. The rate goes by the seeds that were harvested, and not by those that are left.
+Also proved is the arithmetic from weights to seeds, from a lot's tests to its living seed, from a multiplication's scoops and their tests to the living seed sown, and from that and the harvests to the line's rate and to what's expected from the field. The rate goes by the seeds that were harvested, and not by those that are left.
 
 **Proved of the two routes that record packets:** they only save packets that the line's plan lists in the same transaction, and that the technician sent.
 
@@ -122,7 +124,7 @@ Also proved is the arithmetic from weights to seeds, from a lot's tests to its l
 Each plan also checks that its lots and sites were read in order of their ids, which the proofs rely on. Each sample checks that its lot was read only once, and that no lot is from a later season.
 
 **Only tested:**
-- The SQL that reads a plan's rows, which chooses a lot's first and latest tests, adds up its used seeds and finds the open sites and each multiplication's harvest, the code that hands those rows on, and the SQL that saves a filling or a sample. src/history.tests takes two lines through generated fillings, samples, undoings, harvests, tests and changes of margin and season, and after each step compares their stock, samples and plans with a plain ledger.
+- The SQL that reads a plan's rows, which chooses a lot's first and latest tests and the test that each sown scoop goes by, adds up its used seeds and finds the open sites and each multiplication's harvest, the code that hands those rows on, and the SQL that saves a filling or a sample. src/history.tests takes two lines through generated fillings, samples, undoings, harvests, tests and changes of margin, date and season, and after each step compares their stock, samples and plans with a plain ledger.
 - That a sample has the right `grams` and leaves the seeds harvested, and so the past rate, as they were, that undoing it restores the line's seed and plan, and that it can't be undone after its season.
 - That packets which the plan lists are accepted, and only once, even with several technicians at once or a lost reply.
 - What happens within those allowances for rounding. A plain planner that counts a seed at a time has to agree on every site, packet and plant, including the extra plants. That's also all that checks that a margin never leads to fewer plants.

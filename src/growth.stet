@@ -12,7 +12,12 @@ pub type Margin = Int where 0 <= it <= 90
 pub type SeedsPerTest = Int where 0 <= it <= 1000
 
 // A multiplication that has been harvested.
-pub data Crop { sown: Seeds, harvested: Seeds } where sown > 0 and harvested <= sown * 1_000_000
+pub data Crop { sown: Int, harvested: Seeds } where is_plausible(sown, harvested)
+
+// Whether some Rate takes the one to the other.
+pub fn is_plausible(sown: Int, harvested: Seeds) -> Bool {
+  sown > 0 and harvested.ceil_div(1_000_000) <= sown
+}
 
 // Pools the crops, so that a large one counts for more than a small one. It's rounded down.
 pub fn past_rate(crops: [Crop]) -> Rate? {
@@ -27,7 +32,7 @@ pub fn past_rate(crops: [Crop]) -> Rate? {
 
 pub spec fn harvest_of(plants: Int, rate: Rate) -> Int { plants * rate.units / 100 }
 
-pub fn expected_harvest(plants: Seeds, rate: Rate) -> Int {
+pub fn expected_harvest(plants: Size, rate: Rate) -> Int {
   claim result == harvest_of(plants, rate)
 
   Int(i128(plants) * rate.units / 100)

@@ -1164,6 +1164,26 @@ test "each scoop goes by its own lot, and a packet with an unknown one counts as
   })
 }
 
+test "a packet can turn out to have more living seed than the heaviest lot has seeds" {
+  with_server(() => {
+    line = add_line("B-17")
+    change_line(line, `{"assumed_germination_percent":100,"assumed_rate":2}`)
+    heaviest = `{"grams":10000000,"thousand_seed_grams":0.01}`
+    lots = List.filled_by(3, _ => created(breeder().post("/lines/{line}/lots", heaviest)))
+    tests = lots.map(lot => created(record_test(lot, sprouted: 1, tested: 10_000)))
+    sites = List.filled_by(250, at => "Site {at}")
+    add_trial(line, 2, 20, 100_000, sites.map(name => name[..]), first_priority: 1)
+    plants = plan_of(line).int_at("multiplication.plants")
+    sown = sow(line, plants)
+
+    for test in tests { expect breeder().delete("/tests/{test}").status() == 204 }
+    expect plants > 200_000_000 and plan_of(line).int_at("incoming") == plants * 10_000 * 2
+
+    _ = created(harvest(line, sown, seeds: 0))
+    expect rate_in(plan_of(line)) == "0.00 measured"
+  })
+}
+
 // ## A reserve that's short
 
 // Of the program's only line, in all three places that show them.

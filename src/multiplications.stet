@@ -1,25 +1,79 @@
 // A line's multiplications: the rate that the harvested ones show, and what this season's will add.
+import json { Json }
 import sql { Row }
 import server/db { Tx }
 import ./access
 import ./growth { Crop, Rate, SeedsPerTest, harvest_of }
 import ./lines { Line }
 import ./season { Season }
-import ./seed { Seeds }
+import ./seed { Germination, Seeds, sprouts }
 import ./stock
 
-// Seed that has been packed for multiplication plots.
-pub data Sown is Row { id: Int, season: Season, plants: Seeds, lot_id: Int? }
+// A test that's dated longer than this after a packet shows how its lot has aged since.
+const days_until_aging = 30
+
+// `test` is the lot's latest that isn't put down to aging.
+data Scoop is Json { seeds: Seeds, test: Germination? }
+
+data SownRow is Row {
+  id: Int,
+  season: Season,
+  plants: Seeds,  // that it was filled for
+  scoops: json.AsText<List<Scoop>>,
+  lot_id: Int?,
+}
+
+// A packet can have all of a line's 500 lots, and turn out better than it was filled for.
+type Living = Int where 0 <= it <= 500_000_000_000_000
+
+// Seed that has been packed for multiplication plots. `lot_id` is its harvest.
+pub data Sown { id: Int, season: Season, living: Living, lot_id: Int? }
 
 pub fn of_line(edit tx: Tx, line: Line) -> List<Sown> {
-  tx.all<Sown>("""
-    select filling.id, filling.season, filling.plants_per_packet as plants, lot.id as lot_id
+  rows = tx.all<SownRow>("""
+    select filling.id, filling.season, filling.plants_per_packet as plants, lot.id as lot_id,
+      to_jsonb(array(select jsonb_build_object('seeds', scoop.seeds, 'test',
+          (select jsonb_build_object('sprouted', sprouted, 'tested', tested) from {access.tests()}
+            where germination_test.lot_id = scoop.lot_id
+              and tested_on <= (filling.filled_at at time zone 'UTC')::date + {days_until_aging}::int
+            order by tested_on desc, germination_test.id desc limit 1))
+        from {access.scoops()} where scoop.filling_id = filling.id)) as scoops
     from {access.fillings()} left join {access.lots()} on lot.multiplication_id = filling.id
     where filling.line_id = {line.id} and filling.site_id is null order by filling.id
     """)
+
+  rows.map(row => Sown {
+    id: row.id,
+    season: row.season,
+    living: row.living(line.assumed_germination()),
+    lot_id: row.lot_id,
+  })
+}
+
+fn SownRow.living(self, assumed: Germination?) -> Int {
+  spec scoops = @scoops.value
+  claim if assumed is none and scoops.any(scoop => scoop.test is none) {
+    result == @plants
+  } else {
+    result == scoops.sum(scoop => scoop.plants(assumed))
+  }
+
+  var living = 0
+  for at, scoop in @scoops.value {
+    invariant living == scoops[..at].sum(each => each.plants(assumed))
+
+    germination = scoop.test else assumed else return @plants
+    living += germination.living(scoop.seeds)
+  }
+
+  living
 }
 
 // ## Terms for the claims
+
+spec fn Scoop.plants(self, assumed: Germination?) -> Int {
+  if (@test else assumed) is some(known) { sprouts(@seeds, known) } else { 0 }
+}
 
 spec fn Sown.lot_in(self, lots: [stock.Lot]) -> stock.Lot? {
   if @lot_id is some(id) { lots.first_where(lot => lot.id == id) } else { none }
@@ -27,11 +81,13 @@ spec fn Sown.lot_in(self, lots: [stock.Lot]) -> stock.Lot? {
 
 // The living seed that it gave, if it counts toward the line's rate.
 spec fn Sown.counted_yield(self, lots: [stock.Lot], ignored: [Season]) -> Seeds? {
-  if ignored.has(@season) { none } else { @lot_in(lots)?.living_at_harvest }
+  harvested = try @lot_in(lots)?.living_at_harvest
+  is_plausible = @living > 0 and harvested <= 1_000_000 * @living
+  if is_plausible and not ignored.has(@season) { harvested } else { none }
 }
 
-spec fn counted_plants(sown: [Sown], lots: [stock.Lot], ignored: [Season]) -> Int {
-  sown.sum(each => if each.counted_yield(lots, ignored) is none { 0 } else { each.plants })
+spec fn counted_sowings(sown: [Sown], lots: [stock.Lot], ignored: [Season]) -> Int {
+  sown.sum(each => if each.counted_yield(lots, ignored) is none { 0 } else { each.living })
 }
 
 spec fn counted_harvests(sown: [Sown], lots: [stock.Lot], ignored: [Season]) -> Int {
@@ -40,8 +96,8 @@ spec fn counted_harvests(sown: [Sown], lots: [stock.Lot], ignored: [Season]) -> 
 
 // The pooled rate, in hundredths.
 pub spec fn measured_rate(sown: [Sown], lots: [stock.Lot], ignored: [Season]) -> Int? {
-  plants = counted_plants(sown, lots, ignored)
-  if plants == 0 { none } else { 100 * counted_harvests(sown, lots, ignored) / plants }
+  living = counted_sowings(sown, lots, ignored)
+  if living == 0 { none } else { 100 * counted_harvests(sown, lots, ignored) / living }
 }
 
 // What a lot has left of the living seed that it was harvested with.
@@ -55,8 +111,8 @@ spec fn share_left(lot: stock.Lot, living: Int) -> Int {
 // A harvest that has been recorded takes the place of what the rate promised.
 spec fn Sown.expected(self, lots: [stock.Lot], rate: Rate) -> Int {
   match @lot_in(lots) {
-    none => harvest_of(@plants, rate)
-    some(lot) if lot.germination is none => share_left(lot, harvest_of(@plants, rate))
+    none => harvest_of(@living, rate)
+    some(lot) if lot.germination is none => share_left(lot, harvest_of(@living, rate))
     some(lot) => lot.plants_from(lot.seeds_left)
   }
 }
@@ -93,7 +149,7 @@ pub proof fn poor_field_gives_no_more(
 
   prove every each in sown { each.expected(lots, poor_rate) <= each.expected(lots, rate) } by {
     if each.lot_in(lots) is some(lot) {
-      more_leaves_more(lot, harvest_of(each.plants, poor_rate), harvest_of(each.plants, rate))
+      more_leaves_more(lot, harvest_of(each.living, poor_rate), harvest_of(each.living, rate))
     }
   }
 }
@@ -109,18 +165,21 @@ fn Sown.harvest(self, lots: [stock.Lot]) -> stock.Lot? {
   lots.first_where(lot => lot.id == id) else panic("a harvest is a lot of the same line")
 }
 
-// Leaves out those that haven't been harvested, or whose germination isn't known yet.
+// Leaves out those that haven't been harvested, or whose germination isn't known yet, and those
+// that gave more than their living seed could have.
 pub fn past_rate(sown: [Sown], lots: [stock.Lot], ignored: [Season]) -> Rate? {
   claim result?.units == measured_rate(sown, lots, ignored)
 
   var crops = List<Crop>()
   for at, each in sown {
-    invariant crops.sum(crop => crop.sown) == counted_plants(sown[..at], lots, ignored)
+    invariant crops.sum(crop => crop.sown) == counted_sowings(sown[..at], lots, ignored)
     invariant crops.sum(crop => crop.harvested) == counted_harvests(sown[..at], lots, ignored)
 
     if ignored.has(each.season) { continue }
     harvested = each.harvest(lots)?.living_at_harvest else continue
-    crops.push(Crop { sown: each.plants, harvested })
+    if growth.is_plausible(each.living, harvested) {
+      crops.push(Crop { sown: each.living, harvested })
+    }
   }
 
   growth.past_rate(crops)
@@ -150,7 +209,7 @@ pub fn incoming(
   }
 
   sown.filter(each => each.season == now).sum(each => {
-    expected = growth.expected_harvest(each.plants, rate)
+    expected = growth.expected_harvest(each.living, rate)
     lot = each.harvest(lots) else return max(expected - per_test, 0)
 
     living = if lot.germination is none { presumed_living(lot, expected) } else { lot.living }
