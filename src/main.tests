@@ -1184,6 +1184,63 @@ test "a packet can turn out to have more living seed than the heaviest lot has s
   })
 }
 
+// ## A rate waits for the whole season
+
+// In 2027, a line has 59 plants and 1 extra one in the field, and seed for the first two of its six
+// sites. Returns the line and those two multiplications.
+fn add_twice_sown_line() -> (Int, Int, Int) {
+  line = add_line_to_multiply([100], ["A", "B"], 3, 200)
+  most = sow(line, plants: 59)
+  change_line(line, `{"harvest_margin_percent":2}`)
+  single = sow(line, plants: 1)
+  add_trial(line, 2028, 3, 200, ["C", "D", "E", "F"], first_priority: 3)
+  (line, most, single)
+}
+
+test "one plant's harvest doesn't set the rate for those that are still standing" {
+  with_server(() => {
+    (line, most, single) = add_twice_sown_line()
+    _ = created(harvest(line, single, seeds: 65))
+    plan = plan_of(line)
+    expect plan.int_at("incoming") == 1245 and rate_in(plan) == "20.00 assumed"
+    expect not lists_multiplication(plan) and sites_in(plan, "later_sites") == "A B"
+
+    _ = created(harvest(line, most, seeds: 1180))
+    expect rate_in(plan_of(line)) == "20.75 measured"
+    expect sites_in(plan_of(line), "later_sites") == "A B"
+  })
+}
+
+test "a season's harvests stop waiting once the rest is undone, or the season is over" {
+  is_undone = each(true, false)
+  with_server(() => {
+    (line, most, single) = add_twice_sown_line()
+    _ = created(harvest(line, single, seeds: 65))
+    expect rate_in(plan_of(line)) == "20.00 assumed"
+
+    if is_undone {
+      expect breeder().delete("/fillings/{most}").status() == 204
+    } else {
+      expect set_season(2028).status() == 200
+    }
+
+    expect rate_in(plan_of(line)) == "65.00 measured"
+  })
+}
+
+test "a rate also waits for a harvest whose living seed isn't known" {
+  with_server(() => {
+    (line, most, single) = add_twice_sown_line()
+    change_line(line, `{"assumed_germination_percent":null}`)
+    (small, large) = (created(harvest(line, single, 65)), created(harvest(line, most, 1180)))
+    _ = created(record_test(small, sprouted: 10, tested: 10))
+    expect rate_in(plan_of(line)) == "20.00 assumed" and plan_of(line).int_at("incoming") == 1235
+
+    _ = created(record_test(large, sprouted: 10, tested: 10))
+    expect rate_in(plan_of(line)) == "20.75 measured"
+  })
+}
+
 // ## A reserve that's short
 
 // Of the program's only line, in all three places that show them.
