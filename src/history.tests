@@ -161,15 +161,31 @@ fn Book.living_sown(self, filling: Filling) -> Int {
   living
 }
 
-fn Book.rate(self) -> Rate? {
+fn Book.sown_in(self, season: Int) -> List<Filling> {
+  @fillings.filter(each => each.site_id is none and each.season == season)
+}
+
+fn Book.living_at_harvest(self, lot: Lot) -> Int? {
+  if lot.seeds == 0 { return 0 }
+  @percent(lot.in_order().first()).map(percent => lot.seeds * percent / 100)
+}
+
+fn Book.rate(self, now: Int) -> Rate? {
+  is_all_in = @sown_in(now).all(filling => {
+    @harvest_of(filling) is some(lot) and @living_at_harvest(lot) is not none
+  })
+
   var sown = 0, harvested = 0
   for lot in @lots {
     filling = lot.grown_from else continue
-    percent = @percent(lot.in_order().first())
-    if @ignored_season == some(filling.season) or (percent is none and lot.seeds > 0) { continue }
+    living = @living_at_harvest(lot) else continue
+    if @ignored_season == some(filling.season) or (filling.season == now and not is_all_in) {
+      continue
+    }
+
     if @living_sown(filling) == 0 { continue }  // No harvest here is near a million seeds.
     sown += @living_sown(filling)
-    harvested += lot.seeds * (percent else 0) / 100
+    harvested += living
   }
 
   if sown == 0 { @assumed_rate } else { Rate.units(100 * harvested / sown) }
@@ -181,22 +197,24 @@ fn Book.share_left(self, lot: Lot, living: Int) -> Int {
 }
 
 fn Book.incoming(self, now: Int) -> Int {
-  @fillings.filter(each => each.site_id is none and each.season == now).sum(filling => {
-    hoped = @living_sown(filling) * (@rate()?.units else 0) / 100
+  @sown_in(now).sum(filling => {
+    hoped = @living_sown(filling) * (@rate(now)?.units else 0) / 100
     lot = @harvest_of(filling) else return hoped
     if @percent_now(lot) is none { @share_left(lot, hoped) } else { @living(lot) }
   })
 }
 
-fn Book.poor_rate(self) -> Rate? {
-  @rate().map(rate => Rate.units(rate.units * (100 - @margin) / 100))
+fn Book.poor_rate(self, now: Int) -> Rate? {
+  @rate(now).map(rate => Rate.units(rate.units * (100 - @margin) / 100))
 }
 
-fn Book.at_poor_rate(self, plants: Int) -> Int { plants * (@poor_rate()?.units else 0) / 100 }
+fn Book.at_poor_rate(self, plants: Int, now: Int) -> Int {
+  plants * (@poor_rate(now)?.units else 0) / 100
+}
 
 fn Book.poor_incoming(self, now: Int) -> Int {
-  @fillings.filter(each => each.site_id is none and each.season == now).sum(filling => {
-    feared = @at_poor_rate(@living_sown(filling))
+  @sown_in(now).sum(filling => {
+    feared = @at_poor_rate(@living_sown(filling), now)
     lot = @harvest_of(filling) else return max(feared - @per_test, 0)
     if not lot.tests.is_empty() { return @living(lot) }
     untested = if @assumed_percent is none { @share_left(lot, feared) } else { @living(lot) }
@@ -240,7 +258,7 @@ fn Ledger.plan(self, line: Line) -> Plan {
   supply = planner.Supply {
     store: packing.Store { lots, reserve: book.reserve },
     incoming: book.incoming(@season),
-    rate: book.rate() else 0,
+    rate: book.rate(@season) else 0,
     can_sow: not book.has_harvested(@season),
   }
 
@@ -260,8 +278,8 @@ fn Ledger.plan(self, line: Line) -> Plan {
     available: max(book.living_on_shelf(@season) - book.reserve, 0),
     reserve_shortfall: book.shortfall(@season),
     incoming: book.incoming(@season),
-    rate: book.rate(),
-    poor_rate: book.poor_rate(),
+    rate: book.rate(@season),
+    poor_rate: book.poor_rate(@season),
   }
 
   var promised = List<planner.Site>()
@@ -277,7 +295,7 @@ fn Ledger.plan(self, line: Line) -> Plan {
   }
 
   poor = insurance.Poor {
-    rate: book.poor_rate() else 0,
+    rate: book.poor_rate(@season) else 0,
     seeds_per_test: book.per_test,
     incoming: book.poor_incoming(@season),
   }
@@ -291,7 +309,7 @@ fn Ledger.plan(self, line: Line) -> Plan {
     plan.multiplication = Multiplication {
       plants: sowing.plants,
       extra_plants: sowing.plants - planned.allotment.sowing.plants,
-      poor_harvest: max(book.at_poor_rate(sowing.plants) - book.per_test, 0),
+      poor_harvest: max(book.at_poor_rate(sowing.plants, @season) - book.per_test, 0),
       packets: by_lot_id(sowing.packets, shelf),
     }
   }
@@ -337,8 +355,9 @@ fn Ledger.record(
   expect packets.size == (@sites.first_where(site => some(site.id) == site_id)?.replicates else 1)
 }
 
-// Rules 2, 9 and 10, and through the planner, rules 5, 6 and 12. It's given no margin, which checks
-// rule 11. Its rates don't look at samples, and it forgets one that's undone, for rules 13 and 14.
+// Rules 2, 9, 10, 15 and 16, and through the planner, rules 5, 6 and 12. It's given no margin,
+// which checks rule 11. Its rates don't look at samples, and it forgets one that's undone, for
+// rules 13 and 14.
 fn Ledger.check(self) {
   plans = json.decode<Plans>(breeder().get("/plans").body).items
   for line in Line.all {

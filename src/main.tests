@@ -1767,6 +1767,28 @@ test "the seed that was sown follows its lot's tests, by their dates" {
   ]))
 }
 
+// A higher margin lists a second multiplication, which is harvested before or after the first.
+test "a rate follows two multiplications of a season, with or without an earlier season's" {
+  (pick, germination, has_past) = (each(0, 1), each(0, 9), each(false, true))
+  past: List<history.Step> = if has_past { [:grow_on(:second, 250, 9)] } else { [] }
+  steps: List<history.Step> = [
+    :add_lot(:second, 200),
+    :add_site(0, 1, 3, 10),
+    :fill_multiplication(:second),
+    :set_margin(:second, 4, 3),
+    :fill_multiplication(:second),
+    :assume(:second, germination, 4),
+    :harvest(:second, pick, 200),
+    :test_lot(:second, 0, 9, 1),
+    :harvest(:second, 1 - pick, 90),
+    :test_lot(:second, 0, 7, 1),
+    :delete_test(:second, 1),
+    :next_season,
+  ]
+
+  with_server(() => history.play(past + steps))
+}
+
 test "samples follow a harvest through its test and the next season, whatever the reserve" {
   line = each(history.Line.all)
   (reserve, seeds) = (each(1, 10), each(0, 20, 250))

@@ -100,6 +100,18 @@ pub spec fn measured_rate(sown: [Sown], lots: [stock.Lot], ignored: [Season]) ->
   if living == 0 { none } else { 100 * counted_harvests(sown, lots, ignored) / living }
 }
 
+// A rate goes by all of the current season's harvests, or by none of them.
+pub spec fn seasons_left_out(
+  sown: [Sown],
+  lots: [stock.Lot],
+  ignored: [Season],
+  now: Season,
+) -> [Season] {
+  has_unknown =
+    sown.any(each => each.season == now and each.lot_in(lots)?.living_at_harvest is none)
+  if has_unknown { ignored + [now] } else { ignored }
+}
+
 // What a lot has left of the living seed that it was harvested with.
 spec fn share_left(lot: stock.Lot, living: Int) -> Int {
   claim if living >= 0 { 0 <= result <= lot.seeds_left }

@@ -323,7 +323,9 @@ fn make_plan(line: Line, now: Season, lots: [stock.Lot], sown: [Sown], sites: [S
   claim every site in sites { result.lists().times_listed(site.site_id) == 1 }
 
   // The rate and the seed in the field follow from the records.
-  claim match multiplications.measured_rate(sown, lots, line.settings.value.ignored_seasons) {
+  spec left_out =
+    multiplications.seasons_left_out(sown, lots, line.settings.value.ignored_seasons, now)
+  claim match multiplications.measured_rate(sown, lots, left_out) {
     some(units) => result.rate?.units == some(units)
     none => result.rate == line.settings.value.assumed_rate
   }
