@@ -5,6 +5,7 @@ The spec is a short brief. These are the readings that the program takes until t
 
 - **13. May a sample take the reserve, or come from a line that's below it?** A sample is a packet, so by rule 1 it gets 409 unless it leaves the whole reserve. This season's harvest doesn't count toward the reserve yet, but it's what will make up a short one. So a line that's below its reserve can give a sample of that harvest, if the shelf and this season's recorded harvests still add up to the reserve. It gives none from the shelf, even from a lot that's dead or has no known germination. To send one anyway, a breeder lowers the reserve. The alternative is to allow any sample that takes none of the living seed that counts now, which could give away the last of a line.
 - **14. What does a sample cost a harvest whose germination isn't known?** It takes its share. Such a harvest counts for what the rate expected, or for its seeds if those are fewer, so sampling a tenth of its seeds takes a tenth off that, rounded down, in `incoming` and at the poor rate. The alternative is to count it in full while it has that many seeds left, which would promise sites on seed that has been sent away, against rules 6 and 12.
+- **15. If one of this season's multiplications is left out of the rate, do the others still count?** One with no living seed, or with over a million harvested for each, is left out, yet by rule 16 a rate never goes by part of the season's harvests. The others do count, once every harvest of the season is known, since nothing is then left standing to be misjudged. The alternative is to leave the whole season out until it's over.
 
 ## Rules that must always hold
 1. A line's protected reserve is never put into packets, and that includes the packet for extra plants, and samples.
@@ -22,6 +23,7 @@ The spec is a short brief. These are the readings that the program takes until t
 13. A sample never changes a line's past rate.
 14. Undoing a sample leaves the line's seed and plan as they'd be if it had never been recorded.
 15. A test counts toward a multiplication's living seed by its date, even if it's entered later.
+16. A line's rate never goes by part of the current season's harvests.
 
 ## Other rules
 - The reserve is counted in living seeds, over all of a line's lots. It isn't used for multiplication either, so a line that is down to its reserve stands still until the breeder lowers it.
@@ -45,6 +47,7 @@ The spec is a short brief. These are the readings that the program takes until t
 - Once a site has packets, its trial's season and plots can't change, the site, the trial and the line's entry can't be deleted, and the current season can't go back before theirs.
 - A multiplication's living seed sown is the sum over its scoops, each rounded down. A scoop goes by its lot's latest test that's dated at most 30 days after the day, in UTC, on which the packet was recorded, or else by the germination that the line now assumes. If any scoop has neither, the packet counts as the plants that it was filled for. Its expected harvest, its poor harvest and the past rate all go by that count, but the recorded packet stays as it is.
 - A line's past rate is the living seed harvested, by each lot's first test, over the living seed sown, pooled over its multiplications and rounded down to two places. A multiplication is left out if it has no living seed, or over a million living seeds harvested for each. A line with no rate, or a rate of 1 or less, isn't multiplied.
+- The current season's harvests only count toward a line's rate once each of its multiplications of that season has a harvest whose living seed is known. That includes one of dead seed, for which a harvest of nothing will do. Until then they still count in `incoming`, and still end the sowing. Earlier seasons' harvests don't wait.
 - A multiplication has one harvest, of at most a million seeds a plant, which can be packed from the next season on. Until then it doesn't count toward the reserve. If it isn't recorded by that season, nothing is expected of it.
 - Once a harvest is recorded for any of a line's multiplications of the current season, even a harvest of nothing, the line's sowing is over for that season. Its plan lists no multiplication, and recording one gets 409. Its sites are decided on what's on the shelf, what's harvested or still in the field, and what later seasons can multiply. Deleting the harvest opens the sowing again. A late entry of an earlier season's harvest doesn't end it.
 - The poor rate is the line's rate, assumed or measured, less its margin, rounded down to two places. A multiplication's poor harvest is its living seed sown times that, rounded down, less `seeds_per_test`, and never below 0.

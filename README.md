@@ -35,7 +35,7 @@ The line has 220 living seeds beyond its reserve. The plan lists two packets of 
     api POST /lines/1/multiplications '{"packets": [{"scoops": [{"lot_id": 1, "seeds": 115}]}]}'
     api POST /lines/1/lots '{"multiplication_id": 2, "grams": 80, "thousand_seed_grams": 41}'
 
-That harvest ends the line's sowing for the season, so if it's short, the plan drops the lost sites at once. A winter nursery therefore needs a season number of its own.
+That harvest ends the line's sowing for the season, so if it's short, the plan drops the lost sites at once. A winter nursery therefore needs a season number of its own. If a line has several multiplications in the current season, their harvests don't count toward its rate until all of them are recorded and their living seed is known.
 
 A germination test can be entered after a multiplication's packet. It still counts toward the living seed that was sown, and so toward `incoming` and the line's rate, if it's dated at most 30 days after the packet was recorded, in UTC. A test that's dated later is put down to aging, and only affects what's left of the lot, even if the seed was poor all along.
 
@@ -91,6 +91,7 @@ A proof covers every input, but only the calls that return, and it can't see wha
 - Each open site is packed now, promised for later or dropped, and only one of those. A site that's packed has a packet for every plot.
 - What's held back, multiplied and already in the field covers every site that's promised, if harvests match the rate, seed keeps its germination and no more of it goes to tests or samples. Testing a harvest can therefore cost a promised site, unless `seeds_per_test` allows for it. So can leaving it untested, if the line has no assumed germination, since next season it counts for nothing.
 - Once a harvest of one of this season's multiplications is recorded, it lists no multiplication, so no site is promised on the strength of sowing more.
+- Its `rate` leaves out all of this season's harvests until each of this season's multiplications has one whose living seed is known.
 - It promises, drops and multiplies just as the next two lists say.
 - The sites and their packets are worked out from the shelf, the reserve, the field and the full rate, and not from the margin or `seeds_per_test`. With both at 0, no site is at risk and there are no extra plants.
 - Its `poor_rate`, `poor_harvest` and each `at_risk` are just as NOTES.md defines them. If every harvest to come is poor, at today's poor rate, there's still seed enough for all of the sites that aren't at risk, taken together. Telling which harvests still have to lose `seeds_per_test` is only tested.

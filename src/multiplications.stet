@@ -112,6 +112,12 @@ pub spec fn seasons_left_out(
   if has_unknown { ignored + [now] } else { ignored }
 }
 
+proof fn ignoring_removes(sown: [Sown], lots: [stock.Lot], ignored: [Season], season: Season) {
+  spec others = sown.filter(each => each.season != season)
+  claim counted_sowings(sown, lots, ignored + [season]) == counted_sowings(others, lots, ignored)
+  claim counted_harvests(sown, lots, ignored + [season]) == counted_harvests(others, lots, ignored)
+}
+
 // What a lot has left of the living seed that it was harvested with.
 spec fn share_left(lot: stock.Lot, living: Int) -> Int {
   claim if living >= 0 { 0 <= result <= lot.seeds_left }
@@ -178,16 +184,27 @@ fn Sown.harvest(self, lots: [stock.Lot]) -> stock.Lot? {
 }
 
 // Leaves out those that haven't been harvested, or whose germination isn't known yet, and those
-// that gave more than their living seed could have.
-pub fn past_rate(sown: [Sown], lots: [stock.Lot], ignored: [Season]) -> Rate? {
-  claim result?.units == measured_rate(sown, lots, ignored)
+// that gave more than their living seed could have. This season's wait for each other, so that a
+// few early plants don't set the rate for the whole field.
+pub fn past_rate(sown: [Sown], lots: [stock.Lot], ignored: [Season], now: Season) -> Rate? {
+  spec left_out = seasons_left_out(sown, lots, ignored, now)
+  claim result?.units == measured_rate(sown, lots, left_out)
 
+  // What's still standing is never expected at a rate that this season has had a part in.
+  claim if sown.any(each => each.season == now and each.lot_id is none) {
+    result?.units == measured_rate(sown.filter(each => each.season != now), lots, ignored)
+  } by {
+    ignoring_removes(sown, lots, ignored, now)
+  }
+
+  is_all_in =
+    sown.all(each => each.season != now or each.harvest(lots)?.living_at_harvest is not none)
   var crops = List<Crop>()
   for at, each in sown {
-    invariant crops.sum(crop => crop.sown) == counted_sowings(sown[..at], lots, ignored)
-    invariant crops.sum(crop => crop.harvested) == counted_harvests(sown[..at], lots, ignored)
+    invariant crops.sum(crop => crop.sown) == counted_sowings(sown[..at], lots, left_out)
+    invariant crops.sum(crop => crop.harvested) == counted_harvests(sown[..at], lots, left_out)
 
-    if ignored.has(each.season) { continue }
+    if ignored.has(each.season) or (each.season == now and not is_all_in) { continue }
     harvested = each.harvest(lots)?.living_at_harvest else continue
     if growth.is_plausible(each.living, harvested) {
       crops.push(Crop { sown: each.living, harvested })

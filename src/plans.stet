@@ -414,7 +414,7 @@ fn make_plan(line: Line, now: Season, lots: [stock.Lot], sown: [Sown], sites: [S
   }
 
   settings = line.settings.value
-  past_rate = multiplications.past_rate(sown, lots, settings.ignored_seasons)
+  past_rate = multiplications.past_rate(sown, lots, settings.ignored_seasons, now)
   known_rate = past_rate else settings.assumed_rate
   rate = known_rate else 0  // With no rate, no harvest can be counted on.
   poor_rate = growth.poor_rate(rate, settings.harvest_margin_percent)
