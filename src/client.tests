@@ -34,8 +34,14 @@ pub fn weights_of(seeds: Int) -> json.Writer {
   json.object().put("grams", seed.Grams.units(seeds * 40)).put("thousand_seed_grams", 40)
 }
 
-pub fn add_lot(line: Int, seeds: Int) -> Int {
-  created(breeder().post("/lines/{line}/lots", weights_of(seeds).finish()))
+pub fn post_lot(line: Int, take body: json.Writer) -> Reply {
+  breeder().post("/lines/{line}/lots", body.finish())
+}
+
+pub fn add_lot(line: Int, seeds: Int) -> Int { created(post_lot(line, weights_of(seeds))) }
+
+pub fn add_other_seed(line: Int, seeds: Int) -> Int {
+  created(post_lot(line, weights_of(seeds).put("is_other_seed", true)))
 }
 
 pub fn record_test(
@@ -102,8 +108,7 @@ pub fn fill_multiplication(plan: Reply) -> Reply {
 }
 
 pub fn harvest(line: Int, multiplication: Int, seeds: Int) -> Reply {
-  body = weights_of(seeds).put("multiplication_id", multiplication).finish()
-  breeder().post("/lines/{line}/lots", body)
+  post_lot(line, weights_of(seeds).put("multiplication_id", multiplication))
 }
 
 pub fn post_sample(lot: Int, seeds: Int, recipient: Str = "Quality lab") -> Reply {

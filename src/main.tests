@@ -12,9 +12,10 @@ import server/row
 import server/scenarios { Reply, TestClient, anonymous, as_user, move_clock, start, wait }
 import server/test_db
 import ./client {
-  add_account, add_line, add_lot, add_sites, add_tested_lot, admin_token, breeder, change_line,
-  created, enter, fill_multiplication, fill_site, harvest, plan_of, post_sample, post_site,
-  post_trial, record_test, samples_of, set_season, stock_of, weights_of, with_token,
+  add_account, add_line, add_lot, add_other_seed, add_sites, add_tested_lot, admin_token, breeder,
+  change_line, created, enter, fill_multiplication, fill_site, harvest, plan_of, post_lot,
+  post_sample, post_site, post_trial, record_test, samples_of, set_season, stock_of, weights_of,
+  with_token,
 }
 import ./history
 import ./planner
@@ -1238,6 +1239,69 @@ test "a rate also waits for a harvest whose living seed isn't known" {
 
     _ = created(record_test(large, sprouted: 10, tested: 10))
     expect rate_in(plan_of(line)) == "20.75 measured"
+  })
+}
+
+// ## Which seed a lot is
+
+// In 2027, a line of 100 seeds has 90 plants in the field, which should do for three of its five
+// sites. Returns the line and that multiplication.
+fn add_line_to_harvest() -> (Int, Int) {
+  line = add_line_to_multiply([100], ["A", "B", "C", "D", "E"], 3, 200)
+  (line, sow(line, plants: 90))
+}
+
+fn expect_which_seed(reply: Reply) {
+  expect reply.status() == 409 and reply.text_at("code") == "which_seed"
+  message = reply.text_at("error")
+  expect message.contains("multiplication_id") and message.contains("is_other_seed")
+}
+
+test "a harvest without its multiplication_id is refused, and so isn't counted twice" {
+  with_server(() => {
+    (line, sown) = add_line_to_harvest()
+    expect_which_seed(post_lot(line, weights_of(1900)))
+    expect_which_seed(post_lot(line, weights_of(1900).put("is_other_seed", false)))
+    both = weights_of(1900).put("multiplication_id", sown).put("is_other_seed", true)
+    expect post_lot(line, both).status() == 400
+    expect stock_of(line).int_at("lots.size") == 1
+
+    _ = created(harvest(line, sown, seeds: 1900))
+    plan = plan_of(line)
+    expect plan.int_at("available") == 10 and plan.int_at("incoming") == 1900
+    expect plan.json_at("rate") == "21.11" and sites_in(plan, "later_sites") == "A B C"
+  })
+}
+
+test "other seed can be packed at once, and the harvest is still expected" {
+  with_server(() => {
+    (line, _) = add_line_to_harvest()
+    _ = add_other_seed(line, seeds: 1900)
+    expect plan_of(line).int_at("available") == 1910 and plan_of(line).int_at("incoming") == 1800
+  })
+}
+
+test "a lot needn't say which seed it is, unless its own line has a multiplication this season" {
+  with_server(() => {
+    (line, _) = add_line_to_harvest()
+    other = add_line("B-18")
+    _ = (add_lot(other, seeds: 1900), add_other_seed(other, seeds: 1900))
+
+    expect set_season(2028).status() == 200
+    _ = add_lot(line, seeds: 1900)
+  })
+}
+
+test "a lot can't be both a harvest and other seed, whatever else is wrong with it" {
+  with_server(() => {
+    (line, sown) = add_line_to_harvest()
+    _ = created(
+      post_lot(line, weights_of(900).put("multiplication_id", sown).put("is_other_seed", false))
+    )
+    for (of_line, id) in [(line, sown), (line, 99), (add_line("B-18"), sown), (99, sown)] {
+      both = weights_of(900).put("multiplication_id", id).put("is_other_seed", true)
+      expect post_lot(of_line, both).status() == 400
+    }
   })
 }
 
