@@ -448,6 +448,19 @@ fn Book.harvest(edit self, pick: Pick, seeds: Int) {
   }
 }
 
+// It first leaves out which seed this is, which only does if it can't be a harvest of this season.
+fn Book.add_lot(edit self, seeds: Int, now: Int) {
+  reply = client.post_lot(@id, client.weights_of(seeds))
+  id = if is_done(reply, @sown_in(now).is_empty()) {
+    created(reply)
+  } else {
+    expect reply.text_at("code") == "which_seed"
+    client.add_other_seed(@id, seeds)
+  }
+
+  @lots.push(Lot { id, seeds, grown_from: none })
+}
+
 fn Book.correct_lot(edit self, pick: Pick, seeds: Int) {
   at = position(pick, @lots.size) else return
   reply = breeder().patch("/lots/{@lots[at].id}", client.weights_of(seeds).finish())
@@ -556,10 +569,7 @@ fn Ledger.take_step(edit self, step: Step) {
     }
     :undo(line, pick) => @books[Int(line)].undo(pick, @season)
     :harvest(line, pick, seeds) => @books[Int(line)].harvest(pick, seeds)
-    :add_lot(line, seeds) => {
-      edit book = @books[Int(line)]
-      book.lots.push(Lot { id: client.add_lot(book.id, seeds), seeds, grown_from: none })
-    }
+    :add_lot(line, seeds) => @books[Int(line)].add_lot(seeds, @season)
     :correct_lot(line, pick, seeds) => @books[Int(line)].correct_lot(pick, seeds)
     :delete_lot(line, pick) => @books[Int(line)].delete_lot(pick)
     :test_lot(line, pick, sprouted, day) => {

@@ -1853,6 +1853,22 @@ test "a rate follows two multiplications of a season, with or without an earlier
   with_server(() => history.play(past + steps))
 }
 
+test "a new lot is only taken for other seed, unasked, while nothing is sown in its season" {
+  steps: List<history.Step> = [
+    :fill_site(:first, 0),
+    :fill_multiplication(:first),
+    :undo(:first, 0),
+    :fill_multiplication(:first),
+    :harvest(:first, 0, 200),
+    :next_season,
+    :previous_season,
+    :delete_lot(:first, 0),
+  ]
+
+  done = each(1..=steps.size)
+  with_server(() => history.play(steps[..done] + [:add_lot(:first, 50), :add_lot(:second, 50)]))
+}
+
 test "samples follow a harvest through its test and the next season, whatever the reserve" {
   line = each(history.Line.all)
   (reserve, seeds) = (each(1, 10), each(0, 20, 250))
