@@ -56,6 +56,6 @@ The spec is a short brief. These are the readings that the program takes until t
 - Sites are decided and packed at the full rate. From the seed that they leave, the plan multiplies the fewest plants that leave no site at risk. Failing that, it's the most plants that leave the reserve whole and keep every promise, if their poor harvest is more than the plants sown, and otherwise what it would be with both settings at 0. A line that's below its reserve, or whose harvest is in, multiplies nothing, but still shows its sites at risk.
 - A site that isn't at risk has seed enough, if later seasons hold or multiply that seed for it. But each season's plan is made afresh, with its sites decided at the full rate, so it can spend that seed on a less important site: by multiplying for one although a poor harvest would lose seed, or by packing one that had been dropped. That plan shows the first site at risk, before any of its packets are filled.
 - Recorded multiplications stay when a setting changes, so raising the margin before the harvest can list another, with a test of its own.
-- A harvest that's recorded without its `multiplication_id` is taken for other seed. It can be packed at once, it doesn't end the sowing, and the multiplication's harvest is still expected on top of it. The id can't be added later, so the lot has to be deleted and entered again.
+- A lot that has no `multiplication_id` is other seed. It can be packed at once, it doesn't end the sowing, and a multiplication's harvest is still expected on top of it. `is_other_seed` only lets it be recorded, and isn't kept. The id can't be added later, so a harvest that was recorded as other seed has to be deleted and entered again.
 - A new or changed name of a line, trial, site or account, or a sample's recipient, gets 400 if it begins or ends with white space, as Unicode defines that, so a no-break space counts. Names that differ in case are different. A record that already has such a name can still be read, planned and corrected, even by a PATCH that repeats the name.
 - Only a breeder can list the accounts, and the list shows nothing of any token. An account can't be closed. To shut someone out, a breeder gives their account a new token.

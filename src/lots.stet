@@ -10,6 +10,7 @@ import server/verbs { Verbs }
 import ./access { User }
 import ./lines
 import ./multiplications
+import ./season
 import ./seed { LotWeight, SeedSize, Seeds }
 
 pub fn add_routes(edit router: http.Router<Text>) {
@@ -23,7 +24,11 @@ data Weights is Json, Row { grams: LotWeight, thousand_seed_grams: SeedSize }
 fn Weights.seeds(self) -> Seeds { seed.count(@grams, @thousand_seed_grams) }
 
 // Seed that came from elsewhere, such as a cross or another program, has no multiplication.
-data NewHarvest is Json { weights: Flat<Weights>, multiplication_id: Int? = none }
+data NewHarvest is Json {
+  weights: Flat<Weights>,
+  multiplication_id: Int? = none,
+  is_other_seed: Bool = false,
+}
 
 data Harvest is Json, Row {
   id: Int,
@@ -34,12 +39,26 @@ data Harvest is Json, Row {
 }
 
 fn record_harvest(_: User, edit tx: Tx, line_id: Int, new: NewHarvest) -> Created<Harvest> {
+  error.check(
+    new.multiplication_id is none or not new.is_other_seed,
+    "A lot can't have both a multiplication_id and is_other_seed.",
+  )
+
   line = lines.find(edit tx, line_id)
   if new.multiplication_id is some(id) {
     sown = multiplications.of_line(edit tx, line).first_where(each => each.id == id)
       else fail error.not_found("The line has no such multiplication.")
     if sown.lot_id is not none {
       fail error.conflict("That multiplication has its harvest already.", code: "harvested")
+    }
+  } else if not new.is_other_seed {
+    // A harvest that was taken for other seed would be counted on the shelf and in the field.
+    now = season.current(edit tx)
+    if multiplications.of_line(edit tx, line).any(each => each.season == now) {
+      fail error.conflict(
+        "The line has a multiplication this season. If this is its harvest, send its multiplication_id. If not, set is_other_seed to true.",
+        code: "which_seed",
+      )
     }
   }
 

@@ -818,7 +818,7 @@ test "another line's harvest doesn't end the sowing, and nor does a lot from els
     (other, sown) = add_sown_line("T")
     add_far_site(line)
     _ = created(harvest(other, sown, seeds: 1000))
-    _ = add_lot(line, seeds: 10)
+    _ = add_other_seed(line, seeds: 10)
     expect fill_multiplication(plan_of(line)).status() == 201
   })
 }
@@ -1302,6 +1302,20 @@ test "a lot can't be both a harvest and other seed, whatever else is wrong with 
       both = weights_of(900).put("multiplication_id", id).put("is_other_seed", true)
       expect post_lot(of_line, both).status() == 400
     }
+  })
+}
+
+test "a lot and a multiplication at the same moment are recorded as if one came first" {
+  with_server(() => {
+    line = add_line_to_multiply([100], ["A", "B", "C", "D", "E"], 3, 200)
+    plan = plan_of(line)
+    statuses = tasks.map_index(2, at => {
+      reply = if at == 0 { fill_multiplication(plan) } else { post_lot(line, weights_of(5000)) }
+      reply.status()
+    })
+
+    // Whichever is first, the other is refused: with 5,000 more seeds, nothing has to be sown.
+    expect statuses.sorted() == [201, 409]
   })
 }
 
