@@ -1319,6 +1319,34 @@ test "a lot and a multiplication at the same moment are recorded as if one came 
   })
 }
 
+test "a second bag of a harvest is refused, with the lot to correct, and doesn't halve the rate" {
+  with_server(() => {
+    (line, sown) = add_line_to_harvest()
+    _ = add_lot(add_line("B-18"), seeds: 10)  // so that the bag's id is no other record's
+    bag = created(harvest(line, sown, seeds: 900))
+    expect_which_seed(post_lot(line, weights_of(900)))
+    refused = harvest(line, sown, seeds: 900)
+    expect refused.status() == 409 and refused.text_at("code") == "harvested"
+    expect refused.text_at("error").contains("lot {bag}.")
+    expect refused.text_at("error").contains("correct that lot's weight to the total")
+
+    expect breeder().patch("/lots/{bag}", `{"grams":72}`).status() == 200
+    plan = plan_of(line)
+    expect plan.int_at("incoming") == 1800 and plan.json_at("rate") == "20.00"
+    expect sites_in(plan, "later_sites") == "A B C"
+  })
+}
+
+test "of two bags at the same moment, one is recorded, and the other's refusal names it" {
+  with_server(() => {
+    (line, sown) = add_line_to_harvest()
+    replies =
+      tasks.map_index(2, _ => harvest(line, sown, seeds: 900)).sorted_by(reply => reply.status())
+    expect replies[1].status() == 409 and replies[1].text_at("code") == "harvested"
+    expect replies[1].text_at("error").contains("lot {created(replies[0])}.")
+  })
+}
+
 // ## A reserve that's short
 
 // Of the program's only line, in all three places that show them.
