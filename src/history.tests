@@ -446,6 +446,10 @@ fn Book.harvest(edit self, pick: Pick, seeds: Int) {
   if is_done(reply, @harvest_of(filling) is none) {
     @lots.push(Lot { id: created(reply), seeds, grown_from: filling })
   }
+
+  if reply.status() == 409 and @harvest_of(filling) is some(lot) {
+    expect reply.text_at("code") == "harvested" and reply.text_at("error").contains("lot {lot.id}.")
+  }
 }
 
 // It first leaves out which seed this is, which only does if it can't be a harvest of this season.

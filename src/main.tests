@@ -1911,6 +1911,24 @@ test "a new lot is only taken for other seed, unasked, while nothing is sown in 
   with_server(() => history.play(steps[..done] + [:add_lot(:first, 50), :add_lot(:second, 50)]))
 }
 
+test "a second harvest is sent to the multiplication's own lot, in any season" {
+  (pick, pause) = (each(0, 1), each(history.Step.next_day, history.Step.next_season))
+  with_server(() => history.play([
+    :add_lot(:second, 200),
+    :fill_multiplication(:second),
+    :set_margin(:second, 4, 3),
+    :fill_multiplication(:second),
+    :harvest(:second, 0, 200),
+    :harvest(:second, 1, 90),
+    pause,
+    :harvest(:second, pick, 50),
+    :delete_lot(:second, pick),
+    :harvest(:second, 0, 50),
+    :harvest(:second, 1, 50),
+    :harvest(:second, 1 - pick, 50),
+  ]))
+}
+
 test "samples follow a harvest through its test and the next season, whatever the reserve" {
   line = each(history.Line.all)
   (reserve, seeds) = (each(1, 10), each(0, 20, 250))
