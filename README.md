@@ -39,6 +39,10 @@ That harvest ends the line's sowing for the season, so if it's short, the plan d
 
 While a line has a multiplication in the current season, harvested or not, a new lot has to say which seed it is: a harvest, by its `multiplication_id`, or seed from elsewhere, by `"is_other_seed": true`. With neither, it gets 409 (`which_seed`). With both, it always gets 400. An `is_other_seed` of false is the same as leaving it out.
 
+A multiplication has one lot, so a second bag of its harvest gets 409 (`harvested`), which names that lot. Correct the lot's weight to the total, and don't enter the bag as other seed, which would leave it out of the line's rate:
+
+    api PATCH /lots/2 '{"grams": 95}'
+
 A germination test can be entered after a multiplication's packet. It still counts toward the living seed that was sown, and so toward `incoming` and the line's rate, if it's dated at most 30 days after the packet was recorded, in UTC. A test that's dated later is put down to aging, and only affects what's left of the lot, even if the seed was poor all along.
 
 To send some of it to a lab, record a sample just before you fill the packet. The reply has the `grams` to weigh out, which here is 1.025:
@@ -129,7 +133,7 @@ Each plan also checks that its lots and sites were read in order of their ids, w
 **Only tested:**
 - The SQL that reads a plan's rows, which chooses a lot's first and latest tests and the test that each sown scoop goes by, adds up its used seeds and finds the open sites and each multiplication's harvest, the code that hands those rows on, and the SQL that saves a filling or a sample. src/history.tests takes two lines through generated fillings, samples, undoings, harvests, tests and changes of margin, date and season, and after each step compares their stock, samples and plans with a plain ledger.
 - That a sample has the right `grams` and leaves the seeds harvested, and so the past rate, as they were, that undoing it restores the line's seed and plan, and that it can't be undone after its season.
-- That a new lot has to say which seed it is while its line has a multiplication this season.
+- That a new lot has to say which seed it is while its line has a multiplication this season, and that a second harvest's refusal names the first.
 - That packets which the plan lists are accepted, and only once, even with several technicians at once or a lost reply.
 - What happens within those allowances for rounding. A plain planner that counts a seed at a time has to agree on every site, packet and plant, including the extra plants. That's also all that checks that a margin never leads to fewer plants.
 - That a promised site gets its packets when its season comes, if harvests match the rate, seed keeps its germination, none goes to tests or samples, and later plans have only the promised sites. A site that was narrowly dropped can come back, and take a less important one's seed.

@@ -48,8 +48,11 @@ fn record_harvest(_: User, edit tx: Tx, line_id: Int, new: NewHarvest) -> Create
   if new.multiplication_id is some(id) {
     sown = multiplications.of_line(edit tx, line).first_where(each => each.id == id)
       else fail error.not_found("The line has no such multiplication.")
-    if sown.lot_id is not none {
-      fail error.conflict("That multiplication has its harvest already.", code: "harvested")
+    if sown.lot_id is some(lot_id) {
+      fail error.conflict(
+        "That multiplication's harvest is lot {lot_id}. To add to it, correct that lot's weight to the total.",
+        code: "harvested",
+      )
     }
   } else if not new.is_other_seed {
     // A harvest that was taken for other seed would be counted on the shelf and in the field.
