@@ -679,6 +679,22 @@ test "a harvest's first test is that of the earliest date, and then the first en
   })
 }
 
+test "seed that was dormant at its first test doesn't lower the line's rate" {
+  with_server(() => {
+    line = add_line_to_multiply([27], ["A"], 1, 530)
+    lot = created(harvest(line, sow(line, plants: 27), seeds: 800))
+    _ = created(record_test(lot, sprouted: 0, tested: 20, on_day: "2027-02-01"))
+    expect plan_of(line).json_at("rate") == "0.00"  // It counts as dead until it's retested.
+
+    _ = created(record_test(lot, sprouted: 19, tested: 20, on_day: "2027-02-15"))
+    expect stock_of(line).int_at("lots.1.living_at_harvest") == 760
+    expect plan_of(line).int_at("incoming") == 722 and plan_of(line).json_at("rate") == "28.14"
+
+    _ = created(record_test(lot, sprouted: 18, tested: 20))
+    expect plan_of(line).int_at("incoming") == 666 and plan_of(line).json_at("rate") == "28.14"
+  })
+}
+
 test "a multiplication that was never harvested isn't counted on in a later season" {
   with_server(() => {
     line = add_growing_line()
