@@ -167,7 +167,7 @@ fn Book.sown_in(self, season: Int) -> List<Filling> {
 
 fn Book.living_at_harvest(self, lot: Lot) -> Int? {
   if lot.seeds == 0 { return 0 }
-  @percent(lot.in_order().first()).map(percent => lot.seeds * percent / 100)
+  @percent(lot.tests.max_by(test => test.sprouted)).map(percent => lot.seeds * percent / 100)
 }
 
 fn Book.rate(self, now: Int) -> Rate? {

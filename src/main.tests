@@ -17,6 +17,7 @@ import ./client {
   post_sample, post_site, post_trial, record_test, samples_of, set_season, stock_of, weights_of,
   with_token,
 }
+import ./growth
 import ./history
 import ./planner
 
@@ -692,6 +693,29 @@ test "seed that was dormant at its first test doesn't lower the line's rate" {
 
     _ = created(record_test(lot, sprouted: 18, tested: 20))
     expect plan_of(line).int_at("incoming") == 666 and plan_of(line).json_at("rate") == "28.14"
+  })
+}
+
+data DrawnTest { day: u8, sprouted: u8, dead: u8 }
+
+test "however a harvest is tested, no test shows more living seed than it's credited with" (
+  tests: [DrawnTest; 4],
+) {
+  with_server(() => {
+    line = add_growing_line()
+    lot = created(harvest(line, sow(line, plants: 40), seeds: 5000))
+    var shown = List<Int>()
+    for DrawnTest { day, sprouted, dead } in tests {
+      tested = max(Int(sprouted) + dead, 1)
+      _ = created(record_test(lot, sprouted, tested, "2027-02-1{day % 3}"))
+      shown.push(5000 * Int(sprouted) / tested)
+
+      stock = stock_of(line)
+      credited = stock.int_at("lots.1.living_at_harvest")
+      expect shown.has(credited) and shown.all(living => living <= credited)
+      expect stock.int_at("lots.1.living") <= credited
+      expect plan_of(line).json_at("rate") == "{growth.Rate.units(100 * credited / 40)}"
+    }
   })
 }
 
