@@ -29,7 +29,7 @@ The spec is a short brief. These are the readings that the program takes until t
 - The reserve is counted in living seeds, over all of a line's lots. It isn't used for multiplication either, so a line that is down to its reserve stands still until the breeder lowers it.
 - A line's `reserve_shortfall` is its reserve less the living seed that counts toward it now, or 0 if the reserve is whole, whatever the cause. A correction is accepted even if it shows that filled packets took the reserve, and they stay filled.
 - A germination test uses up the seeds that it tests. It records what has already happened, so it's accepted even if it takes the line below its reserve. But by rule 2 its lot has to have those seeds left, so if packets have emptied the lot, a late test needs the lot's weight corrected first.
-- A lot's germination is that of its test with the latest date, or the later entry of that date. A test can't be dated after tomorrow, in UTC.
+- A lot's germination is that of its test with the latest date, or the later entry of that date. Its `living_at_harvest` goes by its best test, which is the one in which the largest share sprouted. A test can't be dated after tomorrow, in UTC.
 - A lot can't be corrected to fewer seeds than have been used, or deleted once any have. That includes its samples.
 - A spill or any other loss is recorded by correcting the lot's weight, which also lowers the line's past rate if the lot is a multiplication's harvest.
 - A sample's seeds are counted as they come, with no allowance for germination, and it may cost any site whose packets aren't filled. It keeps the `grams` that were weighed out, even if the lot's seed size is corrected. It stays recorded, even if a later test or a higher reserve would have refused it.
@@ -46,7 +46,7 @@ The spec is a short brief. These are the readings that the program takes until t
 - Packets are only recorded if they're exactly what the line's plan lists at that moment. Once filled, they stay filled, even if a later test or a higher reserve would have dropped their site. Anyone can undo a filling until its season is over.
 - Once a site has packets, its trial's season and plots can't change, the site, the trial and the line's entry can't be deleted, and the current season can't go back before theirs.
 - A multiplication's living seed sown is the sum over its scoops, each rounded down. A scoop goes by its lot's latest test that's dated at most 30 days after the day, in UTC, on which the packet was recorded, or else by the germination that the line now assumes. If any scoop has neither, the packet counts as the plants that it was filled for. Its expected harvest, its poor harvest and the past rate all go by that count, but the recorded packet stays as it is.
-- A line's past rate is the living seed harvested, by each lot's first test, over the living seed sown, pooled over its multiplications and rounded down to two places. A multiplication is left out if it has no living seed, or over a million living seeds harvested for each. A line with no rate, or a rate of 1 or less, isn't multiplied.
+- A line's past rate is the living seed harvested, by each lot's best test, over the living seed sown, pooled over its multiplications and rounded down to two places. A multiplication is left out if it has no living seed, or over a million living seeds harvested for each. A line with no rate, or a rate of 1 or less, isn't multiplied.
 - The current season's harvests only count toward a line's rate once each of its multiplications of that season has a harvest whose living seed is known. That includes one of dead seed, for which a harvest of nothing will do. Until then they still count in `incoming`, and still end the sowing. Earlier seasons' harvests don't wait.
 - A multiplication has one harvest, of at most a million seeds a plant, which can be packed from the next season on. Until then it doesn't count toward the reserve. If it isn't recorded by that season, nothing is expected of it.
 - Once a harvest is recorded for any of a line's multiplications of the current season, even a harvest of nothing, the line's sowing is over for that season. Its plan lists no multiplication, and recording one gets 409. Its sites are decided on what's on the shelf, what's harvested or still in the field, and what later seasons can multiply. Deleting the harvest opens the sowing again. A late entry of an earlier season's harvest doesn't end it.

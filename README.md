@@ -45,7 +45,9 @@ A multiplication has one lot, so a second bag of its harvest gets 409 (`harveste
 
 A germination test can be entered after a multiplication's packet. It still counts toward the living seed that was sown, and so toward `incoming` and the line's rate, if it's dated at most 30 days after the packet was recorded, in UTC. A test that's dated later is put down to aging, and only affects what's left of the lot, even if the seed was poor all along.
 
-To send some of it to a lab, record a sample just before you fill the packet. The reply has the `grams` to weigh out, which here is 1.025:
+Dead seed doesn't revive, so a lot's `living_at_harvest`, and with it the line's rate, goes by the lot's best test. What's left of the lot goes by its latest. Dormant seed counts as dead until it's retested.
+
+To send some of a harvest to a lab, record a sample just before you fill the packet. The reply has the `grams` to weigh out, which here is 1.025:
 
     api POST /lots/2/samples '{"recipient": "Quality lab", "seeds": 25}'
 
@@ -131,7 +133,7 @@ Also proved is the arithmetic from weights to seeds, from a lot's tests to its l
 Each plan also checks that its lots and sites were read in order of their ids, which the proofs rely on. Each sample checks that its lot was read only once, and that no lot is from a later season.
 
 **Only tested:**
-- The SQL that reads a plan's rows, which chooses a lot's first and latest tests and the test that each sown scoop goes by, adds up its used seeds and finds the open sites and each multiplication's harvest, the code that hands those rows on, and the SQL that saves a filling or a sample. src/history.tests takes two lines through generated fillings, samples, undoings, harvests, tests and changes of margin, date and season, and after each step compares their stock, samples and plans with a plain ledger.
+- The SQL that reads a plan's rows, which chooses a lot's best and latest tests and the test that each sown scoop goes by, adds up its used seeds and finds the open sites and each multiplication's harvest, the code that hands those rows on, and the SQL that saves a filling or a sample. src/history.tests takes two lines through generated fillings, samples, undoings, harvests, tests and changes of margin, date and season, and after each step compares their stock, samples and plans with a plain ledger.
 - That a sample has the right `grams` and leaves the seeds harvested, and so the past rate, as they were, that undoing it restores the line's seed and plan, and that it can't be undone after its season.
 - That a new lot has to say which seed it is while its line has a multiplication this season, and that a second harvest's refusal names the first.
 - That packets which the plan lists are accepted, and only once, even with several technicians at once or a lost reply.

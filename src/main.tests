@@ -669,7 +669,7 @@ test "seed that ages in the store doesn't lower the line's rate" {
   })
 }
 
-test "a harvest's first test is that of the earliest date, and then the first entered" {
+test "a harvest's best test counts, whatever its date and whenever it's entered" {
   with_server(() => {
     line = add_growing_line()
     lot = created(harvest(line, created(fill_multiplication(plan_of(line))), seeds: 1000))
@@ -677,6 +677,25 @@ test "a harvest's first test is that of the earliest date, and then the first en
     _ = created(record_test(lot, sprouted: 80, on_day: "2025-10-01"))  // entered late
     _ = created(record_test(lot, sprouted: 60, on_day: "2025-10-01"))
     expect plan_of(line).json_at("rate") == "20.00"
+  })
+}
+
+test "a harvest's best test is by the share that sprouted, however close, and isn't an assumption" {
+  with_server(() => {
+    line = add_growing_line()
+    change_line(line, `{"assumed_germination_percent":100}`)
+    lot = created(harvest(line, sow(line, plants: 40), seeds: 40_000_000))
+    for (sprouted, tested) in [
+      (9997, 9999),
+      (9998, 10_000),
+      (4999, 5000),
+      (9998, 9999),
+      (9996, 9997),
+    ] {
+      _ = created(record_test(lot, sprouted, tested))
+    }
+
+    expect stock_of(line).int_at("lots.1.living_at_harvest") == 40_000_000 * 9998 / 9999
   })
 }
 

@@ -20,7 +20,7 @@ data LotRow is Row {
   seeds: Seeds,
   seeds_left: Seeds,
   grown_in: Season?,
-  first_test: json.AsText<Germination>?,
+  best_test: json.AsText<Germination>?,
   latest_test: json.AsText<Germination>?,
 }
 
@@ -34,7 +34,7 @@ pub type Lot {
   // none if it has no test, and the breeder assumes nothing
   pub readonly germination: Germination?,
   pub readonly living: Seeds,
-  // by its first test, so that aging doesn't count against the line
+  // by its best test, so that neither dormancy nor aging counts against the line
   pub readonly living_at_harvest: Seeds?,
   pub readonly grown_in: Season?,  // if it's the harvest of a multiplication
 }
@@ -80,7 +80,7 @@ pub fn lots_of(edit tx: Tx, line: Line) -> List<Lot> {
         )::bigint as seeds_left,
       (select season from {access.fillings()} where filling.id = lot.multiplication_id) as grown_in,
       (select jsonb_build_object('sprouted', sprouted, 'tested', tested) from {tests}
-        where lot_id = lot.id order by tested_on, id limit 1) as first_test,
+        where lot_id = lot.id order by sprouted::numeric / tested desc limit 1) as best_test,
       (select jsonb_build_object('sprouted', sprouted, 'tested', tested) from {tests}
         where lot_id = lot.id order by tested_on desc, id desc limit 1) as latest_test
     from {access.lots()} where line_id = {line.id} order by id
@@ -93,15 +93,15 @@ fn LotRow.counted(self, line: Line) -> Lot {
   claim result.id == @id, result.seeds_left == @seeds_left, result.grown_in == @grown_in
   claim result.thousand_seed_grams == @thousand_seed_grams, result.seeds_harvested == @seeds
 
-  // What's left goes by the latest test, and what was harvested by the first.
+  // What's left goes by the latest test, and what was harvested by the best.
   claim result.germination == test_or_assumed(@latest_test, line)
-  claim match test_or_assumed(@first_test, line) {
-    some(first) => result.living_at_harvest is some(living) and living == sprouts(@seeds, first)
+  claim match test_or_assumed(@best_test, line) {
+    some(best) => result.living_at_harvest is some(living) and living == sprouts(@seeds, best)
     none => result.living_at_harvest == if @seeds == 0 { some(0) } else { none }
   }
 
   germination = @latest_test?.value else line.assumed_germination()
-  at_harvest = @first_test?.value else line.assumed_germination()
+  at_harvest = @best_test?.value else line.assumed_germination()
   Lot {
     id: @id,
     grams: @grams,
