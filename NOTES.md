@@ -3,8 +3,6 @@
 ## Open questions
 The spec is a short brief. These are the readings that the program takes until the owner says otherwise. Each keeps the number that the owner knows it by.
 
-- **13. May a sample take the reserve, or come from a line that's below it?** A sample is a packet, so by rule 1 it gets 409 unless it leaves the whole reserve. This season's harvest doesn't count toward the reserve yet, but it's what will make up a short one. So a line that's below its reserve can give a sample of that harvest, if the shelf and this season's recorded harvests still add up to the reserve. It gives none from the shelf, even from a lot that's dead or has no known germination. To send one anyway, a breeder lowers the reserve. The alternative is to allow any sample that takes none of the living seed that counts now, which could give away the last of a line.
-- **14. What does a sample cost a harvest whose germination isn't known?** It takes its share. Such a harvest counts for what the rate expected, or for its seeds if those are fewer, so sampling a tenth of its seeds takes a tenth off that, rounded down, in `incoming` and at the poor rate. The alternative is to count it in full while it has that many seeds left, which would promise sites on seed that has been sent away, against rules 6 and 12.
 - **15. If one of this season's multiplications is left out of the rate, do the others still count?** One with no living seed, or with over a million harvested for each, is left out, yet by rule 16 a rate never goes by part of the season's harvests. The others do count, once every harvest of the season is known, since nothing is then left standing to be misjudged. The alternative is to leave the whole season out until it's over.
 
 ## Rules that must always hold
@@ -33,6 +31,8 @@ The spec is a short brief. These are the readings that the program takes until t
 - A lot can't be corrected to fewer seeds than have been used, or deleted once any have. That includes its samples.
 - A spill or any other loss is recorded by correcting the lot's weight, which also lowers the line's past rate if the lot is a multiplication's harvest.
 - A sample's seeds are counted as they come, with no allowance for germination, and it may cost any site whose packets aren't filled. It keeps the `grams` that were weighed out, even if the lot's seed size is corrected. It stays recorded, even if a later test or a higher reserve would have refused it.
+- A sample gets 409 unless it leaves the whole reserve. This season's harvest doesn't count toward the reserve yet, but it's what will make up a short one. So a line that's below its reserve can give a sample of that harvest, if the shelf and this season's recorded harvests still add up to the reserve. It gives none from the shelf, even from a lot that's dead or has no known germination. To send one anyway, a breeder lowers the reserve.
+- A sample takes its share of a harvest whose germination isn't known. Such a harvest counts for what the rate expected, or for its seeds if those are fewer, so sampling a tenth of its seeds takes a tenth off that, rounded down, in `incoming` and at the poor rate.
 - Anyone can undo a sample until its season is over. A sample doesn't stop a breeder from setting the season back.
 - A site is dropped for one line. The trial's other lines are still sown there.
 - A site's priority is compared across all of a line's trials, so a future site can take seed from a less important one now. Within a season the order is strict: once a site is dropped, so is every site after it, even a smaller one that would fit. But a site that can't be supplied doesn't take other seasons' sites down with it.

@@ -1534,7 +1534,7 @@ test "a sample of this season's harvest lowers what's incoming, and not the line
   })
 }
 
-// This is question 14 in NOTES.md. The 2,025 seeds are as many as the rate expects, if 80% sprout.
+// The 2,025 seeds are as many as the rate expects, if 80% sprout.
 test "a sample takes its share of a harvest whose germination isn't known" {
   with_server(() => {
     (line, sown) = add_sown_line()
@@ -1644,7 +1644,6 @@ test "this season's harvest can all be sampled, and doesn't free the reserve on 
   })
 }
 
-// This and the next are question 13 in NOTES.md.
 test "a line that's below its reserve only gives the harvest that won't be needed to make it up" {
   with_server(() => {
     (line, sown) = add_sown_line()
