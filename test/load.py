@@ -1,7 +1,7 @@
 #!/usr/bin/env python3
 """Runs the built server on a real database: the largest and the slowest lines that the limits
-allow, several technicians who race to fill the same packets or to send samples, and full pages of
-accounts and samples."""
+allow, several technicians who race to fill the same packets or to send samples, a line of many
+multiplications, and full pages of accounts and samples."""
 import collections
 import json
 import os
@@ -225,6 +225,47 @@ def sampled_line():
     assert (ok("GET", f"/lines/{line}/seed"), ok("GET", f"/lines/{line}/plan")) == before
 
 
+def much_multiplied_line():
+    # It ends with 500 lots. The first packet is scooped from 400 of them, and the rest are harvests.
+    settings = {"name": "multiplied", "reserve": 0, "assumed_germination_percent": 100, "assumed_rate": 20}
+    line = ok("POST", "/lines", settings)["id"]
+    lots = [ok("POST", f"/lines/{line}/lots", {"grams": 1, "thousand_seed_grams": 1})["id"] for _ in range(400)]
+
+    def sow():
+        packets = ok("GET", f"/lines/{line}/plan")["multiplication"]["packets"]
+        return ok("POST", f"/lines/{line}/multiplications", {"packets": packets}), packets[0]["scoops"]
+
+    add_trial([line], 2, 20, 49_999, range(1, 9))
+    first, scoops = sow()
+    assert [scoop["seeds"] for scoop in scoops] == [1000] * 400
+
+    # Each lot turns out to be heavier, and to germinate at half of what was assumed.
+    for lot in lots:
+        ok("PATCH", f"/lots/{lot}", {"grams": 5})
+        ok("POST", f"/lots/{lot}/tests", {"tested_on": "2020-01-01", "tested": 100, "sprouted": 50})
+    assert ok("GET", f"/lines/{line}/plan")["incoming"] == 400 * 500 * 20
+
+    living = {first["id"]: 400 * 500}
+    while len(living) < 100:
+        sown, _ = sow()
+        living[sown["id"]] = sown["plants_per_packet"]
+        add_trial([line], 2, 1, 1000, [9])
+
+    *early, last = [
+        {"grams": seeds * 30, "thousand_seed_grams": 1000, "multiplication_id": sown} for sown, seeds in living.items()
+    ]
+    for harvest in early:
+        ok("POST", f"/lines/{line}/lots", harvest)
+    assert ok("GET", f"/lines/{line}/plan")["rate"] == 20
+    assert call("POST", f"/lines/{line}/lots", {**last, "multiplication_id": None})[1]["code"] == "which_seed"
+    ok("POST", f"/lines/{line}/lots", last)
+
+    started = time.time()
+    plan = ok("GET", f"/lines/{line}/plan")
+    print(f"the plan of 100 multiplications took {time.time() - started:.2f} s")
+    assert plan["rate"] == 30 and plan["incoming"] == 30 * sum(living.values())
+
+
 def many_accounts():
     names = [f"{number:🌱>100}" for number in range(1100)]
     for name in names:
@@ -244,6 +285,7 @@ try:
     most_promised_line()
     racing_technicians()
     sampled_line()
+    much_multiplied_line()
     many_accounts()
 finally:
     server.terminate()
