@@ -30,15 +30,17 @@ type Living = Int where 0 <= it <= 500_000_000_000_000
 pub data Sown { id: Int, season: Season, living: Living, lot_id: Int? }
 
 pub fn of_line(edit tx: Tx, line: Line) -> List<Sown> {
+  // With a join to the lots, Postgres can expect so many rows that it spends 0.2 s compiling this.
   rows = tx.all<SownRow>("""
-    select filling.id, filling.season, filling.plants_per_packet as plants, lot.id as lot_id,
+    select filling.id, filling.season, filling.plants_per_packet as plants,
+      (select lot.id from {access.lots()} where lot.multiplication_id = filling.id) as lot_id,
       to_jsonb(array(select jsonb_build_object('seeds', scoop.seeds, 'test',
           (select jsonb_build_object('sprouted', sprouted, 'tested', tested) from {access.tests()}
             where germination_test.lot_id = scoop.lot_id
               and tested_on <= (filling.filled_at at time zone 'UTC')::date + {days_until_aging}::int
             order by tested_on desc, germination_test.id desc limit 1))
         from {access.scoops()} where scoop.filling_id = filling.id)) as scoops
-    from {access.fillings()} left join {access.lots()} on lot.multiplication_id = filling.id
+    from {access.fillings()}
     where filling.line_id = {line.id} and filling.site_id is null order by filling.id
     """)
 
