@@ -48,7 +48,7 @@ The spec is a short brief. These are the readings that the program takes until t
 - A multiplication's living seed sown is the sum over its scoops, each rounded down. A scoop goes by its lot's latest test that's dated at most 30 days after the day, in UTC, on which the packet was recorded, or else by the germination that the line now assumes. If any scoop has neither, the packet counts as the plants that it was filled for. Its expected harvest, its poor harvest and the past rate all go by that count, but the recorded packet stays as it is.
 - A line's past rate is the living seed harvested, by each lot's best test, over the living seed sown, pooled over its multiplications and rounded down to two places. A multiplication is left out if it has no living seed, or over a million living seeds harvested for each. A line with no rate, or a rate of 1 or less, isn't multiplied.
 - The current season's harvests only count toward a line's rate once each of its multiplications of that season has a harvest whose living seed is known. That includes one of dead seed, for which a harvest of nothing will do. Until then they still count in `incoming`, and still end the sowing. Earlier seasons' harvests don't wait.
-- A multiplication has one harvest, of at most a million seeds a plant, which can be packed from the next season on. Until then it doesn't count toward the reserve. If it isn't recorded by that season, nothing is expected of it.
+- A multiplication has one harvest, of at most a million seeds for each plant that it was filled for, which can be packed from the next season on. Until then it doesn't count toward the reserve. If it isn't recorded by that season, nothing is expected of it.
 - Once a harvest is recorded for any of a line's multiplications of the current season, even a harvest of nothing, the line's sowing is over for that season. Its plan lists no multiplication, and recording one gets 409. Its sites are decided on what's on the shelf, what's harvested or still in the field, and what later seasons can multiply. Deleting the harvest opens the sowing again. A late entry of an earlier season's harvest doesn't end it.
 - The poor rate is the line's rate, assumed or measured, less its margin, rounded down to two places. A multiplication's poor harvest is its living seed sown times that, rounded down, less `seeds_per_test`, and never below 0.
 - When harvests are taken to be poor, each of this season's recorded multiplications counts as it does in `incoming`, but at the poor rate, less `seeds_per_test` until its harvest has a test, and never below 0. So the margin doesn't cut a harvest whose living seed is known. Each later season holds its spare seed or multiplies it, for one poor harvest, with the usual allowances for rounding.

@@ -87,7 +87,7 @@ Besides its `name` and its `reserve`, in living seeds, a line may have:
 
 Those last two say what a *poor harvest* is. They never change which sites are packed, promised or dropped, but the seed that the sites leave idle is multiplied as insurance. A plan's `poor_rate` is its `rate` less the margin. Its multiplication has a `poor_harvest`, and `extra_plants`, which is how many more it has than with both settings at 0. Each of its `later_sites` is `at_risk` if poor harvests wouldn't cover it. `rate`, `incoming`, `expected_harvest` and `outlook` go by the full rate.
 
-A line can have 500 lots, and 2,000 sites over this season and later ones. A site can have 20 plots of 100,000 plants, and a lot can weigh 10 tonnes.
+A line can have 500 lots, and 2,000 sites over this season and later ones. A site can have 20 plots of 100,000 plants, and a lot can weigh 10 tonnes. A plan gets 500 if its `incoming` would pass 9 × 10¹⁸ seeds, which takes sowing some 100 tonnes of the smallest seed at the highest rate.
 
 ## What's proved, and what's tested
 A proof covers every input, but only the calls that return, and it can't see what a SQL statement reads or writes.
