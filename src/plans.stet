@@ -481,6 +481,8 @@ fn make_plan(line: Line, now: Season, lots: [stock.Lot], sown: [Sown], sites: [S
 
   proof packing_adds_no_seed(plan, sowing, store.lots)
   proof leaves_the_same(line_plan, usable, sowing.left.lots)
+
+  // What the planner has provided for is what the reply promises.
   prove plan.allotment.demands == demands_of(sites_of(line_plan.later_sites), now)
   line_plan
 }
