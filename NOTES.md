@@ -1,9 +1,7 @@
 # Notes
 
 ## Open questions
-The spec is a short brief. These are the readings that the program takes until the owner says otherwise. Each keeps the number that the owner knows it by.
-
-- **15. If one of this season's multiplications is left out of the rate, do the others still count?** One with no living seed, or with over a million harvested for each, is left out, yet by rule 16 a rate never goes by part of the season's harvests. The others do count, once every harvest of the season is known, since nothing is then left standing to be misjudged. The alternative is to leave the whole season out until it's over.
+There are none. The last one that the owner answered was number 15.
 
 ## Rules that must always hold
 1. A line's protected reserve is never put into packets, and that includes the packet for extra plants, and samples.
@@ -21,7 +19,7 @@ The spec is a short brief. These are the readings that the program takes until t
 13. A sample never changes a line's past rate.
 14. Undoing a sample leaves the line's seed and plan as they'd be if it had never been recorded.
 15. A test counts toward a multiplication's living seed by its date, even if it's entered later.
-16. A line's rate never goes by part of the current season's harvests.
+16. A line's rate never goes by part of the current season's harvests. Once all of them are known, leaving out one as dead or implausible doesn't stop the others from counting.
 
 ## Other rules
 - The reserve is counted in living seeds, over all of a line's lots. It isn't used for multiplication either, so a line that is down to its reserve stands still until the breeder lowers it.
