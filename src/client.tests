@@ -72,13 +72,6 @@ pub fn post_site(trial: Int, name: Str, priority: Int) -> Reply {
 
 pub fn enter(line: Int, trial: Int) -> Reply { breeder().put("/trials/{trial}/lines/{line}", "") }
 
-// Enters the line in a new trial, and returns the ids of its sites, which have these priorities.
-pub fn add_sites(line: Int, in_season: Int, priorities: [Int], plants: Int = 50) -> List<Int> {
-  trial = created(post_trial(in_season, plants: plants))
-  expect enter(line, trial).status() == 204
-  priorities.map(priority => created(post_site(trial, "Site {priority}", priority)))
-}
-
 // A lot that has this many seeds left after its test.
 pub fn add_tested_lot(line: Int, seeds: Int, percent: Int = 100) -> Int {
   lot = add_lot(line, seeds + 100)

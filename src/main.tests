@@ -12,14 +12,14 @@ import server/row
 import server/scenarios { Reply, TestClient, anonymous, as_user, move_clock, start, wait }
 import server/test_db
 import ./client {
-  add_account, add_line, add_lot, add_other_seed, add_sites, add_tested_lot, admin_token, breeder,
-  change_line, created, enter, fill_multiplication, fill_site, harvest, plan_of, post_lot,
-  post_sample, post_site, post_trial, record_test, samples_of, set_season, stock_of, weights_of,
-  with_token,
+  add_account, add_line, add_lot, add_other_seed, add_tested_lot, admin_token, breeder, change_line,
+  created, enter, fill_multiplication, fill_site, harvest, plan_of, post_lot, post_sample,
+  post_site, post_trial, record_test, samples_of, set_season, stock_of, weights_of, with_token,
 }
 import ./growth
 import ./history
 import ./planner
+import ./scenes/setup { add_trial }
 
 with scenarios
 
@@ -368,7 +368,8 @@ test "however a record is named, white space is refused at either end, and kept 
   naming = each(Naming.all)
   with_server(() => {
     line = add_line("B-17")
-    _ = (add_sites(line, 1, priorities: [1]), add_lot(line, seeds: 100))
+    add_trial(line, 1, ["A"])
+    _ = add_lot(line, seeds: 100)
     for space in white_space.map(code => Char(code)) {
       for name in ["{space}", "{space}B", "B{space}", "{space}B{space}"] {
         expect naming.send(name).status() == 400
@@ -420,16 +421,16 @@ test "the plan lists packets for the important sites, and drops the rest to spar
   with_server(() => {
     line = add_line("B-17", reserve: 100)
     lot = add_tested_lot(line, seeds: 400, percent: 90)
-    sites = add_sites(line, 1, priorities: [4, 1, 3, 2])
+    add_trial(line, 1, ["A", "B", "C", "D"], priorities: [4, 1, 3, 2])  // Their ids are 1 to 4.
 
     plan = plan_of(line)
     expect plan.int_at("available") == 260 and plan.int_at("packet_list.size") == 2
-    expect plan.int_at("packet_list.0.site_id") == sites[1]
-    expect plan.int_at("packet_list.1.site_id") == sites[3]
+    expect plan.int_at("packet_list.0.site_id") == 2
+    expect plan.int_at("packet_list.1.site_id") == 4
     packet =
       `{"seeds":56,"scoops":[{"lot_id":LOT,"seeds":56,"grams":2.240}]}`.replace("LOT", "{lot}")
     expect plan.json_at("packet_list.1.packets") == "[{packet},{packet}]"
-    expect plan.int_at("dropped_sites.0.site_id") == sites[2]
+    expect plan.int_at("dropped_sites.0.site_id") == 3
     expect plan.text_at("dropped_sites.0.reason") == "too_little_seed"
     expect plan.text_at("dropped_sites.1.reason") == "outranked"
     expect not plan.contains(`"multiplication"`)
@@ -443,7 +444,7 @@ test "packets skip an untested lot, and each lot is weighed at its own seed size
     (first, second) =
       (add_tested_lot(line, seeds: 70), add_tested_lot(line, seeds: 500, percent: 50))
     expect breeder().patch("/lots/{second}", `{"thousand_seed_grams":20}`).status() == 200
-    _ = add_sites(line, 1, priorities: [1])
+    add_trial(line, 1, ["A"])
 
     plan = plan_of(line)
     expect (untested, first, second) == (1, 2, 3) and plan.json_at("untested_lot_ids") == "[1]"
@@ -456,7 +457,7 @@ test "the plan works backward from a future trial to this season's multiplicatio
   with_server(() => {
     line = add_line("B-17", reserve: 10)
     _ = add_tested_lot(line, seeds: 100, percent: 80)
-    _ = add_sites(line, 3, priorities: [1, 2], plants: 999)
+    add_trial(line, 3, ["A", "B"], plants: 999)
     expect plan_of(line).int_at("dropped_sites.size") == 2  // There's no rate yet.
 
     change_line(line, `{"assumed_rate":10,"plants_per_multiplication_plot":15}`)
@@ -477,7 +478,7 @@ test "the program's plans come a page at a time, and each line drops its own sit
   with_server(() => {
     (plenty, scarce) = (add_line("B-17"), add_line("B-18"))
     _ = (add_tested_lot(plenty, seeds: 200), add_tested_lot(scarce, seeds: 199))
-    _ = add_sites(plenty, 1, priorities: [1, 2])
+    add_trial(plenty, 1, ["A", "B"])
     expect enter(scarce, 1).status() == 204
     for number in 3..=101 { _ = add_line("C-{number}") }
 
@@ -496,7 +497,7 @@ test "the program's plans come a page at a time, and each line drops its own sit
 fn add_short_line() -> Int {
   line = add_line("B-17", reserve: 100)
   _ = add_tested_lot(line, seeds: 400, percent: 90)
-  _ = add_sites(line, 1, priorities: [1, 2, 3])
+  add_trial(line, 1, ["A", "B", "C"])
   line
 }
 
@@ -612,7 +613,7 @@ fn add_growing_line() -> Int {
   line = add_line("B-17", reserve: 10)
   change_line(line, `{"assumed_rate":10}`)
   _ = add_tested_lot(line, seeds: 60)
-  _ = add_sites(line, 2, priorities: [1], plants: 204)
+  add_trial(line, 2, ["A"], plants: 204)
   line
 }
 
@@ -790,10 +791,9 @@ fn add_perfect_line(name: Str, reserve: Int) -> Int {
 // the line and that multiplication.
 fn add_sown_line(name: Str = "S") -> (Int, Int) {
   expect set_season(2027).status() == 200
-  (line, trial) = (add_perfect_line(name, reserve: 20), created(post_trial(2028, 3, 200)))
+  line = add_perfect_line(name, reserve: 20)
   _ = add_lot(line, seeds: 300)
-  expect enter(line, trial).status() == 204
-  for at, site in ["A", "B", "C"] { _ = created(post_site(trial, site, at + 1)) }
+  add_trial(line, 2028, ["A", "B", "C"], plots: 3, plants: 200)
 
   plan = plan_of(line)
   expect plan.int_at("multiplication.plants") == 81
@@ -825,18 +825,12 @@ test "a short harvest drops next season's sites at once, and nothing more can be
   })
 }
 
-// Site D needs more in 2029 than the line has.
-fn add_far_site(line: Int) {
-  trial = created(post_trial(2029, 3, 1000))
-  expect enter(line, trial).status() == 204
-  _ = created(post_site(trial, "D", 4))
-}
-
+// Here and below, site D needs more in 2029 than the line has.
 test "later seasons still multiply, and only a recorded harvest of this one ends its sowing" {
   with_server(() => {
     (line, sown) = add_sown_line()
     lot = created(harvest(line, sown, seeds: 1000))
-    add_far_site(line)
+    add_trial(line, 2029, ["D"], plots: 3, plants: 1000, priorities: [4])
     ended = plan_of(line)
     expect sites_in(ended, "later_sites") == "A D" and sites_in(ended, "dropped_sites") == "B C"
     expect not lists_multiplication(ended)
@@ -859,7 +853,7 @@ test "a harvest of nothing ends the sowing, and what's still in the field counts
   with_server(() => {
     (line, first) = add_sown_line()
     change_line(line, `{"ignored_seasons":[2027]}`)  // This keeps the rate at 20.
-    add_far_site(line)
+    add_trial(line, 2029, ["D"], plots: 3, plants: 1000, priorities: [4])
     second = created(fill_multiplication(plan_of(line)))
     _ = created(harvest(line, second, seeds: 0))
 
@@ -875,7 +869,7 @@ test "another line's harvest doesn't end the sowing, and nor does a lot from els
   with_server(() => {
     (line, _) = add_sown_line()
     (other, sown) = add_sown_line("T")
-    add_far_site(line)
+    add_trial(line, 2029, ["D"], plots: 3, plants: 1000, priorities: [4])
     _ = created(harvest(other, sown, seeds: 1000))
     _ = add_other_seed(line, seeds: 10)
     expect fill_multiplication(plan_of(line)).status() == 201
@@ -885,7 +879,7 @@ test "another line's harvest doesn't end the sowing, and nor does a lot from els
 test "a multiplication that was listed before the harvest can't be recorded after it" {
   with_server(() => {
     (line, sown) = add_sown_line()
-    add_far_site(line)
+    add_trial(line, 2029, ["D"], plots: 3, plants: 1000, priorities: [4])
     printed = plan_of(line)
     _ = created(harvest(line, sown, seeds: 1620))  // just as expected
     expect tasks.map_index(2, _ => fill_multiplication(printed).status()) == [409, 409]
@@ -904,17 +898,10 @@ fn add_insured_line(name: Str, seeds: Int = 300) -> Int {
   line
 }
 
-// The trial has a site of each name, whose priorities count up from `first_priority`.
-fn add_trial(line: Int, season: Int, plots: Int, plants: Int, sites: [Str], first_priority: Int) {
-  trial = created(post_trial(season, plots, plants))
-  expect enter(line, trial).status() == 204
-  for at, site in sites { _ = created(post_site(trial, site, first_priority + at)) }
-}
-
 // An insured line that's in a trial at A, B and C in 2028, which needs 1,809 living seeds.
 fn add_line_like_s(seeds: Int = 300) -> Int {
   line = add_insured_line("S", seeds)
-  add_trial(line, 2028, 3, 200, ["A", "B", "C"], first_priority: 2)
+  add_trial(line, 2028, ["A", "B", "C"], plots: 3, plants: 200, priorities: [2, 3, 4])
   line
 }
 
@@ -1012,7 +999,7 @@ test "raising the margin lists a second multiplication, with a test of its own" 
 test "extra plants take only the seed that this season's sites leave" {
   with_server(() => {
     line = add_line_like_s()
-    add_trial(line, 2027, 2, 80, ["E"], first_priority: 5)
+    add_trial(line, 2027, ["E"], plots: 2, plants: 80, priorities: [5])
     plan = plan_of(line)
     expect sites_in(plan, "packet_list") == "E" and plan.int_at("packet_list.0.packets.size") == 2
     for at in 0..2 { expect plan.int_at("packet_list.0.packets.{at}.seeds") == 80 }
@@ -1028,7 +1015,7 @@ test "extra plants take only the seed that this season's sites leave" {
 test "a far trial is insured with plants that it wouldn't otherwise need yet" {
   with_server(() => {
     line = add_insured_line("F")
-    add_trial(line, 2029, 3, 1500, ["D"], first_priority: 1)
+    add_trial(line, 2029, ["D"], plots: 3, plants: 1500)
     plan = plan_of(line)
     expect multiplied(plan) == (8, 8, 62)
     expect sites_in(plan, "later_sites") == "D" and sites_at_risk(plan) == ""
@@ -1041,7 +1028,7 @@ test "a far trial is insured with plants that it wouldn't otherwise need yet" {
 test "the most important site can be at risk, since earlier seasons' sites get packed first" {
   with_server(() => {
     line = add_line_like_s(seeds: 150)
-    add_trial(line, 2029, 3, 1500, ["D"], first_priority: 1)
+    add_trial(line, 2029, ["D"], plots: 3, plants: 1500)
     plan = plan_of(line)
     expect sites_in(plan, "later_sites") == "D A B C" and sites_at_risk(plan) == "D C"
     expect multiplied(plan) == (130, 29, 1770)
@@ -1097,8 +1084,8 @@ test "a later plan can sow, for a less important site, the seed that a safe one 
   with_server(() => {
     line = add_insured_line("S", seeds: 170)
     change_line(line, `{"assumed_rate":10,"harvest_margin_percent":90}`)
-    add_trial(line, 2029, 1, 139, ["X"], first_priority: 1)
-    add_trial(line, 2029, 1, 599, ["Y"], first_priority: 2)
+    add_trial(line, 2029, ["X"], plots: 1, plants: 139)
+    add_trial(line, 2029, ["Y"], plots: 1, plants: 599, priorities: [2])
     expect sites_at_risk(plan_of(line)) == "Y" and not lists_multiplication(plan_of(line))
 
     expect set_season(2028).status() == 200
@@ -1110,9 +1097,9 @@ test "a later plan can pack a site that was dropped, with the seed that made ano
   with_server(() => {
     line = add_insured_line("S", seeds: 120)
     change_line(line, `{"assumed_rate":10,"harvest_margin_percent":50,"ignored_seasons":[2027]}`)
-    add_trial(line, 2029, 1, 2000, ["X"], first_priority: 1)
-    add_trial(line, 2029, 1, 7900, ["Y"], first_priority: 2)
-    add_trial(line, 2028, 1, 200, ["Z"], first_priority: 3)
+    add_trial(line, 2029, ["X"], plots: 1, plants: 2000)
+    add_trial(line, 2029, ["Y"], plots: 1, plants: 7900, priorities: [2])
+    add_trial(line, 2028, ["Z"], plots: 1, plants: 200, priorities: [3])
     plan = plan_of(line)
     expect sites_in(plan, "dropped_sites") == "Z" and sites_at_risk(plan) == "Y"
 
@@ -1132,7 +1119,7 @@ fn add_line_to_multiply(lots: [Int], sites: [Str], plots: Int, plants: Int) -> I
   expect set_season(2027).status() == 200
   line = add_perfect_line("M", reserve: 0)
   for seeds in lots { _ = add_lot(line, seeds) }
-  add_trial(line, 2028, plots, plants, sites, first_priority: 1)
+  add_trial(line, 2028, sites, plots, plants)
   line
 }
 
@@ -1232,7 +1219,7 @@ test "a packet can turn out to have more living seed than the heaviest lot has s
     lots = List.filled_by(3, _ => created(breeder().post("/lines/{line}/lots", heaviest)))
     tests = lots.map(lot => created(record_test(lot, sprouted: 1, tested: 10_000)))
     sites = List.filled_by(250, at => "Site {at}")
-    add_trial(line, 2, 20, 100_000, sites.map(name => name[..]), first_priority: 1)
+    add_trial(line, 2, sites.map(name => name[..]), plots: 20, plants: 100_000)
     plants = plan_of(line).int_at("multiplication.plants")
     sown = sow(line, plants)
 
@@ -1253,7 +1240,7 @@ fn add_twice_sown_line() -> (Int, Int, Int) {
   most = sow(line, plants: 59)
   change_line(line, `{"harvest_margin_percent":2}`)
   single = sow(line, plants: 1)
-  add_trial(line, 2028, 3, 200, ["C", "D", "E", "F"], first_priority: 3)
+  add_trial(line, 2028, ["C", "D", "E", "F"], plots: 3, plants: 200, priorities: [3, 4, 5, 6])
   (line, most, single)
 }
 
@@ -1434,7 +1421,7 @@ test "a correction shows that filled packets took the reserve, while they can st
     expect set_season(2027).status() == 200
     line = add_perfect_line("W", reserve: 100)
     (_, second) = (add_lot(line, seeds: 100), add_lot(line, seeds: 100))
-    _ = add_sites(line, 2027, priorities: [1], plants: 40)
+    add_trial(line, 2027, ["A"], plants: 40)
     filling = created(fill_site(breeder(), plan_of(line), 0))
     expect_standing(line, available: 20, shortfall: 0)
 
@@ -1496,7 +1483,7 @@ test "a sample is weighed to the milligram above, and keeps that weight after a 
 test "a sample can cost a site that isn't filled, until it's undone" {
   with_server(() => {
     (line, lot) = add_line_to_sample()
-    add_trial(line, 2027, 2, 40, ["X", "Y"], first_priority: 1)
+    add_trial(line, 2027, ["X", "Y"], plots: 2, plants: 40)
     before = plan_of(line)
     for site in 0..2 {
       packet = `{"seeds":50,"scoops":[{"lot_id":1,"seeds":50,"grams":2.000}]}`
@@ -1675,7 +1662,7 @@ test "samples and packets at the same moment can't reach the reserve between the
     (line, lot) = add_line_to_sample()
     other = add_lot(line, seeds: 300)
     change_line(line, `{"reserve":240}`)
-    _ = add_sites(line, 2027, priorities: [1], plants: 80)
+    add_trial(line, 2027, ["A"], plants: 80)
     plan = plan_of(line)
     statuses = tasks.map_index(4, at => match at {
       0 => fill_site(breeder(), plan, 0).status()
@@ -2015,8 +2002,8 @@ fn add_busy_line(name: Str) -> Int {
   line = add_line(name, reserve: 10)
   change_line(line, `{"assumed_rate":10}`)
   _ = add_tested_lot(line, seeds: 400, percent: 90)
-  _ = add_sites(line, 1, priorities: [1, 3])
-  _ = add_sites(line, 2, priorities: [2], plants: 400)
+  add_trial(line, 1, ["A", "C"], priorities: [1, 3])
+  add_trial(line, 2, ["B"], plants: 400, priorities: [2])
   line
 }
 
