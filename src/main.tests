@@ -19,7 +19,10 @@ import ./client {
 import ./growth
 import ./history
 import ./planner
-import ./scenes/setup { add_trial }
+import ./scenes/setup {
+  add_growing_line, add_line_to_sample, add_perfect_line, add_short_line, add_sown_line, add_trial,
+  sow,
+}
 
 with scenarios
 
@@ -493,14 +496,6 @@ test "the program's plans come a page at a time, and each line drops its own sit
 
 // ## Filling packets
 
-// A line with enough for two of its three sites, whose ids are 1 to 3.
-fn add_short_line() -> Int {
-  line = add_line("B-17", reserve: 100)
-  _ = add_tested_lot(line, seeds: 400, percent: 90)
-  add_trial(line, 1, ["A", "B", "C"])
-  line
-}
-
 test "filled packets leave the lot and the list, and undoing them puts them back" {
   with_server(() => {
     (tom, line) = (add_account("tom"), add_short_line())
@@ -607,16 +602,6 @@ test "the database itself refuses part of a site, and an overdrawn lot" {
 
 // ## Multiplying
 
-// A line of 50 seeds beyond its reserve, whose trial next season needs 410. It's expected to
-// multiply by 10, so 40 are to be sown.
-fn add_growing_line() -> Int {
-  line = add_line("B-17", reserve: 10)
-  change_line(line, `{"assumed_rate":10}`)
-  _ = add_tested_lot(line, seeds: 60)
-  add_trial(line, 2, ["A"], plants: 204)
-  line
-}
-
 test "a handful is multiplied, harvested, and packed for next season's trial" {
   with_server(() => {
     line = add_growing_line()
@@ -648,7 +633,7 @@ test "a handful is multiplied, harvested, and packed for next season's trial" {
 test "with no seeds per test, a harvest at the rate is short by its test, which costs a site" {
   with_server(() => {
     line = add_growing_line()
-    lot = created(harvest(line, created(fill_multiplication(plan_of(line))), seeds: 400))
+    lot = created(harvest(line, sow(line, plants: 40), seeds: 400))
     _ = created(record_test(lot, sprouted: 50, tested: 50))
     plan = plan_of(line)
     expect plan.json_at("rate") == "10.00" and plan.int_at("incoming") == 350
@@ -663,7 +648,7 @@ test "with no seeds per test, a harvest at the rate is short by its test, which 
 test "seed that ages in the store doesn't lower the line's rate" {
   with_server(() => {
     line = add_growing_line()
-    lot = created(harvest(line, created(fill_multiplication(plan_of(line))), seeds: 1000))
+    lot = created(harvest(line, sow(line, plants: 40), seeds: 1000))
     _ = created(record_test(lot, sprouted: 80, on_day: "2025-10-01"))
     _ = created(record_test(lot, sprouted: 20))
     expect plan_of(line).json_at("rate") == "20.00" and plan_of(line).int_at("incoming") == 160
@@ -673,7 +658,7 @@ test "seed that ages in the store doesn't lower the line's rate" {
 test "a harvest's best test counts, whatever its date and whenever it's entered" {
   with_server(() => {
     line = add_growing_line()
-    lot = created(harvest(line, created(fill_multiplication(plan_of(line))), seeds: 1000))
+    lot = created(harvest(line, sow(line, plants: 40), seeds: 1000))
     _ = created(record_test(lot, sprouted: 20))
     _ = created(record_test(lot, sprouted: 80, on_day: "2025-10-01"))  // entered late
     _ = created(record_test(lot, sprouted: 60, on_day: "2025-10-01"))
@@ -702,7 +687,8 @@ test "a harvest's best test is by the share that sprouted, however close, and is
 
 test "seed that was dormant at its first test doesn't lower the line's rate" {
   with_server(() => {
-    line = add_line_to_multiply([27], ["A"], 1, 530)
+    line = add_perfect_line([27])
+    add_trial(line, 2028, ["A"], plots: 1, plants: 530)
     lot = created(harvest(line, sow(line, plants: 27), seeds: 800))
     _ = created(record_test(lot, sprouted: 0, tested: 20, on_day: "2027-02-01"))
     expect plan_of(line).json_at("rate") == "0.00"  // It counts as dead until it's retested.
@@ -742,7 +728,7 @@ test "however a harvest is tested, no test shows more living seed than it's cred
 test "a multiplication that was never harvested isn't counted on in a later season" {
   with_server(() => {
     line = add_growing_line()
-    sown = created(fill_multiplication(plan_of(line)))
+    sown = sow(line, plants: 40)
     expect set_season(2).status() == 200
     plan = plan_of(line)
     expect plan.int_at("incoming") == 0 and plan.int_at("dropped_sites.size") == 1
@@ -767,7 +753,7 @@ test "a harvest belongs to one multiplication of its own line" {
 test "a failed crop counts against the line's rate, unless the breeder ignores its season" {
   with_server(() => {
     line = add_growing_line()
-    _ = created(harvest(line, created(fill_multiplication(plan_of(line))), seeds: 0))
+    _ = created(harvest(line, sow(line, plants: 40), seeds: 0))
     expect set_season(2).status() == 200
     expect breeder().patch("/trials/1", `{"season":4}`).status() == 200
     expect plan_of(line).json_at("rate") == "0.00" and plan_of(line).int_at("later_sites.size") == 0
@@ -779,26 +765,6 @@ test "a failed crop counts against the line's rate, unless the breeder ignores i
 }
 
 // ## A season's sowing ends with its harvest
-
-// Its untested lots count in full.
-fn add_perfect_line(name: Str, reserve: Int) -> Int {
-  line = add_line(name, reserve)
-  change_line(line, `{"assumed_germination_percent":100,"assumed_rate":20}`)
-  line
-}
-
-// In 2027, a line of 300 seeds has 81 plants in the field, for sites A, B and C in 2028. Returns
-// the line and that multiplication.
-fn add_sown_line(name: Str = "S") -> (Int, Int) {
-  expect set_season(2027).status() == 200
-  line = add_perfect_line(name, reserve: 20)
-  _ = add_lot(line, seeds: 300)
-  add_trial(line, 2028, ["A", "B", "C"], plots: 3, plants: 200)
-
-  plan = plan_of(line)
-  expect plan.int_at("multiplication.plants") == 81
-  (line, created(fill_multiplication(plan)))
-}
 
 // The names of the sites in one of a plan's lists, as in "A B".
 fn sites_in(plan: Reply, list: Str) -> Text {
@@ -854,7 +820,7 @@ test "a harvest of nothing ends the sowing, and what's still in the field counts
     (line, first) = add_sown_line()
     change_line(line, `{"ignored_seasons":[2027]}`)  // This keeps the rate at 20.
     add_trial(line, 2029, ["D"], plots: 3, plants: 1000, priorities: [4])
-    second = created(fill_multiplication(plan_of(line)))
+    second = sow(line, plants: 8)
     _ = created(harvest(line, second, seeds: 0))
 
     plan = plan_of(line)
@@ -868,7 +834,7 @@ test "a harvest of nothing ends the sowing, and what's still in the field counts
 test "another line's harvest doesn't end the sowing, and nor does a lot from elsewhere" {
   with_server(() => {
     (line, _) = add_sown_line()
-    (other, sown) = add_sown_line("T")
+    (other, sown) = add_sown_line("B-18")
     add_trial(line, 2029, ["D"], plots: 3, plants: 1000, priorities: [4])
     _ = created(harvest(other, sown, seeds: 1000))
     _ = add_other_seed(line, seeds: 10)
@@ -889,18 +855,16 @@ test "a multiplication that was listed before the harvest can't be recorded afte
 
 // ## Poor harvests
 
-// In 2027, a line with a reserve of 20, a margin of 30 and 50 seeds per test.
-fn add_insured_line(name: Str, seeds: Int = 300) -> Int {
-  expect set_season(2027).status() == 200
-  line = add_perfect_line(name, reserve: 20)
+// A line with a reserve of 20, a margin of 30 and 50 seeds per test.
+fn add_insured_line(seeds: Int = 300) -> Int {
+  line = add_perfect_line([seeds], reserve: 20)
   change_line(line, `{"harvest_margin_percent":30,"seeds_per_test":50}`)
-  _ = add_lot(line, seeds)
   line
 }
 
-// An insured line that's in a trial at A, B and C in 2028, which needs 1,809 living seeds.
-fn add_line_like_s(seeds: Int = 300) -> Int {
-  line = add_insured_line("S", seeds)
+// An insured line whose sites A, B and C need 1,809 living seeds in 2028. Priority 1 is left free.
+fn add_insured_line_in_trial(seeds: Int = 300) -> Int {
+  line = add_insured_line(seeds)
   add_trial(line, 2028, ["A", "B", "C"], plots: 3, plants: 200, priorities: [2, 3, 4])
   line
 }
@@ -937,7 +901,7 @@ fn multiplied(plan: Reply) -> (Int, Int, Int) {
 
 test "idle seed is multiplied until no site is at risk, and only that packet can be recorded" {
   with_server(() => {
-    line = add_line_like_s()
+    line = add_insured_line_in_trial()
     plan = plan_of(line)
     expect plan.json_at("poor_rate") == "14.00"
     expect sites_in(plan, "later_sites") == "A B C" and sites_at_risk(plan) == ""
@@ -957,8 +921,8 @@ test "idle seed is multiplied until no site is at risk, and only that packet can
 
 test "a poor harvest and its test cost an insured line no site" {
   with_server(() => {
-    line = add_line_like_s()
-    lot = created(harvest(line, created(fill_multiplication(plan_of(line))), seeds: 1708))
+    line = add_insured_line_in_trial()
+    lot = created(harvest(line, sow(line, plants: 122), seeds: 1708))
     _ = created(record_test(lot, sprouted: 50, tested: 50))
     plan = plan_of(line)
     expect plan.int_at("incoming") == 1658
@@ -972,8 +936,8 @@ test "a poor harvest and its test cost an insured line no site" {
 
 test "a harvest that's worse than poor shows which site its test would cost" {
   with_server(() => {
-    line = add_line_like_s()
-    _ = created(harvest(line, created(fill_multiplication(plan_of(line))), seeds: 1660))
+    line = add_insured_line_in_trial()
+    _ = created(harvest(line, sow(line, plants: 122), seeds: 1660))
     plan = plan_of(line)
     expect sites_in(plan, "later_sites") == "A B C" and sites_at_risk(plan) == "C"
     expect not lists_multiplication(plan)
@@ -982,8 +946,8 @@ test "a harvest that's worse than poor shows which site its test would cost" {
 
 test "raising the margin lists a second multiplication, with a test of its own" {
   with_server(() => {
-    line = add_line_like_s()
-    _ = created(fill_multiplication(plan_of(line)))
+    line = add_insured_line_in_trial()
+    _ = sow(line, plants: 122)
     change_line(line, `{"harvest_margin_percent":50}`)
     plan = plan_of(line)
     expect plan.json_at("poor_rate") == "10.00" and multiplied(plan) == (59, 59, 540)
@@ -998,7 +962,7 @@ test "raising the margin lists a second multiplication, with a test of its own" 
 
 test "extra plants take only the seed that this season's sites leave" {
   with_server(() => {
-    line = add_line_like_s()
+    line = add_insured_line_in_trial()
     add_trial(line, 2027, ["E"], plots: 2, plants: 80, priorities: [5])
     plan = plan_of(line)
     expect sites_in(plan, "packet_list") == "E" and plan.int_at("packet_list.0.packets.size") == 2
@@ -1014,7 +978,7 @@ test "extra plants take only the seed that this season's sites leave" {
 
 test "a far trial is insured with plants that it wouldn't otherwise need yet" {
   with_server(() => {
-    line = add_insured_line("F")
+    line = add_insured_line()
     add_trial(line, 2029, ["D"], plots: 3, plants: 1500)
     plan = plan_of(line)
     expect multiplied(plan) == (8, 8, 62)
@@ -1027,7 +991,7 @@ test "a far trial is insured with plants that it wouldn't otherwise need yet" {
 
 test "the most important site can be at risk, since earlier seasons' sites get packed first" {
   with_server(() => {
-    line = add_line_like_s(seeds: 150)
+    line = add_insured_line_in_trial(seeds: 150)
     add_trial(line, 2029, ["D"], plots: 3, plants: 1500)
     plan = plan_of(line)
     expect sites_in(plan, "later_sites") == "D A B C" and sites_at_risk(plan) == "D C"
@@ -1037,7 +1001,7 @@ test "the most important site can be at risk, since earlier seasons' sites get p
 
 test "a line whose poor harvest gains nothing only multiplies what it would anyway" {
   with_server(() => {
-    line = add_line_like_s()
+    line = add_insured_line_in_trial()
     change_line(line, `{"assumed_rate":5,"harvest_margin_percent":80}`)
     plan = plan_of(line)
     expect sites_in(plan, "later_sites") == "A B" and sites_in(plan, "dropped_sites") == "C"
@@ -1082,7 +1046,7 @@ test "a line that's below its reserve multiplies nothing, but shows its sites at
 // This and the next show that rule 12 in NOTES.md doesn't bind a later season's plan.
 test "a later plan can sow, for a less important site, the seed that a safe one could have held" {
   with_server(() => {
-    line = add_insured_line("S", seeds: 170)
+    line = add_insured_line(seeds: 170)
     change_line(line, `{"assumed_rate":10,"harvest_margin_percent":90}`)
     add_trial(line, 2029, ["X"], plots: 1, plants: 139)
     add_trial(line, 2029, ["Y"], plots: 1, plants: 599, priorities: [2])
@@ -1095,7 +1059,7 @@ test "a later plan can sow, for a less important site, the seed that a safe one 
 
 test "a later plan can pack a site that was dropped, with the seed that made another safe" {
   with_server(() => {
-    line = add_insured_line("S", seeds: 120)
+    line = add_insured_line(seeds: 120)
     change_line(line, `{"assumed_rate":10,"harvest_margin_percent":50,"ignored_seasons":[2027]}`)
     add_trial(line, 2029, ["X"], plots: 1, plants: 2000)
     add_trial(line, 2029, ["Y"], plots: 1, plants: 7900, priorities: [2])
@@ -1114,22 +1078,6 @@ test "a later plan can pack a site that was dropped, with the seed that made ano
 
 // ## The living seed that was sown
 
-// In 2027, a line has lots of these sizes, and its 2028 sites have these plots and plants.
-fn add_line_to_multiply(lots: [Int], sites: [Str], plots: Int, plants: Int) -> Int {
-  expect set_season(2027).status() == 200
-  line = add_perfect_line("M", reserve: 0)
-  for seeds in lots { _ = add_lot(line, seeds) }
-  add_trial(line, 2028, sites, plots, plants)
-  line
-}
-
-// Records the plan's multiplication, which has to have this many plants.
-fn sow(line: Int, plants: Int) -> Int {
-  plan = plan_of(line)
-  expect plan.int_at("multiplication.plants") == plants
-  created(fill_multiplication(plan))
-}
-
 // The plan's rate, as in "20.00 assumed".
 fn rate_in(plan: Reply) -> Text {
   kind = if plan.json_at("is_rate_measured") == "true" { "measured" } else { "assumed" }
@@ -1140,7 +1088,8 @@ const a_week_ago: Str = "2027-02-22"  // A scene begins on March 1.
 
 test "a test that's entered after a multiplication's packet counts toward what was sown" {
   with_server(() => {
-    line = add_line_to_multiply([1000], ["A"], 4, 1000)
+    line = add_perfect_line([1000])
+    add_trial(line, 2028, ["A"], plots: 4, plants: 1000)
     first = sow(line, plants: 159)
     _ = created(record_test(1, sprouted: 50, on_day: a_week_ago))
     plan = plan_of(line)
@@ -1164,7 +1113,8 @@ test "a test that's dated over 30 days after the packet is put down to aging" {
   (day, incoming) = each(("2027-03-31", 1580), ("2027-04-01", 3180))
   shift = each(-9h, 0h, 14h + 55m)
   with_server(() => {
-    line = add_line_to_multiply([1000], ["A"], 4, 1000)
+    line = add_perfect_line([1000])
+    add_trial(line, 2028, ["A"], plots: 4, plants: 1000)
     move_clock(shift)
     _ = sow(line, plants: 159)
     move_clock(24h * 90)
@@ -1175,7 +1125,8 @@ test "a test that's dated over 30 days after the packet is put down to aging" {
 
 test "a multiplication of dead seed is expected to give nothing, and is left out of the rate" {
   with_server(() => {
-    line = add_line_to_multiply([1000], ["A"], 4, 1000)
+    line = add_perfect_line([1000])
+    add_trial(line, 2028, ["A"], plots: 4, plants: 1000)
     sown = sow(line, plants: 159)
     _ = created(record_test(1, sprouted: 0, on_day: a_week_ago))
     expect plan_of(line).int_at("incoming") == 0
@@ -1189,7 +1140,8 @@ test "a multiplication of dead seed is expected to give nothing, and is left out
 test "a harvest of over a million living seeds for each one sown is left out of the rate" {
   (seeds, rate) = each((1_000_000, "1000000.00 measured"), (1_000_001, "20.00 assumed"))
   with_server(() => {
-    line = add_line_to_multiply([1000], ["A"], 4, 1000)
+    line = add_perfect_line([1000])
+    add_trial(line, 2028, ["A"], plots: 4, plants: 1000)
     _ = created(harvest(line, sow(line, plants: 159), seeds))
     _ = created(record_test(1, sprouted: 1, on_day: a_week_ago))
     expect plan_of(line).int_at("incoming") == seeds and rate_in(plan_of(line)) == rate
@@ -1198,7 +1150,8 @@ test "a harvest of over a million living seeds for each one sown is left out of 
 
 test "each scoop goes by its own lot, and a packet with an unknown one counts as it was filled" {
   with_server(() => {
-    line = add_line_to_multiply([100, 900], ["A"], 4, 1000)
+    line = add_perfect_line([100, 900])
+    add_trial(line, 2028, ["A"], plots: 4, plants: 1000)
     expect plan_of(line).int_at("multiplication.packets.0.scoops.1.seeds") == 59
     _ = sow(line, plants: 159)
     _ = created(record_test(2, sprouted: 50, on_day: a_week_ago))
@@ -1236,7 +1189,8 @@ test "a packet can turn out to have more living seed than the heaviest lot has s
 // In 2027, a line has 59 plants and 1 extra one in the field, and seed for the first two of its six
 // sites. Returns the line and those two multiplications.
 fn add_twice_sown_line() -> (Int, Int, Int) {
-  line = add_line_to_multiply([100], ["A", "B"], 3, 200)
+  line = add_perfect_line([100])
+  add_trial(line, 2028, ["A", "B"], plots: 3, plants: 200)
   most = sow(line, plants: 59)
   change_line(line, `{"harvest_margin_percent":2}`)
   single = sow(line, plants: 1)
@@ -1293,7 +1247,8 @@ test "a rate also waits for a harvest whose living seed isn't known" {
 // In 2027, a line of 100 seeds has 90 plants in the field, which should do for three of its five
 // sites. Returns the line and that multiplication.
 fn add_line_to_harvest() -> (Int, Int) {
-  line = add_line_to_multiply([100], ["A", "B", "C", "D", "E"], 3, 200)
+  line = add_perfect_line([100])
+  add_trial(line, 2028, ["A", "B", "C", "D", "E"], plots: 3, plants: 200)
   (line, sow(line, plants: 90))
 }
 
@@ -1353,7 +1308,8 @@ test "a lot can't be both a harvest and other seed, whatever else is wrong with 
 
 test "a lot and a multiplication at the same moment are recorded as if one came first" {
   with_server(() => {
-    line = add_line_to_multiply([100], ["A", "B", "C", "D", "E"], 3, 200)
+    line = add_perfect_line([100])
+    add_trial(line, 2028, ["A", "B", "C", "D", "E"], plots: 3, plants: 200)
     plan = plan_of(line)
     statuses = tasks.map_index(2, at => {
       reply = if at == 0 { fill_multiplication(plan) } else { post_lot(line, weights_of(5000)) }
@@ -1418,9 +1374,8 @@ test "a harvest doesn't make up a short reserve until the next season" {
 
 test "a correction shows that filled packets took the reserve, while they can still be undone" {
   with_server(() => {
-    expect set_season(2027).status() == 200
-    line = add_perfect_line("W", reserve: 100)
-    (_, second) = (add_lot(line, seeds: 100), add_lot(line, seeds: 100))
+    line = add_perfect_line([100], reserve: 100)
+    second = add_lot(line, seeds: 100)
     add_trial(line, 2027, ["A"], plants: 40)
     filling = created(fill_site(breeder(), plan_of(line), 0))
     expect_standing(line, available: 20, shortfall: 0)
@@ -1434,15 +1389,6 @@ test "a correction shows that filled packets took the reserve, while they can st
 }
 
 // ## Samples
-
-// In 2027, a line whose lot of 300 seeds has 240 living, of which 20 are its reserve. Returns the
-// line and that lot.
-fn add_line_to_sample() -> (Int, Int) {
-  expect set_season(2027).status() == 200
-  line = add_line("B-17", reserve: 20)
-  change_line(line, `{"assumed_germination_percent":80,"assumed_rate":20}`)
-  (line, add_lot(line, seeds: 300))
-}
 
 test "a sample leaves its lot at once, but not its weight, and undoing it puts the seeds back" {
   with_server(() => {
@@ -1736,7 +1682,7 @@ test "the database refuses a packet that reaches the reserve by one seed" {
 test "the database doesn't count or pack a harvest until the next season" {
   with_server(() => {
     line = add_growing_line()
-    lot = created(harvest(line, created(fill_multiplication(plan_of(line))), seeds: 700))
+    lot = created(harvest(line, sow(line, plants: 40), seeds: 700))
     _ = created(record_test(lot, sprouted: 100))
     expect fill_unplanned(11, [(1, 11)]).contains("filling_leaves_reserve")
     expect fill_unplanned(11, [(lot, 11)]).contains("packets_give_their_plants")
