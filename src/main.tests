@@ -1,7 +1,6 @@
 // These tests run the real server beside an empty database, on a simulated network and clock.
 import error
 import json
-import keys { FakeKeys }
 import sim
 import sql
 import tasks
@@ -9,178 +8,21 @@ import server/access_test { Customer }
 import server/db { Db, Schema }
 import server/request_search
 import server/row
-import server/scenarios { Reply, TestClient, anonymous, as_user, move_clock, start, wait }
+import server/scenarios { Reply, anonymous, move_clock, wait }
 import server/test_db
 import ./client {
-  add_account, add_line, add_lot, add_other_seed, add_tested_lot, admin_token, breeder, change_line,
-  created, enter, fill_multiplication, fill_site, harvest, plan_of, post_lot, post_sample,
-  post_site, post_trial, record_test, samples_of, set_season, stock_of, weights_of, with_token,
+  add_account, add_line, add_lot, add_other_seed, add_tested_lot, breeder, change_line, created,
+  enter, fill_multiplication, fill_site, harvest, plan_of, post_lot, post_sample, post_site,
+  post_trial, record_test, samples_of, set_season, stock_of, weights_of, with_token,
 }
 import ./growth
 import ./history
-import ./planner
 import ./scenes/setup {
   add_growing_line, add_line_to_sample, add_perfect_line, add_short_line, add_sown_line, add_trial,
   sow,
 }
 
-with scenarios
-
-// The test database accepts any client, so its password is empty.
-with Keys, KeyChecks =
-  FakeKeys.with_keys([("DATABASE_URL", "".bytes), ("ADMIN_TOKEN", admin_token.bytes)])
-
-fn with_server(scene: fn()) { test_db.run(main, database.Migrations.steps, scene) }
-
-// ## Accounts and lines
-
-test "only a breeder hands out tokens, and a new token ends the last one" {
-  with_server(() => {
-    tom = add_account("tom")
-    expect tom.post("/accounts/2/token", "").status() == 403
-    expect breeder().post("/accounts/2/token", "").status() == 201
-    expect tom.post("/accounts/2/token", "").status() == 401
-  })
-}
-
-test "only a breeder lists the accounts, and sees nothing of their tokens" {
-  with_server(() => {
-    crew = add_account("Field crew")
-    expect breeder().get("/accounts").json_at("items")
-      == `[{"id":1,"name":"admin","role":"breeder"},{"id":2,"name":"Field crew","role":"technician"}]`
-    expect crew.get("/accounts").status() == 403 and anonymous().get("/accounts").status() == 401
-  })
-}
-
-test "any breeder gets the accounts a page at a time, with those that have no token" {
-  with_server(() => {
-    chief = add_account("chief", "breeder")
-    _ = created(chief.post("/accounts", `{"name":"ann","role":"technician"}`))
-    first = chief.get("/accounts?limit=2")
-    expect first.int_at("items.size") == 2 and first.text_at("items.1.name") == "chief"
-    expect chief.get("/accounts?after={first.text_at("next")}").body
-      == `{"items":[{"id":3,"name":"ann","role":"technician"}]}`
-  })
-}
-
-fn restart_with_admin_token(token: Str) {
-  Keys.put("ADMIN_TOKEN", token.bytes)
-  start([])
-}
-
-test "a leaked ADMIN_TOKEN can't be traded for a token that outlasts it" {
-  with_server(() => {
-    traded = breeder().post("/accounts/1/token", "")
-    restart_with_admin_token("the token that replaces the leaked one")
-    expect breeder().get("/season").status() == 401
-    expect traded.status() == 409
-  })
-}
-
-test "an upgrade ends a token that was stored for the admin, and no other" {
-  stored: Sql = """
-    insert into account (name, role) values ('tom', 'technician');
-    update account set token_hash = sha256(name::bytea)
-    """
-  test_db.run(main, database.Migrations.steps[..24], inserts: [stored], () => {
-    expect breeder().get("/season").status() == 200
-    expect test_db.rows("select name from account where token_hash is not null") == [["tom"]]
-  })
-}
-
-// In the order of their accounts' ids.
-type Holder = admin | chief | technician
-type TokenStep = ask_for(Holder) | change_setting
-
-test "however an account gets its tokens, only the newest one works" (steps: [TokenStep; 4]) {
-  with_server(() => {
-    _ = (add_account("chief", "breeder"), add_account("tom"))
-    var tokens: List<List<Text>> = [[admin_token], [], []]  // by holder, oldest first
-    for number, step in steps {
-      match step {
-        :ask_for(holder) => {
-          admin = with_token("admin", tokens[Int(Holder.admin)].last() else panic("it has one"))
-          reply = admin.post("/accounts/{Int(holder) + 1}/token", "")
-          expect reply.status() == 201 or (holder == :admin and reply.status() == 409)
-          if reply.status() == 201 { tokens[Int(holder)].push(reply.text_at("token")) }
-        }
-        :change_setting => {
-          token = "the admin's token since step {number}"
-          restart_with_admin_token(token)
-          tokens[Int(Holder.admin)].push(token)
-        }
-      }
-
-      for held in tokens {
-        for at, token in held {
-          status = with_token("holder", token).get("/season").status()
-          expect status == if at == held.size - 1 { 200 } else { 401 }
-        }
-      }
-    }
-  })
-}
-
-test "a breeder adds a line, under a name of its own" {
-  with_server(() => {
-    line = `{"name":"B-17","reserve":50}`
-    expect anonymous().post("/lines", line).status() == 401
-    expect add_account("tom").post("/lines", line).status() == 403
-    expect breeder().post("/lines", line).int_at("reserve") == 50
-    expect breeder().post("/lines", line).status() == 409
-    expect breeder().post("/lines", `{"name":"B-18","reserve":-1}`).status() == 400
-    expect breeder().post("/lines", `{"name":"B-18"}`).status() == 400
-  })
-}
-
-test "everyone sees the lines, and only a breeder changes one" {
-  with_server(() => {
-    (tom, line) = (add_account("tom"), add_line("B-17", reserve: 50))
-    _ = add_line("B-18")
-    expect anonymous().get("/lines").status() == 401
-    expect tom.get("/lines").text_at("items.1.name") == "B-18"
-    expect tom.get("/lines/99").status() == 404
-
-    expect tom.patch("/lines/{line}", `{"reserve":0}`).status() == 403
-    expect breeder().patch("/lines/{line}", `{"name":"B-18"}`).status() == 409
-    expect breeder().patch("/lines/{line}", `{"reserve":80}`).status() == 200
-    expect tom.get("/lines/{line}").body
-      == `{"id":1,"name":"B-17","reserve":80,"ignored_seasons":[],"plants_per_multiplication_plot":100,"harvest_margin_percent":0,"seeds_per_test":0}`
-  })
-}
-
-test "a line's margin and seeds per test are whole numbers in range, which only a breeder sets" {
-  (setting, most) = each(("harvest_margin_percent", 90), ("seeds_per_test", 1000))
-  with_server(() => {
-    (tom, line) = (add_account("tom"), add_line("B-17"))
-    expect tom.get("/lines/{line}").int_at(setting) == 0
-    for bad in ["{most + 1}", "-1", "12.5", "null", "\"5\""] {
-      expect breeder().patch("/lines/{line}", "\{\"{setting}\":{bad}}").status() == 400
-      new = "\{\"name\":\"B-18\",\"reserve\":0,\"{setting}\":{bad}}"
-      expect breeder().post("/lines", new).status() == 400
-    }
-
-    change = json.object().put(setting, most).finish()
-    expect tom.patch("/lines/{line}", change).status() == 403
-    change_line(line, change)
-    change_line(line, `{"reserve":5}`)
-    expect tom.get("/lines/{line}").int_at(setting) == most
-
-    new = json.object().put("name", "B-18").put("reserve", 0).put(setting, most).finish()
-    expect breeder().post("/lines", new).int_at(setting) == most
-  })
-}
-
-test "an upgrade gives a stored line no margin, and no seeds per test" {
-  stored: Sql = """
-    insert into line (name, reserve, ignored_seasons, plants_per_multiplication_plot)
-      values ('B-17', 0, array[]::bigint[], 100)
-    """
-  test_db.run(main, database.Migrations.steps[..25], inserts: [stored], () => {
-    line = breeder().get("/lines/1")
-    expect line.int_at("harvest_margin_percent") == 0 and line.int_at("seeds_per_test") == 0
-  })
-}
+with main
 
 // ## Lots
 
@@ -260,52 +102,6 @@ test "tests and corrections never overdraw a lot, even at the same moment" {
     expect breeder().patch("/lots/{lot}", weights_of(99).finish()).status() == 409
     expect breeder().patch("/lots/{lot}", weights_of(100).finish()).status() == 200
     expect breeder().delete("/lots/{lot}").status() == 409
-  })
-}
-
-// ## Seasons and trials
-
-test "a trial lies between the current season and the horizon" {
-  with_server(() => {
-    expect breeder().get("/season").int_at("season") == 1
-    expect set_season(2027).status() == 200
-    expect post_trial(2026).status() == 409
-    expect post_trial(2027 + planner.horizon + 1).status() == 409
-    far = created(post_trial(2027 + planner.horizon))
-    expect set_season(2026).status() == 409
-    expect breeder().patch("/trials/{far}", `{"season":2026}`).status() == 409
-    expect post_trial(2027, replicates: 0).status() == 400
-  })
-}
-
-test "a breeder changes or deletes a trial" {
-  with_server(() => {
-    trial = created(post_trial(1))
-    expect breeder().patch("/trials/{trial}", `{"season":2,"replicates":4}`).status() == 200
-    expect breeder().get("/trials").json_at("items.0")
-      == `{"id":1,"name":"Yield","season":2,"replicates":4,"plants_per_plot":50}`
-    expect breeder().delete("/trials/{trial}").status() == 204
-    expect breeder().get("/trials").int_at("items.size") == 0
-  })
-}
-
-test "a trial has sites in priority order, and lines" {
-  with_server(() => {
-    (line, trial) = (add_line("B-17"), created(post_trial(1)))
-    (hill, vale) = (created(post_site(trial, "Hill", 2)), created(post_site(trial, "Vale", 1)))
-    expect post_site(trial, "Hill", 3).status() == 409 and post_site(99, "Hill", 3).status() == 404
-    expect enter(line, trial).status() == 204 and enter(line, trial).status() == 204
-    expect enter(99, trial).status() == 404 and enter(line, 99).status() == 404
-    shown = breeder().get("/trials/{trial}")
-    expect shown.int_at("sites.0.id") == vale and shown.json_at("line_ids") == "[{line}]"
-
-    expect breeder().patch("/sites/{vale}", `{"priority":3}`).status() == 200
-    expect breeder().get("/trials/{trial}").int_at("sites.0.id") == hill
-
-    expect breeder().delete("/sites/{hill}").status() == 204
-    expect breeder().delete("/trials/{trial}/lines/{line}").status() == 204
-    smaller = breeder().get("/trials/{trial}")
-    expect smaller.int_at("sites.size") == 1 and smaller.int_at("line_ids.size") == 0
   })
 }
 
@@ -396,7 +192,7 @@ test "a record that already has a stray space is still read, planned and correct
     insert into trial (name, season, replicates, plants_per_plot) values (' Yield', 1, 2, 50);
     insert into site (trial_id, name, priority) values (1, ' ', 1)
     """
-  test_db.run(main, database.Migrations.steps, inserts: [stored], () => {
+  with_stored(stored, database.Migrations.steps, () => {
     tom = with_token("tom", breeder().post("/accounts/2/token", "").text_at("token"))
     expect breeder().get("/accounts").text_at("items.1.name") == "tom "
     expect tom.get("/lines").text_at("items.0.name") == "B-17 "
