@@ -1,22 +1,23 @@
 // These tests run the real server beside an empty database, on a simulated network and clock.
 import error
-import json
 import sim
 import sql
 import tasks
 import server/access_test { Customer }
-import server/db { Db, Schema }
+import server/db { Db }
 import server/request_search
 import server/row
 import server/scenarios { Reply, anonymous, move_clock, wait }
 import server/test_db
 import ./client {
   add_account, add_line, add_lot, add_other_seed, add_tested_lot, breeder, change_line, created,
-  enter, fill_multiplication, fill_site, harvest, plan_of, post_lot, post_sample, post_site,
-  post_trial, record_test, samples_of, set_season, stock_of, weights_of, with_token,
+  enter, fill_multiplication, fill_site, harvest, plan_of, post_lot, post_sample, record_test,
+  samples_of, set_season, stock_of, weights_of,
 }
 import ./growth
 import ./history
+import ./scenes/names { expect_no_stray_space }
+import ./scenes/replies { expect_standing, lists_multiplication, rate_in, sites_at_risk, sites_in }
 import ./scenes/setup {
   add_growing_line, add_line_to_sample, add_perfect_line, add_short_line, add_sown_line, add_trial,
   sow,
@@ -45,172 +46,6 @@ test "a mistaken harvest can be corrected or deleted" {
     expect tom.patch("/lots/{lot}", `{"grams":4}`).int_at("seeds") == 80
     expect tom.delete("/lots/{lot}").status() == 204
     expect tom.delete("/lots/{lot}").status() == 404
-  })
-}
-
-// ## Living seed
-
-test "living seed is what the tests leave, at each lot's latest germination" {
-  with_server(() => {
-    line = add_line("B-17", reserve: 500)
-    (first, second) = (add_lot(line, seeds: 1200), add_lot(line, seeds: 28))
-    latest = created(record_test(first, sprouted: 80))
-    _ = created(record_test(first, sprouted: 95, on_day: "2026-10-01"))  // entered late
-    _ = created(record_test(second, sprouted: 2, tested: 3))
-
-    stock = stock_of(line)
-    expect stock.int_at("lots.0.seeds_left") == 1000 and stock.int_at("lots.0.living") == 800
-    expect stock.int_at("lots.1.seeds_left") == 25 and stock.int_at("lots.1.living") == 16
-    expect stock.int_at("living") == 816 and stock.int_at("available") == 316
-    expect breeder().get("/lots/{first}/tests").int_at("items.1.id") == latest
-
-    expect breeder().delete("/tests/{latest}").status() == 204
-    expect stock_of(line).int_at("lots.0.living") == 1045
-  })
-}
-
-test "an untested lot counts for nothing, unless the breeder assumes a germination" {
-  with_server(() => {
-    line = add_line("B-17", reserve: 10)
-    lot = add_lot(line, seeds: 30)
-    expect stock_of(line).int_at("living") == 0 and stock_of(line).int_at("available") == 0
-
-    expect breeder().patch("/lines/{line}", `{"assumed_germination_percent":80}`).status() == 200
-    expect stock_of(line).int_at("living") == 24
-
-    _ = created(record_test(lot, sprouted: 5, tested: 10))
-    expect stock_of(line).int_at("living") == 10
-  })
-}
-
-test "a germination test that can't be true is refused" {
-  with_server(() => {
-    lot = add_lot(add_line("B-17"), seeds: 150)
-    expect record_test(lot, sprouted: 101).status() == 400
-    expect record_test(lot, sprouted: 0, tested: 0).status() == 400
-    expect record_test(lot, sprouted: 90, on_day: "2072-03-01").status() == 400
-    expect record_test(lot, sprouted: 90, tested: 151).status() == 409
-    expect record_test(99, sprouted: 90).status() == 404
-  })
-}
-
-test "tests and corrections never overdraw a lot, even at the same moment" {
-  with_server(() => {
-    lot = add_lot(add_line("B-17"), seeds: 150)
-    expect tasks.map_index(3, _ => record_test(lot, sprouted: 90).status()).sorted()
-      == [201, 409, 409]
-    expect breeder().patch("/lots/{lot}", weights_of(99).finish()).status() == 409
-    expect breeder().patch("/lots/{lot}", weights_of(100).finish()).status() == 200
-    expect breeder().delete("/lots/{lot}").status() == 409
-  })
-}
-
-// ## Names
-
-test "a stray space doesn't make a second line, or rename a site" {
-  with_server(() => {
-    _ = add_line("B-17")
-    for name in ["B-17 ", " B-17", " ", "\t"] {
-      body = json.object().put("name", name).put("reserve", 0).finish()
-      expect breeder().post("/lines", body).status() == 400
-    }
-
-    site = created(post_site(created(post_trial(1)), "Upland", 1))
-    expect breeder().patch("/sites/{site}", `{"name":"Upland "}`).status() == 400
-    _ = (add_line("b-17"), add_line("B 17"))
-  })
-}
-
-// All that Unicode counts as white space.
-const white_space: List<u32> = [
-  0x09, 0x0A, 0x0B, 0x0C, 0x0D, 0x20, 0x85, 0xA0, 0x1680, 0x2000, 0x2001, 0x2002, 0x2003, 0x2004,
-  0x2005, 0x2006, 0x2007, 0x2008, 0x2009, 0x200A, 0x2028, 0x2029, 0x202F, 0x205F, 0x3000,
-]
-
-// Each way to give a record a name.
-type Naming = new_account | new_line | new_trial | new_site | line | trial | site | recipient
-
-fn Naming.send(self, name: Str) -> Reply {
-  body = json.object().put("name", name)
-  match self {
-    :new_account => breeder().post("/accounts", body.put("role", "technician").finish())
-    :new_line => breeder().post("/lines", body.put("reserve", 0).finish())
-    :new_trial => breeder().post(
-      "/trials",
-      body.put("season", 1).put("replicates", 1).put("plants_per_plot", 1).finish(),
-    )
-    :new_site => post_site(1, name, 1)
-    :line => breeder().patch("/lines/1", body.finish())
-    :trial => breeder().patch("/trials/1", body.finish())
-    :site => breeder().patch("/sites/1", body.finish())
-    :recipient => post_sample(1, 1, name)
-  }
-}
-
-fn stored_names() -> List<Text> {
-  rows = test_db.rows("""
-    select name from account union all select name from line
-    union all select name from trial union all select name from site
-    union all select recipient from sample
-    """)
-  rows.map(columns => columns[0] else panic("a name is never null"))
-}
-
-fn expect_no_stray_space() {
-  for name in stored_names() {
-    chars = name.char_list()
-    expect not white_space.has(u32(chars[0])) and not white_space.has(u32(chars[chars.size - 1]))
-  }
-}
-
-test "however a record is named, white space is refused at either end, and kept inside" {
-  naming = each(Naming.all)
-  with_server(() => {
-    line = add_line("B-17")
-    add_trial(line, 1, ["A"])
-    _ = add_lot(line, seeds: 100)
-    for space in white_space.map(code => Char(code)) {
-      for name in ["{space}", "{space}B", "B{space}", "{space}B{space}"] {
-        expect naming.send(name).status() == 400
-      }
-
-      // The last byte of "à" is also that of a no-break space.
-      inside = "É{space}à"
-      expect naming.send(inside).status() is 200 | 201
-      expect stored_names().has(inside)
-    }
-
-    expect_no_stray_space()
-  })
-}
-
-test "a record that already has a stray space is still read, planned and corrected" {
-  stored: Sql = """
-    insert into account (name, role) values ('tom ', 'technician');
-    insert into line (name, reserve, ignored_seasons, plants_per_multiplication_plot)
-      values ('B-17 ', 0, array[]::bigint[], 100);
-    insert into trial (name, season, replicates, plants_per_plot) values (' Yield', 1, 2, 50);
-    insert into site (trial_id, name, priority) values (1, ' ', 1)
-    """
-  with_stored(stored, database.Migrations.steps, () => {
-    tom = with_token("tom", breeder().post("/accounts/2/token", "").text_at("token"))
-    expect breeder().get("/accounts").text_at("items.1.name") == "tom "
-    expect tom.get("/lines").text_at("items.0.name") == "B-17 "
-    expect tom.get("/trials/1").text_at("sites.0.name") == " "
-    expect breeder().patch("/lines/1", `{"reserve":5}`).text_at("name") == "B-17 "
-    expect breeder().patch("/trials/1", `{"replicates":3}`).text_at("name") == " Yield"
-    expect breeder().patch("/sites/1", `{"priority":2}`).text_at("name") == " "
-
-    _ = add_tested_lot(1, seeds: 200)
-    expect enter(1, 1).status() == 204
-    expect fill_site(tom, plan_of(1), 0).status() == 201
-
-    for (naming, name) in [(Naming.line, "B-17 "), (Naming.trial, " Yield"), (Naming.site, " ")] {
-      expect naming.send(name).status() == 200
-      expect naming.send("{name} ").status() == 400
-      expect naming.send("Mended").status() == 200
-      expect naming.send(name).status() == 400
-    }
   })
 }
 
@@ -562,13 +397,6 @@ test "a failed crop counts against the line's rate, unless the breeder ignores i
 
 // ## A season's sowing ends with its harvest
 
-// The names of the sites in one of a plan's lists, as in "A B".
-fn sites_in(plan: Reply, list: Str) -> Text {
-  List.filled_by(plan.int_at("{list}.size"), at => plan.text_at("{list}.{at}.site")).join(" ")
-}
-
-fn lists_multiplication(plan: Reply) -> Bool { plan.contains(`"multiplication"`) }
-
 test "a short harvest drops next season's sites at once, and nothing more can be sown" {
   with_server(() => {
     (line, sown) = add_sown_line()
@@ -663,15 +491,6 @@ fn add_insured_line_in_trial(seeds: Int = 300) -> Int {
   line = add_insured_line(seeds)
   add_trial(line, 2028, ["A", "B", "C"], plots: 3, plants: 200, priorities: [2, 3, 4])
   line
-}
-
-// The names of the promised sites that are at risk, as in "A B".
-fn sites_at_risk(plan: Reply) -> Text {
-  List
-    .filled_by(plan.int_at("later_sites.size"), at => "later_sites.{at}")
-    .filter(site => plan.json_at("{site}.at_risk") == "true")
-    .map(site => plan.text_at("{site}.site"))
-    .join(" ")
 }
 
 test "a line only has a poor rate if it has a rate" {
@@ -873,12 +692,6 @@ test "a later plan can pack a site that was dropped, with the seed that made ano
 }
 
 // ## The living seed that was sown
-
-// The plan's rate, as in "20.00 assumed".
-fn rate_in(plan: Reply) -> Text {
-  kind = if plan.json_at("is_rate_measured") == "true" { "measured" } else { "assumed" }
-  "{plan.json_at("rate")} {kind}"
-}
 
 const a_week_ago: Str = "2027-02-22"  // A scene begins on March 1.
 
@@ -1142,45 +955,6 @@ test "of two bags at the same moment, one is recorded, and the other's refusal n
       tasks.map_index(2, _ => harvest(line, sown, seeds: 900)).sorted_by(reply => reply.status())
     expect replies[1].status() == 409 and replies[1].text_at("code") == "harvested"
     expect replies[1].text_at("error").contains("lot {created(replies[0])}.")
-  })
-}
-
-// ## A reserve that's short
-
-// Of the program's only line, in all three places that show them.
-fn expect_standing(line: Int, available: Int, shortfall: Int) {
-  plans = breeder().get("/plans")
-  for (reply, place) in [(plan_of(line), ""), (stock_of(line), ""), (plans, "items.0.")] {
-    expect reply.int_at("{place}available") == available
-    expect reply.int_at("{place}reserve_shortfall") == shortfall
-  }
-}
-
-test "a harvest doesn't make up a short reserve until the next season" {
-  with_server(() => {
-    (line, sown) = add_sown_line()
-    _ = created(harvest(line, sown, seeds: 1000))
-    change_line(line, `{"reserve":250}`)
-    expect_standing(line, available: 0, shortfall: 31)
-
-    expect set_season(2028).status() == 200
-    expect_standing(line, available: 969, shortfall: 0)
-  })
-}
-
-test "a correction shows that filled packets took the reserve, while they can still be undone" {
-  with_server(() => {
-    line = add_perfect_line([100], reserve: 100)
-    second = add_lot(line, seeds: 100)
-    add_trial(line, 2027, ["A"], plants: 40)
-    filling = created(fill_site(breeder(), plan_of(line), 0))
-    expect_standing(line, available: 20, shortfall: 0)
-
-    expect breeder().delete("/lots/{second}").status() == 204
-    expect_standing(line, available: 0, shortfall: 80)
-
-    expect breeder().delete("/fillings/{filling}").status() == 204
-    expect_standing(line, available: 0, shortfall: 0)
   })
 }
 
