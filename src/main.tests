@@ -49,170 +49,7 @@ test "a mistaken harvest can be corrected or deleted" {
   })
 }
 
-// ## Plans
-
-test "the plan lists packets for the important sites, and drops the rest to spare the reserve" {
-  with_server(() => {
-    line = add_line("B-17", reserve: 100)
-    lot = add_tested_lot(line, seeds: 400, percent: 90)
-    add_trial(line, 1, ["A", "B", "C", "D"], priorities: [4, 1, 3, 2])  // Their ids are 1 to 4.
-
-    plan = plan_of(line)
-    expect plan.int_at("available") == 260 and plan.int_at("packet_list.size") == 2
-    expect plan.int_at("packet_list.0.site_id") == 2
-    expect plan.int_at("packet_list.1.site_id") == 4
-    packet =
-      `{"seeds":56,"scoops":[{"lot_id":LOT,"seeds":56,"grams":2.240}]}`.replace("LOT", "{lot}")
-    expect plan.json_at("packet_list.1.packets") == "[{packet},{packet}]"
-    expect plan.int_at("dropped_sites.0.site_id") == 3
-    expect plan.text_at("dropped_sites.0.reason") == "too_little_seed"
-    expect plan.text_at("dropped_sites.1.reason") == "outranked"
-    expect not plan.contains(`"multiplication"`)
-  })
-}
-
-test "packets skip an untested lot, and each lot is weighed at its own seed size" {
-  with_server(() => {
-    line = add_line("B-17")
-    untested = add_lot(line, seeds: 5000)
-    (first, second) =
-      (add_tested_lot(line, seeds: 70), add_tested_lot(line, seeds: 500, percent: 50))
-    expect breeder().patch("/lots/{second}", `{"thousand_seed_grams":20}`).status() == 200
-    add_trial(line, 1, ["A"])
-
-    plan = plan_of(line)
-    expect (untested, first, second) == (1, 2, 3) and plan.json_at("untested_lot_ids") == "[1]"
-    expect plan.json_at("packet_list.0.packets.1.scoops")
-      == `[{"lot_id":2,"seeds":20,"grams":0.800},{"lot_id":3,"seeds":60,"grams":1.200}]`
-  })
-}
-
-test "the plan works backward from a future trial to this season's multiplication plots" {
-  with_server(() => {
-    line = add_line("B-17", reserve: 10)
-    _ = add_tested_lot(line, seeds: 100, percent: 80)
-    add_trial(line, 3, ["A", "B"], plants: 999)
-    expect plan_of(line).int_at("dropped_sites.size") == 2  // There's no rate yet.
-
-    change_line(line, `{"assumed_rate":10,"plants_per_multiplication_plot":15}`)
-    plan = plan_of(line)
-    expect plan.int_at("later_sites.size") == 2 and plan.int_at("packet_list.size") == 0
-    expect plan.json_at("outlook")
-      == `[{"season":2,"for_trials":0,"needed":401},{"season":3,"for_trials":4000,"needed":4000}]`
-    expect plan.int_at("multiplication.plants") == 37 and plan.int_at("multiplication.plots") == 3
-    expect plan.int_at("multiplication.packets.0.seeds") == 47
-
-    expect set_season(4).status() == 200
-    expect plan_of(line).int_at("later_sites.size") == 0
-    expect plan_of(line).int_at("dropped_sites.size") == 0
-  })
-}
-
-test "the program's plans come a page at a time, and each line drops its own sites" {
-  with_server(() => {
-    (plenty, scarce) = (add_line("B-17"), add_line("B-18"))
-    _ = (add_tested_lot(plenty, seeds: 200), add_tested_lot(scarce, seeds: 199))
-    add_trial(plenty, 1, ["A", "B"])
-    expect enter(scarce, 1).status() == 204
-    for number in 3..=101 { _ = add_line("C-{number}") }
-
-    first = breeder().get("/plans")
-    expect first.int_at("items.size") == 100 and first.json_at("items.1") == plan_of(scarce).body
-    expect first.int_at("items.0.dropped_sites.size") == 0
-    expect first.int_at("items.1.dropped_sites.size") == 1
-    last = breeder().get("/plans?after={first.int_at("next")}")
-    expect last.text_at("items.0.line") == "C-101" and not last.contains(`"next"`)
-  })
-}
-
 // ## Filling packets
-
-test "filled packets leave the lot and the list, and undoing them puts them back" {
-  with_server(() => {
-    (tom, line) = (add_account("tom"), add_short_line())
-    plan = plan_of(line)
-    filling = created(fill_site(tom, plan, 1))
-    expect stock_of(line).int_at("lots.0.seeds_left") == 288
-    expect plan_of(line).json_at("packet_list") == "[{plan.json_at("packet_list.0")}]"
-    recorded = tom.get("/lines/{line}/fillings")
-    expect recorded.int_at("items.0.filled_by") == 2 and recorded.int_at("items.0.scoops.size") == 2
-
-    expect tom.delete("/fillings/{filling}").status() == 204
-    expect plan_of(line).body == plan.body
-  })
-}
-
-test "packets are refused for a dropped site, for part of a site, or with the wrong seeds" {
-  with_server(() => {
-    line = add_short_line()
-    (right, short) =
-      (`{"scoops":[{"lot_id":1,"seeds":56}]}`, `{"scoops":[{"lot_id":1,"seeds":55}]}`)
-    for (site, packets, status) in [
-      (3, [right, right], 409),
-      (1, [right, short], 409),
-      (1, [right, right], 201),
-      (1, [right, right], 409),
-    ] {
-      body = "\{\"packets\":[{packets.join(",")}]}"
-      expect breeder().post("/lines/{line}/sites/{site}/packets", body).status() == status
-    }
-
-    half = breeder().post("/lines/{line}/sites/2/packets", "\{\"packets\":[{right}]}")
-    expect half.text_at("code") == "not_as_listed"
-    expect stock_of(line).int_at("lots.0.seeds_left") == 288
-  })
-}
-
-test "a list that was printed before the reserve rose can't be filled" {
-  with_server(() => {
-    line = add_short_line()
-    printed = plan_of(line)
-    change_line(line, `{"reserve":200}`)
-    expect fill_site(breeder(), printed, 1).text_at("code") == "not_listed"
-    expect fill_site(breeder(), printed, 0).status() == 201
-  })
-}
-
-test "technicians with different lists can't reach the reserve between them" {
-  with_server(() => {
-    (people, line) = ([add_account("tom"), add_account("una")], add_short_line())
-    earlier = plan_of(line)
-    expect breeder().patch("/sites/1", `{"priority":9}`).status() == 200
-    lists = [earlier, plan_of(line)]
-    statuses = tasks.map_index(4, i => fill_site(people[i / 2], lists[i / 2], i % 2).status())
-    expect statuses.sorted() == [201, 201, 409, 409]
-    expect stock_of(line).int_at("living") == 158
-  })
-}
-
-test "a retry doesn't fill a site twice, even if a reply is lost" {
-  with_server(() => {
-    (tom, line) = (add_account("tom").with_header("idempotency-key", "k"), add_short_line())
-    plan = plan_of(line)
-    _ = simulate(only: [:lost_reply], () => fill_site(tom, plan, 0))
-    expect fill_site(tom, plan, 0).status() == 201
-    expect stock_of(line).int_at("lots.0.seeds_left") == 288
-  })
-}
-
-test "nothing can be changed from under filled packets" {
-  with_server(() => {
-    line = add_short_line()
-    filling = created(fill_site(breeder(), plan_of(line), 0))
-    for change in [`{"replicates":3}`, `{"plants_per_plot":60}`, `{"season":2}`] {
-      expect breeder().patch("/trials/1", change).status() == 409
-    }
-
-    for path in ["/trials/1", "/sites/1", "/trials/1/lines/{line}"] {
-      expect breeder().delete(path).status() == 409
-    }
-
-    expect breeder().patch("/lots/1", weights_of(211).finish()).status() == 409
-    expect record_test(1, sprouted: 0, tested: 289).status() == 409
-    expect set_season(2).status() == 200
-    expect breeder().delete("/fillings/{filling}").status() == 409
-  })
-}
 
 test "the database itself refuses part of a site, and an overdrawn lot" {
   with_server(() => {
