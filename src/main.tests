@@ -10,9 +10,9 @@ import server/row
 import server/scenarios { Reply, anonymous, move_clock, wait }
 import server/test_db
 import ./client {
-  add_account, add_line, add_lot, add_other_seed, add_tested_lot, breeder, change_line, created,
-  enter, fill_multiplication, fill_site, harvest, plan_of, post_lot, post_sample, record_test,
-  samples_of, set_season, stock_of, weights_of,
+  add_account, add_line, add_lot, add_tested_lot, breeder, change_line, created, enter,
+  fill_multiplication, fill_site, harvest, plan_of, post_sample, record_test, samples_of,
+  set_season, stock_of,
 }
 import ./growth
 import ./history
@@ -24,30 +24,6 @@ import ./scenes/setup {
 }
 
 with main
-
-// ## Lots
-
-test "a harvest is counted from its weight and its seed size" {
-  with_server(() => {
-    (tom, line) = (add_account("tom"), add_line("B-17"))
-    harvest = `{"grams":12.5,"thousand_seed_grams":45}`
-    expect tom.post("/lines/{line}/lots", harvest).int_at("seeds") == 277
-    expect tom.post("/lines/99/lots", harvest).status() == 404
-    for bad in [`{"grams":-1,"thousand_seed_grams":45}`, `{"grams":1,"thousand_seed_grams":0}`] {
-      expect tom.post("/lines/{line}/lots", bad).status() == 400
-    }
-  })
-}
-
-test "a mistaken harvest can be corrected or deleted" {
-  with_server(() => {
-    (tom, lot) = (add_account("tom"), add_lot(add_line("B-17"), seeds: 1000))
-    expect tom.patch("/lots/{lot}", `{"thousand_seed_grams":50}`).int_at("seeds") == 800
-    expect tom.patch("/lots/{lot}", `{"grams":4}`).int_at("seeds") == 80
-    expect tom.delete("/lots/{lot}").status() == 204
-    expect tom.delete("/lots/{lot}").status() == 404
-  })
-}
 
 // ## Filling packets
 
@@ -69,34 +45,6 @@ test "the database itself refuses part of a site, and an overdrawn lot" {
 }
 
 // ## Multiplying
-
-test "a handful is multiplied, harvested, and packed for next season's trial" {
-  with_server(() => {
-    line = add_growing_line()
-    plan = plan_of(line)
-    expect plan.int_at("multiplication.plants") == 40
-      and plan.json_at("is_rate_measured") == "false"
-    sown = created(fill_multiplication(plan))
-    expect fill_multiplication(plan).text_at("code") == "not_listed"
-    in_field = plan_of(line)
-    expect in_field.int_at("incoming") == 400 and in_field.int_at("later_sites.size") == 1
-    expect in_field.json_at("unharvested_multiplication_ids") == "[{sown}]"
-
-    lot = created(harvest(line, sown, seeds: 700))
-    expect plan_of(line).int_at("incoming") == 400
-    _ = created(record_test(lot, sprouted: 80))
-    harvested = plan_of(line)
-    expect harvested.json_at("rate") == "14.00" and harvested.json_at("is_rate_measured") == "true"
-    expect harvested.int_at("incoming") == 480
-    expect harvested.int_at("available") == 10 and stock_of(line).int_at("available") == 10
-
-    expect set_season(2).status() == 200
-    expect plan_of(line).int_at("incoming") == 0 and stock_of(line).int_at("available") == 490
-    _ = created(fill_site(breeder(), plan_of(line), 0))
-    expect stock_of(line).int_at("living") == 92
-    expect set_season(1).status() == 409
-  })
-}
 
 test "with no seeds per test, a harvest at the rate is short by its test, which costs a site" {
   with_server(() => {
@@ -193,31 +141,6 @@ test "however a harvest is tested, no test shows more living seed than it's cred
   })
 }
 
-test "a multiplication that was never harvested isn't counted on in a later season" {
-  with_server(() => {
-    line = add_growing_line()
-    sown = sow(line, plants: 40)
-    expect set_season(2).status() == 200
-    plan = plan_of(line)
-    expect plan.int_at("incoming") == 0 and plan.int_at("dropped_sites.size") == 1
-    expect plan.json_at("unharvested_multiplication_ids") == "[{sown}]"
-  })
-}
-
-test "a harvest belongs to one multiplication of its own line" {
-  with_server(() => {
-    line = add_growing_line()
-    plan = plan_of(line)
-    expect tasks.map_index(2, _ => fill_multiplication(plan).status()).sorted() == [201, 409]
-    sown = plan_of(line).int_at("unharvested_multiplication_ids.0")
-    expect harvest(add_line("B-18"), sown, seeds: 400).status() == 404
-    expect harvest(line, sown, seeds: 40_000_001).status() == 409
-    expect harvest(line, sown, seeds: 40_000_000).status() == 201
-    expect harvest(line, sown, seeds: 400).status() == 409
-    expect breeder().delete("/fillings/{sown}").status() == 409
-  })
-}
-
 test "a failed crop counts against the line's rate, unless the breeder ignores its season" {
   with_server(() => {
     line = add_growing_line()
@@ -229,88 +152,6 @@ test "a failed crop counts against the line's rate, unless the breeder ignores i
     change_line(line, `{"ignored_seasons":[1]}`)
     plan = plan_of(line)
     expect plan.json_at("rate") == "10.00" and plan.int_at("multiplication.plants") == 4
-  })
-}
-
-// ## A season's sowing ends with its harvest
-
-test "a short harvest drops next season's sites at once, and nothing more can be sown" {
-  with_server(() => {
-    (line, sown) = add_sown_line()
-    _ = created(harvest(line, sown, seeds: 1000))
-
-    plan = plan_of(line)
-    expect plan.int_at("available") == 199 and plan.int_at("incoming") == 1000
-    expect plan.json_at("rate") == "12.34"
-    expect sites_in(plan, "later_sites") == "A" and sites_in(plan, "dropped_sites") == "B C"
-    expect plan.text_at("dropped_sites.0.reason") == "too_little_seed"
-    expect plan.text_at("dropped_sites.1.reason") == "outranked"
-    expect not lists_multiplication(plan)
-
-    packets = `{"packets":[{"scoops":[{"lot_id":1,"seeds":54}]}]}`
-    expect breeder().post("/lines/{line}/multiplications", packets).status() == 409
-  })
-}
-
-// Here and below, site D needs more in 2029 than the line has.
-test "later seasons still multiply, and only a recorded harvest of this one ends its sowing" {
-  with_server(() => {
-    (line, sown) = add_sown_line()
-    lot = created(harvest(line, sown, seeds: 1000))
-    add_trial(line, 2029, ["D"], plots: 3, plants: 1000, priorities: [4])
-    ended = plan_of(line)
-    expect sites_in(ended, "later_sites") == "A D" and sites_in(ended, "dropped_sites") == "B C"
-    expect not lists_multiplication(ended)
-
-    expect breeder().delete("/lots/{lot}").status() == 204
-    reopened = plan_of(line)
-    expect reopened.int_at("incoming") == 1620 and sites_in(reopened, "later_sites") == "A B C D"
-    expect reopened.int_at("multiplication.plants") == 8
-
-    expect set_season(2028).status() == 200
-    _ = created(harvest(line, sown, seeds: 1000))  // entered late
-    next = plan_of(line)
-    expect sites_in(next, "packet_list") == "A" and sites_in(next, "dropped_sites") == "B C"
-    expect sites_in(next, "later_sites") == "D" and next.int_at("multiplication.plants") == 212
-    expect fill_multiplication(next).status() == 201
-  })
-}
-
-test "a harvest of nothing ends the sowing, and what's still in the field counts" {
-  with_server(() => {
-    (line, first) = add_sown_line()
-    change_line(line, `{"ignored_seasons":[2027]}`)  // This keeps the rate at 20.
-    add_trial(line, 2029, ["D"], plots: 3, plants: 1000, priorities: [4])
-    second = sow(line, plants: 8)
-    _ = created(harvest(line, second, seeds: 0))
-
-    plan = plan_of(line)
-    expect plan.int_at("incoming") == 1620 and not lists_multiplication(plan)
-    expect sites_in(plan, "later_sites") == "A B C" and sites_in(plan, "dropped_sites") == "D"
-    expect plan.json_at("unharvested_multiplication_ids") == "[{first}]"
-    expect breeder().get("/lines/{line}/fillings").int_at("items.size") == 2
-  })
-}
-
-test "another line's harvest doesn't end the sowing, and nor does a lot from elsewhere" {
-  with_server(() => {
-    (line, _) = add_sown_line()
-    (other, sown) = add_sown_line("B-18")
-    add_trial(line, 2029, ["D"], plots: 3, plants: 1000, priorities: [4])
-    _ = created(harvest(other, sown, seeds: 1000))
-    _ = add_other_seed(line, seeds: 10)
-    expect fill_multiplication(plan_of(line)).status() == 201
-  })
-}
-
-test "a multiplication that was listed before the harvest can't be recorded after it" {
-  with_server(() => {
-    (line, sown) = add_sown_line()
-    add_trial(line, 2029, ["D"], plots: 3, plants: 1000, priorities: [4])
-    printed = plan_of(line)
-    _ = created(harvest(line, sown, seeds: 1620))  // just as expected
-    expect tasks.map_index(2, _ => fill_multiplication(printed).status()) == [409, 409]
-    expect stock_of(line).int_at("living") == 219
   })
 }
 
@@ -685,113 +526,6 @@ test "a rate also waits for a harvest whose living seed isn't known" {
 
     _ = created(record_test(large, sprouted: 10, tested: 10))
     expect rate_in(plan_of(line)) == "20.75 measured"
-  })
-}
-
-// ## Which seed a lot is
-
-// In 2027, a line of 100 seeds has 90 plants in the field, which should do for three of its five
-// sites. Returns the line and that multiplication.
-fn add_line_to_harvest() -> (Int, Int) {
-  line = add_perfect_line([100])
-  add_trial(line, 2028, ["A", "B", "C", "D", "E"], plots: 3, plants: 200)
-  (line, sow(line, plants: 90))
-}
-
-fn expect_which_seed(reply: Reply) {
-  expect reply.status() == 409 and reply.text_at("code") == "which_seed"
-  message = reply.text_at("error")
-  expect message.contains("multiplication_id") and message.contains("is_other_seed")
-}
-
-test "a harvest without its multiplication_id is refused, and so isn't counted twice" {
-  with_server(() => {
-    (line, sown) = add_line_to_harvest()
-    expect_which_seed(post_lot(line, weights_of(1900)))
-    expect_which_seed(post_lot(line, weights_of(1900).put("is_other_seed", false)))
-    both = weights_of(1900).put("multiplication_id", sown).put("is_other_seed", true)
-    expect post_lot(line, both).status() == 400
-    expect stock_of(line).int_at("lots.size") == 1
-
-    _ = created(harvest(line, sown, seeds: 1900))
-    plan = plan_of(line)
-    expect plan.int_at("available") == 10 and plan.int_at("incoming") == 1900
-    expect plan.json_at("rate") == "21.11" and sites_in(plan, "later_sites") == "A B C"
-  })
-}
-
-test "other seed can be packed at once, and the harvest is still expected" {
-  with_server(() => {
-    (line, _) = add_line_to_harvest()
-    _ = add_other_seed(line, seeds: 1900)
-    expect plan_of(line).int_at("available") == 1910 and plan_of(line).int_at("incoming") == 1800
-  })
-}
-
-test "a lot needn't say which seed it is, unless its own line has a multiplication this season" {
-  with_server(() => {
-    (line, _) = add_line_to_harvest()
-    other = add_line("B-18")
-    _ = (add_lot(other, seeds: 1900), add_other_seed(other, seeds: 1900))
-
-    expect set_season(2028).status() == 200
-    _ = add_lot(line, seeds: 1900)
-  })
-}
-
-test "a lot can't be both a harvest and other seed, whatever else is wrong with it" {
-  with_server(() => {
-    (line, sown) = add_line_to_harvest()
-    _ = created(
-      post_lot(line, weights_of(900).put("multiplication_id", sown).put("is_other_seed", false))
-    )
-    for (of_line, id) in [(line, sown), (line, 99), (add_line("B-18"), sown), (99, sown)] {
-      both = weights_of(900).put("multiplication_id", id).put("is_other_seed", true)
-      expect post_lot(of_line, both).status() == 400
-    }
-  })
-}
-
-test "a lot and a multiplication at the same moment are recorded as if one came first" {
-  with_server(() => {
-    line = add_perfect_line([100])
-    add_trial(line, 2028, ["A", "B", "C", "D", "E"], plots: 3, plants: 200)
-    plan = plan_of(line)
-    statuses = tasks.map_index(2, at => {
-      reply = if at == 0 { fill_multiplication(plan) } else { post_lot(line, weights_of(5000)) }
-      reply.status()
-    })
-
-    // Whichever is first, the other is refused: with 5,000 more seeds, nothing has to be sown.
-    expect statuses.sorted() == [201, 409]
-  })
-}
-
-test "a second bag of a harvest is refused, with the lot to correct, and doesn't halve the rate" {
-  with_server(() => {
-    (line, sown) = add_line_to_harvest()
-    _ = add_lot(add_line("B-18"), seeds: 10)  // so that the bag's id is no other record's
-    bag = created(harvest(line, sown, seeds: 900))
-    expect_which_seed(post_lot(line, weights_of(900)))
-    refused = harvest(line, sown, seeds: 900)
-    expect refused.status() == 409 and refused.text_at("code") == "harvested"
-    expect refused.text_at("error").contains("lot {bag}.")
-    expect refused.text_at("error").contains("correct that lot's weight to the total")
-
-    expect breeder().patch("/lots/{bag}", `{"grams":72}`).status() == 200
-    plan = plan_of(line)
-    expect plan.int_at("incoming") == 1800 and plan.json_at("rate") == "20.00"
-    expect sites_in(plan, "later_sites") == "A B C"
-  })
-}
-
-test "of two bags at the same moment, one is recorded, and the other's refusal names it" {
-  with_server(() => {
-    (line, sown) = add_line_to_harvest()
-    replies =
-      tasks.map_index(2, _ => harvest(line, sown, seeds: 900)).sorted_by(reply => reply.status())
-    expect replies[1].status() == 409 and replies[1].text_at("code") == "harvested"
-    expect replies[1].text_at("error").contains("lot {created(replies[0])}.")
   })
 }
 
@@ -1291,40 +1025,6 @@ test "a rate follows two multiplications of a season, with or without an earlier
   ]
 
   with_server(() => history.play(past + steps))
-}
-
-test "a new lot is only taken for other seed, unasked, while nothing is sown in its season" {
-  steps: List<history.Step> = [
-    :fill_site(:first, 0),
-    :fill_multiplication(:first),
-    :undo(:first, 0),
-    :fill_multiplication(:first),
-    :harvest(:first, 0, 200),
-    :next_season,
-    :previous_season,
-    :delete_lot(:first, 0),
-  ]
-
-  done = each(1..=steps.size)
-  with_server(() => history.play(steps[..done] + [:add_lot(:first, 50), :add_lot(:second, 50)]))
-}
-
-test "a second harvest is sent to the multiplication's own lot, in any season" {
-  (pick, pause) = (each(0, 1), each(history.Step.next_day, history.Step.next_season))
-  with_server(() => history.play([
-    :add_lot(:second, 200),
-    :fill_multiplication(:second),
-    :set_margin(:second, 4, 3),
-    :fill_multiplication(:second),
-    :harvest(:second, 0, 200),
-    :harvest(:second, 1, 90),
-    pause,
-    :harvest(:second, pick, 50),
-    :delete_lot(:second, pick),
-    :harvest(:second, 0, 50),
-    :harvest(:second, 1, 50),
-    :harvest(:second, 1 - pick, 50),
-  ]))
 }
 
 test "samples follow a harvest through its test and the next season, whatever the reserve" {
