@@ -1,7 +1,9 @@
-// The tables, and the rules that the database keeps for every route.
+// The tables, and the rules that the database keeps for every route. Every rule that's written out
+// here is in force. When you drop one, move its step's text to src/retired_rules.stet.
 import server/db
 import server/db_rules
 import server/idempotency_sql
+import ./retired_rules
 
 pub type Migrations {}
 
@@ -150,15 +152,7 @@ pub Migrations is db.Schema {
         create index scoop_by_lot on scoop (lot_id)
         """,
     ),
-    db_rules.always(
-      "lot_is_not_overdrawn",
-      "lot",
-      """
-        seeds >= (select coalesce(sum(tested), 0) from germination_test where lot_id = lot.id)
-          + (select coalesce(sum(scoop.seeds), 0) from scoop where lot_id = lot.id)
-        """,
-      message: "That would use more seeds than the lot has.",
-    ),
+    retired_rules.lot_is_not_overdrawn,
     db_rules.always(
       "site_has_all_of_its_plots",
       "filling",
@@ -191,28 +185,11 @@ pub Migrations is db.Schema {
         """,
       message: "That's more than a million seeds for each plant that was sown.",
     ),
-    // These two count living seed for themselves, as a check on src/stock.stet and the planner.
-    // They only judge a filling as it's recorded, since a later test or a higher reserve doesn't
-    // undo it. No request should be able to break them, so they have no message.
-    db_rules.on_insert(
-      "filling_leaves_reserve",
-      "filling",
-      """
-        (select line.reserve from line where line.id = new.line_id) <= (
-          select coalesce(sum(div(
-              (lot.seeds - (select coalesce(sum(tested), 0) from germination_test where lot_id = lot.id)
-                - (select coalesce(sum(scoop.seeds), 0) from scoop where lot_id = lot.id))
-                * coalesce(latest.sprouted, line.assumed_germination_percent, 0),
-              coalesce(latest.tested, 100))), 0)
-          from lot
-            join line on line.id = lot.line_id
-            left join lateral (select sprouted, tested from germination_test where lot_id = lot.id
-              order by tested_on desc, id desc limit 1) latest on true
-          where lot.line_id = new.line_id and not exists (select 1 from filling sown
-            where sown.id = lot.multiplication_id and sown.season >= new.season))
-        """,
-    ),
-    // A packet's lots also have to be the line's own, and harvested in time.
+    retired_rules.filling_leaves_reserve,
+    // This and filling_leaves_reserve_after_samples count living seed for themselves, as a check on
+    // src/stock.stet and the planner. They only judge a filling as it's recorded, since a later
+    // test or a higher reserve doesn't undo it. No request should be able to break them, so they
+    // have no message. A packet's lots also have to be the line's own, and harvested in time.
     db_rules.on_insert(
       "packets_give_their_plants",
       "filling",
@@ -289,7 +266,7 @@ pub Migrations is db.Schema {
       message: "That would use more seeds than the lot has.",
     ),
     db_rules.drop("lot_is_not_overdrawn"),
-    // This is filling_leaves_reserve, with samples taken out of their lots.
+    // The shelf still holds the reserve, once tests, packets and samples are out of their lots.
     db_rules.on_insert(
       "filling_leaves_reserve_after_samples",
       "filling",

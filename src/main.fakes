@@ -15,7 +15,16 @@ with Keys, KeyChecks =
 
 pub fn with_server(scene: fn()) { test_db.run(main, database.Migrations.steps, scene) }
 
-// The database has run just these steps, and has these rows, when the server starts on it.
-pub fn with_stored(rows: Sql, steps: [db.Step], scene: fn()) {
-  test_db.run(main, steps, inserts: [rows], scene)
+// The database already has these rows when the server starts on it.
+pub fn with_stored(rows: Sql, scene: fn()) {
+  test_db.run(main, database.Migrations.steps, inserts: [rows], scene)
+}
+
+// The rows were stored before the migration whose statement has these words. The server runs that
+// one and the rest as it starts.
+pub fn with_stored_before(words: Str, rows: Sql, scene: fn()) {
+  steps = database.Migrations.steps
+  at = steps.find_where(step => step.statement().with_placeholders().contains(words))
+    else panic("a migration has those words")
+  test_db.run(main, steps[..at], inserts: [rows], scene)
 }

@@ -1,11 +1,9 @@
 // Accounts, and their tokens.
 import sql
-import server/db { Schema }
 import server/scenarios { anonymous, start }
 import server/test_db
 import ../client { add_account, admin_token, breeder, created, with_token }
-import ../database
-import ../main { with_server, with_stored }
+import ../main { with_server, with_stored_before }
 
 with main
 
@@ -57,7 +55,7 @@ test "an upgrade ends a token that was stored for the admin, and no other" {
     insert into account (name, role) values ('tom', 'technician');
     update account set token_hash = sha256(name::bytea)
     """
-  with_stored(stored, database.Migrations.steps[..24], () => {
+  with_stored_before("add constraint admin_has_no_stored_token", stored, () => {
     expect breeder().get("/season").status() == 200
     expect test_db.rows("select name from account where token_hash is not null") == [["tom"]]
   })

@@ -15,6 +15,12 @@ import ./setup { add_growing_line, add_line_to_sample, add_short_line, add_sown_
 
 with main
 
+// The verdicts of the rules that have no message. They're compared whole, since one rule's name can
+// begin with another's.
+const broke_reserve: Str = "it broke the rule filling_leaves_reserve_after_samples"
+const broke_plants: Str = "it broke the rule packets_give_their_plants"
+const broke_sample_reserve: Str = "it broke the rule sample_leaves_reserve"
+
 // Sends these in one transaction, as a faulty route might, with none of a handler's checks.
 fn write_unchecked(statements: [Statement]) {
   with db.Pool = db.new_pool(), Db = test_db.of_scene() {
@@ -72,14 +78,14 @@ test "the database refuses a packet that reaches the reserve by one seed" {
     _ = add_tested_lot(add_line("B-18"), seeds: 5000)
 
     // The 56 seeds that are left are 50 living.
-    expect fill_unplanned(100, [(lot, 112)]).contains("filling_leaves_reserve")
+    expect fill_unplanned(100, [(lot, 112)]) == broke_reserve
     change_line(line, `{"reserve":50}`)
     expect fill_unplanned(100, [(lot, 112)]) == "saved"
-    expect fill_unplanned(1, [(lot, 2)]).contains("filling_leaves_reserve")
+    expect fill_unplanned(1, [(lot, 2)]) == broke_reserve
 
     change_line(line, `{"assumed_germination_percent":1,"reserve":98}`)
     expect fill_unplanned(1, [(lot, 2)]) == "saved"
-    expect fill_unplanned(1, [(lot, 2)]).contains("filling_leaves_reserve")
+    expect fill_unplanned(1, [(lot, 2)]) == broke_reserve
   })
 }
 
@@ -88,7 +94,7 @@ test "the database doesn't count sampled seed toward the reserve that a packet l
     line = add_line("B-17", reserve: 50)
     lot = add_tested_lot(line, seeds: 200)
     _ = created(post_sample(lot, 100))
-    expect fill_unplanned(51, [(lot, 51)]).contains("filling_leaves_reserve")
+    expect fill_unplanned(51, [(lot, 51)]) == broke_reserve
     expect fill_unplanned(50, [(lot, 50)]) == "saved"
   })
 }
@@ -98,8 +104,8 @@ test "the database doesn't count or pack a harvest until the next season" {
     line = add_growing_line()
     lot = created(harvest(line, sow(line, plants: 40), seeds: 700))
     _ = created(record_test(lot, sprouted: 100))
-    expect fill_unplanned(11, [(1, 11)]).contains("filling_leaves_reserve")
-    expect fill_unplanned(11, [(lot, 11)]).contains("packets_give_their_plants")
+    expect fill_unplanned(11, [(1, 11)]) == broke_reserve
+    expect fill_unplanned(11, [(lot, 11)]) == broke_plants
 
     expect set_season(2).status() == 200
     expect fill_unplanned(11, [(1, 11)]) == "saved" and fill_unplanned(11, [(lot, 11)]) == "saved"
@@ -112,7 +118,7 @@ test "the database lets only one of several packets have the last seed beyond th
     lots = List.filled_by(3, _ => add_tested_lot(line, seeds: 100))
     verdicts = tasks.map_index(3, at => fill_unplanned(50, [(lots[at], 50)]))
     expect verdicts.count(verdict => verdict == "saved") == 1
-    expect verdicts.count(verdict => verdict.contains("filling_leaves_reserve")) == 2
+    expect verdicts.count(verdict => verdict == broke_reserve) == 2
     expect stock_of(line).int_at("living") == 250
   })
 }
@@ -129,9 +135,7 @@ test "the database refuses a packet that's short, too full, or from another line
       [(good, 44), (poor, 21)],
       [(other, 50)],
     ]
-    for scoops in wrong {
-      expect fill_unplanned(50, scoops).contains("packets_give_their_plants")
-    }
+    for scoops in wrong { expect fill_unplanned(50, scoops) == broke_plants }
 
     expect fill_unplanned(50, [(good, 44), (poor, 22)]) == "saved"
   })
@@ -188,11 +192,11 @@ test "the database refuses a sample that overdraws its lot, or reaches the reser
     fresh = created(harvest(line, sown, seeds: 1000))
     _ = add_tested_lot(add_line("B-18"), seeds: 5000)
     expect sample_unchecked(fresh, 1001).contains("more seeds than the lot has")
-    expect sample_unchecked(1, 200).contains("sample_leaves_reserve")
+    expect sample_unchecked(1, 200) == broke_sample_reserve
     expect sample_unchecked(1, 199) == "saved"
 
     change_line(line, `{"reserve":120}`)
-    expect sample_unchecked(fresh, 901).contains("sample_leaves_reserve")
+    expect sample_unchecked(fresh, 901) == broke_sample_reserve
     expect sample_unchecked(fresh, 900) == "saved"
   })
 }

@@ -1,11 +1,9 @@
 // Lines, and what the breeder sets on each.
 import json
 import sql
-import server/db { Schema }
 import server/scenarios { anonymous }
 import ../client { add_account, add_line, breeder, change_line }
-import ../database
-import ../main { with_server, with_stored }
+import ../main { with_server, with_stored_before }
 
 with main
 
@@ -64,7 +62,7 @@ test "an upgrade gives a stored line no margin, and no seeds per test" {
     insert into line (name, reserve, ignored_seasons, plants_per_multiplication_plot)
       values ('B-17', 0, array[]::bigint[], 100)
     """
-  with_stored(stored, database.Migrations.steps[..25], () => {
+  with_stored_before("add column harvest_margin_percent", stored, () => {
     line = breeder().get("/lines/1")
     expect line.int_at("harvest_margin_percent") == 0 and line.int_at("seeds_per_test") == 0
   })

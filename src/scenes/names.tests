@@ -1,14 +1,12 @@
 // The names of records, and white space at their ends.
 import json
 import sql
-import server/db { Schema }
 import server/scenarios { Reply }
 import server/test_db
 import ../client {
   add_line, add_lot, add_tested_lot, breeder, created, enter, fill_site, plan_of, post_sample,
   post_site, post_trial, with_token,
 }
-import ../database
 import ../main { with_server, with_stored }
 import ./setup { add_trial }
 
@@ -99,7 +97,7 @@ test "a record that already has a stray space is still read, planned and correct
     insert into trial (name, season, replicates, plants_per_plot) values (' Yield', 1, 2, 50);
     insert into site (trial_id, name, priority) values (1, ' ', 1)
     """
-  with_stored(stored, database.Migrations.steps, () => {
+  with_stored(stored, () => {
     tom = with_token("tom", breeder().post("/accounts/2/token", "").text_at("token"))
     expect breeder().get("/accounts").text_at("items.1.name") == "tom "
     expect tom.get("/lines").text_at("items.0.name") == "B-17 "
