@@ -5,8 +5,8 @@ import ../client {
   record_test, set_season, stock_of,
 }
 import ../main { with_server }
-import ./replies { lists_multiplication, sites_in }
-import ./setup { add_growing_line, add_sown_line, add_trial, sow }
+import ./replies { lists_multiplication, rate_in, sites_at_risk, sites_in }
+import ./setup { add_growing_line, add_perfect_line, add_sown_line, add_trial, sow }
 
 with main
 
@@ -46,6 +46,29 @@ test "a multiplication that was never harvested isn't counted on in a later seas
     plan = plan_of(line)
     expect plan.int_at("incoming") == 0 and plan.int_at("dropped_sites.size") == 1
     expect plan.json_at("unharvested_multiplication_ids") == "[{sown}]"
+  })
+}
+
+test "a harvest of unknown germination is counted on, but next season waits for its test" {
+  with_server(() => {
+    line = add_perfect_line([150])
+    change_line(line, `{"assumed_germination_percent":null}`)
+    _ = created(record_test(1, sprouted: 20, tested: 20))
+    add_trial(line, 2028, ["A"], plots: 3, plants: 600)
+    lot = created(harvest(line, sow(line, plants: 89), seeds: 2000))
+    plan = plan_of(line)
+    expect plan.int_at("incoming") == 1780
+    expect sites_in(plan, "later_sites") == "A" and sites_at_risk(plan) == ""
+
+    expect set_season(2028).status() == 200
+    untested = plan_of(line)
+    expect untested.int_at("available") == 41 and untested.json_at("untested_lot_ids") == "[{lot}]"
+    expect untested.text_at("dropped_sites.0.reason") == "too_little_seed"
+
+    _ = created(record_test(lot, sprouted: 96))
+    tested = plan_of(line)
+    expect tested.int_at("available") == 1865 and rate_in(tested) == "21.57 measured"
+    expect sites_in(tested, "packet_list") == "A"
   })
 }
 

@@ -3,7 +3,8 @@ import ../client {
   add_line, add_lot, add_tested_lot, breeder, change_line, enter, plan_of, set_season,
 }
 import ../main { with_server }
-import ./setup { add_trial }
+import ./replies { sites_at_risk, sites_in }
+import ./setup { add_perfect_line, add_trial }
 
 with main
 
@@ -61,6 +62,23 @@ test "the plan works backward from a future trial to this season's multiplicatio
     expect set_season(4).status() == 200
     expect plan_of(line).int_at("later_sites.size") == 0
     expect plan_of(line).int_at("dropped_sites.size") == 0
+  })
+}
+
+test "a site that misses by the allowance for rounding comes back, and takes a promised one's seed" {
+  with_server(() => {
+    line = add_perfect_line([200])
+    change_line(line, `{"assumed_rate":null}`)
+    add_trial(line, 2028, ["A"], plots: 4, plants: 50)
+    add_trial(line, 2029, ["B"], plots: 3, plants: 50, priorities: [2])
+    plan = plan_of(line)
+    expect sites_in(plan, "dropped_sites") == "A" and sites_in(plan, "later_sites") == "B"
+    expect plan.text_at("dropped_sites.0.reason") == "too_little_seed" and sites_at_risk(plan) == ""
+
+    expect set_season(2028).status() == 200
+    next = plan_of(line)
+    expect sites_in(next, "packet_list") == "A" and sites_in(next, "dropped_sites") == "B"
+    expect next.text_at("dropped_sites.0.reason") == "too_little_seed"
   })
 }
 

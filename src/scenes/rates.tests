@@ -1,7 +1,8 @@
 // A line's rate, which is the living seed harvested over the living seed sown.
 import server/scenarios { move_clock }
 import ../client {
-  add_line, breeder, change_line, created, harvest, plan_of, record_test, set_season, stock_of,
+  add_line, add_other_seed, breeder, change_line, created, harvest, plan_of, record_test,
+  set_season, stock_of,
 }
 import ../growth
 import ../history
@@ -61,6 +62,22 @@ test "a test that's dated over 30 days after the packet is put down to aging" {
     move_clock(24h * 90)
     _ = created(record_test(1, sprouted: 50, on_day: day))
     expect plan_of(line).int_at("incoming") == incoming and plan_of(line).int_at("available") == 370
+  })
+}
+
+test "a late test of a lot that packets have emptied needs its weight corrected first" {
+  with_server(() => {
+    line = add_perfect_line([27])
+    add_trial(line, 2028, ["A"], plots: 1, plants: 530)
+    _ = sow(line, plants: 27)
+    expect plan_of(line).int_at("incoming") == 540 and sites_in(plan_of(line), "later_sites") == "A"
+    expect record_test(1, sprouted: 10, tested: 20).status() == 409
+
+    expect breeder().patch("/lots/1", `{"grams":1.88}`).int_at("seeds") == 47
+    expect record_test(1, sprouted: 10, tested: 20).status() == 201
+    plan = plan_of(line)
+    expect plan.int_at("incoming") == 260
+    expect plan.text_at("dropped_sites.0.reason") == "too_little_seed"
   })
 }
 
@@ -240,6 +257,21 @@ test "a harvest of over a million living seeds for each one sown is left out of 
     _ = created(harvest(line, sow(line, plants: 159), seeds))
     _ = created(record_test(1, sprouted: 1, on_day: a_week_ago))
     expect plan_of(line).int_at("incoming") == seeds and rate_in(plan_of(line)) == rate
+  })
+}
+
+test "a multiplication of dead seed holds up its season's rate until it's harvested, and no longer" {
+  with_server(() => {
+    line = add_perfect_line([1000])
+    add_trial(line, 2028, ["A"], plots: 4, plants: 1000)
+    dead = sow(line, plants: 159)
+    _ = created(record_test(1, sprouted: 0, on_day: a_week_ago))
+    _ = add_other_seed(line, seeds: 1000)
+    _ = created(harvest(line, sow(line, plants: 159), seeds: 2385))
+    expect plan_of(line).int_at("incoming") == 2385 and rate_in(plan_of(line)) == "20.00 assumed"
+
+    _ = created(harvest(line, dead, seeds: 100))
+    expect plan_of(line).int_at("incoming") == 2485 and rate_in(plan_of(line)) == "15.00 measured"
   })
 }
 

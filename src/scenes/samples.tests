@@ -8,7 +8,7 @@ import ../client {
 import ../history
 import ../main { with_server }
 import ./replies { expect_standing, sites_at_risk, sites_in }
-import ./setup { add_line_to_sample, add_sown_line, add_trial }
+import ./setup { add_line_to_sample, add_perfect_line, add_sown_line, add_trial }
 
 with main
 
@@ -124,6 +124,22 @@ test "a sample can cost a site that isn't filled, until it's undone" {
 
     expect breeder().delete("/samples/{sample}").status() == 204
     expect plan_of(line).body == before.body
+  })
+}
+
+test "a sample can cost the most important site, while a filled one keeps its packets" {
+  with_server(() => {
+    line = add_perfect_line([200])
+    add_trial(line, 2027, ["A", "B"], plots: 2, plants: 50)
+    _ = created(fill_site(breeder(), plan_of(line), 1))
+    sample = created(post_sample(1, 1))
+    plan = plan_of(line)
+    expect plan.int_at("available") == 99 and sites_in(plan, "dropped_sites") == "A"
+    expect plan.text_at("dropped_sites.0.reason") == "too_little_seed"
+    expect breeder().get("/lines/{line}/fillings").int_at("items.0.site_id") == 2
+
+    expect breeder().delete("/samples/{sample}").status() == 204
+    expect sites_in(plan_of(line), "packet_list") == "A"
   })
 }
 

@@ -1,7 +1,9 @@
 // Seasons, trials and their sites.
-import ../client { add_line, breeder, created, enter, post_site, post_trial, set_season }
+import ../client { add_line, breeder, created, enter, plan_of, post_site, post_trial, set_season }
 import ../main { with_server }
 import ../planner
+import ./replies { sites_in }
+import ./setup { add_perfect_line, add_trial }
 
 with main
 
@@ -46,5 +48,22 @@ test "a trial has sites in priority order, and lines" {
     expect breeder().delete("/trials/{trial}/lines/{line}").status() == 204
     smaller = breeder().get("/trials/{trial}")
     expect smaller.int_at("sites.size") == 1 and smaller.int_at("line_ids.size") == 0
+  })
+}
+
+test "a past trial still accepts sites, lines and a new name, though no plan lists it" {
+  with_server(() => {
+    (first, second) = (add_perfect_line([300]), add_perfect_line([300], name: "B-18"))
+    add_trial(first, 2027, ["A"], plots: 2, plants: 50)
+    expect set_season(2028).status() == 200
+    expect post_site(1, "B", 2).status() == 201 and enter(second, 1).status() == 204
+    expect breeder().patch("/trials/1", `{"name":"Last year's"}`).status() == 200
+
+    for plan in [plan_of(first), plan_of(second)] {
+      expect plan.int_at("available") == 300
+      for list in ["packet_list", "later_sites", "dropped_sites"] {
+        expect sites_in(plan, list) == ""
+      }
+    }
   })
 }
