@@ -1,4 +1,5 @@
-// What technicians record about a lot, which is one harvest of one line.
+// What technicians record about a lot, which is some seed of one line. It's either the harvest of a
+// multiplication, or other seed.
 import error
 import format { Flat }
 import json { Json }
@@ -14,8 +15,8 @@ import ./season
 import ./seed { LotWeight, SeedSize, Seeds }
 
 pub fn add_routes(edit router: http.Router<Text>) {
-  router.change("POST /lines/:line_id/lots", record_harvest)
-  router.change("PATCH /lots/:id", correct_harvest)
+  router.change("POST /lines/:line_id/lots", record_lot)
+  router.change("PATCH /lots/:id", correct_lot)
   router.change("DELETE /lots/:id", delete_lot)
 }
 
@@ -23,14 +24,14 @@ data Weights is Json, Row { grams: LotWeight, thousand_seed_grams: SeedSize }
 
 fn Weights.seeds(self) -> Seeds { seed.count(@grams, @thousand_seed_grams) }
 
-// Seed that came from elsewhere, such as a cross or another program, has no multiplication.
-data NewHarvest is Json {
+// A harvest names its multiplication. Other seed, as from a cross or another program, has none.
+data NewLot is Json {
   weights: Flat<Weights>,
   multiplication_id: Int? = none,
   is_other_seed: Bool = false,
 }
 
-data Harvest is Json, Row {
+data Lot is Json, Row {
   id: Int,
   line_id: Int,
   multiplication_id: Int?,
@@ -38,7 +39,7 @@ data Harvest is Json, Row {
   seeds: Seeds,
 }
 
-fn record_harvest(_: User, edit tx: Tx, line_id: Int, new: NewHarvest) -> Created<Harvest> {
+fn record_lot(_: User, edit tx: Tx, line_id: Int, new: NewLot) -> Created<Lot> {
   error.check(
     new.multiplication_id is none or not new.is_other_seed,
     "A lot can't have both a multiplication_id and is_other_seed.",
@@ -66,7 +67,7 @@ fn record_harvest(_: User, edit tx: Tx, line_id: Int, new: NewHarvest) -> Create
   }
 
   weights = new.weights.value
-  Created(row.required(tx.execute_one<Harvest>("""
+  Created(row.required(tx.execute_one<Lot>("""
     insert into {access.lots()} (line_id, multiplication_id, grams, thousand_seed_grams, seeds)
     values ({line_id}, {new.multiplication_id}, {weights.grams}, {weights.thousand_seed_grams},
       {weights.seeds()})
@@ -74,11 +75,11 @@ fn record_harvest(_: User, edit tx: Tx, line_id: Int, new: NewHarvest) -> Create
     """)))
 }
 
-fn correct_harvest(_: User, edit tx: Tx, id: Int, patch: http.Patch<Weights>) -> Harvest {
-  harvest = error.found(tx.find<Harvest>(access.lots(), id))
-  weights = patch.applied_to(harvest.weights.value)
-  corrected = Harvest { ..harvest, weights: Flat(weights), seeds: weights.seeds() }
-  tx.save(access.lots(), harvest, corrected)
+fn correct_lot(_: User, edit tx: Tx, id: Int, patch: http.Patch<Weights>) -> Lot {
+  lot = error.found(tx.find<Lot>(access.lots(), id))
+  weights = patch.applied_to(lot.weights.value)
+  corrected = Lot { ..lot, weights: Flat(weights), seeds: weights.seeds() }
+  tx.save(access.lots(), lot, corrected)
   corrected
 }
 

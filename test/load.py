@@ -80,10 +80,10 @@ def insured_plan(name, line, margin, seeds_per_test):
 def largest_line():
     settings = {"name": "largest", "reserve": 10**6, "assumed_germination_percent": 87, "assumed_rate": 1.01}
     line = ok("POST", "/lines", settings)["id"]
-    harvest = {"grams": 9185.001, "thousand_seed_grams": 1}
+    weights = {"grams": 9185.001, "thousand_seed_grams": 1}
     for _ in range(500):
-        ok("POST", f"/lines/{line}/lots", harvest)
-    assert call("POST", f"/lines/{line}/lots", harvest)[0] == 409
+        ok("POST", f"/lines/{line}/lots", weights)
+    assert call("POST", f"/lines/{line}/lots", weights)[0] == 409
 
     add_trial([line], 21, 20, 100_000, range(1, 201))
     trial = add_trial([line], 1, 20, 100_000, range(201, 2001))
@@ -107,7 +107,7 @@ def largest_line():
     ok("DELETE", f"/lots/{ok('GET', f'/lines/{line}/seed')['lots'][-1]['id']}")
     ok("PATCH", f"/lines/{line}", {"ignored_seasons": [1]})
     in_field = ok("GET", f"/lines/{line}/plan")
-    ok("POST", f"/lines/{line}/lots", {**harvest, "grams": 0, "multiplication_id": sown["id"]})
+    ok("POST", f"/lines/{line}/lots", {**weights, "grams": 0, "multiplication_id": sown["id"]})
     started = time.time()
     plan = ok("GET", f"/lines/{line}/plan")
     print(f"the largest plan after a harvest took {time.time() - started:.2f} s")
@@ -195,8 +195,8 @@ def sampled_line():
     # Each of 500 lots has room for ten of the largest samples, but the reserve leaves room for 510.
     settings = {"name": "sampled", "reserve": 4490 * 10**6, "assumed_germination_percent": 100}
     line = ok("POST", "/lines", settings)["id"]
-    harvest = {"grams": 10**7, "thousand_seed_grams": 1000}
-    lots = [ok("POST", f"/lines/{line}/lots", harvest)["id"] for _ in range(500)]
+    weights = {"grams": 10**7, "thousand_seed_grams": 1000}
+    lots = [ok("POST", f"/lines/{line}/lots", weights)["id"] for _ in range(500)]
     add_trial([line], 1, 20, 100_000, range(1, 601))
     before = ok("GET", f"/lines/{line}/seed"), ok("GET", f"/lines/{line}/plan")
 

@@ -28,19 +28,19 @@ fn expect_which_seed(reply: Reply) {
 
 // ## Weights
 
-test "a harvest is counted from its weight and its seed size" {
+test "a lot is counted from its weight and its seed size" {
   with_server(() => {
     (tom, line) = (add_account("tom"), add_line("B-17"))
-    harvest = `{"grams":12.5,"thousand_seed_grams":45}`
-    expect tom.post("/lines/{line}/lots", harvest).int_at("seeds") == 277
-    expect tom.post("/lines/99/lots", harvest).status() == 404
+    weights = `{"grams":12.5,"thousand_seed_grams":45}`
+    expect tom.post("/lines/{line}/lots", weights).int_at("seeds") == 277
+    expect tom.post("/lines/99/lots", weights).status() == 404
     for bad in [`{"grams":-1,"thousand_seed_grams":45}`, `{"grams":1,"thousand_seed_grams":0}`] {
       expect tom.post("/lines/{line}/lots", bad).status() == 400
     }
   })
 }
 
-test "a mistaken harvest can be corrected or deleted" {
+test "a mistaken lot can be corrected or deleted" {
   with_server(() => {
     (tom, lot) = (add_account("tom"), add_lot(add_line("B-17"), seeds: 1000))
     expect tom.patch("/lots/{lot}", `{"thousand_seed_grams":50}`).int_at("seeds") == 800
