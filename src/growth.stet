@@ -12,22 +12,24 @@ pub type Margin = Int where 0 <= it <= 90
 pub type SeedsPerTest = Int where 0 <= it <= 1000
 
 // A multiplication that has been harvested.
-pub data Crop { sown: Int, harvested: Seeds } where is_plausible(sown, harvested)
+pub data Crop { living_sown: Int, living_harvested: Seeds }
+  where is_plausible(living_sown, living_harvested)
 
 // Whether some Rate takes the one to the other.
-pub fn is_plausible(sown: Int, harvested: Seeds) -> Bool {
-  sown > 0 and harvested.ceil_div(1_000_000) <= sown
+pub fn is_plausible(living_sown: Int, living_harvested: Seeds) -> Bool {
+  living_sown > 0 and living_harvested.ceil_div(1_000_000) <= living_sown
 }
 
 // Pools the crops, so that a large one counts for more than a small one. It's rounded down.
 pub fn past_rate(crops: [Crop]) -> Rate? {
   claim (result is none) == crops.is_empty()
   claim if result is some(rate) {
-    rate.units == 100 * crops.sum(crop => crop.harvested) / crops.sum(crop => crop.sown)
+    rate.units
+      == 100 * crops.sum(crop => crop.living_harvested) / crops.sum(crop => crop.living_sown)
   }
 
   if crops.is_empty() { return none }
-  Rate.units(100 * crops.sum(crop => crop.harvested) / crops.sum(crop => crop.sown))
+  Rate.units(100 * crops.sum(crop => crop.living_harvested) / crops.sum(crop => crop.living_sown))
 }
 
 pub spec fn harvest_of(plants: Int, rate: Rate) -> Int { plants * rate.units / 100 }

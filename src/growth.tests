@@ -1,6 +1,10 @@
 expect past_rate([]) is none
-expect past_rate([Crop { sown: 3, harvested: 50 }]) == 16.66
-expect past_rate([Crop { sown: 90, harvested: 900 }, Crop { sown: 10, harvested: 0 }]) == 9
+expect past_rate([Crop { living_sown: 3, living_harvested: 50 }]) == 16.66
+
+expect past_rate([
+  Crop { living_sown: 90, living_harvested: 900 },
+  Crop { living_sown: 10, living_harvested: 0 },
+]) == 9
 
 expect expected_harvest(3, 16.66) == 49
 expect expected_harvest(1_000_000_000_000, 1_000_000) == 1_000_000_000_000_000_000

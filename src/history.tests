@@ -175,7 +175,7 @@ fn Book.rate(self, now: Int) -> Rate? {
     @harvest_of(filling) is some(lot) and @living_at_harvest(lot) is not none
   })
 
-  var sown = 0, harvested = 0
+  var total_sown = 0, total_harvested = 0
   for lot in @lots {
     filling = lot.grown_from else continue
     living = @living_at_harvest(lot) else continue
@@ -184,11 +184,11 @@ fn Book.rate(self, now: Int) -> Rate? {
     }
 
     if @living_sown(filling) == 0 { continue }  // No harvest here is near a million seeds.
-    sown += @living_sown(filling)
-    harvested += living
+    total_sown += @living_sown(filling)
+    total_harvested += living
   }
 
-  if sown == 0 { @assumed_rate } else { Rate.units(100 * harvested / sown) }
+  if total_sown == 0 { @assumed_rate } else { Rate.units(100 * total_harvested / total_sown) }
 }
 
 // Of a harvest whose germination isn't known, if it had this many living seeds.
@@ -440,8 +440,8 @@ fn Book.undo(edit self, pick: Pick, now: Int) {
 }
 
 fn Book.harvest(edit self, pick: Pick, seeds: Int) {
-  sown = @fillings.filter(filling => filling.site_id is none)
-  filling = sown[position(pick, sown.size) else return]
+  multiplications = @fillings.filter(filling => filling.site_id is none)
+  filling = multiplications[position(pick, multiplications.size) else return]
   reply = client.harvest(@id, filling.id, seeds)
   if is_done(reply, @harvest_of(filling) is none) {
     @lots.push(Lot { id: created(reply), seeds, grown_from: filling })

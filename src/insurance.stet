@@ -12,15 +12,15 @@ pub data Poor { rate: Rate, seeds_per_test: SeedsPerTest, incoming: Int }
 // ## Terms for the claims
 
 // The living seed beyond the reserve that next season starts with.
-pub spec fn Poor.carried_by(self, sown: Sowing) -> Int {
-  living_in(sown.left.lots)
-    - sown.left.reserve
-    + tested_harvest_of(sown.plants, @rate, @seeds_per_test)
+pub spec fn Poor.carried_by(self, sowing: Sowing) -> Int {
+  living_in(sowing.left.lots)
+    - sowing.left.reserve
+    + tested_harvest_of(sowing.plants, @rate, @seeds_per_test)
     + @incoming
 }
 
-pub spec fn Poor.covers(self, sown: Sowing, demands: [Int]) -> Bool {
-  is_enough(@carried_by(sown), demands, @rate, @seeds_per_test)
+pub spec fn Poor.covers(self, sowing: Sowing, demands: [Int]) -> Bool {
+  is_enough(@carried_by(sowing), demands, @rate, @seeds_per_test)
 }
 
 // Whether this seed is enough, on top of what's already sown.
@@ -45,24 +45,26 @@ pub spec fn demands_through(sites: [Site], at: Int) -> [Int] {
 
 // ## Sites at risk
 
-fn Poor.carried(self, sown: Sowing) -> Int {
-  sown.left.spare() + growth.tested_harvest(sown.plants, @rate, @seeds_per_test) + @incoming
+fn Poor.carried(self, sowing: Sowing) -> Int {
+  sowing.left.spare() + growth.tested_harvest(sowing.plants, @rate, @seeds_per_test) + @incoming
 }
 
 // Says whether each promised site is at risk. They're in the order that they were decided, and
 // `demands` is what they all need in each season.
-pub fn Poor.risks(self, promised: [Site], demands: [Int], sown: Sowing) -> List<Bool> {
+pub fn Poor.risks(self, promised: [Site], demands: [Int], sowing: Sowing) -> List<Bool> {
   proved require demands.size == horizon, every site in promised { site.seasons_ahead > 0 }
   proved require every due in 0..horizon { demands[due] == demand_in(promised, due + 1) }
   claim result.size == promised.size
-  claim every at in 0..promised.size { result[at] != @covers(sown, demands_through(promised, at)) }
+  claim every at in 0..promised.size {
+    result[at] != @covers(sowing, demands_through(promised, at))
+  }
 
-  carried = @carried(sown)
+  carried = @carried(sowing)
   var risks = List<Bool>(), decided = List.filled(horizon, 0)
   for done, site in promised {
     invariant risks.size == done and decided.size == horizon
     invariant every due in 0..horizon { decided[due] == demand_in(promised[..done], due + 1) }
-    invariant every at in 0..done { risks[at] != @covers(sown, demands_through(promised, at)) }
+    invariant every at in 0..done { risks[at] != @covers(sowing, demands_through(promised, at)) }
 
     due = site.seasons_ahead - 1
     decided[due] += site.demand()

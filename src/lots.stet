@@ -47,9 +47,9 @@ fn record_lot(_: User, edit tx: Tx, line_id: Int, new: NewLot) -> Created<Lot> {
 
   line = lines.find(edit tx, line_id)
   if new.multiplication_id is some(id) {
-    sown = multiplications.of_line(edit tx, line).first_where(each => each.id == id)
+    multiplication = multiplications.of_line(edit tx, line).first_where(each => each.id == id)
       else fail error.not_found("The line has no such multiplication.")
-    if sown.lot_id is some(lot_id) {
+    if multiplication.lot_id is some(lot_id) {
       fail error.conflict(
         "That multiplication's harvest is lot {lot_id}. To add to it, correct that lot's weight to the total.",
         code: "harvested",

@@ -12,26 +12,27 @@ import ./stock
 // A test that's dated longer than this after a packet shows how its lot has aged since.
 const days_until_aging = 30
 
-// `test` is the lot's latest that isn't put down to aging.
-data Scoop is Json { seeds: Seeds, test: Germination? }
+// The seeds of one scoop, and the latest test of their lot that isn't put down to aging.
+data ScoopedSeeds is Json { seeds: Seeds, test: Germination? }
 
-data SownRow is Row {
+data MultiplicationRow is Row {
   id: Int,
   season: Season,
   plants: Seeds,  // that it was filled for
-  scoops: json.AsText<List<Scoop>>,
+  scoops: json.AsText<List<ScoopedSeeds>>,
   lot_id: Int?,
 }
 
 // A packet can have all of a line's 500 lots, and turn out better than it was filled for.
 type Living = Int where 0 <= it <= 500_000_000_000_000
 
-// Seed that has been packed for multiplication plots. `lot_id` is its harvest.
-pub data Sown { id: Int, season: Season, living: Living, lot_id: Int? }
+// A packet that has been recorded for multiplication plots. `living` is the living seed sown, and
+// `lot_id` is its harvest.
+pub data Multiplication { id: Int, season: Season, living: Living, lot_id: Int? }
 
-pub fn of_line(edit tx: Tx, line: Line) -> List<Sown> {
+pub fn of_line(edit tx: Tx, line: Line) -> List<Multiplication> {
   // With a join to the lots, Postgres can expect so many rows that it spends 0.2 s compiling this.
-  rows = tx.all<SownRow>("""
+  rows = tx.all<MultiplicationRow>("""
     select filling.id, filling.season, filling.plants_per_packet as plants,
       (select lot.id from {access.lots()} where lot.multiplication_id = filling.id) as lot_id,
       to_jsonb(array(select jsonb_build_object('seeds', scoop.seeds, 'test',
@@ -44,7 +45,7 @@ pub fn of_line(edit tx: Tx, line: Line) -> List<Sown> {
     where filling.line_id = {line.id} and filling.site_id is null order by filling.id
     """)
 
-  rows.map(row => Sown {
+  rows.map(row => Multiplication {
     id: row.id,
     season: row.season,
     living: row.living(line.assumed_germination()),
@@ -52,7 +53,7 @@ pub fn of_line(edit tx: Tx, line: Line) -> List<Sown> {
   })
 }
 
-fn SownRow.living(self, assumed: Germination?) -> Int {
+fn MultiplicationRow.living(self, assumed: Germination?) -> Int {
   spec scoops = @scoops.value
   claim if assumed is none and scoops.any(scoop => scoop.test is none) {
     result == @plants
@@ -73,51 +74,74 @@ fn SownRow.living(self, assumed: Germination?) -> Int {
 
 // ## Terms for the claims
 
-spec fn Scoop.plants(self, assumed: Germination?) -> Int {
+spec fn ScoopedSeeds.plants(self, assumed: Germination?) -> Int {
   if (@test else assumed) is some(known) { sprouts(@seeds, known) } else { 0 }
 }
 
-spec fn Sown.lot_in(self, lots: [stock.Lot]) -> stock.Lot? {
+spec fn Multiplication.lot_in(self, lots: [stock.Lot]) -> stock.Lot? {
   if @lot_id is some(id) { lots.first_where(lot => lot.id == id) } else { none }
 }
 
 // The living seed that it gave, if it counts toward the line's rate.
-spec fn Sown.counted_yield(self, lots: [stock.Lot], ignored: [Season]) -> Seeds? {
+spec fn Multiplication.counted_yield(self, lots: [stock.Lot], ignored: [Season]) -> Seeds? {
   harvested = try @lot_in(lots)?.living_at_harvest
   is_plausible = @living > 0 and harvested <= 1_000_000 * @living
   if is_plausible and not ignored.has(@season) { harvested } else { none }
 }
 
-spec fn counted_sowings(sown: [Sown], lots: [stock.Lot], ignored: [Season]) -> Int {
-  sown.sum(each => if each.counted_yield(lots, ignored) is none { 0 } else { each.living })
+spec fn counted_living_sown(
+  recorded: [Multiplication],
+  lots: [stock.Lot],
+  ignored: [Season],
+) -> Int {
+  recorded.sum(each => if each.counted_yield(lots, ignored) is none { 0 } else { each.living })
 }
 
-spec fn counted_harvests(sown: [Sown], lots: [stock.Lot], ignored: [Season]) -> Int {
-  sown.sum(each => each.counted_yield(lots, ignored) else 0)
+spec fn counted_living_harvested(
+  recorded: [Multiplication],
+  lots: [stock.Lot],
+  ignored: [Season],
+) -> Int {
+  recorded.sum(each => each.counted_yield(lots, ignored) else 0)
 }
 
 // The pooled rate, in hundredths.
-pub spec fn measured_rate(sown: [Sown], lots: [stock.Lot], ignored: [Season]) -> Int? {
-  living = counted_sowings(sown, lots, ignored)
-  if living == 0 { none } else { 100 * counted_harvests(sown, lots, ignored) / living }
+pub spec fn measured_rate(
+  recorded: [Multiplication],
+  lots: [stock.Lot],
+  ignored: [Season],
+) -> Int? {
+  living = counted_living_sown(recorded, lots, ignored)
+  if living == 0 {
+    none
+  } else {
+    100 * counted_living_harvested(recorded, lots, ignored) / living
+  }
 }
 
 // A rate goes by all of the current season's harvests, or by none of them.
 pub spec fn seasons_left_out(
-  sown: [Sown],
+  recorded: [Multiplication],
   lots: [stock.Lot],
   ignored: [Season],
   now: Season,
 ) -> [Season] {
   has_unknown =
-    sown.any(each => each.season == now and each.lot_in(lots)?.living_at_harvest is none)
+    recorded.any(each => each.season == now and each.lot_in(lots)?.living_at_harvest is none)
   if has_unknown { ignored + [now] } else { ignored }
 }
 
-proof fn ignoring_removes(sown: [Sown], lots: [stock.Lot], ignored: [Season], season: Season) {
-  spec others = sown.filter(each => each.season != season)
-  claim counted_sowings(sown, lots, ignored + [season]) == counted_sowings(others, lots, ignored)
-  claim counted_harvests(sown, lots, ignored + [season]) == counted_harvests(others, lots, ignored)
+proof fn ignoring_removes(
+  recorded: [Multiplication],
+  lots: [stock.Lot],
+  ignored: [Season],
+  season: Season,
+) {
+  spec others = recorded.filter(each => each.season != season)
+  claim counted_living_sown(recorded, lots, ignored + [season])
+    == counted_living_sown(others, lots, ignored)
+  claim counted_living_harvested(recorded, lots, ignored + [season])
+    == counted_living_harvested(others, lots, ignored)
 }
 
 // What a lot has left of the living seed that it was harvested with.
@@ -129,7 +153,7 @@ spec fn share_left(lot: stock.Lot, living: Int) -> Int {
 }
 
 // A harvest that has been recorded takes the place of what the rate promised.
-spec fn Sown.expected(self, lots: [stock.Lot], rate: Rate) -> Int {
+spec fn Multiplication.expected(self, lots: [stock.Lot], rate: Rate) -> Int {
   match @lot_in(lots) {
     none => harvest_of(@living, rate)
     some(lot) if lot.germination is none => share_left(lot, harvest_of(@living, rate))
@@ -139,13 +163,13 @@ spec fn Sown.expected(self, lots: [stock.Lot], rate: Rate) -> Int {
 
 // Each harvest that has no test yet loses `per_test`.
 pub spec fn in_field(
-  sown: [Sown],
+  recorded: [Multiplication],
   lots: [stock.Lot],
   now: Season,
   rate: Rate,
   per_test: SeedsPerTest,
 ) -> Int {
-  sown.sum(each => {
+  recorded.sum(each => {
     lost = if each.lot_in(lots)?.is_tested == some(true) { 0 } else { per_test }
     if each.season == now { max(each.expected(lots, rate) - lost, 0) } else { 0 }
   })
@@ -157,7 +181,7 @@ proof fn more_leaves_more(lot: stock.Lot, less: Int, more: Int) {
 }
 
 pub proof fn poor_field_gives_no_more(
-  sown: [Sown],
+  recorded: [Multiplication],
   lots: [stock.Lot],
   now: Season,
   poor_rate: Rate,
@@ -165,22 +189,22 @@ pub proof fn poor_field_gives_no_more(
   per_test: SeedsPerTest,
 ) {
   require poor_rate <= rate
-  claim in_field(sown, lots, now, poor_rate, per_test) <= in_field(sown, lots, now, rate, 0)
+  claim in_field(recorded, lots, now, poor_rate, per_test) <= in_field(recorded, lots, now, rate, 0)
 
-  prove every each in sown { each.expected(lots, poor_rate) <= each.expected(lots, rate) } by {
+  prove every each in recorded { each.expected(lots, poor_rate) <= each.expected(lots, rate) } by {
     if each.lot_in(lots) is some(lot) {
       more_leaves_more(lot, harvest_of(each.living, poor_rate), harvest_of(each.living, rate))
     }
   }
 }
 
-pub spec fn has_harvest_of(sown: [Sown], season: Season) -> Bool {
-  sown.any(each => each.season == season and each.lot_id is not none)
+pub spec fn has_harvest_of(recorded: [Multiplication], season: Season) -> Bool {
+  recorded.any(each => each.season == season and each.lot_id is not none)
 }
 
 // ## Rates and harvests
 
-fn Sown.harvest(self, lots: [stock.Lot]) -> stock.Lot? {
+fn Multiplication.harvest(self, lots: [stock.Lot]) -> stock.Lot? {
   id = try @lot_id
   lots.first_where(lot => lot.id == id) else panic("a harvest is a lot of the same line")
 }
@@ -188,28 +212,35 @@ fn Sown.harvest(self, lots: [stock.Lot]) -> stock.Lot? {
 // Leaves out those that haven't been harvested, or whose germination isn't known yet, and those
 // that gave more than their living seed could have. This season's wait for each other, so that a
 // few early plants don't set the rate for the whole field.
-pub fn past_rate(sown: [Sown], lots: [stock.Lot], ignored: [Season], now: Season) -> Rate? {
-  spec left_out = seasons_left_out(sown, lots, ignored, now)
-  claim result?.units == measured_rate(sown, lots, left_out)
+pub fn past_rate(
+  recorded: [Multiplication],
+  lots: [stock.Lot],
+  ignored: [Season],
+  now: Season,
+) -> Rate? {
+  spec left_out = seasons_left_out(recorded, lots, ignored, now)
+  claim result?.units == measured_rate(recorded, lots, left_out)
 
   // What's still standing is never expected at a rate that this season has had a part in.
-  claim if sown.any(each => each.season == now and each.lot_id is none) {
-    result?.units == measured_rate(sown.filter(each => each.season != now), lots, ignored)
+  claim if recorded.any(each => each.season == now and each.lot_id is none) {
+    result?.units == measured_rate(recorded.filter(each => each.season != now), lots, ignored)
   } by {
-    ignoring_removes(sown, lots, ignored, now)
+    ignoring_removes(recorded, lots, ignored, now)
   }
 
   is_all_in =
-    sown.all(each => each.season != now or each.harvest(lots)?.living_at_harvest is not none)
+    recorded.all(each => each.season != now or each.harvest(lots)?.living_at_harvest is not none)
   var crops = List<Crop>()
-  for at, each in sown {
-    invariant crops.sum(crop => crop.sown) == counted_sowings(sown[..at], lots, left_out)
-    invariant crops.sum(crop => crop.harvested) == counted_harvests(sown[..at], lots, left_out)
+  for at, each in recorded {
+    invariant crops.sum(crop => crop.living_sown)
+      == counted_living_sown(recorded[..at], lots, left_out)
+    invariant crops.sum(crop => crop.living_harvested)
+      == counted_living_harvested(recorded[..at], lots, left_out)
 
     if ignored.has(each.season) or (each.season == now and not is_all_in) { continue }
     harvested = each.harvest(lots)?.living_at_harvest else continue
     if growth.is_plausible(each.living, harvested) {
-      crops.push(Crop { sown: each.living, harvested })
+      crops.push(Crop { living_sown: each.living, living_harvested: harvested })
     }
   }
 
@@ -217,29 +248,31 @@ pub fn past_rate(sown: [Sown], lots: [stock.Lot], ignored: [Season], now: Season
 }
 
 // Any harvest of this season's multiplications ends the line's sowing, even a harvest of nothing.
-pub fn can_sow(sown: [Sown], now: Season) -> Bool {
-  sown.all(each => each.season != now or each.lot_id is none)
+pub fn can_sow(recorded: [Multiplication], now: Season) -> Bool {
+  recorded.all(each => each.season != now or each.lot_id is none)
 }
 
 // The living seed that next season can expect from this one's multiplications, if each harvest
 // that has no test yet loses `per_test`.
 pub fn incoming(
-  sown: [Sown],
+  recorded: [Multiplication],
   lots: [stock.Lot],
   now: Season,
   rate: Rate,
   per_test: SeedsPerTest = 0,
 ) -> Int {
-  claim result == in_field(sown, lots, now, rate, per_test)
+  claim result == in_field(recorded, lots, now, rate, per_test)
 
   // Once the harvests are in, no rate can promise seed that isn't there.
-  claim if sown.all(each => each.season != now or each.lot_id is not none) {
-    0
-      <= result
-      <= sown.sum(each => if each.season == now { each.lot_in(lots)?.seeds_left else 0 } else { 0 })
+  claim if recorded.all(each => each.season != now or each.lot_id is not none) {
+    0 <= result <= recorded.sum(each => if each.season == now {
+      each.lot_in(lots)?.seeds_left else 0
+    } else {
+      0
+    })
   }
 
-  sown.filter(each => each.season == now).sum(each => {
+  recorded.filter(each => each.season == now).sum(each => {
     expected = growth.expected_harvest(each.living, rate)
     lot = each.harvest(lots) else return max(expected - per_test, 0)
 

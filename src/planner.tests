@@ -382,9 +382,10 @@ test "the extra plants and the sites at risk agree with trying every multiplicat
   expected = choices.first_where(choice => not choice.risks.has(true))
     else if plain_harvest(most.plants, poor) > most.plants { most } else { least }
 
-  sown = insured.allotment.sowing
-  expect (sown.plants, sown.packets, risks) == (expected.plants, expected.packets, expected.risks)
-  expect sown.plants >= least.plants and expected.keeps_promises
+  sowing = insured.allotment.sowing
+  expect (sowing.plants, sowing.packets, risks)
+    == (expected.plants, expected.packets, expected.risks)
+  expect sowing.plants >= least.plants and expected.keeps_promises
 }
 
 // Each later plan has the site and those that it waits for, since others could take its seed.
@@ -433,13 +434,13 @@ test "filling a packet with extra plants spoils no site, and leaves nothing more
     expect with_dropped.decisions.has(decision)
   }
 
-  sown = before.allotment.sowing
+  sowing = before.allotment.sowing
   var supply = line.supply()
-  supply.take_out(sown.packets)
-  supply.incoming += sown.plants * supply.rate.units / 100
+  supply.take_out(sowing.packets)
+  supply.incoming += sowing.plants * supply.rate.units / 100
   (after, risks_after) = insured_plan(kept.map(decision => decision.site), supply, Poor {
     ..poor,
-    incoming: poor.incoming + plain_harvest(sown.plants, poor),
+    incoming: poor.incoming + plain_harvest(sowing.plants, poor),
   })
 
   expect after.decisions == kept and after.allotment.sowing.plants == 0 and risks_after == risks

@@ -12,7 +12,7 @@ import ./access { User }
 import ./growth { Rate, SeedsPerTest, harvest_of, is_enough, tested_harvest_of }
 import ./insurance
 import ./lines { Line }
-import ./multiplications { Sown }
+import ./multiplications { Multiplication }
 import ./packing
 import ./planner { PlantsPerPlot, Replicates, Verdict }
 import ./season { Season }
@@ -43,7 +43,7 @@ pub data LinePlan is Json {
   poor_rate: Rate?,  // the rate less the line's margin
   is_rate_measured: Bool,
   packet_list: List<SitePackets>,
-  multiplication: Multiplication?,
+  multiplication: PlannedMultiplication?,
   later_sites: List<LaterSite>,
   dropped_sites: List<DroppedSite>,
   outlook: List<LaterSeason>,
@@ -68,7 +68,7 @@ pub data SitePackets is Json { site: Flat<Site>, packets: List<Packet> }
 pub data LaterSite is Json { site: Flat<Site>, at_risk: Bool }
 pub data DroppedSite is Json { site: Flat<Site>, reason: Verdict }
 
-pub data Multiplication is Json {
+pub data PlannedMultiplication is Json {
   plants: Seeds,
   extra_plants: Int,  // how many of them are only sown against a poor harvest
   plots: Int,
@@ -266,8 +266,8 @@ fn list_plans(_: User, edit tx: Tx, paging: Paging) -> PlanPage {
 
 fn plan_line(edit tx: Tx, line: Line, now: Season) -> LinePlan {
   lots = stock.lots_of(edit tx, line)
-  sown = multiplications.of_line(edit tx, line)
-  make_plan(line, now, lots, sown, open_sites(edit tx, line, now))
+  recorded = multiplications.of_line(edit tx, line)
+  make_plan(line, now, lots, recorded, open_sites(edit tx, line, now))
 }
 
 // The line's sites, in this season and later ones, whose packets haven't been filled.
@@ -285,7 +285,13 @@ fn open_sites(edit tx: Tx, line: Line, now: Season) -> List<Site> {
     """)
 }
 
-fn make_plan(line: Line, now: Season, lots: [stock.Lot], sown: [Sown], sites: [Site]) -> LinePlan {
+fn make_plan(
+  line: Line,
+  now: Season,
+  lots: [stock.Lot],
+  recorded: [Multiplication],
+  sites: [Site],
+) -> LinePlan {
   require every at in 1..lots.size { lots[at - 1].id < lots[at].id }
   require every at in 1..sites.size { sites[at - 1].site_id < sites[at].site_id }
   spec shelf = shelf_of(lots, now)
@@ -324,8 +330,8 @@ fn make_plan(line: Line, now: Season, lots: [stock.Lot], sown: [Sown], sites: [S
 
   // The rate and the seed in the field follow from the records.
   spec left_out =
-    multiplications.seasons_left_out(sown, lots, line.settings.value.ignored_seasons, now)
-  claim match multiplications.measured_rate(sown, lots, left_out) {
+    multiplications.seasons_left_out(recorded, lots, line.settings.value.ignored_seasons, now)
+  claim match multiplications.measured_rate(recorded, lots, left_out) {
     some(units) => result.rate?.units == some(units)
     none => result.rate == line.settings.value.assumed_rate
   }
@@ -335,7 +341,7 @@ fn make_plan(line: Line, now: Season, lots: [stock.Lot], sown: [Sown], sites: [S
     none => result.poor_rate is none
   }
 
-  claim result.incoming == multiplications.in_field(sown, lots, now, result.rate else 0, 0)
+  claim result.incoming == multiplications.in_field(recorded, lots, now, result.rate else 0, 0)
 
   // What's left, multiplied and in the field is enough for every site that's promised.
   claim result.later_sites.is_empty()
@@ -352,7 +358,7 @@ fn make_plan(line: Line, now: Season, lots: [stock.Lot], sown: [Sown], sites: [S
   // A site is at risk just if poor harvests wouldn't cover it, the sites decided before it, and
   // those of earlier seasons.
   spec poor_field =
-    multiplications.in_field(sown, lots, now, result.poor_rate else 0, seeds_per_test)
+    multiplications.in_field(recorded, lots, now, result.poor_rate else 0, seeds_per_test)
   spec if_poor = result.living_left_in(shelf)
     - reserve
     + tested_harvest_of(result.plants_multiplied(), result.poor_rate else 0, seeds_per_test)
@@ -374,7 +380,7 @@ fn make_plan(line: Line, now: Season, lots: [stock.Lot], sown: [Sown], sites: [S
   }
 
   // Once a harvest of this season is in, none of that is seed that has yet to be sown.
-  claim if multiplications.has_harvest_of(sown, now) { result.multiplication is none }
+  claim if multiplications.has_harvest_of(recorded, now) { result.multiplication is none }
 
   // The planner is given all of the sites and seed, and just the sites that it drops are dropped.
   // So what's proved of its order and its reasons holds here too.
@@ -384,7 +390,7 @@ fn make_plan(line: Line, now: Season, lots: [stock.Lot], sown: [Sown], sites: [S
       and supply.store.reserve == reserve
       and supply.incoming == result.incoming
       and supply.rate == (result.rate else 0)
-      and supply.can_sow != multiplications.has_harvest_of(sown, now)
+      and supply.can_sow != multiplications.has_harvest_of(recorded, now)
       and result.lists().drop_as_decided(plan.decisions)
       and result.lists().promise_as_decided(plan.decisions)
       and result.plants_multiplied() - (result.multiplication?.extra_plants else 0)
@@ -414,7 +420,7 @@ fn make_plan(line: Line, now: Season, lots: [stock.Lot], sown: [Sown], sites: [S
   }
 
   settings = line.settings.value
-  past_rate = multiplications.past_rate(sown, lots, settings.ignored_seasons, now)
+  past_rate = multiplications.past_rate(recorded, lots, settings.ignored_seasons, now)
   known_rate = past_rate else settings.assumed_rate
   rate = known_rate else 0  // With no rate, no harvest can be counted on.
   poor_rate = growth.poor_rate(rate, settings.harvest_margin_percent)
@@ -422,8 +428,8 @@ fn make_plan(line: Line, now: Season, lots: [stock.Lot], sown: [Sown], sites: [S
   store = packing.Store { lots: to_pack(usable), reserve: settings.reserve }
   proof shelf_has_rising_ids(lots, now)
   proof shelf_has_all_living_seed(lots, now)
-  incoming = multiplications.incoming(sown, lots, now, rate)
-  supply = planner.Supply { store, incoming, rate, can_sow: multiplications.can_sow(sown, now) }
+  incoming = multiplications.incoming(recorded, lots, now, rate)
+  supply = planner.Supply { store, incoming, rate, can_sow: multiplications.can_sow(recorded, now) }
   to_plan = sites.map(site => site.to_plan(now))
   plan = planner.plan(to_plan, supply)
   proof each_id_has_one_site(sites, to_plan, plan.decisions, now)
@@ -434,12 +440,14 @@ fn make_plan(line: Line, now: Season, lots: [stock.Lot], sown: [Sown], sites: [S
   poor = insurance.Poor {
     rate: poor_rate,
     seeds_per_test: settings.seeds_per_test,
-    incoming: multiplications.incoming(sown, lots, now, poor_rate, settings.seeds_per_test),
+    incoming: multiplications.incoming(recorded, lots, now, poor_rate, settings.seeds_per_test),
   }
 
-  proof multiplications.poor_field_gives_no_more(sown, lots, now, poor_rate, rate, seeds_per_test)
+  proof multiplications.poor_field_gives_no_more(
+    recorded, lots, now, poor_rate, rate, seeds_per_test,
+  )
   sowing = poor.insure(plan.allotment, supply)
-  multiplication = Multiplication {
+  multiplication = PlannedMultiplication {
     plants: sowing.plants,
     extra_plants: sowing.plants - plan.allotment.sowing.plants,
     plots: sowing.plants.ceil_div(settings.plants_per_multiplication_plot),
@@ -471,7 +479,9 @@ fn make_plan(line: Line, now: Season, lots: [stock.Lot], sown: [Sown], sites: [S
     untested_lot_ids: lots
       .filter(lot => not lot.is_tested and lot.seeds_left > 0)
       .map(lot => lot.id),
-    unharvested_multiplication_ids: sown.filter(each => each.lot_id is none).map(each => each.id),
+    unharvested_multiplication_ids: recorded
+      .filter(each => each.lot_id is none)
+      .map(each => each.id),
   }
 
   // Lot by lot, the reply's packets leave what the planner's do.
@@ -565,20 +575,20 @@ fn with_risks(
   sites: [Site],
   poor: insurance.Poor,
   demands: [Int],
-  sown: Sowing,
+  sowing: Sowing,
   now: Season,
 ) -> List<LaterSite> {
-  spec carried = poor.carried_by(sown)
+  spec carried = poor.carried_by(sowing)
   proved require demands == demands_of(sites, now), every site in sites { site.season > now }
   claim sites_of(result) == sites
   claim show_their_risks(result, carried, poor.rate, poor.seeds_per_test, now)
   claim result.all(each => each.at_risk)
     or is_enough(carried, safe_demands_of(result, now), poor.rate, poor.seeds_per_test)
-  claim if poor.covers(sown, demands) { result.all(each => not each.at_risk) }
+  claim if poor.covers(sowing, demands) { result.all(each => not each.at_risk) }
 
   planned = sites.map(site => site.to_plan(now))
   proof demands_are_planned_as(sites, planned, now)
-  risks = poor.risks(planned, demands, sown)
+  risks = poor.risks(planned, demands, sowing)
   later = List.filled_by(sites.size, at => LaterSite { site: Flat(sites[at]), at_risk: risks[at] })
   prove every at in 0..sites.size {
     insurance.demands_through(planned, at) == demands_through(sites, at, now)

@@ -72,8 +72,8 @@ def insured_plan(name, line, margin, seeds_per_test):
     ok("PATCH", f"/lines/{line}", {"harvest_margin_percent": 0, "seeds_per_test": 0})
 
     assert sites_of(plan) == sites_of(plain)
-    sown = plan["multiplication"]
-    assert sown["plants"] - sown["extra_plants"] == plain["multiplication"]["plants"]
+    planned = plan["multiplication"]
+    assert planned["plants"] - planned["extra_plants"] == plain["multiplication"]["plants"]
     return plan
 
 
@@ -101,13 +101,13 @@ def largest_line():
     assert insured_plan("largest", line, 0, 1000)["multiplication"]["extra_plants"] > 0
     assert insured_plan("largest", line, 90, 1000)["later_sites"][-1]["at_risk"]
     assert fill(line, plan["packet_list"][-1]) == 201
-    sown = ok("POST", f"/lines/{line}/multiplications", {"packets": plan["multiplication"]["packets"]})
+    recorded = ok("POST", f"/lines/{line}/multiplications", {"packets": plan["multiplication"]["packets"]})
 
     # The crop fails, and its harvest takes the place of the last lot.
     ok("DELETE", f"/lots/{ok('GET', f'/lines/{line}/seed')['lots'][-1]['id']}")
     ok("PATCH", f"/lines/{line}", {"ignored_seasons": [1]})
     in_field = ok("GET", f"/lines/{line}/plan")
-    ok("POST", f"/lines/{line}/lots", {**weights, "grams": 0, "multiplication_id": sown["id"]})
+    ok("POST", f"/lines/{line}/lots", {**weights, "grams": 0, "multiplication_id": recorded["id"]})
     started = time.time()
     plan = ok("GET", f"/lines/{line}/plan")
     print(f"the largest plan after a harvest took {time.time() - started:.2f} s")
@@ -156,9 +156,9 @@ def most_promised_line():
     ok("PATCH", f"/lines/{line}", {"harvest_margin_percent": 40, "seeds_per_test": 1000})
     assert ok("GET", f"/plans?after={line - 1}")["items"] == [plan]
     ok("POST", f"/lines/{line}/multiplications", {"packets": plan["multiplication"]["packets"]})
-    sown = ok("GET", f"/lines/{line}/plan")
-    assert sown["later_sites"] == plan["later_sites"] and "multiplication" not in sown
-    assert sown["reserve_shortfall"] == 0
+    in_field = ok("GET", f"/lines/{line}/plan")
+    assert in_field["later_sites"] == plan["later_sites"] and "multiplication" not in in_field
+    assert in_field["reserve_shortfall"] == 0
 
 
 def racing_technicians():
@@ -247,12 +247,12 @@ def much_multiplied_line():
 
     living = {first["id"]: 400 * 500}
     while len(living) < 100:
-        sown, _ = sow()
-        living[sown["id"]] = sown["plants_per_packet"]
+        recorded, _ = sow()
+        living[recorded["id"]] = recorded["plants_per_packet"]
         add_trial([line], 2, 1, 1000, [9])
 
     *early, last = [
-        {"grams": seeds * 30, "thousand_seed_grams": 1000, "multiplication_id": sown} for sown, seeds in living.items()
+        {"grams": seeds * 30, "thousand_seed_grams": 1000, "multiplication_id": recorded} for recorded, seeds in living.items()
     ]
     for harvest in early:
         ok("POST", f"/lines/{line}/lots", harvest)

@@ -188,8 +188,8 @@ test "the database keeps a recorded packet from being changed" {
 // The shelf has 219 living seeds, and the harvest 1,000.
 test "the database refuses a sample that overdraws its lot, or reaches the reserve by one seed" {
   with_server(() => {
-    (line, sown) = add_sown_line()
-    fresh = created(harvest(line, sown, seeds: 1000))
+    (line, multiplication) = add_sown_line()
+    fresh = created(harvest(line, multiplication, seeds: 1000))
     _ = add_tested_lot(add_line("B-18"), seeds: 5000)
     expect sample_unchecked(fresh, 1001).contains("more seeds than the lot has")
     expect sample_unchecked(1, 200) == broke_sample_reserve

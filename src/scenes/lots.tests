@@ -54,14 +54,14 @@ test "a mistaken lot can be corrected or deleted" {
 
 test "a harvest without its multiplication_id is refused, and so isn't counted twice" {
   with_server(() => {
-    (line, sown) = add_line_to_harvest()
+    (line, multiplication) = add_line_to_harvest()
     expect_which_seed(post_lot(line, weights_of(1900)))
     expect_which_seed(post_lot(line, weights_of(1900).put("is_other_seed", false)))
-    both = weights_of(1900).put("multiplication_id", sown).put("is_other_seed", true)
+    both = weights_of(1900).put("multiplication_id", multiplication).put("is_other_seed", true)
     expect post_lot(line, both).status() == 400
     expect stock_of(line).int_at("lots.size") == 1
 
-    _ = created(harvest(line, sown, seeds: 1900))
+    _ = created(harvest(line, multiplication, seeds: 1900))
     plan = plan_of(line)
     expect plan.int_at("available") == 10 and plan.int_at("incoming") == 1900
     expect plan.json_at("rate") == "21.11" and sites_in(plan, "later_sites") == "A B C"
@@ -89,11 +89,19 @@ test "a lot needn't say which seed it is, unless its own line has a multiplicati
 
 test "a lot can't be both a harvest and other seed, whatever else is wrong with it" {
   with_server(() => {
-    (line, sown) = add_line_to_harvest()
+    (line, multiplication) = add_line_to_harvest()
     _ = created(
-      post_lot(line, weights_of(900).put("multiplication_id", sown).put("is_other_seed", false))
+      post_lot(
+        line,
+        weights_of(900).put("multiplication_id", multiplication).put("is_other_seed", false),
+      )
     )
-    for (of_line, id) in [(line, sown), (line, 99), (add_line("B-18"), sown), (99, sown)] {
+    for (of_line, id) in [
+      (line, multiplication),
+      (line, 99),
+      (add_line("B-18"), multiplication),
+      (99, multiplication),
+    ] {
       both = weights_of(900).put("multiplication_id", id).put("is_other_seed", true)
       expect post_lot(of_line, both).status() == 400
     }
@@ -138,22 +146,22 @@ test "a harvest belongs to one multiplication of its own line" {
     line = add_growing_line()
     plan = plan_of(line)
     expect tasks.map_index(2, _ => fill_multiplication(plan).status()).sorted() == [201, 409]
-    sown = plan_of(line).int_at("unharvested_multiplication_ids.0")
-    expect harvest(add_line("B-18"), sown, seeds: 400).status() == 404
-    expect harvest(line, sown, seeds: 40_000_001).status() == 409
-    expect harvest(line, sown, seeds: 40_000_000).status() == 201
-    expect harvest(line, sown, seeds: 400).status() == 409
-    expect breeder().delete("/fillings/{sown}").status() == 409
+    multiplication = plan_of(line).int_at("unharvested_multiplication_ids.0")
+    expect harvest(add_line("B-18"), multiplication, seeds: 400).status() == 404
+    expect harvest(line, multiplication, seeds: 40_000_001).status() == 409
+    expect harvest(line, multiplication, seeds: 40_000_000).status() == 201
+    expect harvest(line, multiplication, seeds: 400).status() == 409
+    expect breeder().delete("/fillings/{multiplication}").status() == 409
   })
 }
 
 test "a second bag of a harvest is refused, with the lot to correct, and doesn't halve the rate" {
   with_server(() => {
-    (line, sown) = add_line_to_harvest()
+    (line, multiplication) = add_line_to_harvest()
     _ = add_lot(add_line("B-18"), seeds: 10)  // so that the bag's id is no other record's
-    bag = created(harvest(line, sown, seeds: 900))
+    bag = created(harvest(line, multiplication, seeds: 900))
     expect_which_seed(post_lot(line, weights_of(900)))
-    refused = harvest(line, sown, seeds: 900)
+    refused = harvest(line, multiplication, seeds: 900)
     expect refused.status() == 409 and refused.text_at("code") == "harvested"
     expect refused.text_at("error").contains("lot {bag}.")
     expect refused.text_at("error").contains("correct that lot's weight to the total")
@@ -167,9 +175,10 @@ test "a second bag of a harvest is refused, with the lot to correct, and doesn't
 
 test "of two bags at the same moment, one is recorded, and the other's refusal names it" {
   with_server(() => {
-    (line, sown) = add_line_to_harvest()
-    replies =
-      tasks.map_index(2, _ => harvest(line, sown, seeds: 900)).sorted_by(reply => reply.status())
+    (line, multiplication) = add_line_to_harvest()
+    replies = tasks
+      .map_index(2, _ => harvest(line, multiplication, seeds: 900))
+      .sorted_by(reply => reply.status())
     expect replies[1].status() == 409 and replies[1].text_at("code") == "harvested"
     expect replies[1].text_at("error").contains("lot {created(replies[0])}.")
   })

@@ -16,13 +16,13 @@ test "a handful is multiplied, harvested, and packed for next season's trial" {
     plan = plan_of(line)
     expect plan.int_at("multiplication.plants") == 40
       and plan.json_at("is_rate_measured") == "false"
-    sown = created(fill_multiplication(plan))
+    multiplication = created(fill_multiplication(plan))
     expect fill_multiplication(plan).text_at("code") == "not_listed"
     in_field = plan_of(line)
     expect in_field.int_at("incoming") == 400 and in_field.int_at("later_sites.size") == 1
-    expect in_field.json_at("unharvested_multiplication_ids") == "[{sown}]"
+    expect in_field.json_at("unharvested_multiplication_ids") == "[{multiplication}]"
 
-    lot = created(harvest(line, sown, seeds: 700))
+    lot = created(harvest(line, multiplication, seeds: 700))
     expect plan_of(line).int_at("incoming") == 400
     _ = created(record_test(lot, sprouted: 80))
     harvested = plan_of(line)
@@ -41,11 +41,11 @@ test "a handful is multiplied, harvested, and packed for next season's trial" {
 test "a multiplication that was never harvested isn't counted on in a later season" {
   with_server(() => {
     line = add_growing_line()
-    sown = sow(line, plants: 40)
+    multiplication = sow(line, plants: 40)
     expect set_season(2).status() == 200
     plan = plan_of(line)
     expect plan.int_at("incoming") == 0 and plan.int_at("dropped_sites.size") == 1
-    expect plan.json_at("unharvested_multiplication_ids") == "[{sown}]"
+    expect plan.json_at("unharvested_multiplication_ids") == "[{multiplication}]"
   })
 }
 
@@ -76,8 +76,8 @@ test "a harvest of unknown germination is counted on, but next season waits for 
 
 test "a short harvest drops next season's sites at once, and nothing more can be sown" {
   with_server(() => {
-    (line, sown) = add_sown_line()
-    _ = created(harvest(line, sown, seeds: 1000))
+    (line, multiplication) = add_sown_line()
+    _ = created(harvest(line, multiplication, seeds: 1000))
 
     plan = plan_of(line)
     expect plan.int_at("available") == 199 and plan.int_at("incoming") == 1000
@@ -95,8 +95,8 @@ test "a short harvest drops next season's sites at once, and nothing more can be
 // Here and below, site D needs more in 2029 than the line has.
 test "later seasons still multiply, and only a recorded harvest of this one ends its sowing" {
   with_server(() => {
-    (line, sown) = add_sown_line()
-    lot = created(harvest(line, sown, seeds: 1000))
+    (line, multiplication) = add_sown_line()
+    lot = created(harvest(line, multiplication, seeds: 1000))
     add_trial(line, 2029, ["D"], plots: 3, plants: 1000, priorities: [4])
     ended = plan_of(line)
     expect sites_in(ended, "later_sites") == "A D" and sites_in(ended, "dropped_sites") == "B C"
@@ -108,7 +108,7 @@ test "later seasons still multiply, and only a recorded harvest of this one ends
     expect reopened.int_at("multiplication.plants") == 8
 
     expect set_season(2028).status() == 200
-    _ = created(harvest(line, sown, seeds: 1000))  // entered late
+    _ = created(harvest(line, multiplication, seeds: 1000))  // entered late
     next = plan_of(line)
     expect sites_in(next, "packet_list") == "A" and sites_in(next, "dropped_sites") == "B C"
     expect sites_in(next, "later_sites") == "D" and next.int_at("multiplication.plants") == 212
@@ -135,9 +135,9 @@ test "a harvest of nothing ends the sowing, and what's still in the field counts
 test "another line's harvest doesn't end the sowing, and nor does a lot from elsewhere" {
   with_server(() => {
     (line, _) = add_sown_line()
-    (other, sown) = add_sown_line("B-18")
+    (other, multiplication) = add_sown_line("B-18")
     add_trial(line, 2029, ["D"], plots: 3, plants: 1000, priorities: [4])
-    _ = created(harvest(other, sown, seeds: 1000))
+    _ = created(harvest(other, multiplication, seeds: 1000))
     _ = add_other_seed(line, seeds: 10)
     expect fill_multiplication(plan_of(line)).status() == 201
   })
@@ -145,10 +145,10 @@ test "another line's harvest doesn't end the sowing, and nor does a lot from els
 
 test "a multiplication that was listed before the harvest can't be recorded after it" {
   with_server(() => {
-    (line, sown) = add_sown_line()
+    (line, multiplication) = add_sown_line()
     add_trial(line, 2029, ["D"], plots: 3, plants: 1000, priorities: [4])
     printed = plan_of(line)
-    _ = created(harvest(line, sown, seeds: 1620))  // just as expected
+    _ = created(harvest(line, multiplication, seeds: 1620))  // just as expected
     expect tasks.map_index(2, _ => fill_multiplication(printed).status()) == [409, 409]
     expect stock_of(line).int_at("living") == 219
   })

@@ -77,10 +77,10 @@ test "idle seed is multiplied until no site is at risk, and only that packet can
     least = `{"packets":[{"scoops":[{"lot_id":1,"seeds":81}]}]}`
     expect breeder().post("/lines/{line}/multiplications", least).status() == 409
     expect tasks.map_index(2, _ => fill_multiplication(plan).status()).sorted() == [201, 409]
-    sown = plan_of(line)
-    expect sown.int_at("available") == 158 and sown.int_at("incoming") == 2440
-    expect not lists_multiplication(sown)
-    expect sites_in(sown, "later_sites") == "A B C" and sites_at_risk(sown) == ""
+    in_field = plan_of(line)
+    expect in_field.int_at("available") == 158 and in_field.int_at("incoming") == 2440
+    expect not lists_multiplication(in_field)
+    expect sites_in(in_field, "later_sites") == "A B C" and sites_at_risk(in_field) == ""
   })
 }
 
@@ -195,11 +195,11 @@ test "the most important site can be at risk, since earlier seasons' sites get p
 // The shelf has 199 living seeds to spare, and each site needs 603.
 test "a harvest counts at the poor rate until its living seed is known, and is tested once" {
   with_server(() => {
-    (line, sown) = add_sown_line()
+    (line, multiplication) = add_sown_line()
     expect plan_of(line).json_at("later_sites.2.at_risk") == "false"
     _ = created(record_test(1, sprouted: 1, tested: 1))
     change_line(line, `{"assumed_germination_percent":null}`)
-    lot = created(harvest(line, sown, seeds: 1700))
+    lot = created(harvest(line, multiplication, seeds: 1700))
     change_line(line, `{"harvest_margin_percent":1}`)
     expect sites_at_risk(plan_of(line)) == "C"  // 81 plants give 1,603.
 

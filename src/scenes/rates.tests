@@ -107,12 +107,12 @@ test "a packet can turn out to have more living seed than the heaviest lot has s
     sites = List.filled_by(250, at => "Site {at}")
     add_trial(line, 2, sites.map(name => name[..]), plots: 20, plants: 100_000)
     plants = plan_of(line).int_at("multiplication.plants")
-    sown = sow(line, plants)
+    multiplication = sow(line, plants)
 
     for test in tests { expect breeder().delete("/tests/{test}").status() == 204 }
     expect plants > 200_000_000 and plan_of(line).int_at("incoming") == plants * 10_000 * 2
 
-    _ = created(harvest(line, sown, seeds: 0))
+    _ = created(harvest(line, multiplication, seeds: 0))
     expect rate_in(plan_of(line)) == "0.00 measured"
   })
 }
@@ -239,12 +239,12 @@ test "a multiplication of dead seed is expected to give nothing, and is left out
   with_server(() => {
     line = add_perfect_line([1000])
     add_trial(line, 2028, ["A"], plots: 4, plants: 1000)
-    sown = sow(line, plants: 159)
+    multiplication = sow(line, plants: 159)
     _ = created(record_test(1, sprouted: 0, on_day: a_week_ago))
     expect plan_of(line).int_at("incoming") == 0
     expect plan_of(line).text_at("dropped_sites.0.reason") == "too_little_seed"
 
-    _ = created(harvest(line, sown, seeds: 100))
+    _ = created(harvest(line, multiplication, seeds: 100))
     expect plan_of(line).int_at("incoming") == 100 and rate_in(plan_of(line)) == "20.00 assumed"
   })
 }

@@ -145,8 +145,8 @@ test "a sample can cost the most important site, while a filled one keeps its pa
 
 test "a sample of this season's harvest lowers what's incoming, and not the line's rate" {
   with_server(() => {
-    (line, sown) = add_sown_line()
-    fresh = created(harvest(line, sown, seeds: 1620))
+    (line, multiplication) = add_sown_line()
+    fresh = created(harvest(line, multiplication, seeds: 1620))
     before = plan_of(line)
     expect before.int_at("incoming") == 1620 and sites_in(before, "later_sites") == "A B C"
     expect before.json_at("rate") == "20.00" and before.json_at("is_rate_measured") == "true"
@@ -165,10 +165,10 @@ test "a sample of this season's harvest lowers what's incoming, and not the line
 // The 2,025 seeds are as many as the rate expects, if 80% sprout.
 test "a sample takes its share of a harvest whose germination isn't known" {
   with_server(() => {
-    (line, sown) = add_sown_line()
+    (line, multiplication) = add_sown_line()
     _ = created(record_test(1, sprouted: 1, tested: 1))
     change_line(line, `{"assumed_germination_percent":null,"harvest_margin_percent":30}`)
-    fresh = created(harvest(line, sown, seeds: 2025))
+    fresh = created(harvest(line, multiplication, seeds: 2025))
     before = plan_of(line)
     expect before.int_at("incoming") == 1620 and sites_in(before, "later_sites") == "A B C"
     expect sites_at_risk(before) == "C"
@@ -224,8 +224,8 @@ test "a sample never takes the reserve, even by one seed" {
 // The shelf has 219 living seeds.
 test "this season's harvest can all be sampled, and doesn't free the reserve on the shelf" {
   with_server(() => {
-    (line, sown) = add_sown_line()
-    fresh = created(harvest(line, sown, seeds: 1620))
+    (line, multiplication) = add_sown_line()
+    fresh = created(harvest(line, multiplication, seeds: 1620))
     expect post_sample(1, 200).status() == 409
     _ = (created(post_sample(1, 199)), created(post_sample(fresh, 1620)))
     expect_standing(line, available: 0, shortfall: 0)
@@ -234,8 +234,8 @@ test "this season's harvest can all be sampled, and doesn't free the reserve on 
 
 test "a line that's below its reserve only gives the harvest that won't be needed to make it up" {
   with_server(() => {
-    (line, sown) = add_sown_line()
-    fresh = created(harvest(line, sown, seeds: 1000))
+    (line, multiplication) = add_sown_line()
+    fresh = created(harvest(line, multiplication, seeds: 1000))
     change_line(line, `{"reserve":250}`)
     expect post_sample(1, 1).status() == 409 and post_sample(fresh, 970).status() == 409
     _ = created(post_sample(fresh, 969))

@@ -71,8 +71,8 @@ test "tests and corrections never overdraw a lot, even at the same moment" {
 
 test "a harvest doesn't make up a short reserve until the next season" {
   with_server(() => {
-    (line, sown) = add_sown_line()
-    _ = created(harvest(line, sown, seeds: 1000))
+    (line, multiplication) = add_sown_line()
+    _ = created(harvest(line, multiplication, seeds: 1000))
     change_line(line, `{"reserve":250}`)
     expect_standing(line, available: 0, shortfall: 31)
 
