@@ -28,9 +28,9 @@ type Seasons = List<Season> where it.size <= 100
 
 pub data Settings is Json, Row {
   name: Name,
-  reserve: Seeds,  // in living seeds
+  reserve: Seeds,                                // in living seeds
   assumed_germination_percent: Percent? = none,  // for a lot that's too small to spare a test
-  assumed_rate: Rate? = none,  // until a multiplication of the line has been harvested
+  assumed_rate: Rate? = none,                    // whenever no harvest counts toward the past rate
 
   // Left out of the past rate. Otherwise a line whose only crop was lost to hail would have a rate
   // of 0, and never be multiplied again.

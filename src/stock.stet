@@ -49,6 +49,7 @@ pub spec fn Lot.plants_from(self, seeds: Int) -> Int {
   if @germination is some(known) { sprouts(seeds, known) } else { 0 }
 }
 
+// The claims' own word for `is_in_time_for`. They're written apart, so that a slip in one shows.
 pub spec fn Lot.is_on_shelf(self, now: Season) -> Bool {
   if @grown_in is some(grown) { grown + 1 <= now } else { true }
 }
@@ -67,7 +68,11 @@ spec fn test_or_assumed(test: json.AsText<Germination>?, line: Line) -> Germinat
 // ## Counting
 
 // A season's harvest comes too late for that season's plots.
-pub fn Lot.is_in_time_for(self, now: Season) -> Bool { @grown_in is not some(grown) or grown < now }
+pub fn Lot.is_in_time_for(self, now: Season) -> Bool {
+  claim result == @is_on_shelf(now)
+
+  @grown_in is not some(grown) or grown < now
+}
 
 // Returns the line's lots, oldest first.
 pub fn lots_of(edit tx: Tx, line: Line) -> List<Lot> {
