@@ -10,8 +10,8 @@ import server/row
 import server/verbs { Verbs }
 import ./access { User }
 import ./lines
-import ./multiplications
-import ./season
+import ./multiplications { Multiplication }
+import ./season { Season }
 import ./seed { LotWeight, SeedSize, Seeds }
 
 pub fn add_routes(edit router: http.Router<Text>) {
@@ -40,31 +40,7 @@ data Lot is Json, Row {
 }
 
 fn record_lot(_: User, edit tx: Tx, line_id: Int, new: NewLot) -> Created<Lot> {
-  error.check(
-    new.multiplication_id is none or not new.is_other_seed,
-    "A lot can't have both a multiplication_id and is_other_seed.",
-  )
-
-  line = lines.find(edit tx, line_id)
-  if new.multiplication_id is some(id) {
-    multiplication = multiplications.of_line(edit tx, line).first_where(each => each.id == id)
-      else fail error.not_found("The line has no such multiplication.")
-    if multiplication.lot_id is some(lot_id) {
-      fail error.conflict(
-        "That multiplication's harvest is lot {lot_id}. To add to it, correct that lot's weight to the total.",
-        code: "harvested",
-      )
-    }
-  } else if not new.is_other_seed {
-    // A harvest that was taken for other seed would be counted on the shelf and in the field.
-    now = season.current(edit tx)
-    if multiplications.of_line(edit tx, line).any(each => each.season == now) {
-      fail error.conflict(
-        "The line has a multiplication this season. If this is its harvest, send its multiplication_id. If not, set is_other_seed to true.",
-        code: "which_seed",
-      )
-    }
-  }
+  check_which_seed(edit tx, line_id, new)
 
   weights = new.weights.value
   Created(row.required(tx.execute_one<Lot>("""
@@ -73,6 +49,45 @@ fn record_lot(_: User, edit tx: Tx, line_id: Int, new: NewLot) -> Created<Lot> {
       {weights.seeds()})
     returning *
     """)))
+}
+
+// A new lot is other seed, or else the one harvest of a multiplication of its line.
+fn check_which_seed(edit tx: Tx, line_id: Int, new: NewLot) {
+  error.check(
+    new.multiplication_id is none or not new.is_other_seed,
+    "A lot can't have both a multiplication_id and is_other_seed.",
+  )
+
+  line = lines.find(edit tx, line_id)
+  if new.is_other_seed { return }
+
+  recorded = multiplications.of_line(edit tx, line)
+  match new.multiplication_id {
+    some(id) => check_awaits_harvest(recorded, id)
+    none => check_nothing_sown(recorded, season.current(edit tx))
+  }
+}
+
+fn check_awaits_harvest(recorded: [Multiplication], id: Int) {
+  multiplication = recorded.first_where(each => each.id == id)
+    else fail error.not_found("The line has no such multiplication.")
+  if multiplication.lot_id is some(lot_id) {
+    fail error.conflict(
+      "That multiplication's harvest is lot {lot_id}. To add to it, correct that lot's weight to the total.",
+      code: "harvested",
+    )
+  }
+}
+
+// A lot that doesn't say which seed it is counts as other seed. If it were really a harvest of this
+// season, it would be counted both on the shelf and in the field.
+fn check_nothing_sown(recorded: [Multiplication], now: Season) {
+  if recorded.any(each => each.season == now) {
+    fail error.conflict(
+      "The line has a multiplication this season. If this is its harvest, send its multiplication_id. If not, set is_other_seed to true.",
+      code: "which_seed",
+    )
+  }
 }
 
 fn correct_lot(_: User, edit tx: Tx, id: Int, patch: http.Patch<Weights>) -> Lot {
