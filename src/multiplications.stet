@@ -53,6 +53,7 @@ pub fn of_line(edit tx: Tx, line: Line) -> List<Multiplication> {
   })
 }
 
+// The living seed that was sown.
 fn MultiplicationRow.living(self, assumed: Germination?) -> Int {
   spec scoops = @scoops.value
   claim if assumed is none and scoops.any(scoop => scoop.test is none) {
@@ -61,15 +62,15 @@ fn MultiplicationRow.living(self, assumed: Germination?) -> Int {
     result == scoops.sum(scoop => scoop.plants(assumed))
   }
 
-  var living = 0
-  for at, scoop in @scoops.value {
-    invariant living == scoops[..at].sum(each => each.plants(assumed))
+  // Every scoop had a germination when it was packed, but a test or the line's assumption can be
+  // taken back. The plants that the packet was filled for are then the best count that's left.
+  // Counting such a scoop as dead would drop sites, and overstate the rate.
+  if assumed is none and @scoops.value.any(scoop => scoop.test is none) { return @plants }
 
-    germination = scoop.test else assumed else return @plants
-    living += germination.living(scoop.seeds)
-  }
-
-  living
+  @scoops.value.sum(scoop => {
+    germination = scoop.test else assumed else panic("an unknown scoop was ruled out above")
+    germination.living(scoop.seeds)
+  })
 }
 
 // ## Terms for the claims
