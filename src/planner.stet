@@ -175,6 +175,29 @@ spec fn Allotment.unpromised(self) -> Int {
 // The most living seed that a site can take, since each packet may lose one to rounding.
 pub fn Site.demand(self) -> Int { @replicates * (@plants_per_plot + 1) }
 
+// The least that has to be sown from `store` to meet the later seasons' demands, if that can be
+// done.
+fn Supply.least_sowing(self, store: Store, demands: [Int]) -> Sowing? {
+  require demands.all(demand => demand >= 0)
+  claim if result is some(least) {
+    allotment = Allotment { store, demands, sowing: least }
+    is_sown_from(least, store) and allotment.keeps_promises(self) and allotment.sows_least(self)
+  } by {
+    // It carries over at least what's needed, and more than that is enough too.
+    if result is some(least) {
+      carried = carried_by(least, @rate) + @incoming
+      growth.more_is_enough(growth.needed_for(demands, @rate), carried, demands, @rate, 0)
+    }
+  }
+
+  wanted = growth.needed_for(demands, @rate) - @incoming
+  if @can_sow { return sowing.to_carry(wanted, store, @rate) }
+
+  // This season's sowing is over, so the shelf has to hold all that next season still wants.
+  // Later seasons can sow again, and `needed_for` has already allowed for that.
+  if store.spare() >= wanted { sowing.nothing(store) } else { none }
+}
+
 // Returns the allotment with one more site, and that site's packets, if the seed stretches to it.
 fn Allotment.with_site(self, site: Site, supply: Supply) -> (Allotment, List<Packet>)? {
   require @demands.size == horizon, @demands.all(demand => demand >= 0)
@@ -219,38 +242,8 @@ fn Allotment.with_site(self, site: Site, supply: Supply) -> (Allotment, List<Pac
     demands[site.seasons_ahead - 1] += site.demand()
   }
 
-  needed = growth.needed_for(demands, supply.rate)
-  spec most_carried = supply.most_carried(living_in(store.lots) - store.reserve)
-  spec least_spare = living_in(@store.lots)
-    - @store.reserve
-    - if site.seasons_ahead == 0 { most_taken_by(site) } else { 0 }
-  prove supply.most_carried(least_spare) <= most_carried
-  proof growth.more_is_enough(
-    supply.most_carried(least_spare) + supply.incoming,
-    needed - 1,
-    demands,
-    supply.rate,
-    0,
-  )
-  wanted = needed - supply.incoming
-  if not supply.can_sow and store.spare() < wanted { return none }
-  to_sow = try sowing.to_carry(wanted, store, supply.rate)
-  proof growth.more_is_enough(
-    needed,
-    carried_by(to_sow, supply.rate) + supply.incoming,
-    demands,
-    supply.rate,
-    0,
-  )
-  proof growth.more_is_enough(store.spare() + supply.incoming, needed - 1, demands, supply.rate, 0)
-  proof growth.more_is_enough(
-    carried_by_fewer(to_sow, store, supply.rate) + supply.incoming,
-    needed - 1,
-    demands,
-    supply.rate,
-    0,
-  )
-  (Allotment { store, demands, sowing: to_sow }, packets)
+  least = try supply.least_sowing(store, demands)
+  (Allotment { store, demands, sowing: least }, packets)
 }
 
 // Goes down the sites in the breeder's order, and keeps each that fits beside those already kept.
