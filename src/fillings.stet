@@ -64,7 +64,7 @@ fn fill_site(
 ) -> Created<Filling> {
   // It saves all of this site's packets from the line's plan, and only if those were filled.
   claim before save_scoops(_, _, packets) {
-    any plans.plan_of(_, planned_id) returned plan {
+    any plans.current_plan(_, planned_id) returned plan {
       planned_id == line_id
         and plan.packet_list.any(
           each => each.site.value.site_id == site_id and each.packets == packets
@@ -75,7 +75,7 @@ fn fill_site(
 
   claim if succeeds { save_scoops.calls.size == 1 }
 
-  plan = plans.plan_of(edit tx, line_id)
+  plan = plans.current_plan(edit tx, line_id)
   listed = plan.packet_list.first_where(each => each.site.value.site_id == site_id)
     else fail error.conflict("That site isn't on the line's packet list.", code: "not_listed")
   check_as_listed(filled, listed.packets)
@@ -94,7 +94,7 @@ fn fill_site(
 
 fn fill_multiplication(user: User, edit tx: Tx, line_id: Int, filled: Filled) -> Created<Filling> {
   claim before save_scoops(_, _, packets) {
-    any plans.plan_of(_, planned_id) returned plan {
+    any plans.current_plan(_, planned_id) returned plan {
       planned_id == line_id
         and plan.multiplication?.packets == some(packets)
         and filled.is_as_listed(packets)
@@ -103,7 +103,7 @@ fn fill_multiplication(user: User, edit tx: Tx, line_id: Int, filled: Filled) ->
 
   claim if succeeds { save_scoops.calls.size == 1 }
 
-  plan = plans.plan_of(edit tx, line_id)
+  plan = plans.current_plan(edit tx, line_id)
   listed = plan.multiplication
     else fail error.conflict("The line's plan has nothing to multiply.", code: "not_listed")
   check_as_listed(filled, listed.packets)

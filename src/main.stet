@@ -24,7 +24,7 @@ import ./trials
 
 // Whichever route saves packets, they come from a plan that was made in the same transaction.
 claim before fillings.save_scoops(_, _, packets) inside db.change {
-  any plans.plan_of(_, _) returned plan {
+  any plans.current_plan(_, _) returned plan {
     plan.packet_list.any(each => each.packets == packets)
       or plan.multiplication?.packets == some(packets)
   }

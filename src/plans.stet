@@ -1,5 +1,5 @@
 // The routes that show plans. A plan is never stored, so it always follows the latest records.
-part plans/reply, plans/making, plans/wording, plans/terms
+part plans/records, plans/making, plans/wording, plans/reply, plans/terms
 part plans/proofs/packets, plans/proofs/sites, plans/proofs/risks
 
 import format { Flat }
@@ -30,12 +30,13 @@ pub fn add_routes(edit router: http.Router<Text>) {
   })
 }
 
-fn show_plan(_: User, edit tx: Tx, line_id: Int) -> LinePlan { plan_of(edit tx, line_id) }
+fn show_plan(_: User, edit tx: Tx, line_id: Int) -> LinePlan { current_plan(edit tx, line_id) }
 
-pub fn plan_of(edit tx: Tx, line_id: Int) -> LinePlan {
+// The line's plan, by the records as this transaction sees them.
+pub fn current_plan(edit tx: Tx, line_id: Int) -> LinePlan {
   line = lines.find(edit tx, line_id)
   now = season.current(edit tx)
-  plan_line(edit tx, line, now)
+  make_plan(read_records(edit tx, line, now))
 }
 
 const lines_per_page = 100
@@ -59,32 +60,11 @@ fn list_plans(_: User, edit tx: Tx, paging: Paging) -> PlanPage {
       return PlanPage { items, next }
     }
 
-    plan = plan_line(edit tx, line, now)
+    plan = make_plan(read_records(edit tx, line, now))
     entries += plan.packet_list.sum(site => 1 + site.packets.size)
     entries += plan.later_sites.size + plan.dropped_sites.size
     items.push(plan)
   }
 
   PlanPage { items, next: none }
-}
-
-fn plan_line(edit tx: Tx, line: Line, now: Season) -> LinePlan {
-  lots = stock.lots_of(edit tx, line)
-  recorded = multiplications.of_line(edit tx, line)
-  make_plan(line, now, lots, recorded, open_sites(edit tx, line, now))
-}
-
-// The line's sites, in this season and later ones, whose packets haven't been filled.
-fn open_sites(edit tx: Tx, line: Line, now: Season) -> List<Site> {
-  tx.all<Site>("""
-    select site.id as site_id, site.name as site, trial.id as trial_id, trial.name as trial,
-      trial.season, site.priority, trial.replicates, trial.plants_per_plot
-    from {access.entries()}
-      join {access.trials()} on trial.id = entry.trial_id
-      join {access.sites()} on site.trial_id = entry.trial_id
-    where entry.line_id = {line.id} and trial.season >= {now}
-      and not exists (select 1 from {access.fillings()}
-        where filling.site_id = site.id and filling.line_id = entry.line_id)
-    order by site.id
-    """)
 }

@@ -1,31 +1,29 @@
 // Gives the planner a line's records, and puts its answer together as a plan.
 part of plans
 
-fn make_plan(
-  line: Line,
-  now: Season,
-  lots: [stock.Lot],
-  recorded: [Multiplication],
-  sites: [Site],
-) -> LinePlan {
-  require every at in 1..lots.size { lots[at - 1].id < lots[at].id }
-  require every at in 1..sites.size { sites[at - 1].site_id < sites[at].site_id }
-  spec shelf = shelf_of(lots, now)
-  spec reserve = line.settings.value.reserve
-  spec margin = line.settings.value.harvest_margin_percent
-  spec seeds_per_test = line.settings.value.seeds_per_test
+fn make_plan(records: Records) -> LinePlan {
+  require every at in 1..records.lots.size { records.lots[at - 1].id < records.lots[at].id }
+  require every at in 1..records.sites.size {
+    records.sites[at - 1].site_id < records.sites[at].site_id
+  }
+
+  spec shelf = shelf_of(records.lots, records.now)
+  spec reserve = records.line.settings.value.reserve
+  spec margin = records.line.settings.value.harvest_margin_percent
+  spec seeds_per_test = records.line.settings.value.seeds_per_test
 
   // A filling is recorded in the plan's season, which decides when its harvest can be packed.
-  claim result.line_id == line.id.value, result.season == now
+  claim result.line_id == records.line.id.value, result.season == records.now
 
   // All of the packets together overdraw no lot, and leave the whole reserve.
   claim every lot in shelf { result.seeds_left_in(lot) >= 0 }
   claim result.living_left_in(shelf) >= reserve
     or (result.packet_list.is_empty() and result.multiplication is none)
-  claim result.available == max(stock.living_on_shelf(lots, now) - reserve, 0)
+  claim result.available == max(stock.living_on_shelf(records.lots, records.now) - reserve, 0)
 
   // A line that's below its reserve says by how much, and gives up no seed.
-  claim result.reserve_shortfall == max(reserve - stock.living_on_shelf(lots, now), 0)
+  claim result.reserve_shortfall
+    == max(reserve - stock.living_on_shelf(records.lots, records.now), 0)
   claim if result.reserve_shortfall > 0 {
     result.packet_list.is_empty() and result.multiplication is none
   }
@@ -34,22 +32,24 @@ fn make_plan(
   claim every each in result.packet_list { each.is_whole(shelf) }
   claim if result.multiplication is some(each) {
     are_right_for(each.packets, 1, each.plants, shelf)
-      and each.plots == each.plants.ceil_div(line.settings.value.plants_per_multiplication_plot)
+      and each.plots
+        == each.plants.ceil_div(records.line.settings.value.plants_per_multiplication_plot)
       and each.expected_harvest == harvest_of(each.plants, result.rate else 0)
       and each.poor_harvest
         == tested_harvest_of(each.plants, result.poor_rate else 0, seeds_per_test)
   }
 
   // Every site is packed now, promised for later, or dropped, and only one of those.
-  claim result.lists().are_drawn_from(sites, now)
-  claim every site in sites { result.lists().times_listed(site.site_id) == 1 }
+  claim result.lists().are_drawn_from(records.sites, records.now)
+  claim every site in records.sites { result.lists().times_listed(site.site_id) == 1 }
 
   // The rate and the seed in the field follow from the records.
-  spec left_out =
-    multiplications.seasons_left_out(recorded, lots, line.settings.value.ignored_seasons, now)
-  claim match multiplications.measured_rate(recorded, lots, left_out) {
+  spec left_out = multiplications.seasons_left_out(
+    records.multiplications, records.lots, records.line.settings.value.ignored_seasons, records.now,
+  )
+  claim match multiplications.measured_rate(records.multiplications, records.lots, left_out) {
     some(units) => result.rate?.units == some(units)
-    none => result.rate == line.settings.value.assumed_rate
+    none => result.rate == records.line.settings.value.assumed_rate
   }
 
   claim match result.rate {
@@ -57,7 +57,13 @@ fn make_plan(
     none => result.poor_rate is none
   }
 
-  claim result.incoming == multiplications.in_field(recorded, lots, now, result.rate else 0, 0)
+  claim result.incoming == multiplications.in_field(
+    records.multiplications,
+    records.lots,
+    records.now,
+    result.rate else 0,
+    0,
+  )
 
   // What's left, multiplied and in the field is enough for every site that's promised.
   claim result.later_sites.is_empty()
@@ -66,26 +72,37 @@ fn make_plan(
         - reserve
         + harvest_of(result.plants_multiplied(), result.rate else 0)
         + result.incoming,
-      demands_of(sites_of(result.later_sites), now),
+      demands_of(sites_of(result.later_sites), records.now),
       result.rate else 0,
       0,
     )
 
   // A site is at risk just if poor harvests wouldn't cover it, the sites decided before it, and
   // those of earlier seasons.
-  spec poor_field =
-    multiplications.in_field(recorded, lots, now, result.poor_rate else 0, seeds_per_test)
+  spec poor_field = multiplications.in_field(
+    records.multiplications,
+    records.lots,
+    records.now,
+    result.poor_rate else 0,
+    seeds_per_test,
+  )
   spec if_poor = result.living_left_in(shelf)
     - reserve
     + tested_harvest_of(result.plants_multiplied(), result.poor_rate else 0, seeds_per_test)
     + poor_field
-  claim show_their_risks(result.later_sites, if_poor, result.poor_rate else 0, seeds_per_test, now)
+  claim show_their_risks(
+    result.later_sites,
+    if_poor,
+    result.poor_rate else 0,
+    seeds_per_test,
+    records.now,
+  )
 
   // Poor harvests leave enough for all of the sites that aren't at risk, taken together.
   claim result.later_sites.all(each => each.at_risk)
     or is_enough(
       if_poor,
-      safe_demands_of(result.later_sites, now),
+      safe_demands_of(result.later_sites, records.now),
       result.poor_rate else 0,
       seeds_per_test,
     )
@@ -96,17 +113,19 @@ fn make_plan(
   }
 
   // Once a harvest of this season is in, none of that is seed that has yet to be sown.
-  claim if multiplications.has_harvest_of(recorded, now) { result.multiplication is none }
+  claim if multiplications.has_harvest_of(records.multiplications, records.now) {
+    result.multiplication is none
+  }
 
   // The planner is given all of the sites and seed, and just the sites that it drops are dropped.
   // So what's proved of its order and its reasons holds here too.
   claim any planner.plan(given, supply) returned plan {
-    are_planned_as(sites, given, now)
+    are_planned_as(records.sites, given, records.now)
       and supply.store.lots == as_stored(shelf)
       and supply.store.reserve == reserve
       and supply.incoming == result.incoming
       and supply.rate == (result.rate else 0)
-      and supply.can_sow != multiplications.has_harvest_of(recorded, now)
+      and supply.can_sow != multiplications.has_harvest_of(records.multiplications, records.now)
       and result.lists().drop_as_decided(plan.decisions)
       and result.lists().promise_as_decided(plan.decisions)
       and result.plants_multiplied() - (result.multiplication?.extra_plants else 0)
@@ -116,9 +135,9 @@ fn make_plan(
   // None of that depends on the margin or the seeds per test, and nor do the sites' packets.
   claim any list_sites(decisions, given, usable, season) returned lists {
     (any planner.plan(_, _) returned plan { decisions == plan.decisions })
-      and given == sites
+      and given == records.sites
       and usable == shelf
-      and season == now
+      and season == records.now
       and result.lists() == lists
   }
 
@@ -135,20 +154,21 @@ fn make_plan(
       and result.plants_multiplied() == sowing.plants
   }
 
+  Records { line, now, lots, multiplications: recorded, sites } = records
   settings = line.settings.value
   past_rate = multiplications.past_rate(recorded, lots, settings.ignored_seasons, now)
   known_rate = past_rate else settings.assumed_rate
   rate = known_rate else 0  // With no rate, no harvest can be counted on.
   poor_rate = growth.poor_rate(rate, settings.harvest_margin_percent)
   usable = usable_lots(lots, now)
-  store = packing.Store { lots: to_pack(usable), reserve: settings.reserve }
+  store = packing.Store { lots: for_packing(usable), reserve: settings.reserve }
   proof shelf_has_rising_ids(lots, now)
   proof shelf_has_all_living_seed(lots, now)
   incoming = multiplications.incoming(recorded, lots, now, rate)
   supply = planner.Supply { store, incoming, rate, can_sow: multiplications.can_sow(recorded, now) }
-  to_plan = sites.map(site => site.to_plan(now))
-  plan = planner.plan(to_plan, supply)
-  proof each_id_has_one_site(sites, to_plan, plan.decisions, now)
+  given = sites.map(site => site.for_planner(now))
+  plan = planner.plan(given, supply)
+  proof each_id_has_one_site(sites, given, plan.decisions, now)
 
   SiteLists { packet_list, later_sites, dropped_sites } =
     list_sites(plan.decisions, sites, usable, now)
@@ -219,7 +239,7 @@ fn usable_lots(lots: [stock.Lot], now: Season) -> List<stock.Lot> {
   lots.filter(lot => lot.living > 0 and lot.is_in_time_for(now))
 }
 
-fn to_pack(lots: [stock.Lot]) -> List<packing.Lot> {
+fn for_packing(lots: [stock.Lot]) -> List<packing.Lot> {
   claim identical(result, as_stored(lots))
 
   lots.map(lot => packing.Lot {
@@ -228,7 +248,7 @@ fn to_pack(lots: [stock.Lot]) -> List<packing.Lot> {
   })
 }
 
-fn Site.to_plan(self, now: Season) -> planner.Site {
+fn Site.for_planner(self, now: Season) -> planner.Site {
   planner.Site {
     id: @site_id,
     priority: @priority,

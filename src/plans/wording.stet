@@ -90,7 +90,7 @@ fn with_risks(
     or is_enough(carried, safe_demands_of(result, now), poor.rate, poor.seeds_per_test)
   claim if poor.covers(sowing, demands) { result.all(each => not each.at_risk) }
 
-  planned = sites.map(site => site.to_plan(now))
+  planned = sites.map(site => site.for_planner(now))
   proof demands_are_planned_as(sites, planned, now)
   risks = poor.risks(planned, demands, sowing)
   later = List.filled_by(sites.size, at => LaterSite { site: Flat(sites[at]), at_risk: risks[at] })
