@@ -17,7 +17,7 @@ import ./packing
 import ./planner { PlantsPerPlot, Replicates, Verdict }
 import ./season { Season }
 import ./seed { Grams, Seeds, are_all_needed }
-import ./sowing { Sowing }
+import ./sowing { Sowing, is_sown_from }
 import ./stock
 
 // For any route that makes a plan. The slowest line that the limits allow takes under a second.

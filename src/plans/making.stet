@@ -154,89 +154,82 @@ fn make_plan(records: Records) -> LinePlan {
       and result.plants_multiplied() == sowing.plants
   }
 
-  Records { line, now, lots, multiplications: recorded, sites } = records
-  settings = line.settings.value
-  past_rate = multiplications.past_rate(recorded, lots, settings.ignored_seasons, now)
-  known_rate = past_rate else settings.assumed_rate
-  rate = known_rate else 0  // With no rate, no harvest can be counted on.
-  poor_rate = growth.poor_rate(rate, settings.harvest_margin_percent)
+  Records { line, now, lots, sites, .. } = records
+
+  // First the sites are decided and packed, at the full rate.
+  rates = records.rates()
   usable = usable_lots(lots, now)
-  store = packing.Store { lots: for_packing(usable), reserve: settings.reserve }
-  proof shelf_has_rising_ids(lots, now)
-  proof shelf_has_all_living_seed(lots, now)
-  incoming = multiplications.incoming(recorded, lots, now, rate)
-  supply = planner.Supply { store, incoming, rate, can_sow: multiplications.can_sow(recorded, now) }
-  given = sites.map(site => site.for_planner(now))
-  plan = planner.plan(given, supply)
-  proof each_id_has_one_site(sites, given, plan.decisions, now)
+  supply = records.supply(usable, rates.full)
+  decided = decide_sites(sites, supply, now)
 
+  // Then the seed that they leave is multiplied against poor harvests.
+  poor = records.poor_harvests(rates)
+  sowing = poor.insure(decided.allotment, supply)
+
+  // Last, it's all worded for the breeder.
   SiteLists { packet_list, later_sites, dropped_sites } =
-    list_sites(plan.decisions, sites, usable, now)
-
-  poor = insurance.Poor {
-    rate: poor_rate,
-    seeds_per_test: settings.seeds_per_test,
-    incoming: multiplications.incoming(recorded, lots, now, poor_rate, settings.seeds_per_test),
-  }
-
-  proof multiplications.poor_field_gives_no_more(
-    recorded, lots, now, poor_rate, rate, seeds_per_test,
-  )
-  sowing = poor.insure(plan.allotment, supply)
-  multiplication = PlannedMultiplication {
-    plants: sowing.plants,
-    extra_plants: sowing.plants - plan.allotment.sowing.plants,
-    plots: sowing.plants.ceil_div(settings.plants_per_multiplication_plot),
-    expected_harvest: growth.expected_harvest(sowing.plants, rate),
-    poor_harvest: growth.tested_harvest(sowing.plants, poor_rate, settings.seeds_per_test),
-    packets: listed(sowing.packets, usable),
-  }
-
-  proof packing.right_for_the_same_lots(
-    sowing.packets, sowing.plants, store.lots, plan.allotment.store.lots,
-  )
-  proof listing_is_right(sowing.packets, multiplication.packets, sowing.plants, usable)
-  proof listing_takes_the_same(sowing.packets, multiplication.packets, usable)
-  line_plan = LinePlan {
+    list_sites(decided.decisions, sites, usable, now)
+  plan = LinePlan {
     line_id: line.id.value,
-    line: settings.name,
+    line: line.settings.value.name,
     season: now,
-    available: max(store.spare(), 0),
-    reserve_shortfall: max(-store.spare(), 0),
-    incoming,
-    rate: known_rate,
-    poor_rate: if known_rate is none { none } else { poor_rate },
-    is_rate_measured: past_rate is not none,
+    available: max(supply.store.spare(), 0),
+    reserve_shortfall: max(-supply.store.spare(), 0),
+    incoming: supply.incoming,
+    rate: if rates.is_known { rates.full } else { none },
+    poor_rate: if rates.is_known { rates.poor } else { none },
+    is_rate_measured: rates.is_measured,
     packet_list,
-    multiplication: if sowing.plants > 0 { multiplication } else { none },
-    later_sites: with_risks(later_sites, poor, plan.allotment.demands, sowing, now),
+    multiplication: list_multiplication(sowing, decided.allotment, rates, line, usable),
+    later_sites: with_risks(later_sites, poor, decided.allotment.demands, sowing, now),
     dropped_sites,
-    outlook: outlook_of(plan.allotment.demands, rate, now),
-    untested_lot_ids: lots
-      .filter(lot => not lot.is_tested and lot.seeds_left > 0)
-      .map(lot => lot.id),
-    unharvested_multiplication_ids: recorded
-      .filter(each => each.lot_id is none)
-      .map(each => each.id),
+    outlook: outlook_of(decided.allotment.demands, rates.full, now),
+    untested_lot_ids: records.untested_lot_ids(),
+    unharvested_multiplication_ids: records.unharvested_ids(),
   }
 
-  // Lot by lot, the reply's packets leave what the planner's do.
-  prove every at in 0..usable.size {
-    line_plan.seeds_left_in(usable[at]) == sowing.left.lots[at].seeds
+  // The reply leaves the seed that the planner does, and promises what it has provided for.
+  proof leaves_the_same(plan, decided, sowing, usable)
+  prove decided.allotment.demands == demands_of(sites_of(plan.later_sites), now)
+  plan
+}
+
+// ## Its steps
+
+// A line with no rate has 0 for both, so that no harvest is counted on.
+data Rates { full: Rate, poor: Rate, is_known: Bool, is_measured: Bool }
+
+fn Records.rates(self) -> Rates {
+  settings = @line.settings.value
+  past = multiplications.past_rate(@multiplications, @lots, settings.ignored_seasons, @now)
+  known = past else settings.assumed_rate
+  full = known else 0
+  Rates {
+    full,
+    poor: growth.poor_rate(full, settings.harvest_margin_percent),
+    is_known: known is not none,
+    is_measured: past is not none,
   }
-
-  proof packing_adds_no_seed(plan, sowing, store.lots)
-  proof leaves_the_same(line_plan, usable, sowing.left.lots)
-
-  // What the planner has provided for is what the reply promises.
-  prove plan.allotment.demands == demands_of(sites_of(line_plan.later_sites), now)
-  line_plan
 }
 
 fn usable_lots(lots: [stock.Lot], now: Season) -> List<stock.Lot> {
+  proved require every at in 1..lots.size { lots[at - 1].id < lots[at].id }
   claim identical(result, shelf_of(lots, now))
+  claim have_rising_ids(result) by { shelf_has_rising_ids(lots, now) }
+  claim packing.living_in(as_stored(result)) == stock.living_on_shelf(lots, now) by {
+    shelf_has_all_living_seed(lots, now)
+  }
 
   lots.filter(lot => lot.living > 0 and lot.is_in_time_for(now))
+}
+
+fn Records.supply(self, usable: [stock.Lot], rate: Rate) -> planner.Supply {
+  planner.Supply {
+    store: packing.Store { lots: for_packing(usable), reserve: @line.settings.value.reserve },
+    incoming: multiplications.incoming(@multiplications, @lots, @now, rate),
+    rate,
+    can_sow: multiplications.can_sow(@multiplications, @now),
+  }
 }
 
 fn for_packing(lots: [stock.Lot]) -> List<packing.Lot> {
@@ -248,6 +241,19 @@ fn for_packing(lots: [stock.Lot]) -> List<packing.Lot> {
   })
 }
 
+fn decide_sites(sites: [Site], supply: planner.Supply, now: Season) -> planner.Plan {
+  proved require every at in 1..sites.size { sites[at - 1].site_id < sites[at].site_id }
+  claim every decision in result.decisions { is_known_by_id(decision.site, sites, now) }
+  claim every site in sites {
+    result.decisions.count(each => each.site.id == site.site_id) == 1
+  }
+
+  given = sites.map(site => site.for_planner(now))
+  decided = planner.plan(given, supply)
+  proof each_id_has_one_site(sites, given, decided.decisions, now)
+  decided
+}
+
 fn Site.for_planner(self, now: Season) -> planner.Site {
   planner.Site {
     id: @site_id,
@@ -255,5 +261,22 @@ fn Site.for_planner(self, now: Season) -> planner.Site {
     seasons_ahead: @season - now,
     replicates: @replicates,
     plants_per_plot: @plants_per_plot,
+  }
+}
+
+fn Records.poor_harvests(self, rates: Rates) -> insurance.Poor {
+  proved require rates.poor <= rates.full
+  claim result.incoming
+      <= multiplications.in_field(@multiplications, @lots, @now, rates.full, 0) by {
+    multiplications.poor_field_gives_no_more(
+      @multiplications, @lots, @now, rates.poor, rates.full, result.seeds_per_test,
+    )
+  }
+
+  seeds_per_test = @line.settings.value.seeds_per_test
+  insurance.Poor {
+    rate: rates.poor,
+    seeds_per_test,
+    incoming: multiplications.incoming(@multiplications, @lots, @now, rates.poor, seeds_per_test),
   }
 }

@@ -48,10 +48,15 @@ spec fn taken_by_sites(packet_list: [SitePackets], lot_id: Int) -> Int {
   packet_list.sum(each => taken_by(each.packets, lot_id))
 }
 
+spec fn taken_by_multiplication(multiplication: PlannedMultiplication?, lot_id: Int) -> Int {
+  if multiplication is some(each) { taken_by(each.packets, lot_id) } else { 0 }
+}
+
 // What the lot would have left if all of the plan's packets were filled.
 spec fn LinePlan.seeds_left_in(self, lot: stock.Lot) -> Int {
-  multiplied = if @multiplication is some(each) { taken_by(each.packets, lot.id) } else { 0 }
-  lot.seeds_left - taken_by_sites(@packet_list, lot.id) - multiplied
+  lot.seeds_left
+    - taken_by_sites(@packet_list, lot.id)
+    - taken_by_multiplication(@multiplication, lot.id)
 }
 
 spec fn LinePlan.living_left_in(self, lots: [stock.Lot]) -> Int {

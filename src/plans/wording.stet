@@ -105,6 +105,43 @@ fn with_risks(
   later
 }
 
+// `sowing` takes the place of the allotment's own, which has no extra plants.
+fn list_multiplication(
+  sowing: Sowing,
+  allotment: planner.Allotment,
+  rates: Rates,
+  line: Line,
+  lots: [stock.Lot],
+) -> PlannedMultiplication? {
+  proved require have_rising_ids(lots), packing.are_same_lots(as_stored(lots), allotment.store.lots)
+  proved require is_sown_from(sowing, allotment.store)
+  claim if result is some(each) { are_right_for(each.packets, 1, sowing.plants, lots) }
+  claim every at in 0..lots.size {
+    taken_by_multiplication(result, lots[at].id) == packing.taken_by(sowing.packets, at)
+  }
+
+  if sowing.plants == 0 { return none }
+  packets = listed(sowing.packets, lots)
+  proof packing.right_for_the_same_lots(
+    sowing.packets,
+    sowing.plants,
+    as_stored(lots),
+    allotment.store.lots,
+  )
+  proof listing_is_right(sowing.packets, packets, sowing.plants, lots)
+  proof listing_takes_the_same(sowing.packets, packets, lots)
+
+  settings = line.settings.value
+  PlannedMultiplication {
+    plants: sowing.plants,
+    extra_plants: sowing.plants - allotment.sowing.plants,
+    plots: sowing.plants.ceil_div(settings.plants_per_multiplication_plot),
+    expected_harvest: growth.expected_harvest(sowing.plants, rates.full),
+    poor_harvest: growth.tested_harvest(sowing.plants, rates.poor, settings.seeds_per_test),
+    packets,
+  }
+}
+
 // `lots` are those of the planner's store, in the same order.
 fn listed(packets: [packing.Packet], lots: [stock.Lot]) -> List<Packet> {
   claim are_listed_as(packets, result, lots)
@@ -127,4 +164,12 @@ fn outlook_of(demands: [Int], rate: Rate, now: Season) -> List<LaterSeason> {
     for_trials: demands[at],
     needed: growth.needed_for(demands[at..], rate),
   })
+}
+
+fn Records.untested_lot_ids(self) -> List<Int> {
+  @lots.filter(lot => not lot.is_tested and lot.seeds_left > 0).map(lot => lot.id)
+}
+
+fn Records.unharvested_ids(self) -> List<Int> {
+  @multiplications.filter(each => each.lot_id is none).map(each => each.id)
 }

@@ -82,10 +82,26 @@ proof fn listing_is_right(
   }
 }
 
-proof fn leaves_the_same(plan: LinePlan, lots: [stock.Lot], left: [packing.Lot]) {
+// Lot by lot, the reply's packets leave what the planner's do.
+proof fn leaves_the_same(plan: LinePlan, decided: planner.Plan, sowing: Sowing, lots: [stock.Lot]) {
+  spec left = sowing.left.lots
+
   require packing.are_same_lots(as_stored(lots), left)
-  require every at in 0..lots.size { plan.seeds_left_in(lots[at]) == left[at].seeds }
+  require every at in 0..lots.size {
+    taken_by_sites(plan.packet_list, lots[at].id) == planner.taken_by_sites(decided.decisions, at)
+      and taken_by_multiplication(plan.multiplication, lots[at].id)
+        == packing.taken_by(sowing.packets, at)
+      and left[at].seeds
+          + planner.taken_by_sites(decided.decisions, at)
+          + packing.taken_by(sowing.packets, at)
+        == lots[at].seeds_left
+  }
+
+  claim every at in 0..lots.size { plan.seeds_left_in(lots[at]) == left[at].seeds }
   claim plan.living_left_in(lots) == packing.living_in(left)
+  claim packing.living_in(left) <= packing.living_in(as_stored(lots)) by {
+    packing_adds_no_seed(decided, sowing, as_stored(lots))
+  }
 }
 
 proof fn packing_adds_no_seed(plan: planner.Plan, sowing: Sowing, lots: [packing.Lot]) {
