@@ -1,5 +1,5 @@
 // The routes that show plans. A plan is never stored, so it always follows the latest records.
-part plans/records, plans/making, plans/wording, plans/reply, plans/terms
+part plans/records, plans/making, plans/wording, plans/reply, plans/rules, plans/terms
 part plans/proofs/packets, plans/proofs/sites, plans/proofs/risks
 
 import format { Flat }

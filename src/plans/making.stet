@@ -1,158 +1,52 @@
 // Gives the planner a line's records, and puts its answer together as a plan.
 part of plans
 
+// rules.stet spells out the longer claims.
 fn make_plan(records: Records) -> LinePlan {
   require every at in 1..records.lots.size { records.lots[at - 1].id < records.lots[at].id }
   require every at in 1..records.sites.size {
     records.sites[at - 1].site_id < records.sites[at].site_id
   }
 
-  spec shelf = shelf_of(records.lots, records.now)
-  spec reserve = records.line.settings.value.reserve
-  spec margin = records.line.settings.value.harvest_margin_percent
-  spec seeds_per_test = records.line.settings.value.seeds_per_test
-
   // A filling is recorded in the plan's season, which decides when its harvest can be packed.
   claim result.line_id == records.line.id.value, result.season == records.now
 
   // All of the packets together overdraw no lot, and leave the whole reserve.
-  claim every lot in shelf { result.seeds_left_in(lot) >= 0 }
-  claim result.living_left_in(shelf) >= reserve
-    or (result.packet_list.is_empty() and result.multiplication is none)
-  claim result.available == max(stock.living_on_shelf(records.lots, records.now) - reserve, 0)
+  claim every lot in records.shelf() { result.seeds_left_in(lot) >= 0 }
+  claim result.spare_left(records) >= 0 or result.has_no_packets()
 
   // A line that's below its reserve says by how much, and gives up no seed.
-  claim result.reserve_shortfall
-    == max(reserve - stock.living_on_shelf(records.lots, records.now), 0)
-  claim if result.reserve_shortfall > 0 {
-    result.packet_list.is_empty() and result.multiplication is none
-  }
+  claim result.available == max(records.spare(), 0)
+  claim result.reserve_shortfall == max(-records.spare(), 0)
+  claim if result.reserve_shortfall > 0 { result.has_no_packets() }
 
   // A listed site has a packet for every plot, and each packet is right for its plants.
-  claim every each in result.packet_list { each.is_whole(shelf) }
-  claim if result.multiplication is some(each) {
-    are_right_for(each.packets, 1, each.plants, shelf)
-      and each.plots
-        == each.plants.ceil_div(records.line.settings.value.plants_per_multiplication_plot)
-      and each.expected_harvest == harvest_of(each.plants, result.rate else 0)
-      and each.poor_harvest
-        == tested_harvest_of(each.plants, result.poor_rate else 0, seeds_per_test)
-  }
+  claim every each in result.packet_list { each.is_whole(records.shelf()) }
+  claim result.has_right_multiplication(records)
 
   // Every site is packed now, promised for later, or dropped, and only one of those.
   claim result.lists().are_drawn_from(records.sites, records.now)
   claim every site in records.sites { result.lists().times_listed(site.site_id) == 1 }
 
   // The rate and the seed in the field follow from the records.
-  spec left_out = multiplications.seasons_left_out(
-    records.multiplications, records.lots, records.line.settings.value.ignored_seasons, records.now,
-  )
-  claim match multiplications.measured_rate(records.multiplications, records.lots, left_out) {
-    some(units) => result.rate?.units == some(units)
-    none => result.rate == records.line.settings.value.assumed_rate
-  }
+  claim result.has_right_rate(records)
+  claim result.has_right_poor_rate(records)
+  claim result.incoming == records.in_field(result.rate else 0, 0)
 
-  claim match result.rate {
-    some(rate) => result.poor_rate?.units == some(rate.units * (100 - margin) / 100)
-    none => result.poor_rate is none
-  }
+  // There's seed for what's promised, and once a harvest is in, none of it has yet to be sown.
+  claim result.covers_promised_sites(records)
+  claim if records.has_harvest() { result.multiplication is none }
 
-  claim result.incoming == multiplications.in_field(
-    records.multiplications,
-    records.lots,
-    records.now,
-    result.rate else 0,
-    0,
-  )
+  // It shows just the sites that poor harvests would put at risk.
+  claim result.shows_risks(records)
+  claim result.covers_safe_sites(records)
+  claim result.is_plain_without_margin(records)
 
-  // What's left, multiplied and in the field is enough for every site that's promised.
-  claim result.later_sites.is_empty()
-    or is_enough(
-      result.living_left_in(shelf)
-        - reserve
-        + harvest_of(result.plants_multiplied(), result.rate else 0)
-        + result.incoming,
-      demands_of(sites_of(result.later_sites), records.now),
-      result.rate else 0,
-      0,
-    )
-
-  // A site is at risk just if poor harvests wouldn't cover it, the sites decided before it, and
-  // those of earlier seasons.
-  spec poor_field = multiplications.in_field(
-    records.multiplications,
-    records.lots,
-    records.now,
-    result.poor_rate else 0,
-    seeds_per_test,
-  )
-  spec if_poor = result.living_left_in(shelf)
-    - reserve
-    + tested_harvest_of(result.plants_multiplied(), result.poor_rate else 0, seeds_per_test)
-    + poor_field
-  claim show_their_risks(
-    result.later_sites,
-    if_poor,
-    result.poor_rate else 0,
-    seeds_per_test,
-    records.now,
-  )
-
-  // Poor harvests leave enough for all of the sites that aren't at risk, taken together.
-  claim result.later_sites.all(each => each.at_risk)
-    or is_enough(
-      if_poor,
-      safe_demands_of(result.later_sites, records.now),
-      result.poor_rate else 0,
-      seeds_per_test,
-    )
-
-  claim if margin == 0 and seeds_per_test == 0 {
-    result.later_sites.all(each => not each.at_risk)
-      and (result.multiplication?.extra_plants else 0) == 0
-  }
-
-  // Once a harvest of this season is in, none of that is seed that has yet to be sown.
-  claim if multiplications.has_harvest_of(records.multiplications, records.now) {
-    result.multiplication is none
-  }
-
-  // The planner is given all of the sites and seed, and just the sites that it drops are dropped.
-  // So what's proved of its order and its reasons holds here too.
-  claim any planner.plan(given, supply) returned plan {
-    are_planned_as(records.sites, given, records.now)
-      and supply.store.lots == as_stored(shelf)
-      and supply.store.reserve == reserve
-      and supply.incoming == result.incoming
-      and supply.rate == (result.rate else 0)
-      and supply.can_sow != multiplications.has_harvest_of(records.multiplications, records.now)
-      and result.lists().drop_as_decided(plan.decisions)
-      and result.lists().promise_as_decided(plan.decisions)
-      and result.plants_multiplied() - (result.multiplication?.extra_plants else 0)
-        == plan.allotment.sowing.plants
-  }
-
-  // None of that depends on the margin or the seeds per test, and nor do the sites' packets.
-  claim any list_sites(decisions, given, usable, season) returned lists {
-    (any planner.plan(_, _) returned plan { decisions == plan.decisions })
-      and given == records.sites
-      and usable == shelf
-      and season == records.now
-      and result.lists() == lists
-  }
-
+  // What's proved of the planner and of the insurance holds here too.
+  claim result.follows_planner(records)
+  claim result.lists_decisions(records)
   claim planner.plan.calls.size == 1
-
-  // It multiplies what's chosen against poor harvests, so what's proved of that holds here too.
-  claim any insurance.Poor.insure(poor, allotment, insured) returned sowing {
-    (any planner.plan(_, supply) returned plan {
-      allotment == plan.allotment and insured == supply
-    })
-      and poor.rate == (result.poor_rate else 0)
-      and poor.seeds_per_test == seeds_per_test
-      and poor.incoming == poor_field
-      and result.plants_multiplied() == sowing.plants
-  }
+  claim result.follows_insurance(records)
 
   Records { line, now, lots, sites, .. } = records
 
@@ -266,8 +160,7 @@ fn Site.for_planner(self, now: Season) -> planner.Site {
 
 fn Records.poor_harvests(self, rates: Rates) -> insurance.Poor {
   proved require rates.poor <= rates.full
-  claim result.incoming
-      <= multiplications.in_field(@multiplications, @lots, @now, rates.full, 0) by {
+  claim result.incoming <= @in_field(rates.full, 0) by {
     multiplications.poor_field_gives_no_more(
       @multiplications, @lots, @now, rates.poor, rates.full, result.seeds_per_test,
     )

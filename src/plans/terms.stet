@@ -1,10 +1,29 @@
 // Terms for the claims about a plan.
 part of plans
 
+// ## Records
+
 // The lots that packets may come from.
 spec fn shelf_of(lots: [stock.Lot], now: Season) -> [stock.Lot] {
   lots.filter(lot => lot.plants_from(lot.seeds_left) > 0 and lot.is_on_shelf(now))
 }
+
+spec fn Records.shelf(self) -> [stock.Lot] { shelf_of(@lots, @now) }
+spec fn Records.reserve(self) -> Seeds { @line.settings.value.reserve }
+spec fn Records.margin(self) -> Int { @line.settings.value.harvest_margin_percent }
+spec fn Records.per_test(self) -> SeedsPerTest { @line.settings.value.seeds_per_test }
+
+// The living seed beyond the reserve. It's negative if the reserve is short.
+spec fn Records.spare(self) -> Int { stock.living_on_shelf(@lots, @now) - @reserve() }
+
+spec fn Records.in_field(self, rate: Rate, per_test: SeedsPerTest) -> Int {
+  multiplications.in_field(@multiplications, @lots, @now, rate, per_test)
+}
+
+// Whether any of this season's multiplications has been harvested.
+spec fn Records.has_harvest(self) -> Bool { multiplications.has_harvest_of(@multiplications, @now) }
+
+// ## Packets
 
 spec fn Scoop.lot_in(self, lots: [stock.Lot]) -> stock.Lot? {
   lots.first_where(lot => lot.id == @lot_id)
@@ -63,7 +82,18 @@ spec fn LinePlan.living_left_in(self, lots: [stock.Lot]) -> Int {
   lots.sum(lot => lot.plants_from(@seeds_left_in(lot)))
 }
 
+spec fn LinePlan.spare_left(self, records: Records) -> Int {
+  @living_left_in(records.shelf()) - records.reserve()
+}
+
+spec fn LinePlan.has_no_packets(self) -> Bool {
+  @packet_list.is_empty() and @multiplication is none
+}
+
 spec fn LinePlan.plants_multiplied(self) -> Int { @multiplication?.plants else 0 }
+spec fn LinePlan.extra_plants(self) -> Int { @multiplication?.extra_plants else 0 }
+
+// ## Sites
 
 spec fn sites_of(later: [LaterSite]) -> [Site] { later.map(each => each.site.value) }
 
@@ -99,6 +129,8 @@ spec fn SiteLists.promise_as_decided(self, decisions: [planner.Decision]) -> Boo
       .filter(each => each.verdict == :kept and each.site.seasons_ahead > 0)
       .map(each => each.site.id)
 }
+
+// ## Later seasons
 
 // The living seed that these sites may take in each season, from the next one on.
 spec fn demands_of(sites: [Site], now: Season) -> [Int] {
