@@ -110,9 +110,7 @@ fn usable_lots(lots: [stock.Lot], now: Season) -> List<stock.Lot> {
   proved require every at in 1..lots.size { lots[at - 1].id < lots[at].id }
   claim identical(result, shelf_of(lots, now))
   claim have_rising_ids(result) by { shelf_has_rising_ids(lots, now) }
-  claim packing.living_in(as_stored(result)) == stock.living_on_shelf(lots, now) by {
-    shelf_has_all_living_seed(lots, now)
-  }
+  claim packing.living_in(as_stored(result)) == stock.living_on_shelf(lots, now)
 
   lots.filter(lot => lot.living > 0 and lot.is_in_time_for(now))
 }

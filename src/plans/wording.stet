@@ -129,7 +129,6 @@ fn list_multiplication(
     allotment.store.lots,
   )
   proof listing_is_right(sowing.packets, packets, sowing.plants, lots)
-  proof listing_takes_the_same(sowing.packets, packets, lots)
 
   settings = line.settings.value
   PlannedMultiplication {

@@ -42,10 +42,6 @@ proof fn shelf_has_rising_ids(lots: [stock.Lot], now: Season) {
   claim have_rising_ids(shelf_of(lots, now))
 }
 
-proof fn shelf_has_all_living_seed(lots: [stock.Lot], now: Season) {
-  claim packing.living_in(as_stored(shelf_of(lots, now))) == stock.living_on_shelf(lots, now)
-}
-
 proof fn listing_takes_the_same(packets: [packing.Packet], shown: [Packet], lots: [stock.Lot]) {
   require are_listed_as(packets, shown, lots), have_rising_ids(lots)
   claim every at in 0..lots.size {
