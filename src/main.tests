@@ -77,7 +77,7 @@ test "no route lets a technician change what the breeder decides" {
   access_test.run(with_server, set_up_program, [:shared("/*")], read_rows: test_db.rows)
 }
 
-// Each search makes some 35,000 calls to Postgres, so all 128 of them take over 20 minutes.
+// Each search makes some 80,000 calls to Postgres, so all 128 of them take over 20 minutes.
 type SearchSeed = sim.Seed where it < 12
 
 // The search also finds routes that are added later, which `Naming` may not list.
